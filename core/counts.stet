@@ -39,6 +39,7 @@ pub inline fn Counts.replace(edit self, block: Int, before: Block, after: Block)
     plane.blocks[block] = digits
   }
 
+  // allow(slow-guard): it's eight words, and a team only adds a plane a few times in a game.
   if not is_clear(carries) { @add_plane(block, carries, before) }
 }
 
