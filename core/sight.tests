@@ -1,0 +1,175 @@
+import random
+import ../tests/plain_sight
+import ./terrain { Height, Tile }
+
+fn view_from(terrain: Terrain, viewpoint: Viewpoint) -> List<Cell> {
+  var sight = Sight {}, view = CellSet {}
+  sight.prepare(viewpoint.range)
+  sight.look(terrain, viewpoint, edit view)
+  view.list()
+}
+
+// In a drawing, @ is the unit, # is a wall and a digit is the height of the ground. Returns the
+// drawing with a ? for each cell that the unit can't see.
+fn as_seen(drawing: Str, eye: u8 = 0, range: Range = 15) -> Text {
+  lines = drawing.lines()
+  is_rectangle = lines.size > 0 and lines.all(line => line.size > 0 and line.size == lines[0].size)
+  if not is_rectangle { return "not a rectangle" }
+  var terrain = Terrain.new(Grid { width: lines[0].size, height: lines.size })
+  var cell = Cell { x: 0, y: 0 }
+  for y, line in lines {
+    for x, symbol in line.bytes {
+      if symbol == '@' { cell = Cell { x, y } }
+      if symbol == '#' { terrain.set(Cell { x, y }, Tile { wall: 5 }) }
+      if symbol.is_digit() { terrain.set(Cell { x, y }, Tile { ground: symbol - '0' }) }
+    }
+  }
+
+  view = view_from(terrain, Viewpoint { cell, eye, range })
+  List
+    .filled_by(lines.size, y => {
+      var line = ""
+      for x, symbol in lines[y].bytes {
+        line.push_char(if view.has(Cell { x, y }) { Char(symbol) } else { '?' })
+      }
+
+      line
+    })
+    .join("\n")
+}
+
+test "a blocker is seen, and what's behind it isn't" { expect as_seen("..#.@.2..") == "??#.@.2??" }
+
+test "a unit sees over whatever is no higher than its eye" {
+  expect as_seen("@.1.2.#..", eye: 1) == "@.1.2????"
+  expect as_seen("@.1.2.#..", eye: 2) == "@.1.2.#??"
+  expect as_seen("@.1.2.#..", eye: 5) == "@.1.2.#.."
+}
+
+test "sight stops at the range" {
+  expect as_seen("....@....", range: 2) == "??..@..??"
+  expect as_seen("....@....", range: 0) == "????@????"
+}
+
+test "sight doesn't slip between walls that meet at a corner" {
+  expect as_seen("@.#.\n.#..\n#...") == "@.#?\n.#??\n#???"
+}
+
+test "the walls of a corridor are seen all along it" {
+  expect as_seen(".........\n#########\n..@......\n#########")
+    == "?????????\n#########\n..@......\n#########"
+}
+
+test "a room is seen whole but for its corners, and its door lets out a beam" {
+  room = """
+    .............
+    .######......
+    .#....#......
+    .#.@.........
+    .#....#......
+    .######......
+    .............
+    """
+  expect as_seen(room) == """
+    ?????????????
+    ??####???????
+    ?#....#????..
+    ?#.@.........
+    ?#....#????..
+    ??####???????
+    ?????????????
+    """
+}
+
+// This is the harm that the rule of sight is there to prevent, and it doesn't use that rule.
+test "nothing outside a ring of walls is seen from within" (seed: u32, radius: NearRange) {
+  var rng = random.new(seed)
+  var terrain = random_terrain(edit rng, Grid { width: 90, height: 80 })
+  ring = each(Ring.all)
+  for y in 0..80 {
+    for x in 0..90 {
+      if ring.steps_from_middle(Cell { x, y }) == radius + 1 {
+        terrain.set(Cell { x, y }, Tile { wall: 9 })
+      }
+    }
+  }
+
+  cell = Cell { x: 50 + rng.between(-radius, radius) / 2, y: 40 + rng.between(-radius, radius) / 2 }
+  view = view_from(terrain, Viewpoint { cell, eye: 2, range: 31 })
+  expect view.has(cell) and view.all(seen => ring.steps_from_middle(seen) <= radius + 1)
+}
+
+// A diamond's walls only meet at their corners.
+type Ring = square | diamond
+
+fn Ring.steps_from_middle(self, cell: Cell) -> Int {
+  (across, down) = ((cell.x - 50).abs(), (cell.y - 40).abs())
+  if self is :square { max(across, down) } else { across + down }
+}
+
+// Returns a map with blocks of raised ground and walls, from single cells to solid masses.
+fn random_terrain(edit rng: random.Rng, grid: Grid) -> Terrain {
+  var terrain = Terrain.new(grid)
+  largest = rng.between(1, 6)
+  for _ in 0..rng.below(2 + grid.width * grid.height / (1 << rng.between(3, 9))) {
+    tile = Tile { ground: Height(rng.below(3)), wall: Height(rng.below(2) * 127) }
+    (left, top) = (rng.below(grid.width), rng.below(grid.height))
+    for y in top..min(top + rng.between(1, largest), grid.height) {
+      for x in left..min(left + rng.between(1, largest), grid.width) {
+        terrain.set(Cell { x, y }, tile)
+      }
+    }
+  }
+
+  terrain
+}
+
+fn expect_plain_views(seed: u32, grid: Grid, ranges: [Range]) {
+  var rng = random.new(seed), sight = Sight {}, view = CellSet {}
+  terrain = random_terrain(edit rng, grid)
+  tops = List.filled_by(grid.height, y => {
+    List.filled_by(grid.width, x => Int(terrain.tile(Cell { x, y }).top()))
+  })
+
+  for range in ranges {
+    cell = Cell { x: rng.below(grid.width), y: rng.below(grid.height) }
+    eye = terrain.tile(cell).ground + u8(rng.below(2))
+    sight.prepare(range)
+    sight.look(terrain, Viewpoint { cell, eye, range }, edit view)
+    var expected = Set<Cell>()
+    for y in 0..grid.height {
+      for x in 0..grid.width {
+        if plain_sight.can_see(tops, cell, eye, range, Cell { x, y }) {
+          expected.add(Cell { x, y })
+        }
+      }
+    }
+
+    expect view.count() == expected.size and Set.of(view.list()) == expected
+    expect view.patches.is_sorted_by(patch => (patch.corner.x, patch.corner.y))
+  }
+}
+
+type Width = Int where 1 <= it <= 140
+type Depth = Int where 1 <= it <= 70
+type NearRange = Int where 0 <= it <= 31
+
+test "a view is what walking each line gives" (
+  seed: u32,
+  width: Width,
+  height: Depth,
+  range: NearRange,
+) {
+  expect_plain_views(seed, Grid { width, height }, [range, range, 15, 16, 31])
+}
+
+test "so is a view that's several words wide" {
+  set_time_limit(120s)
+  (grid, ranges) = each(
+    (Grid { width: 150, height: 130 }, [Range(32), 47, 63, 63]),
+    (Grid { width: 260, height: 140 }, [Range(64), 100, 127, 127]),
+    (Grid { width: 520, height: 270 }, [Range(128), 200, 255, 255]),
+  )
+
+  expect_plain_views(each(u32(1), 2, 3), grid, ranges)
+}
