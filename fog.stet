@@ -1,8 +1,124 @@
 // Fog of war for strategy games: what each team sees, has explored and last remembers.
+//
+// Change the units and the tiles as the game runs, and then call `tick`. Whatever a team is told is
+// as of the last tick, so a change that's undone before the next one is never seen.
 
 pub module
 
-import ./core/cells
+import ./core/cells { Grid }
+import ./core/shadows
+import ./core/team as teams { Team }
+import ./core/terrain { Terrain }
+import ./core/units { Units }
+import ./core/views { Views }
 
 pub type Cell = cells.Cell
 pub type CellSet = cells.CellSet
+pub type Range = shadows.Range
+pub type Height = terrain.Height
+pub type Unit = units.Unit
+pub type UnitId = units.UnitId
+pub type Report = teams.Report
+
+// Why a change was refused. A change that's refused has no effect.
+pub type Problem = off_map(Cell) | no_such_team(Int) | no_such_unit
+
+pub Problem is Shown {
+  fn text(self) -> Text {
+    match self {
+      :off_map(cell) => "the cell ({cell.x}, {cell.y}) is off the map"
+      :no_such_team(team) => "there's no team {team}"
+      :no_such_unit => "the unit has been removed"
+    }
+  }
+}
+
+pub type Fog {
+  terrain: Terrain,
+  teams: List<Team>,
+  units: Units = Units.new(),
+  views: Views = Views.new(),
+}
+
+// Returns a flat, open map that nobody has explored.
+pub fn Fog.new(width: Int, height: Int, team_count: Int) -> Fog {
+  require width >= 1, height >= 1, team_count >= 1
+
+  grid = Grid { width, height }
+  Fog { terrain: Terrain.new(grid), teams: List.filled(team_count, Team.new(grid)) }
+}
+
+pub fn Fog.width(self) -> Int { @terrain.grid.width }
+pub fn Fog.height(self) -> Int { @terrain.grid.height }
+pub fn Fog.team_count(self) -> Int { @teams.size }
+
+// The first unit with a range up to 15, 31, 63, 127 or 255 computes the masks for all such ranges.
+pub fn Fog.add_unit(edit self, unit: Unit) -> UnitId fails Problem {
+  @admit(unit)
+  @units.add(unit)
+}
+
+// Returns none if the unit has been removed.
+pub fn Fog.unit(self, id: UnitId) -> Unit? { @units.get(id) }
+
+pub fn Fog.move_unit(edit self, id: UnitId, cell: Cell) fails Problem {
+  unit = @units.get(id) else fail :no_such_unit
+  @update_unit(id, Unit { ..unit, cell })
+}
+
+// Changes anything about a unit, such as its range or its team.
+pub fn Fog.update_unit(edit self, id: UnitId, unit: Unit) fails Problem {
+  if @units.get(id) is none { fail :no_such_unit }
+  @admit(unit)
+  @units.set(id, unit)
+}
+
+pub fn Fog.remove_unit(edit self, id: UnitId) fails Problem {
+  if @units.get(id) is none { fail :no_such_unit }
+  @units.remove(id)
+}
+
+// Checks a unit, and makes sure that there are masks for its range.
+fn Fog.admit(edit self, unit: Unit) fails Problem {
+  if not 0 <= unit.team < @teams.size { fail :no_such_team(unit.team) }
+  if not @terrain.grid.has(unit.cell) { fail :off_map(unit.cell) }
+  @views.prepare(unit.range)
+}
+
+// Lets the teams see all the changes since the last tick, and writes their reports. It only
+// rebuilds the views that those changes could affect.
+pub fn Fog.tick(edit self) {
+  while @units.pop_stale() is some((slot, unit)) {
+    @views.rebuild(slot, unit, @terrain, edit @teams)
+  }
+
+  for edit team in @teams { team.settle() }
+}
+
+// Returns what the last tick changed for a team.
+pub fn Fog.report(self, team: Int) -> read Report {
+  require 0 <= team < @team_count()
+
+  @teams[team].report
+}
+
+// Whether any of the team's units can see the cell. Nobody sees a cell that's off the map.
+pub fn Fog.is_visible(self, team: Int, cell: Cell) -> Bool {
+  require 0 <= team < @team_count()
+
+  @teams[team].sees(cell)
+}
+
+// Whether the cell is visible to the team, or ever has been.
+pub fn Fog.is_explored(self, team: Int, cell: Cell) -> Bool {
+  require 0 <= team < @team_count()
+
+  @teams[team].has_explored(cell)
+}
+
+// Returns how many of the team's units can see the cell.
+pub fn Fog.watchers(self, team: Int, cell: Cell) -> Int {
+  require 0 <= team < @team_count()
+
+  @teams[team].watchers(cell)
+}

@@ -11,6 +11,8 @@ pub data Viewpoint { cell: Cell, eye: u8, range: Range }
 // The shadow masks for the ranges that are in use.
 pub type Sight { tables: List<Shadows> = [] }
 
+pub fn Sight.new() -> Sight { Sight {} }
+
 // Computes the masks for a range, unless a similar range already has.
 pub fn Sight.prepare(edit self, range: Range) {
   if @shadows_for(range) is none { @tables.push(Shadows.new(range)) }

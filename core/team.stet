@@ -1,0 +1,86 @@
+// What one team sees and has explored.
+
+import ./cells { Block, Cell, CellSet, Grid, Patch, Plane, empty_block, union, without }
+import ./counts { Counts }
+
+// What changed for a team between the last two ticks.
+pub data Report { newly_seen: CellSet = CellSet {}, newly_hidden: CellSet = CellSet {} }
+
+pub type Team {
+  grid: Grid,
+  counts: Counts,
+  visible: Plane,
+  explored: Plane,
+  pub readonly report: Report = Report {},
+
+  // The corners of the blocks that `settle` has to look at, and a flag for each block of the map
+  // that keeps it from being listed twice.
+  touched: List<Cell> = [],
+  is_touched: List<Bool>,
+}
+
+pub fn Team.new(grid: Grid) -> Team {
+  Team {
+    grid,
+    counts: Counts.new(grid),
+    visible: Plane.new(grid),
+    explored: Plane.new(grid),
+    is_touched: List.filled(grid.block_count(), false),
+  }
+}
+
+pub fn Team.watchers(self, cell: Cell) -> Int {
+  if @grid.has(cell) { @counts.at(@grid.spot(cell)) } else { 0 }
+}
+
+pub fn Team.sees(self, cell: Cell) -> Bool { @grid.has(cell) and @visible.has(@grid.spot(cell)) }
+
+pub fn Team.has_explored(self, cell: Cell) -> Bool {
+  @grid.has(cell) and @explored.has(@grid.spot(cell))
+}
+
+// Takes one view out of the counts, and puts another in. Both have their patches in the order of
+// their blocks, so a block that they share is only visited once.
+pub simd fn Team.replace_view(edit self, before: CellSet, after: CellSet) {
+  var next = 0
+  for patch in after.patches {
+    var replaced = empty_block
+    while before.patches.get(next) is some(gone) and not is_before(patch.corner, gone.corner) {
+      if gone.corner == patch.corner {
+        replaced = gone.bits
+      } else {
+        @recount(gone.corner, gone.bits, empty_block)
+      }
+
+      next += 1
+    }
+
+    @recount(patch.corner, replaced, patch.bits)
+  }
+
+  for gone in before.patches[next..] { @recount(gone.corner, gone.bits, empty_block) }
+}
+
+inline fn is_before(a: Cell, b: Cell) -> Bool { (a.x, a.y) < (b.x, b.y) }
+
+inline fn Team.recount(edit self, corner: Cell, before: Block, after: Block) {
+  block = @grid.spot(corner).block
+  @counts.replace(block, before, after)
+  if not replace(edit @is_touched[block], true) { @touched.push(corner) }
+}
+
+// Brings what's visible into line with the counts, once all of a tick's views are in them. So a
+// cell that one unit hands over to another is never reported.
+pub simd fn Team.settle(edit self) {
+  @report.newly_seen.patches.clear()
+  @report.newly_hidden.patches.clear()
+  while @touched.pop() is some(corner) {
+    block = @grid.spot(corner).block
+    @is_touched[block] = false
+    now = @counts.watched(block)
+    before = replace(edit @visible.blocks[block], now)
+    @explored.blocks[block] = union(@explored.blocks[block], now)
+    @report.newly_seen.add(Patch { corner, bits: without(now, before) })
+    @report.newly_hidden.add(Patch { corner, bits: without(before, now) })
+  }
+}

@@ -1,0 +1,60 @@
+// The units, and which of them need their views rebuilt.
+
+import ./cells { Cell }
+import ./shadows { Range }
+import ./terrain { Height }
+
+// `team` counts from 0. `eye_height` is how far the unit's eye is above the ground, as for a tower
+// or an aircraft. `tag` is the game's own number for the unit, or for its kind.
+pub data Unit { team: Int, cell: Cell, range: Range, eye_height: Height = 0, tag: u64 = 0 }
+
+// No id is given out twice, so a removed unit's id never finds the one that took its slot.
+pub type UnitId { slot: Int, generation: Int }
+
+pub UnitId is Equal
+
+// The generation counts the units that have been removed from the slot.
+type Slot { unit: Unit? = none, generation: Int = 0, is_stale: Bool = false }
+
+pub type Units { slots: List<Slot> = [], vacant: List<Int> = [], stale: List<Int> = [] }
+
+pub fn Units.new() -> Units { Units {} }
+
+pub fn Units.add(edit self, unit: Unit) -> UnitId {
+  slot = @vacant.pop() else @slots.size
+  @slots.grow_to(slot + 1, Slot {})
+  @slots[slot].unit = unit
+  @mark_stale(slot)
+  UnitId { slot, generation: @slots[slot].generation }
+}
+
+pub fn Units.get(self, id: UnitId) -> Unit? {
+  slot = try @slots.get(id.slot)
+  if slot.generation == id.generation { slot.unit } else { none }
+}
+
+pub fn Units.set(edit self, id: UnitId, unit: Unit) {
+  require @get(id) is not none
+
+  if replace(edit @slots[id.slot].unit, unit) != unit { @mark_stale(id.slot) }
+}
+
+pub fn Units.remove(edit self, id: UnitId) {
+  require @get(id) is not none
+
+  @slots[id.slot].unit = none
+  @slots[id.slot].generation += 1
+  @vacant.push(id.slot)
+  @mark_stale(id.slot)
+}
+
+fn Units.mark_stale(edit self, slot: Int) {
+  if not replace(edit @slots[slot].is_stale, true) { @stale.push(slot) }
+}
+
+// Returns a slot whose view is out of date, with the unit that's in it now, if there's one.
+pub fn Units.pop_stale(edit self) -> (Int, Unit?)? {
+  slot = try @stale.pop()
+  @slots[slot].is_stale = false
+  (slot, @slots[slot].unit)
+}

@@ -1,0 +1,85 @@
+// These tests use a map of one row, and name each cell by its x.
+fn at(x: Int) -> Cell { Cell { x, y: 0 } }
+
+fn xs(set: CellSet) -> List<Int> { set.list().map(cell => cell.x).sorted() }
+
+fn Fog.row_of_watchers(self, team: Int) -> List<Int> {
+  List.filled_by(@width(), x => @watchers(team, at(x)))
+}
+
+test "a cell stays visible until its last watcher has gone" {
+  var fog = Fog.new(7, 1, 2)
+  left = fog.add_unit(Unit { team: 0, cell: at(1), range: 2 })
+  right = fog.add_unit(Unit { team: 0, cell: at(4), range: 1 })
+  fog.tick()
+  expect fog.row_of_watchers(0) == [1, 1, 1, 2, 1, 1, 0]
+  expect fog.row_of_watchers(1) == [0, 0, 0, 0, 0, 0, 0]
+
+  fog.remove_unit(left)
+  fog.tick()
+  expect fog.is_visible(0, at(3)) and xs(fog.report(0).newly_hidden) == [0, 1, 2]
+
+  fog.remove_unit(right)
+  fog.tick()
+  expect not fog.is_visible(0, at(3)) and xs(fog.report(0).newly_hidden) == [3, 4, 5]
+  expect fog.is_explored(0, at(3))
+    and not fog.is_explored(0, at(6))
+    and not fog.is_explored(1, at(3))
+}
+
+test "a step reports the cells at each end, and the next tick reports nothing" {
+  var fog = Fog.new(130, 1, 1)
+  scout = fog.add_unit(Unit { team: 0, cell: at(61), range: 2 })
+  fog.tick()
+  fog.move_unit(scout, at(63))
+  fog.tick()
+  expect xs(fog.report(0).newly_seen) == [64, 65] and xs(fog.report(0).newly_hidden) == [59, 60]
+  fog.tick()
+  expect fog.report(0).newly_seen.is_empty() and fog.report(0).newly_hidden.is_empty()
+}
+
+test "units that change places report nothing, and nor does a move that's undone" {
+  var fog = Fog.new(30, 1, 1)
+  a = fog.add_unit(Unit { team: 0, cell: at(2), range: 2 })
+  b = fog.add_unit(Unit { team: 0, cell: at(12), range: 2 })
+  fog.tick()
+  fog.move_unit(a, at(25))
+  fog.move_unit(a, at(12))
+  fog.move_unit(b, at(2))
+  fog.tick()
+  expect fog.report(0).newly_seen.is_empty() and fog.report(0).newly_hidden.is_empty()
+  expect not fog.is_explored(0, at(25))
+}
+
+test "a unit that changes sides takes its view along" {
+  var fog = Fog.new(3, 1, 2)
+  spy = fog.add_unit(Unit { team: 0, cell: at(0), range: 1 })
+  fog.tick()
+  fog.update_unit(spy, Unit { team: 1, cell: at(0), range: 1 })
+  fog.tick()
+  expect fog.row_of_watchers(0) == [0, 0, 0] and fog.row_of_watchers(1) == [1, 1, 0]
+}
+
+test "a change that's refused has no effect" {
+  var fog = Fog.new(3, 1, 2)
+  unit = Unit { team: 1, cell: at(0), range: 0 }
+  gone = fog.add_unit(unit)
+  fog.remove_unit(gone)
+  heir = fog.add_unit(unit)
+  outside = each(at(-1), at(3), Cell { x: 0, y: 1 }, at(Int.min_value()), at(Int.max_value()))
+  team = each(-1, 2)
+
+  expect fog.add_unit(Unit { ..unit, cell: outside }) fails Problem.off_map(outside)
+  expect fog.add_unit(Unit { ..unit, team }) fails Problem.no_such_team(team)
+  expect fog.move_unit(heir, outside) fails Problem.off_map(outside)
+  expect fog.update_unit(heir, Unit { ..unit, team }) fails Problem.no_such_team(team)
+  expect fog.move_unit(gone, at(1)) fails :no_such_unit
+  expect fog.update_unit(gone, unit) fails :no_such_unit
+  expect fog.remove_unit(gone) fails :no_such_unit
+
+  fog.tick()
+  expect fog.unit(gone) is none and fog.unit(heir) == unit
+  expect fog.row_of_watchers(1) == [1, 0, 0]
+  expect not fog.is_visible(1, outside) and not fog.is_explored(1, outside)
+  expect fog.watchers(1, outside) == 0
+}
