@@ -16,6 +16,7 @@ pub type Cell = cells.Cell
 pub type CellSet = cells.CellSet
 pub type Range = shadows.Range
 pub type Height = terrain.Height
+pub type Tile = terrain.Tile
 pub type Unit = units.Unit
 pub type UnitId = units.UnitId
 pub type Report = teams.Report
@@ -51,6 +52,16 @@ pub fn Fog.new(width: Int, height: Int, team_count: Int) -> Fog {
 pub fn Fog.width(self) -> Int { @terrain.grid.width }
 pub fn Fog.height(self) -> Int { @terrain.grid.height }
 pub fn Fog.team_count(self) -> Int { @teams.size }
+
+// Returns what's really in a cell now, whoever can see it, or none if it's off the map.
+pub fn Fog.tile(self, cell: Cell) -> Tile? {
+  if @terrain.grid.has(cell) { @terrain.tile(cell) } else { none }
+}
+
+pub fn Fog.set_tile(edit self, cell: Cell, tile: Tile) fails Problem {
+  if not @terrain.grid.has(cell) { fail :off_map(cell) }
+  @terrain.set(cell, tile)
+}
 
 // The first unit with a range up to 15, 31, 63, 127 or 255 computes the masks for all such ranges.
 pub fn Fog.add_unit(edit self, unit: Unit) -> UnitId fails Problem {
@@ -88,6 +99,11 @@ fn Fog.admit(edit self, unit: Unit) fails Problem {
 // Lets the teams see all the changes since the last tick, and writes their reports. It only
 // rebuilds the views that those changes could affect.
 pub fn Fog.tick(edit self) {
+  if @terrain.is_reshaped() {
+    @units.mark_stale_where(unit => @terrain.is_reshaped_near(unit.cell, unit.range))
+    @terrain.settle()
+  }
+
   while @units.pop_stale() is some((slot, unit)) {
     @views.rebuild(slot, unit, @terrain, edit @teams)
   }

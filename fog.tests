@@ -60,6 +60,46 @@ test "a unit that changes sides takes its view along" {
   expect fog.row_of_watchers(0) == [0, 0, 0] and fog.row_of_watchers(1) == [1, 1, 0]
 }
 
+test "a unit that stands still sees a gate close and open" {
+  var fog = Fog.new(5, 1, 1)
+  _ = fog.add_unit(Unit { team: 0, cell: at(0), range: 4 })
+  fog.tick()
+  fog.set_tile(at(2), Tile { wall: 1 })
+  fog.tick()
+  expect xs(fog.report(0).newly_hidden) == [3, 4]
+  fog.set_tile(at(2), Tile {})
+  fog.tick()
+  expect xs(fog.report(0).newly_seen) == [3, 4]
+}
+
+test "a unit's eye is as high as its ground and its own height together" {
+  var fog = Fog.new(4, 1, 1)
+  fog.set_tile(at(0), Tile { wall: 127 })
+  fog.set_tile(at(2), Tile { ground: 127, wall: 127 })
+  _ = fog.add_unit(Unit { team: 0, cell: at(0), range: 4, eye_height: 127 })
+  fog.tick()
+  expect fog.row_of_watchers(0) == [1, 1, 1, 0]
+
+  // The top of the unit's cell stays where it was.
+  fog.set_tile(at(0), Tile { ground: 127 })
+  fog.tick()
+  expect fog.row_of_watchers(0) == [1, 1, 1, 1]
+}
+
+test "removing a unit restores the counts, though a wall went up while it watched" {
+  var fog = Fog.new(6, 1, 1)
+  _ = fog.add_unit(Unit { team: 0, cell: at(5), range: 1 })
+  fog.tick()
+  before = fog.row_of_watchers(0)
+  visitor = fog.add_unit(Unit { team: 0, cell: at(0), range: 5 })
+  fog.tick()
+  fog.set_tile(at(1), Tile { wall: 1 })
+  if each(true, false) { fog.tick() }
+  fog.remove_unit(visitor)
+  fog.tick()
+  expect fog.row_of_watchers(0) == before
+}
+
 test "a change that's refused has no effect" {
   var fog = Fog.new(3, 1, 2)
   unit = Unit { team: 1, cell: at(0), range: 0 }
@@ -73,6 +113,7 @@ test "a change that's refused has no effect" {
   expect fog.add_unit(Unit { ..unit, team }) fails Problem.no_such_team(team)
   expect fog.move_unit(heir, outside) fails Problem.off_map(outside)
   expect fog.update_unit(heir, Unit { ..unit, team }) fails Problem.no_such_team(team)
+  expect fog.set_tile(outside, Tile { wall: 1 }) fails Problem.off_map(outside)
   expect fog.move_unit(gone, at(1)) fails :no_such_unit
   expect fog.update_unit(gone, unit) fails :no_such_unit
   expect fog.remove_unit(gone) fails :no_such_unit
@@ -81,5 +122,5 @@ test "a change that's refused has no effect" {
   expect fog.unit(gone) is none and fog.unit(heir) == unit
   expect fog.row_of_watchers(1) == [1, 0, 0]
   expect not fog.is_visible(1, outside) and not fog.is_explored(1, outside)
-  expect fog.watchers(1, outside) == 0
+  expect fog.watchers(1, outside) == 0 and fog.tile(outside) is none
 }

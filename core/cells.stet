@@ -41,6 +41,12 @@ pub inline fn intersection(a: Block, b: Block) -> Block {
   common
 }
 
+// Returns a word in which bit k is set if first <= k <= last.
+pub inline fn bits_between(first: Int, last: Int) -> u64 {
+  if first > 63 or last < 0 { return 0 }
+  (u64.max_value() <<% max(first, 0)) & (u64.max_value() >> (63 - min(last, 63)))
+}
+
 // Some of the cells of one block, with the place of that block's top left corner.
 pub data Patch { corner: Cell, bits: Block }
 

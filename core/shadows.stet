@@ -5,6 +5,8 @@
 // is its mirror image. A half window is cut into strips of 64 columns, with the unit in the middle,
 // and is stored one strip after another, with a word for each row.
 
+import ./cells { bits_between }
+
 // The masks' memory grows with the cube of the range, and is about 100 MB at this one.
 pub const max_range = 255
 
@@ -110,12 +112,6 @@ fn Shadows.paint(edit self, start: Int, row: Range, span: Span) {
 fn Shadows.bits_in(self, strip: Int, span: Span) -> u64 {
   left = 64 * strip - 32 * @strips
   bits_between(span.first - left, span.last - left)
-}
-
-// Returns a word in which bit k is set if first <= k <= last.
-pub inline fn bits_between(first: Int, last: Int) -> u64 {
-  if first > 63 or last < 0 { return 0 }
-  (u64.max_value() <<% max(first, 0)) & (u64.max_value() >> (63 - min(last, 63)))
 }
 
 // A run of columns, counted from the unit's. It's empty if last < first.

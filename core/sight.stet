@@ -1,8 +1,8 @@
 // Builds one unit's view, by combining the shadow masks of the blockers around it.
 
 import masks
-import ./cells { Cell, CellSet, Grid, Patch, block_height, block_width, empty_block }
-import ./shadows { Range, Shadows, bits_between, piece_height, rows_for }
+import ./cells { Cell, CellSet, Grid, Patch, bits_between, block_height, block_width, empty_block }
+import ./shadows { Range, Shadows, piece_height, rows_for }
 import ./terrain { Terrain }
 
 // `eye` is measured from height 0, and not from the ground.

@@ -1,8 +1,8 @@
 // What's in each cell, and which cells block sight.
 
 import masks
-import ./cells { Cell, Grid }
-import ./shadows { max_range }
+import ./cells { Cell, Grid, Plane, bits_between, block_width, empty_block, is_clear }
+import ./shadows { Range, max_range }
 
 // Two heights add up to a byte, so a vector compares 32 cells with an eye at once.
 pub type Height = u8 where it <= 127
@@ -17,20 +17,59 @@ pub fn Tile.top(self) -> u8 { @ground + @wall }
 // The widest window reaches this far before the first cell and after the last.
 const margin = max_range + 1
 
-// `tops` has each tile's top again, packed closely, between two margins.
-pub type Terrain { pub readonly grid: Grid, tiles: List<Tile>, tops: List<u8> }
+pub type Terrain {
+  pub readonly grid: Grid,
+  tiles: List<Tile>,
+
+  // Each tile's top again, packed closely, between two margins.
+  tops: List<u8>,
+
+  // The cells whose heights have changed since `settle`, and the blocks that have any of them.
+  reshaped: Plane,
+  reshaped_blocks: List<Int> = [],
+}
 
 pub fn Terrain.new(grid: Grid) -> Terrain {
   size = grid.width * grid.height
-  Terrain { grid, tiles: List.filled(size, Tile {}), tops: List.filled(size + 2 * margin, u8(0)) }
+  Terrain {
+    grid,
+    tiles: List.filled(size, Tile {}),
+    tops: List.filled(size + 2 * margin, u8(0)),
+    reshaped: Plane.new(grid),
+  }
 }
 
 pub fn Terrain.tile(self, cell: Cell) -> Tile { @tiles[@position(cell)] }
 
 pub fn Terrain.set(edit self, cell: Cell, tile: Tile) {
   at = @position(cell)
-  @tiles[at] = tile
+  before = replace(edit @tiles[at], tile)
+  if (before.ground, before.wall) == (tile.ground, tile.wall) { return }
   @tops[margin + at] = tile.top()
+  spot = @grid.spot(cell)
+  if is_clear(@reshaped.blocks[spot.block]) { @reshaped_blocks.push(spot.block) }
+  @reshaped.add(spot)
+}
+
+pub fn Terrain.is_reshaped(self) -> Bool { not @reshaped_blocks.is_empty() }
+
+// Whether a height has changed in the square that a range spans around a cell.
+pub fn Terrain.is_reshaped_near(self, cell: Cell, range: Range) -> Bool {
+  first_x = max(cell.x - range, 0).round_down(block_width)
+  for x in first_x..min(cell.x + range + 1, @grid.width) by block_width {
+    columns = bits_between(cell.x - range - x, cell.x + range - x)
+    for y in max(cell.y - range, 0)..min(cell.y + range + 1, @grid.height) {
+      spot = @grid.spot(Cell { x, y })
+      if @reshaped.blocks[spot.block][spot.row] & columns != 0 { return true }
+    }
+  }
+
+  false
+}
+
+// Forgets which heights have changed, once the views allow for them.
+pub fn Terrain.settle(edit self) {
+  while @reshaped_blocks.pop() is some(block) { @reshaped.blocks[block] = empty_block }
 }
 
 fn Terrain.position(self, cell: Cell) -> Int {

@@ -48,6 +48,13 @@ pub fn Units.remove(edit self, id: UnitId) {
   @mark_stale(id.slot)
 }
 
+pub fn Units.mark_stale_where(edit self, is_affected: fn(Unit) -> Bool) {
+  for slot in 0..@slots.size {
+    if @slots[slot].is_stale { continue }
+    if @slots[slot].unit is some(unit) and is_affected(unit) { @mark_stale(slot) }
+  }
+}
+
 fn Units.mark_stale(edit self, slot: Int) {
   if not replace(edit @slots[slot].is_stale, true) { @stale.push(slot) }
 }

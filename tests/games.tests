@@ -1,0 +1,208 @@
+// Plays random games on a Fog and on a plain model, which works everything out afresh at each tick
+// from the words of SPEC.md. It only uses what the package's users can.
+
+import fog { Cell, CellSet, Fog, Height, Range, Tile, Unit, UnitId }
+import random
+import ./plain_sight
+
+const team_count = 3
+
+// What the model knows of one team, as of the last tick.
+data Knowledge { watchers: Map<Cell, Int> = Map(), explored: Set<Cell> = Set() }
+
+type Game {
+  fog: Fog,
+  rng: random.Rng,
+  tiles: Map<Cell, Tile>,
+  units: Map<UnitId, Unit> = Map(),
+  teams: List<Knowledge> = List.filled(team_count, Knowledge {}),
+}
+
+fn Game.new(seed: u32, width: Int, height: Int) -> Game {
+  var tiles = Map<Cell, Tile>()
+  for y in 0..height {
+    for x in 0..width { tiles[Cell { x, y }] = Tile {} }
+  }
+
+  Game { fog: Fog.new(width, height, team_count), rng: random.new(seed), tiles }
+}
+
+fn Game.any_cell(edit self) -> Cell {
+  Cell { x: @rng.below(@fog.width()), y: @rng.below(@fog.height()) }
+}
+
+// Half of the cells are near a unit, so that changes often matter to someone.
+fn Game.busy_cell(edit self) -> Cell {
+  if @rng.chance(0.5) { return @any_cell() }
+  unit = @rng.choice(@units.values()) else return @any_cell()
+  @cell_near(unit.cell, unit.range + 1)
+}
+
+fn Game.cell_near(edit self, cell: Cell, reach: Int) -> Cell {
+  Cell {
+    x: (cell.x + @rng.between(-reach, reach)).clamp(0, @fog.width() - 1),
+    y: (cell.y + @rng.between(-reach, reach)).clamp(0, @fog.height() - 1),
+  }
+}
+
+fn Game.any_unit(edit self) -> Unit {
+  Unit {
+    team: @rng.below(team_count),
+    cell: @busy_cell(),
+    range: Range(if @rng.chance(0.1) { @rng.below(40) } else { @rng.below(9) }),
+    eye_height: Height(@rng.below(4) / 3),
+    tag: u64(@rng.below(100)),
+  }
+}
+
+fn Game.add_unit(edit self) -> UnitId {
+  unit = @any_unit()
+  id = @fog.add_unit(unit)
+  expect not @units.has(id)
+  @units[id] = unit
+  id
+}
+
+fn Game.remove_unit(edit self, id: UnitId) {
+  @fog.remove_unit(id)
+  _ = @units.swap_remove(id)
+}
+
+fn Game.change_tile(edit self) {
+  cell = @busy_cell()
+  content = u32(@rng.below(3))
+  tile = if @rng.chance(0.3) {
+    Tile { ..@tiles[cell], content }
+  } else {
+    Tile { ground: Height(@rng.below(3)), wall: Height(@rng.below(2)), content }
+  }
+
+  @fog.set_tile(cell, tile)
+  @tiles[cell] = tile
+}
+
+fn Game.change_unit(edit self) {
+  id = @rng.choice(@units.keys()) else return
+  match @rng.below(8) {
+    0 => @remove_unit(id)
+    1 => {
+      var unit = @any_unit()
+      unit.cell = @units[id].cell
+      @fog.update_unit(id, unit)
+      @units[id] = unit
+    }
+    else => {
+      cell = if @rng.chance(0.2) { @any_cell() } else { @cell_near(@units[id].cell, 2) }
+      @fog.move_unit(id, cell)
+      @units[id].cell = cell
+    }
+  }
+}
+
+fn Game.make_changes(edit self) {
+  for _ in 0..@rng.below(12) {
+    match @rng.below(6) {
+      0 => _ = @add_unit()
+      1 | 2 => @change_tile()
+      else => @change_unit()
+    }
+  }
+}
+
+fn Game.plain_watchers(self, team: Int) -> Map<Cell, Int> {
+  tops = List.filled_by(@fog.height(), y => {
+    List.filled_by(
+      @fog.width(),
+      x => Int(@tiles[Cell { x, y }].ground) + @tiles[Cell { x, y }].wall,
+    )
+  })
+
+  var watchers = Map<Cell, Int>()
+  for _, unit in @units {
+    if unit.team != team { continue }
+    eye = Int(@tiles[unit.cell].ground) + unit.eye_height
+    for cell, _ in @tiles {
+      if plain_sight.can_see(tops, unit.cell, eye, unit.range, cell) { watchers.increment(cell) }
+    }
+  }
+
+  watchers
+}
+
+// Expects a set to have each key of `cells` that `except` lacks, once, and nothing else.
+fn expect_difference(set: CellSet, cells: Map<Cell, Int>, except: Map<Cell, Int>) {
+  expected = Set.of(cells.keys().filter(cell => not except.has(cell)))
+  expect Set.of(set.list()) == expected and set.count() == expected.size
+  expect set.is_empty() == (expected.size == 0)
+}
+
+fn Game.tick(edit self) {
+  @fog.tick()
+  for team in 0..team_count {
+    watchers = @plain_watchers(team)
+    report = @fog.report(team)
+    edit known = @teams[team]
+    expect_difference(report.newly_seen, watchers, known.watchers)
+    expect_difference(report.newly_hidden, known.watchers, watchers)
+    known.explored.extend(watchers.keys())
+    known.watchers = watchers
+  }
+}
+
+fn Game.expect_same_answers(self) {
+  for id, unit in @units { expect @fog.unit(id) == unit }
+  for cell, tile in @tiles {
+    expect @fog.tile(cell) == tile
+    for team, known in @teams {
+      expect @fog.watchers(team, cell) == (known.watchers.get(cell) else 0)
+      expect @fog.is_visible(team, cell) == known.watchers.has(cell)
+      expect @fog.is_explored(team, cell) == known.explored.has(cell)
+    }
+  }
+}
+
+// The first is crowded, and the others cross the edges of blocks.
+type Board = small | wide | tall
+
+fn Game.on(board: Board, seed: u32) -> Game {
+  match board {
+    :small => Game.new(seed, 9, 7)
+    :wide => Game.new(seed, 70, 10)
+    :tall => Game.new(seed, 17, 34)
+  }
+}
+
+test "a game agrees with the model after each tick, and between ticks" (board: Board, seed: u32) {
+  set_time_limit(120s)
+  var game = Game.on(board, seed)
+  for _ in 0..20 {
+    game.make_changes()
+    game.expect_same_answers()
+    game.tick()
+    game.expect_same_answers()
+  }
+}
+
+fn Game.all_counts(self) -> List<Int> {
+  @tiles.keys().flat_map(cell => List.filled_by(team_count, team => @fog.watchers(team, cell)))
+}
+
+test "adding units and then removing them restores every count" (board: Board, seed: u32) {
+  var game = Game.on(board, seed)
+  for _ in 0..10 { game.make_changes() }
+  game.fog.tick()
+  before = game.all_counts()
+  var visitors = List.filled_by(game.rng.between(1, 40), _ => game.add_unit())
+  game.fog.tick()
+  expect game.all_counts().sum() >= before.sum() + visitors.size
+
+  game.rng.shuffle(edit visitors)
+  for id in visitors {
+    game.fog.move_unit(id, game.any_cell())
+    if game.rng.chance(0.5) { game.fog.tick() }
+    game.remove_unit(id)
+  }
+
+  game.fog.tick()
+  expect game.all_counts() == before
+}
