@@ -19,6 +19,7 @@ pub type Height = terrain.Height
 pub type Tile = terrain.Tile
 pub type Unit = units.Unit
 pub type UnitId = units.UnitId
+pub type Sighting = units.Sighting
 pub type Report = teams.Report
 
 // Why a change was refused. A change that's refused has no effect.
@@ -109,6 +110,7 @@ pub fn Fog.tick(edit self) {
   }
 
   for edit team in @teams { team.settle() }
+  teams.spot_enemies(edit @teams, @units, @terrain.grid)
 }
 
 // Returns what the last tick changed for a team.
@@ -137,4 +139,11 @@ pub fn Fog.watchers(self, team: Int, cell: Cell) -> Int {
   require 0 <= team < @team_count()
 
   @teams[team].watchers(cell)
+}
+
+// Returns the other teams' units that are on cells which this team can see.
+pub fn Fog.enemies_in_view(self, team: Int) -> [Sighting] {
+  require 0 <= team < @team_count()
+
+  @teams[team].in_view
 }

@@ -124,3 +124,39 @@ test "a change that's refused has no effect" {
   expect not fog.is_visible(1, outside) and not fog.is_explored(1, outside)
   expect fog.watchers(1, outside) == 0 and fog.tile(outside) is none
 }
+
+test "an enemy is reported once as it comes into view, and once as it leaves" {
+  var fog = Fog.new(9, 1, 2)
+  _ = fog.add_unit(Unit { team: 0, cell: at(0), range: 3 })
+  _ = fog.add_unit(Unit { team: 0, cell: at(1), range: 0 })
+  id = fog.add_unit(Unit { team: 1, cell: at(4), range: 0, tag: 7 })
+  fog.tick()
+  expect fog.enemies_in_view(0).is_empty() and fog.report(0).spotted.is_empty()
+
+  fog.move_unit(id, at(3))
+  fog.tick()
+  expect fog.report(0).spotted == [Sighting { id, team: 1, cell: at(3), tag: 7 }]
+  expect fog.enemies_in_view(1).is_empty()
+
+  fog.move_unit(id, at(2))
+  fog.tick()
+  last_seen = Sighting { id, team: 1, cell: at(2), tag: 7 }
+  expect fog.report(0).spotted.is_empty() and fog.enemies_in_view(0) == [last_seen]
+
+  fog.move_unit(id, at(8))
+  fog.tick()
+  expect fog.report(0).lost == [last_seen] and fog.enemies_in_view(0).is_empty()
+}
+
+test "an enemy that takes another's slot and cell is a new enemy" {
+  var fog = Fog.new(2, 1, 2)
+  _ = fog.add_unit(Unit { team: 0, cell: at(0), range: 1 })
+  enemy = Unit { team: 1, cell: at(1), range: 0 }
+  first = fog.add_unit(enemy)
+  fog.tick()
+  fog.remove_unit(first)
+  second = fog.add_unit(enemy)
+  fog.tick()
+  expect fog.report(0).lost.map(unit => unit.id) == [first]
+  expect fog.report(0).spotted.map(unit => unit.id) == [second]
+}

@@ -2,9 +2,20 @@
 
 import ./cells { Block, Cell, CellSet, Grid, Patch, Plane, empty_block, union, without }
 import ./counts { Counts }
+import ./units { Sighting, Units }
 
 // What changed for a team between the last two ticks.
-pub data Report { newly_seen: CellSet = CellSet {}, newly_hidden: CellSet = CellSet {} }
+pub data Report {
+  newly_seen: CellSet = CellSet {},
+  newly_hidden: CellSet = CellSet {},
+
+  // The enemies that came into view.
+  spotted: List<Sighting> = [],
+
+  // The enemies that are no longer in view, as they were last seen. It doesn't tell those that were
+  // hidden from those that were removed or joined the team.
+  lost: List<Sighting> = [],
+}
 
 pub type Team {
   grid: Grid,
@@ -12,6 +23,10 @@ pub type Team {
   visible: Plane,
   explored: Plane,
   pub readonly report: Report = Report {},
+
+  // The enemies on visible cells, at the last tick and the one before, in the order of their slots.
+  pub readonly in_view: List<Sighting> = [],
+  was_in_view: List<Sighting> = [],
 
   // The corners of the blocks that `settle` has to look at, and a flag for each block of the map
   // that keeps it from being listed twice.
@@ -82,5 +97,35 @@ pub simd fn Team.settle(edit self) {
     @explored.blocks[block] = union(@explored.blocks[block], now)
     @report.newly_seen.add(Patch { corner, bits: without(now, before) })
     @report.newly_hidden.add(Patch { corner, bits: without(before, now) })
+  }
+}
+
+// Finds the enemies that each team can see, once all the teams have settled.
+pub fn spot_enemies(edit teams: [Team], units: Units, grid: Grid) {
+  for edit team in teams {
+    swap(edit team.in_view, edit team.was_in_view)
+    team.in_view.clear()
+  }
+
+  units.each(unit => {
+    spot = grid.spot(unit.cell)
+    for number, edit team in teams {
+      if team.visible.has(spot) & (number != unit.team) { team.in_view.push(unit) }
+    }
+  })
+
+  for edit team in teams {
+    list_missing(team.in_view, team.was_in_view, edit team.report.spotted)
+    list_missing(team.was_in_view, team.in_view, edit team.report.lost)
+  }
+}
+
+// Replaces `missing` with the sightings whose units aren't in `others`. Both are in slot order.
+fn list_missing(sightings: [Sighting], others: [Sighting], edit missing: List<Sighting>) {
+  missing.clear()
+  var next = 0
+  for sighting in sightings {
+    while next < others.size and others[next].id.slot < sighting.id.slot { next += 1 }
+    if next == others.size or others[next].id != sighting.id { missing.push(sighting) }
   }
 }

@@ -9,9 +9,12 @@ import ./terrain { Height }
 pub data Unit { team: Int, cell: Cell, range: Range, eye_height: Height = 0, tag: u64 = 0 }
 
 // No id is given out twice, so a removed unit's id never finds the one that took its slot.
-pub type UnitId { slot: Int, generation: Int }
+pub type UnitId { internal slot: Int, generation: Int }
 
 pub UnitId is Equal
+
+// A unit as its enemies see it.
+pub data Sighting { id: UnitId, team: Int, cell: Cell, tag: u64 }
 
 // The generation counts the units that have been removed from the slot.
 type Slot { unit: Unit? = none, generation: Int = 0, is_stale: Bool = false }
@@ -46,6 +49,14 @@ pub fn Units.remove(edit self, id: UnitId) {
   @slots[id.slot].generation += 1
   @vacant.push(id.slot)
   @mark_stale(id.slot)
+}
+
+// Visits the units in the order of their slots.
+pub inline fn Units.each(self, visit: fn(Sighting)) {
+  for slot, Slot { unit, generation, .. } in @slots {
+    Unit { team, cell, tag, .. } = unit else continue
+    visit(Sighting { id: UnitId { slot, generation }, team, cell, tag })
+  }
 }
 
 pub fn Units.mark_stale_where(edit self, is_affected: fn(Unit) -> Bool) {

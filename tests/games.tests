@@ -1,14 +1,18 @@
 // Plays random games on a Fog and on a plain model, which works everything out afresh at each tick
 // from the words of SPEC.md. It only uses what the package's users can.
 
-import fog { Cell, CellSet, Fog, Height, Range, Tile, Unit, UnitId }
+import fog { Cell, CellSet, Fog, Height, Range, Sighting, Tile, Unit, UnitId }
 import random
 import ./plain_sight
 
 const team_count = 3
 
 // What the model knows of one team, as of the last tick.
-data Knowledge { watchers: Map<Cell, Int> = Map(), explored: Set<Cell> = Set() }
+data Knowledge {
+  watchers: Map<Cell, Int> = Map(),
+  explored: Set<Cell> = Set(),
+  in_view: List<Sighting> = [],
+}
 
 type Game {
   fog: Fog,
@@ -136,14 +140,32 @@ fn expect_difference(set: CellSet, cells: Map<Cell, Int>, except: Map<Cell, Int>
   expect set.is_empty() == (expected.size == 0)
 }
 
+fn Game.enemies_on(self, cells: Map<Cell, Int>, viewer: Int) -> List<Sighting> {
+  @units
+    .map((id, unit) => Sighting { id, team: unit.team, cell: unit.cell, tag: unit.tag })
+    .filter(unit => unit.team != viewer and cells.has(unit.cell))
+}
+
+fn not_among(units: [Sighting], others: [Sighting]) -> List<Sighting> {
+  units.filter(unit => others.all(other => other.id != unit.id))
+}
+
+fn expect_same_units(actual: [Sighting], expected: [Sighting]) {
+  expect actual.size == expected.size and Set.of(actual) == Set.of(expected)
+}
+
 fn Game.tick(edit self) {
   @fog.tick()
   for team in 0..team_count {
     watchers = @plain_watchers(team)
+    in_view = @enemies_on(watchers, team)
     report = @fog.report(team)
     edit known = @teams[team]
     expect_difference(report.newly_seen, watchers, known.watchers)
     expect_difference(report.newly_hidden, known.watchers, watchers)
+    expect_same_units(report.spotted, not_among(in_view, known.in_view))
+    expect_same_units(report.lost, not_among(known.in_view, in_view))
+    known.in_view = in_view
     known.explored.extend(watchers.keys())
     known.watchers = watchers
   }
@@ -151,6 +173,7 @@ fn Game.tick(edit self) {
 
 fn Game.expect_same_answers(self) {
   for id, unit in @units { expect @fog.unit(id) == unit }
+  for team, known in @teams { expect_same_units(@fog.enemies_in_view(team), known.in_view) }
   for cell, tile in @tiles {
     expect @fog.tile(cell) == tile
     for team, known in @teams {
