@@ -20,6 +20,7 @@ pub type Tile = terrain.Tile
 pub type Unit = units.Unit
 pub type UnitId = units.UnitId
 pub type Sighting = units.Sighting
+pub type Appearance = teams.Appearance
 pub type Report = teams.Report
 
 // Why a change was refused. A change that's refused has no effect.
@@ -60,7 +61,9 @@ pub fn Fog.tile(self, cell: Cell) -> Tile? {
 }
 
 pub fn Fog.set_tile(edit self, cell: Cell, tile: Tile) fails Problem {
-  if not @terrain.grid.has(cell) { fail :off_map(cell) }
+  before = @tile(cell) else fail :off_map(cell)
+  if tile == before { return }
+  for edit team in @teams { team.keep_tile(cell, before) }
   @terrain.set(cell, tile)
 }
 
@@ -134,6 +137,13 @@ pub fn Fog.is_explored(self, team: Int, cell: Cell) -> Bool {
   @teams[team].has_explored(cell)
 }
 
+// Returns what to draw for a team. A hidden cell has the tile that the team last saw there.
+pub fn Fog.appearance(self, team: Int, cell: Cell) -> Appearance {
+  require 0 <= team < @team_count()
+
+  @teams[team].appearance(cell, @terrain)
+}
+
 // Returns how many of the team's units can see the cell.
 pub fn Fog.watchers(self, team: Int, cell: Cell) -> Int {
   require 0 <= team < @team_count()
@@ -146,4 +156,12 @@ pub fn Fog.enemies_in_view(self, team: Int) -> [Sighting] {
   require 0 <= team < @team_count()
 
   @teams[team].in_view
+}
+
+// Returns the enemies that were on each hidden cell when the team last saw it. A unit that has been
+// seen in several places may be listed at each, whether or not it's in view now.
+pub fn Fog.remembered_enemies(self, team: Int) -> List<Sighting> {
+  require 0 <= team < @team_count()
+
+  @teams[team].memory.all_enemies()
 }

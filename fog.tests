@@ -122,6 +122,7 @@ test "a change that's refused has no effect" {
   expect fog.unit(gone) is none and fog.unit(heir) == unit
   expect fog.row_of_watchers(1) == [1, 0, 0]
   expect not fog.is_visible(1, outside) and not fog.is_explored(1, outside)
+  expect fog.appearance(1, outside) == :unexplored
   expect fog.watchers(1, outside) == 0 and fog.tile(outside) is none
 }
 
@@ -159,4 +160,66 @@ test "an enemy that takes another's slot and cell is a new enemy" {
   fog.tick()
   expect fog.report(0).lost.map(unit => unit.id) == [first]
   expect fog.report(0).spotted.map(unit => unit.id) == [second]
+}
+
+const farm = Tile { content: 1 }
+const ruin = Tile { content: 2 }
+const fort = Tile { wall: 3, content: 3 }
+
+test "a hidden cell shows what each team last saw there, until it looks again" {
+  var fog = Fog.new(9, 1, 3)
+  fog.set_tile(at(0), farm)
+  early = fog.add_unit(Unit { team: 0, cell: at(1), range: 1 })
+  late = fog.add_unit(Unit { team: 1, cell: at(1), range: 1 })
+  fog.tick()
+
+  // The farm burns in the very tick in which the first team leaves.
+  fog.set_tile(at(0), ruin)
+  fog.move_unit(early, at(8))
+  expect fog.appearance(0, at(0)) == :visible(farm)
+  fog.tick()
+  expect fog.appearance(1, at(0)) == :visible(ruin)
+  fog.move_unit(late, at(5))
+  fog.tick()
+  fog.set_tile(at(0), fort)
+  fog.tick()
+  expect fog.appearance(0, at(0)) == :remembered(farm)
+  expect fog.appearance(1, at(0)) == :remembered(ruin)
+  expect fog.appearance(2, at(0)) == :unexplored
+
+  fog.move_unit(early, at(1))
+  fog.tick()
+  expect fog.appearance(0, at(0)) == :visible(fort)
+  expect fog.appearance(1, at(0)) == :remembered(ruin)
+}
+
+test "an enemy is remembered where it stood, until that cell is seen again" {
+  var fog = Fog.new(9, 1, 2)
+  scout = fog.add_unit(Unit { team: 0, cell: at(1), range: 1 })
+  id = fog.add_unit(Unit { team: 1, cell: at(0), range: 0, tag: 7 })
+  fog.tick()
+  fog.move_unit(scout, at(8))
+  fog.tick()
+  fog.remove_unit(id)
+  fog.tick()
+  expect fog.remembered_enemies(0) == [Sighting { id, team: 1, cell: at(0), tag: 7 }]
+  fog.move_unit(scout, at(1))
+  fog.tick()
+  expect fog.remembered_enemies(0).is_empty()
+}
+
+test "an enemy that's seen to walk away isn't remembered" {
+  var fog = Fog.new(9, 1, 2)
+  _ = fog.add_unit(Unit { team: 0, cell: at(0), range: 1 })
+  id = fog.add_unit(Unit { team: 1, cell: at(1), range: 0 })
+  fog.tick()
+  fog.move_unit(id, at(2))
+  fog.tick()
+  expect fog.remembered_enemies(0).is_empty()
+}
+
+test "a refusal says what was wrong" {
+  expect "{Problem.off_map(at(-1))}" == "the cell (-1, 0) is off the map"
+  expect "{Problem.no_such_team(2)}" == "there's no team 2"
+  expect "{Problem.no_such_unit}" == "the unit has been removed"
 }

@@ -47,6 +47,11 @@ pub inline fn bits_between(first: Int, last: Int) -> u64 {
   (u64.max_value() <<% max(first, 0)) & (u64.max_value() >> (63 - min(last, 63)))
 }
 
+// Returns the top left corner of the block that a cell of the map is in.
+pub fn corner_of(cell: Cell) -> Cell {
+  Cell { x: cell.x.round_down(block_width), y: cell.y.round_down(block_height) }
+}
+
 // Some of the cells of one block, with the place of that block's top left corner.
 pub data Patch { corner: Cell, bits: Block }
 

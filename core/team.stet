@@ -1,7 +1,9 @@
-// What one team sees and has explored.
+// What one team sees, has explored and remembers.
 
-import ./cells { Block, Cell, CellSet, Grid, Patch, Plane, empty_block, union, without }
+import ./cells { Block, Cell, CellSet, Grid, Patch, Plane, corner_of, empty_block, union, without }
 import ./counts { Counts }
+import ./memory { Memory }
+import ./terrain { Terrain, Tile }
 import ./units { Sighting, Units }
 
 // What changed for a team between the last two ticks.
@@ -17,11 +19,15 @@ pub data Report {
   lost: List<Sighting> = [],
 }
 
+// What a cell shows to a team.
+pub type Appearance = unexplored | remembered(Tile) | visible(Tile)
+
 pub type Team {
   grid: Grid,
   counts: Counts,
   visible: Plane,
   explored: Plane,
+  pub readonly memory: Memory,
   pub readonly report: Report = Report {},
 
   // The enemies on visible cells, at the last tick and the one before, in the order of their slots.
@@ -40,6 +46,7 @@ pub fn Team.new(grid: Grid) -> Team {
     counts: Counts.new(grid),
     visible: Plane.new(grid),
     explored: Plane.new(grid),
+    memory: Memory.new(grid),
     is_touched: List.filled(grid.block_count(), false),
   }
 }
@@ -52,6 +59,20 @@ pub fn Team.sees(self, cell: Cell) -> Bool { @grid.has(cell) and @visible.has(@g
 
 pub fn Team.has_explored(self, cell: Cell) -> Bool {
   @grid.has(cell) and @explored.has(@grid.spot(cell))
+}
+
+pub fn Team.appearance(self, cell: Cell, terrain: Terrain) -> Appearance {
+  if not @has_explored(cell) { return :unexplored }
+  tile = @memory.tile(cell) else terrain.tile(cell)
+  if @sees(cell) { :visible(tile) } else { :remembered(tile) }
+}
+
+// Keeps a tile that's about to be overwritten. That goes for a visible one too, since the next tick
+// may hide it. If it doesn't, `settle` forgets the tile again.
+pub fn Team.keep_tile(edit self, cell: Cell, tile: Tile) {
+  if not @has_explored(cell) { return }
+  @memory.keep_tile(cell, tile)
+  if @sees(cell) { @touch(@grid.spot(cell).block, corner_of(cell)) }
 }
 
 // Takes one view out of the counts, and puts another in. Both have their patches in the order of
@@ -81,6 +102,10 @@ inline fn is_before(a: Cell, b: Cell) -> Bool { (a.x, a.y) < (b.x, b.y) }
 inline fn Team.recount(edit self, corner: Cell, before: Block, after: Block) {
   block = @grid.spot(corner).block
   @counts.replace(block, before, after)
+  @touch(block, corner)
+}
+
+inline fn Team.touch(edit self, block: Int, corner: Cell) {
   if not replace(edit @is_touched[block], true) { @touched.push(corner) }
 }
 
@@ -95,6 +120,7 @@ pub simd fn Team.settle(edit self) {
     now = @counts.watched(block)
     before = replace(edit @visible.blocks[block], now)
     @explored.blocks[block] = union(@explored.blocks[block], now)
+    @memory.forget(block, corner, now)
     @report.newly_seen.add(Patch { corner, bits: without(now, before) })
     @report.newly_hidden.add(Patch { corner, bits: without(before, now) })
   }
@@ -117,6 +143,11 @@ pub fn spot_enemies(edit teams: [Team], units: Units, grid: Grid) {
   for edit team in teams {
     list_missing(team.in_view, team.was_in_view, edit team.report.spotted)
     list_missing(team.was_in_view, team.in_view, edit team.report.lost)
+
+    // An enemy is remembered if its cell was hidden, and not if the team saw the cell empty.
+    for enemy in team.was_in_view {
+      if not team.sees(enemy.cell) { team.memory.keep_enemy(enemy) }
+    }
   }
 }
 

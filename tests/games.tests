@@ -1,17 +1,31 @@
 // Plays random games on a Fog and on a plain model, which works everything out afresh at each tick
 // from the words of SPEC.md. It only uses what the package's users can.
 
-import fog { Cell, CellSet, Fog, Height, Range, Sighting, Tile, Unit, UnitId }
+import fog { Appearance, Cell, CellSet, Fog, Height, Range, Sighting, Tile, Unit, UnitId }
 import random
 import ./plain_sight
 
 const team_count = 3
 
+// The model takes one of these of every visible cell at every tick.
+data Snapshot { tile: Tile, enemies: List<Sighting> }
+
 // What the model knows of one team, as of the last tick.
 data Knowledge {
   watchers: Map<Cell, Int> = Map(),
-  explored: Set<Cell> = Set(),
+  last_seen: Map<Cell, Snapshot> = Map(),
   in_view: List<Sighting> = [],
+}
+
+fn Knowledge.appearance(self, cell: Cell) -> Appearance {
+  snapshot = @last_seen.get(cell) else return :unexplored
+  if @watchers.has(cell) { :visible(snapshot.tile) } else { :remembered(snapshot.tile) }
+}
+
+fn Knowledge.enemies_on_hidden_cells(self) -> List<Sighting> {
+  @last_seen.keys()
+    .filter(cell => not @watchers.has(cell))
+    .flat_map(cell => @last_seen[cell].enemies)
 }
 
 type Game {
@@ -165,21 +179,30 @@ fn Game.tick(edit self) {
     expect_difference(report.newly_hidden, known.watchers, watchers)
     expect_same_units(report.spotted, not_among(in_view, known.in_view))
     expect_same_units(report.lost, not_among(known.in_view, in_view))
+    for cell, _ in watchers {
+      enemies = in_view.filter(enemy => enemy.cell == cell)
+      known.last_seen[cell] = Snapshot { tile: @tiles[cell], enemies }
+    }
+
     known.in_view = in_view
-    known.explored.extend(watchers.keys())
     known.watchers = watchers
   }
 }
 
 fn Game.expect_same_answers(self) {
   for id, unit in @units { expect @fog.unit(id) == unit }
-  for team, known in @teams { expect_same_units(@fog.enemies_in_view(team), known.in_view) }
+  for team, known in @teams {
+    expect_same_units(@fog.enemies_in_view(team), known.in_view)
+    expect_same_units(@fog.remembered_enemies(team), known.enemies_on_hidden_cells())
+  }
+
   for cell, tile in @tiles {
     expect @fog.tile(cell) == tile
     for team, known in @teams {
       expect @fog.watchers(team, cell) == (known.watchers.get(cell) else 0)
       expect @fog.is_visible(team, cell) == known.watchers.has(cell)
-      expect @fog.is_explored(team, cell) == known.explored.has(cell)
+      expect @fog.is_explored(team, cell) == known.last_seen.has(cell)
+      expect @fog.appearance(team, cell) == known.appearance(cell)
     }
   }
 }
