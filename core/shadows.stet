@@ -51,10 +51,9 @@ pub fn Shadows.new(range: Range) -> Shadows {
   shadows
 }
 
-// Returns the shadow of a blocker that's `dy` rows from the unit, in this column of the window.
-pub inline fn Shadows.cast_by(self, column: Int, dy: Int) -> [Piece] {
-  blocker = dy * 64 * @strips + column
-  @pieces[@starts[blocker]..@starts[blocker + 1]]
+// Returns a blocker's shadow. Blockers are numbered along each row of the half window in turn.
+pub inline fn Shadows.cast_by(self, blocker: u32) -> [Piece] {
+  @pieces[@starts[blocker]..@starts[Int(blocker) + 1]]
 }
 
 pub inline fn Shadows.disc(self, range: Range) -> [u64] {

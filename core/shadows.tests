@@ -1,7 +1,7 @@
 // Returns the half window that a blocker's pieces add up to.
 fn Shadows.shade(self, dx: Int, dy: Int) -> List<u64> {
   var words = List.filled(@strips * @rows, u64(0))
-  for piece in @cast_by(dx + 32 * @strips, dy) {
+  for piece in @cast_by(u32(64 * @strips * dy + 32 * @strips + dx)) {
     for k, word in piece.words { words[piece.at + k] |= word }
   }
 

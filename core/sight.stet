@@ -55,8 +55,12 @@ simd fn look_in_window<strips, rows>(
   window.copy_to(edit view, terrain.grid, viewpoint)
 }
 
-// Fills in the half above the unit or the half below it, from the unit's row outward. A shadow only
-// falls on its blocker's row and those beyond, so each row is finished as it's passed.
+// A bit for each cell of a half window, as words[strip][dy + 1]. The word before each strip lets
+// every row look at the one that's nearer the unit.
+type Half<strips, rows> { words: [[u64; rows + 1]; strips] = [[0; rows + 1]; strips] }
+
+// Fills in the half above the unit or the half below it. It makes several simple passes, most of
+// them on vectors, since one pass that did it all would mispredict a branch in every row.
 inline fn Window.sweep<strips, rows>(
   edit self,
   terrain: Terrain,
@@ -65,62 +69,122 @@ inline fn Window.sweep<strips, rows>(
   direction: Int,
 ) {
   Viewpoint { cell, eye, range } = viewpoint
-  left = cell.x - 32 * strips
   rows_to_edge = if direction < 0 { cell.y } else { terrain.grid.height - 1 - cell.y }
-  disc = shadows.disc(range)
-  var shade = [u64(0); strips * rows], nearer_open = [u64(0); strips]
-  for dy in 0..=min(range, rows_to_edge) {
-    var in_range = [u64(0); strips], blockers = [u64(0); strips]
-    for strip in 0..strips {
-      x = left + 64 * strip
-      in_range[strip] = disc[strip * rows + dy] & bits_between(-x, terrain.grid.width - 1 - x)
-      blockers[strip] = terrain.blockers(x, cell.y + direction * dy, eye) & in_range[strip]
-      if dy == 0 { blockers[strip] &= ~own_column<strips>(strip) }
+  depth = min(range, rows_to_edge) + 1
+  disc = shadows.disc(range)[..strips * rows]
+
+  var in_range = Half<strips, rows> {}, blockers = Half<strips, rows> {}
+  for strip in 0..strips {
+    left = cell.x + 64 * strip - 32 * strips
+    on_map = bits_between(-left, terrain.grid.width - 1 - left)
+    for dy in 0..depth {
+      wanted = disc[strip * rows + dy] & on_map
+      in_range.words[strip][dy + 1] = wanted
+      blockers.words[strip][dy + 1] = wanted & terrain.blockers(left, cell.y + direction * dy, eye)
     }
 
-    for strip in 0..strips {
-      var casters = blockers[strip]
-      while casters != 0 {
-        decreases casters
+    blockers.words[strip][1] &= ~own_column<strips>(strip)
+  }
 
-        for piece in shadows.cast_by(64 * strip + masks.first_set_bit(casters), dy) {
-          edit words = shade[piece.at..piece.at + piece_height]
-          for k in 0..piece_height { words[k] |= piece.words[k] }
-        }
+  shade = blockers.shade(shadows, depth)
+  var open = Half<strips, rows> {}
+  for strip in 0..strips {
+    for dy in 0..rows {
+      covered = shade[strip * rows + dy] | blockers.row(strip, dy)
+      open.words[strip][dy + 1] = in_range.row(strip, dy) & ~covered
+    }
+  }
 
-        casters = masks.clear_first_set_bit(casters)
-      }
+  for strip in 0..strips {
+    var seen = [u64(0); rows]
+    for dy in 0..rows {
+      // Each cell of a long wall shades the middle of the next. So a blocker is also seen by a face
+      // that's toward the unit, if the cell in front of that is lit and open.
+      faces = blockers.row(strip, dy) & (open.inner_column(strip, dy) | open.inner_row(strip, dy))
+      seen[dy] = (in_range.row(strip, dy) & ~shade[strip * rows + dy]) | faces
     }
 
-    var lit = [u64(0); strips], open = [u64(0); strips]
-    for strip in 0..strips {
-      lit[strip] = in_range[strip] & ~shade[strip * rows + dy]
-      open[strip] = lit[strip] & ~blockers[strip]
+    if direction < 0 {
+      for k in 0..rows { @seen[strip][block_height + 1 + k] = seen[rows - 1 - k] }
+    } else {
+      for dy in 0..rows { @seen[strip][rows + block_height + dy] = seen[dy] }
     }
-
-    // Each cell of a long wall shades the middle of the next, so a blocker is also seen by its
-    // face, if that looks toward the unit across a lit, open cell.
-    for strip in 0..strips {
-      faces = blockers[strip] & (outward(open, strip) | nearer_open[strip])
-      @seen[strip][rows + block_height + direction * dy] = lit[strip] | faces
-    }
-
-    nearer_open = open
   }
 }
 
-// Returns one strip of a row, after each of the row's cells has moved a column away from the unit.
-// A cell in the unit's column moves both ways.
-inline fn outward<strips>(row: [u64; strips], strip: Int) -> u64 {
+inline fn Half.row<strips, rows>(self, strip: Int, dy: Int) -> u64 { @words[strip][dy + 1] }
+
+// Gives each cell the bit of its neighbor that's a row nearer the unit, if it has one.
+inline fn Half.inner_row<strips, rows>(self, strip: Int, dy: Int) -> u64 { @words[strip][dy] }
+
+// Gives each cell the bit of its neighbor that's a column nearer the unit, if it has one.
+inline fn Half.inner_column<strips, rows>(self, strip: Int, dy: Int) -> u64 {
   middle = 32 * strips - 64 * strip
-  from_left = (row[strip] <<% 1) | (if strip > 0 { row[strip - 1] >> 63 } else { 0 })
-  from_right = (row[strip] >> 1) | (if strip + 1 < strips { row[strip + 1] <<% 63 } else { 0 })
+  var from_left = @row(strip, dy) <<% 1, from_right = @row(strip, dy) >> 1
+  if strip > 0 { from_left |= @row(strip - 1, dy) >> 63 }
+  if strip + 1 < strips { from_right |= @row(strip + 1, dy) <<% 63 }
   (from_left & bits_between(middle + 1, 63)) | (from_right & bits_between(0, middle - 1))
 }
 
 // Returns the bit for the unit's column, if it's in this strip.
 inline fn own_column<strips>(strip: Int) -> u64 {
   bits_between(32 * strips - 64 * strip, 32 * strips - 64 * strip)
+}
+
+// Returns the union of the shadows of these blockers, which are all in the first `depth` rows.
+inline fn Half.shade<strips, rows>(self, shadows: Shadows, depth: Int) -> [u64; strips * rows] {
+  var shade = [u64(0); strips * rows], casters = Casters {}
+  for strip in 0..strips {
+    // A line that touches a blocker has first touched one of its inner neighbors. If those are all
+    // blockers, it hides nothing more, so a solid mass only costs as much as its near edges.
+    var exposed = [u64(0); rows]
+    for dy in 0..rows {
+      buried = (@inner_column(strip, dy) | own_column<strips>(strip)) & @inner_row(strip, dy)
+      exposed[dy] = @row(strip, dy) & ~buried
+    }
+
+    for dy in 0..depth {
+      casters.add(u32(64 * (dy * strips + strip)), exposed[dy])
+      if casters.count >= 64 { casters.cast(shadows, edit shade) }
+    }
+  }
+
+  casters.cast(shadows, edit shade)
+  shade
+}
+
+// A batch of blockers, by their numbers in the Shadows. It's cast once it has 64, so it needs room
+// for 63 and one more word's.
+type Casters { numbers: [u32; 128] = [0; 128], count: Size = 0 }
+
+// Adds a blocker for each bit of a word, whose bit 0 has the number `first`. It writes four at a
+// time, and doesn't count those that weren't there, so that most words take no branch.
+inline fn Casters.add(edit self, first: u32, word: u64) {
+  var rest = word
+  for at in @count..@count + 64 by 4 {
+    edit four = @numbers[at..at + 4]
+    for k in 0..4 {
+      four[k] = first + u32(masks.first_set_bit(rest))
+      rest = masks.clear_first_set_bit(rest)
+    }
+
+    if rest == 0 { break }
+  }
+
+  @count += word.count_ones()
+}
+
+// Adds the batch's shadows to `shade`, and empties it.
+inline fn Casters.cast<size>(edit self, shadows: Shadows, edit shade: [u64; size]) {
+  for blocker in @numbers[..@count] {
+    for piece in shadows.cast_by(blocker) {
+      // The smallest window is a single piece, and a constant position keeps it in registers.
+      at = if size == piece_height { 0 } else { piece.at }
+      for k in 0..piece_height { shade[at + k] |= piece.words[k] }
+    }
+  }
+
+  @count = 0
 }
 
 // Shifts the window's strips into line with the map's, and cuts them into patches.

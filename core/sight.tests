@@ -124,29 +124,32 @@ fn random_terrain(edit rng: random.Rng, grid: Grid) -> Terrain {
   terrain
 }
 
-fn expect_plain_views(seed: u32, grid: Grid, ranges: [Range]) {
-  var rng = random.new(seed), sight = Sight {}, view = CellSet {}
-  terrain = random_terrain(edit rng, grid)
-  tops = List.filled_by(grid.height, y => {
-    List.filled_by(grid.width, x => Int(terrain.tile(Cell { x, y }).top()))
-  })
-
-  for range in ranges {
-    cell = Cell { x: rng.below(grid.width), y: rng.below(grid.height) }
-    eye = terrain.tile(cell).ground + u8(rng.below(2))
-    sight.prepare(range)
-    sight.look(terrain, Viewpoint { cell, eye, range }, edit view)
-    var expected = Set<Cell>()
-    for y in 0..grid.height {
-      for x in 0..grid.width {
-        if plain_sight.can_see(tops, cell, eye, range, Cell { x, y }) {
-          expected.add(Cell { x, y })
-        }
+fn expect_plain_view(sight: Sight, terrain: Terrain, viewpoint: Viewpoint) {
+  Grid { width, height } = terrain.grid
+  tops =
+    List.filled_by(height, y => List.filled_by(width, x => Int(terrain.tile(Cell { x, y }).top())))
+  var expected = Set<Cell>(), view = CellSet {}
+  for y in 0..height {
+    for x in 0..width {
+      if plain_sight.can_see(tops, viewpoint.cell, viewpoint.eye, viewpoint.range, Cell { x, y }) {
+        expected.add(Cell { x, y })
       }
     }
+  }
 
-    expect view.count() == expected.size and Set.of(view.list()) == expected
-    expect view.patches.is_sorted_by(patch => (patch.corner.x, patch.corner.y))
+  sight.look(terrain, viewpoint, edit view)
+  expect view.count() == expected.size and Set.of(view.list()) == expected
+  expect view.patches.is_sorted_by(patch => (patch.corner.x, patch.corner.y))
+}
+
+fn expect_plain_views(seed: u32, grid: Grid, ranges: [Range]) {
+  var rng = random.new(seed), sight = Sight {}
+  terrain = random_terrain(edit rng, grid)
+  for range in ranges {
+    cell = Cell { x: rng.below(grid.width), y: rng.below(grid.height) }
+    eye = terrain.ground(cell) + u8(rng.below(2))
+    sight.prepare(range)
+    expect_plain_view(sight, terrain, Viewpoint { cell, eye, range })
   }
 }
 
@@ -172,4 +175,17 @@ test "so is a view that's several words wide" {
   )
 
   expect_plain_views(each(u32(1), 2, 3), grid, ranges)
+}
+
+test "the fullest batch of blockers is cast whole" {
+  // The 64 columns to the unit's left have 63 blockers in one row, and then 64 in another. There's
+  // open ground in front of each row, so none of them is buried.
+  var terrain = Terrain.new(Grid { width: 130, height: 12 }), sight = Sight {}
+  for x in 0..130 {
+    if x != 63 { terrain.set(Cell { x, y: 4 }, Tile { wall: 1 }) }
+    terrain.set(Cell { x, y: 6 }, Tile { wall: 1 })
+  }
+
+  sight.prepare(100)
+  expect_plain_view(sight, terrain, Viewpoint { cell: Cell { x: 64, y: 0 }, eye: 0, range: 100 })
 }

@@ -19,10 +19,12 @@ const margin = max_range + 1
 
 pub type Terrain {
   pub readonly grid: Grid,
-  tiles: List<Tile>,
 
-  // Each tile's top again, packed closely, between two margins.
+  // The tiles, in rows, with a list for each part so that sight only brings what it needs into the
+  // cache. `tops` has a margin at each end.
+  grounds: List<Height>,
   tops: List<u8>,
+  contents: List<u32>,
 
   // The cells whose heights have changed since `settle`, and the blocks that have any of them.
   reshaped: Plane,
@@ -33,18 +35,25 @@ pub fn Terrain.new(grid: Grid) -> Terrain {
   size = grid.width * grid.height
   Terrain {
     grid,
-    tiles: List.filled(size, Tile {}),
+    grounds: List.filled(size, Height(0)),
     tops: List.filled(size + 2 * margin, u8(0)),
+    contents: List.filled(size, u32(0)),
     reshaped: Plane.new(grid),
   }
 }
 
-pub fn Terrain.tile(self, cell: Cell) -> Tile { @tiles[@position(cell)] }
+pub fn Terrain.ground(self, cell: Cell) -> Height { @grounds[@position(cell)] }
+
+pub fn Terrain.tile(self, cell: Cell) -> Tile {
+  at = @position(cell)
+  Tile { ground: @grounds[at], wall: @tops[margin + at] - @grounds[at], content: @contents[at] }
+}
 
 pub fn Terrain.set(edit self, cell: Cell, tile: Tile) {
   at = @position(cell)
-  before = replace(edit @tiles[at], tile)
-  if (before.ground, before.wall) == (tile.ground, tile.wall) { return }
+  @contents[at] = tile.content
+  if @grounds[at] == tile.ground and @tops[margin + at] == tile.top() { return }
+  @grounds[at] = tile.ground
   @tops[margin + at] = tile.top()
   spot = @grid.spot(cell)
   if is_clear(@reshaped.blocks[spot.block]) { @reshaped_blocks.push(spot.block) }

@@ -20,7 +20,7 @@ pub fn Views.prepare(edit self, range: Range) { @sight.prepare(range) }
 // Gives a slot the view of the unit that's now in it, or an empty one, and updates the counts.
 pub fn Views.rebuild(edit self, slot: Int, occupant: Unit?, terrain: Terrain, edit teams: [Team]) {
   if occupant is some(unit) {
-    eye = terrain.tile(unit.cell).ground + unit.eye_height
+    eye = terrain.ground(unit.cell) + unit.eye_height
     @sight.look(terrain, Viewpoint { cell: unit.cell, eye, range: unit.range }, edit @spare.cells)
     @spare.team = unit.team
   } else {
