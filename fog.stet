@@ -108,9 +108,7 @@ pub fn Fog.tick(edit self) {
     @terrain.settle()
   }
 
-  while @units.pop_stale() is some((slot, unit)) {
-    @views.rebuild(slot, unit, @terrain, edit @teams)
-  }
+  @units.refresh((slot, unit) => @views.rebuild(slot, unit, @terrain, edit @teams))
 
   for edit team in @teams { team.settle() }
   teams.spot_enemies(edit @teams, @units, @terrain.grid)

@@ -70,9 +70,12 @@ fn Units.mark_stale(edit self, slot: Int) {
   if not replace(edit @slots[slot].is_stale, true) { @stale.push(slot) }
 }
 
-// Returns a slot whose view is out of date, with the unit that's in it now, if there's one.
-pub fn Units.pop_stale(edit self) -> (Int, Unit?)? {
-  slot = try @stale.pop()
-  @slots[slot].is_stale = false
-  (slot, @slots[slot].unit)
+// Visits each slot whose view is out of date, with the unit that's in it now, if there's one.
+pub fn Units.refresh(edit self, rebuild: fn(Int, Unit?)) {
+  for slot in @stale {
+    @slots[slot].is_stale = false
+    rebuild(slot, @slots[slot].unit)
+  }
+
+  @stale.clear()
 }
