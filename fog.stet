@@ -61,6 +61,9 @@ pub fn Fog.tile(self, cell: Cell) -> Tile? {
 }
 
 pub fn Fog.set_tile(edit self, cell: Cell, tile: Tile) fails Problem {
+  claim succeeds == (old self).has_cell(cell)
+  claim if fails { identical(self, old self) }
+
   before = @tile(cell) else fail :off_map(cell)
   if tile == before { return }
   for edit team in @teams { team.keep_tile(cell, before) }
@@ -69,6 +72,9 @@ pub fn Fog.set_tile(edit self, cell: Cell, tile: Tile) fails Problem {
 
 // The first unit with a range up to 15, 31, 63, 127 or 255 computes the masks for all such ranges.
 pub fn Fog.add_unit(edit self, unit: Unit) -> UnitId fails Problem {
+  claim succeeds == (old self).has_place_for(unit.team, unit.cell)
+  claim if fails { identical(self, old self) }
+
   @admit(unit)
   @units.add(unit)
 }
@@ -77,20 +83,39 @@ pub fn Fog.add_unit(edit self, unit: Unit) -> UnitId fails Problem {
 pub fn Fog.unit(self, id: UnitId) -> Unit? { @units.get(id) }
 
 pub fn Fog.move_unit(edit self, id: UnitId, cell: Cell) fails Problem {
+  claim succeeds
+    == ((old self).unit(id) is some(unit) and (old self).has_place_for(unit.team, cell))
+  claim if fails { identical(self, old self) }
+
   unit = @units.get(id) else fail :no_such_unit
   @update_unit(id, Unit { ..unit, cell })
 }
 
 // Changes anything about a unit, such as its range or its team.
 pub fn Fog.update_unit(edit self, id: UnitId, unit: Unit) fails Problem {
+  claim succeeds
+    == ((old self).unit(id) is not none and (old self).has_place_for(unit.team, unit.cell))
+  claim if fails { identical(self, old self) }
+
   if @units.get(id) is none { fail :no_such_unit }
   @admit(unit)
   @units.set(id, unit)
 }
 
 pub fn Fog.remove_unit(edit self, id: UnitId) fails Problem {
+  claim succeeds == ((old self).unit(id) is not none)
+  claim if fails { identical(self, old self) }
+
   if @units.get(id) is none { fail :no_such_unit }
   @units.remove(id)
+}
+
+spec fn Fog.has_cell(self, cell: Cell) -> Bool {
+  0 <= cell.x < @width() and 0 <= cell.y < @height()
+}
+
+spec fn Fog.has_place_for(self, team: Int, cell: Cell) -> Bool {
+  0 <= team < @team_count() and @has_cell(cell)
 }
 
 // Checks a unit, and makes sure that there are masks for its range.

@@ -43,6 +43,8 @@ pub inline fn intersection(a: Block, b: Block) -> Block {
 
 // Returns a word in which bit k is set if first <= k <= last.
 pub inline fn bits_between(first: Int, last: Int) -> u64 {
+  claim every k in 0..64 { has_bit(result, k) == (first <= k <= last) }
+
   if first > 63 or last < 0 { return 0 }
   (u64.max_value() <<% max(first, 0)) & (u64.max_value() >> (63 - min(last, 63)))
 }

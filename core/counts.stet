@@ -46,7 +46,17 @@ pub inline fn Counts.replace(edit self, block: Int, before: Block, after: Block)
 // Adds each carry to its digit, or subtracts it where `is_falling` has a bit. Returns the new
 // digits, and the carries for the next plane.
 inline fn add_digits(digits: u64, carries: u64, is_falling: u64) -> (u64, u64) {
+  claim every k in 0..64 {
+    sign = if digit(is_falling, k) == 1 { -1 } else { 1 }
+    digit(result.0, k) + 2 * sign * digit(result.1, k)
+      == digit(digits, k) + sign * digit(carries, k)
+  }
+
   (digits ^ carries, carries & (digits ^ is_falling))
+}
+
+spec fn digit(word: u64, k: Int) -> Int {
+  if has_bit(word, k) { 1 } else { 0 }
 }
 
 fn Counts.add_plane(edit self, block: Int, carries: Block, is_falling: Block) {
