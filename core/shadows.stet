@@ -7,7 +7,7 @@
 
 import ./cells { bits_between }
 
-// The masks' memory grows with the cube of the range, and is about 100 MB at this one.
+// The masks' memory grows with the cube of the range, and is about 70 MB at this one.
 pub const max_range = 255
 
 pub type Range = Int where 0 <= it <= max_range
