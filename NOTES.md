@@ -14,3 +14,17 @@
 4. Adding a unit and then removing it restores every watcher count.
 5. Each tick tells me exactly which cells were newly seen and hidden, and which enemies came into view.
 6. What I've explored stays explored.
+
+## Other rules
+- An enemy is remembered on a cell until the team sees that cell again, even if it has been removed or
+  seen elsewhere since. One that the team saw walk away isn't remembered.
+- A team doesn't remember its own units.
+- Every other team is an enemy. Allies who share their sight should be one team.
+- A unit always sees its own cell, even inside a wall, and a wall under it doesn't raise its eye.
+- Units don't block sight, and any number can share a cell. One on a visible blocker is seen.
+- A unit that moves several times between ticks only looks from where it ends up.
+- `lost` doesn't say whether an enemy was hidden, was removed or joined the team. An enemy that changes
+  to another enemy team while in view isn't spotted again.
+- A cell off the map is never visible or explored, and has no watchers.
+- A unit's id is never reused, and only means something to the Fog that gave it, or a copy of that Fog.
+- The cells and enemies in a report are in no promised order, but it's the same on every run.
