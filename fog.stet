@@ -61,8 +61,8 @@ pub fn Fog.tile(self, cell: Cell) -> Tile? {
 }
 
 pub fn Fog.set_tile(edit self, cell: Cell, tile: Tile) fails Problem {
-  claim succeeds == (old self).has_cell(cell)
-  claim if fails { identical(self, old self) }
+  tested claim succeeds == (old self).has_cell(cell)
+  tested claim if fails { identical(self, old self) }
 
   before = @tile(cell) else fail :off_map(cell)
   if tile == before { return }
@@ -70,10 +70,10 @@ pub fn Fog.set_tile(edit self, cell: Cell, tile: Tile) fails Problem {
   @terrain.set(cell, tile)
 }
 
-// The first unit with a range up to 15, 31, 63, 127 or 255 computes the masks for all such ranges.
+// The first unit with a range up to 31, 63, 127 or 255 computes the masks for all such ranges.
 pub fn Fog.add_unit(edit self, unit: Unit) -> UnitId fails Problem {
-  claim succeeds == (old self).has_place_for(unit.team, unit.cell)
-  claim if fails { identical(self, old self) }
+  tested claim succeeds == (old self).has_place_for(unit.team, unit.cell)
+  tested claim if fails { identical(self, old self) }
 
   @admit(unit)
   @units.add(unit)
@@ -83,9 +83,9 @@ pub fn Fog.add_unit(edit self, unit: Unit) -> UnitId fails Problem {
 pub fn Fog.unit(self, id: UnitId) -> Unit? { @units.get(id) }
 
 pub fn Fog.move_unit(edit self, id: UnitId, cell: Cell) fails Problem {
-  claim succeeds
+  tested claim succeeds
     == ((old self).unit(id) is some(unit) and (old self).has_place_for(unit.team, cell))
-  claim if fails { identical(self, old self) }
+  tested claim if fails { identical(self, old self) }
 
   unit = @units.get(id) else fail :no_such_unit
   @update_unit(id, Unit { ..unit, cell })
@@ -93,9 +93,9 @@ pub fn Fog.move_unit(edit self, id: UnitId, cell: Cell) fails Problem {
 
 // Changes anything about a unit, such as its range or its team.
 pub fn Fog.update_unit(edit self, id: UnitId, unit: Unit) fails Problem {
-  claim succeeds
+  tested claim succeeds
     == ((old self).unit(id) is not none and (old self).has_place_for(unit.team, unit.cell))
-  claim if fails { identical(self, old self) }
+  tested claim if fails { identical(self, old self) }
 
   if @units.get(id) is none { fail :no_such_unit }
   @admit(unit)
@@ -103,8 +103,8 @@ pub fn Fog.update_unit(edit self, id: UnitId, unit: Unit) fails Problem {
 }
 
 pub fn Fog.remove_unit(edit self, id: UnitId) fails Problem {
-  claim succeeds == ((old self).unit(id) is not none)
-  claim if fails { identical(self, old self) }
+  tested claim succeeds == ((old self).unit(id) is not none)
+  tested claim if fails { identical(self, old self) }
 
   if @units.get(id) is none { fail :no_such_unit }
   @units.remove(id)

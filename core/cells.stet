@@ -1,57 +1,67 @@
 // Cells, and sets of them that are held as bits.
 //
-// The map is cut into blocks of 64 columns and 8 rows. A block has a word for each row, and fills
-// one cache line, so a few vector instructions handle all of its 512 cells.
+// The map is cut into strips of 32 columns, with a word for each row of a strip. Sixteen words make
+// a block, which fills one cache line, so a few vector instructions handle all of its 512 cells.
 
 import masks
 
-pub const block_width = 64
-pub const block_height = 8
+pub const strip_width = 32
+pub const block_height = 16
 
 // x counts columns from the left of the map, and y counts rows from its top. Both start at 0.
 pub data Cell { x: Int, y: Int }
 
 // Bit x of word y stands for the cell that's x columns and y rows from the block's top left corner.
-pub type Block = [u64; block_height]
+pub type Block = [u32; block_height]
 
 pub const empty_block: Block = [0; block_height]
 
-pub inline fn is_clear(block: Block) -> Bool {
-  var any_bits: u64 = 0
-  for row in 0..block_height { any_bits |= block[row] }
+// A square of cells is laid out like a block, but its corner may be anywhere.
+pub type Square = [u32; square_side]
+
+pub const square_side = 32
+pub const empty_square: Square = [0; square_side]
+
+pub inline fn is_clear<n>(rows: [u32; n]) -> Bool {
+  var any_bits: u32 = 0
+  for row in 0..n { any_bits |= rows[row] }
   any_bits == 0
 }
 
-// Returns the cells of `block` that aren't in `other`.
-pub inline fn without(block: Block, other: Block) -> Block {
-  var rest = empty_block
-  for row in 0..block_height { rest[row] = block[row] & ~other[row] }
-  rest
+// Returns the rows that a function gives, which it does for all of them at once if it's simple.
+pub inline fn rows_of<n>(row_at: fn(Int) -> u32) -> [u32; n] {
+  var rows = [u32(0); n]
+  for row in 0..n { rows[row] = row_at(row) }
+  rows
 }
 
-pub inline fn union(a: Block, b: Block) -> Block {
-  var both = empty_block
-  for row in 0..block_height { both[row] = a[row] | b[row] }
-  both
+// Returns the cells of `rows` that aren't in `other`.
+pub inline fn without<n>(rows: [u32; n], other: [u32; n]) -> [u32; n] {
+  rows_of<n>(row => rows[row] & ~other[row])
 }
 
-pub inline fn intersection(a: Block, b: Block) -> Block {
-  var common = empty_block
-  for row in 0..block_height { common[row] = a[row] & b[row] }
-  common
+pub inline fn union<n>(a: [u32; n], b: [u32; n]) -> [u32; n] { rows_of<n>(row => a[row] | b[row]) }
+
+pub inline fn intersection<n>(a: [u32; n], b: [u32; n]) -> [u32; n] {
+  rows_of<n>(row => a[row] & b[row])
 }
 
 // Returns a word in which bit k is set if first <= k <= last.
-pub inline fn bits_between(first: Int, last: Int) -> u64 {
-  claim every k in 0..64 { has_bit(result, k) == (first <= k <= last) }
+pub inline fn bits_between(first: Int, last: Int) -> u32 {
+  tested claim every k in 0..32 { has_bit(result, k) == (first <= k <= last) }
 
-  if first > 63 or last < 0 { return 0 }
-  (u64.max_value() <<% max(first, 0)) & (u64.max_value() >> (63 - min(last, 63)))
+  if first > 31 or last < 0 { return 0 }
+  (u32.max_value() <<% max(first, 0)) & (u32.max_value() >> (31 - min(last, 31)))
 }
 
-// Returns the top left corner of the block that a cell of the map is in.
-pub fn corner_of(cell: Cell) -> Cell {
-  Cell { x: cell.x.round_down(block_width), y: cell.y.round_down(block_height) }
+// Rotates the rows of a square whose first column is `left`, so that each cell has the bit that it
+// has in its strip of the map.
+pub inline fn wrapped(square: Square, left: Int) -> Square {
+  rows_of<square_side>(row => square[row].rotate_left(left & 31))
+}
+
+pub inline fn unwrapped(square: Square, left: Int) -> Square {
+  rows_of<square_side>(row => square[row].rotate_right(left & 31))
 }
 
 // Some of the cells of one block, with the place of that block's top left corner.
@@ -59,7 +69,7 @@ pub data Patch { corner: Cell, bits: Block }
 
 pub fn Patch.each<E>(self, visit: fn(Cell) fails E) fails E {
   for row in 0..block_height {
-    var rest = @bits[row]
+    var rest = u64(@bits[row])
     while rest != 0 {
       decreases rest
 
@@ -94,42 +104,100 @@ internal inline fn CellSet.add(edit self, patch: Patch) {
   if not is_clear(patch.bits) { @patches.push(patch) }
 }
 
-pub type Side = Int where it >= 1
+// No list can be longer than a Size, so no map that fits in memory has a longer side.
+pub type Side = Size where it >= 1
 
-// The map's size. Blocks are numbered down each strip of 64 columns, and then across.
+// The map's size. Words are numbered down each strip, and then across. There's a margin before the
+// first and after the last, for the squares that hang over the map's edge.
 pub data Grid { width: Side, height: Side }
 
-pub fn Grid.has(self, cell: Cell) -> Bool { 0 <= cell.x < @width and 0 <= cell.y < @height }
+const margin = square_side
 
-pub fn Grid.block_count(self) -> Int { @width.ceil_div(block_width) * @blocks_per_strip() }
+pub inline fn Grid.has(self, cell: Cell) -> Bool { 0 <= cell.x < @width and 0 <= cell.y < @height }
 
-fn Grid.blocks_per_strip(self) -> Int { @height.ceil_div(block_height) }
+inline fn Grid.strip_size(self) -> Int { @height.round_up(block_height) }
 
-// Where a cell's bit is, in any list that has a Block for each block of the map.
-pub data Spot { block: Int, row: Row, column: Column }
+inline fn Grid.last_strip(self) -> Int { (@width - 1) / strip_width }
 
-pub type Row = Int where 0 <= it < block_height
-pub type Column = Int where 0 <= it < block_width
+pub fn Grid.block_count(self) -> Int {
+  ((@last_strip() + 1) * @strip_size() + 2 * margin) / block_height
+}
+
+// Returns the top left corner of a block that isn't in a margin.
+pub inline fn Grid.corner_of(self, block: Int) -> Cell {
+  word = block * block_height - margin
+  Cell { x: word / @strip_size() * strip_width, y: word % @strip_size() }
+}
+
+// Where a cell's bit is, in any Plane of the map.
+pub data Spot { word: Size, column: Column }
+
+pub type Column = Int where 0 <= it < strip_width
+
+pub inline fn Spot.block(self) -> Size { @word / block_height }
 
 pub inline fn Grid.spot(self, cell: Cell) -> Spot {
   require @has(cell)
 
   Spot {
-    block: cell.x / block_width * @blocks_per_strip() + cell.y / block_height,
-    row: cell.y % block_height,
-    column: cell.x % block_width,
+    word: margin + cell.x / strip_width * @strip_size() + cell.y,
+    column: cell.x % strip_width,
   }
 }
 
+// Where a square is, in any Plane of the map. It lies across two strips, and starts at the word
+// `left` in one and `right` in the other. `left_columns` has the bits that are in the first.
+pub data Frame { left: Size, right: Size, left_columns: u32 }
+
+// The square has to have a cell on the map. Its cells that are off the map are given the bits of
+// some others, so a reader has to mask those out, and a writer mustn't change them.
+pub inline fn Grid.frame(self, corner: Cell) -> Frame {
+  strip = corner.x >> 5
+  Frame {
+    left: margin + max(strip, 0) * @strip_size() + corner.y,
+    right: margin + min(strip + 1, @last_strip()) * @strip_size() + corner.y,
+    left_columns: u32.max_value() <<% (corner.x & 31),
+  }
+}
+
+// Returns the cells of a square that are on the map.
+pub inline fn Grid.clip(self, corner: Cell, square: Square) -> Square {
+  columns = bits_between(-corner.x, @width - 1 - corner.x)
+  rows = bits_between(-corner.y, @height - 1 - corner.y)
+  rows_of<square_side>(row => if (rows >> row) & 1 != 0 { square[row] & columns } else { 0 })
+}
+
 // One bit for each cell of the map.
-pub data Plane { blocks: List<Block> }
+pub data Plane { words: List<u32> }
 
 pub fn Plane.new(grid: Grid) -> Plane {
-  Plane { blocks: List.filled(grid.block_count(), empty_block) }
+  Plane { words: List.filled(grid.block_count() * block_height, u32(0)) }
 }
 
-pub inline fn Plane.has(self, spot: Spot) -> Bool {
-  (@blocks[spot.block][spot.row] >> spot.column) & 1 == 1
+pub inline fn Plane.has(self, spot: Spot) -> Bool { (@words[spot.word] >> spot.column) & 1 == 1 }
+
+pub inline fn Plane.add(edit self, spot: Spot) { @words[spot.word] |= u32(1) << spot.column }
+
+pub inline fn Plane.flip(edit self, spot: Spot) { @words[spot.word] ^= u32(1) << spot.column }
+
+pub inline fn Plane.rows<n>(self, first: Size) -> [u32; n] {
+  words = @words[first..first + n]
+  rows_of<n>(row => words[row])
 }
 
-pub fn Plane.add(edit self, spot: Spot) { @blocks[spot.block][spot.row] |= u64(1) << spot.column }
+pub inline fn Plane.set_rows<n>(edit self, first: Size, rows: [u32; n]) {
+  edit words = @words[first..first + n]
+  for row in 0..n { words[row] = rows[row] }
+}
+
+pub inline fn Plane.block(self, block: Size) -> Block { @rows<block_height>(block * block_height) }
+
+pub inline fn Plane.set_block(edit self, block: Size, bits: Block) {
+  @set_rows(block * block_height, bits)
+}
+
+// Returns the cells in a frame, as a wrapped square.
+pub inline fn Plane.square(self, frame: Frame) -> Square {
+  (left, right) = (@rows<square_side>(frame.left), @rows<square_side>(frame.right))
+  rows_of<square_side>(row => (left[row] & frame.left_columns) | (right[row] & ~frame.left_columns))
+}

@@ -1,5 +1,7 @@
+import random
+
 test "every cell has a bit of its own, whether or not the map ends where a block does" {
-  grid = Grid { width: each(1, 64, 65, 130), height: each(1, 8, 9) }
+  grid = Grid { width: each(1, 32, 33, 64, 65, 130), height: each(1, 8, 9, 16, 17) }
   var plane = Plane.new(grid)
   for y in 0..grid.height {
     for x in 0..grid.width {
@@ -16,7 +18,32 @@ test "a set unpacks the cells of its patches" {
   cells.add(Patch { corner: Cell { x: 0, y: 0 }, bits: empty_block })
   expect cells.is_empty()
 
-  cells.add(Patch { corner: Cell { x: 64, y: 8 }, bits: [0b101, 0, 0, 0, 0, 0, 0, u64(1) << 63] })
+  var bits = empty_block
+  (bits[0], bits[15]) = (0b101, 1 << 31)
+  cells.add(Patch { corner: Cell { x: 64, y: 16 }, bits })
   expect cells.count() == 3
-  expect cells.list() == [Cell { x: 64, y: 8 }, Cell { x: 66, y: 8 }, Cell { x: 127, y: 15 }]
+  expect cells.list() == [Cell { x: 64, y: 16 }, Cell { x: 66, y: 16 }, Cell { x: 95, y: 31 }]
+}
+
+type Small = Int where 1 <= it <= 100
+
+test "a square has the cells under it, wherever it hangs over the edge" (
+  width: Small,
+  height: Small,
+  seed: u32,
+) {
+  var rng = random.new(seed)
+  grid = Grid { width, height }
+  plane = Plane {
+    words: List.filled_by(grid.block_count() * block_height, _ => u32.wrap(rng.next())),
+  }
+
+  corner = Cell { x: rng.between(-31, width - 1), y: rng.between(-31, height - 1) }
+  square = grid.clip(corner, unwrapped(plane.square(grid.frame(corner)), corner.x))
+  for y in 0..square_side {
+    for x in 0..square_side {
+      cell = Cell { x: corner.x + x, y: corner.y + y }
+      expect ((square[y] >> x) & 1 == 1) == (grid.has(cell) and plane.has(grid.spot(cell)))
+    }
+  }
 }

@@ -1,9 +1,11 @@
 // How many of a team's units are watching each cell.
 //
 // The counts are bit-sliced: plane k holds binary digit k of every count. So one pass up the planes
-// changes all 512 counts of a block, as a ripple-carry adder would change one.
+// changes all 1,024 counts of a square, as a ripple-carry adder would change one.
 
-import ./cells { Block, Grid, Plane, Spot, block_height, empty_block, is_clear, union }
+import ./cells {
+  Block, Frame, Grid, Plane, Spot, Square, empty_block, is_clear, rows_of, square_side, union,
+}
 
 // A plane is added when some count first needs it, so a count can't overflow.
 pub type Counts { grid: Grid, planes: List<Plane> = [] }
@@ -17,36 +19,41 @@ pub fn Counts.at(self, spot: Spot) -> Int {
 }
 
 // Returns the cells of a block whose counts aren't 0.
-pub inline fn Counts.watched(self, block: Int) -> Block {
+pub inline fn Counts.watched(self, block: Size) -> Block {
   var watched = empty_block
-  for plane in @planes { watched = union(watched, plane.blocks[block]) }
+  for plane in @planes { watched = union(watched, plane.block(block)) }
   watched
 }
 
-// Records that a unit which was watching the cells `before` is now watching the cells `after`. The
-// counts that go up and those that go down share one pass.
-pub inline fn Counts.replace(edit self, block: Int, before: Block, after: Block) {
-  var carries = empty_block
-  for row in 0..block_height { carries[row] = before[row] ^ after[row] }
+// Records that a unit which was watching the cells `before` is now watching the cells `after`. Both
+// are wrapped squares. The counts that go up and those that go down share one pass.
+pub inline fn Counts.replace(edit self, frame: Frame, before: Square, after: Square) {
+  var left = rows_of<square_side>(row => (before[row] ^ after[row]) & frame.left_columns)
+  var right = rows_of<square_side>(row => (before[row] ^ after[row]) & ~frame.left_columns)
 
   // Stopping at the last carry would cost more in mispredicted branches than it saves.
   for edit plane in @planes {
-    var digits = plane.blocks[block]
-    for row in 0..block_height {
-      (digits[row], carries[row]) = add_digits(digits[row], carries[row], before[row])
-    }
-
-    plane.blocks[block] = digits
+    carry_into(edit plane, frame.left, edit left, before)
+    carry_into(edit plane, frame.right, edit right, before)
   }
 
-  // allow(slow-guard): it's eight words, and a team only adds a plane a few times in a game.
-  if not is_clear(carries) { @add_plane(block, carries, before) }
+  // allow(slow-guard): a team only adds a plane a few times in a game.
+  if not is_clear(union(left, right)) { @add_plane(frame, union(left, right), before) }
+}
+
+inline fn carry_into(edit plane: Plane, first: Size, edit carries: Square, is_falling: Square) {
+  var digits = plane.rows<square_side>(first)
+  for row in 0..square_side {
+    (digits[row], carries[row]) = add_digits(digits[row], carries[row], is_falling[row])
+  }
+
+  plane.set_rows(first, digits)
 }
 
 // Adds each carry to its digit, or subtracts it where `is_falling` has a bit. Returns the new
 // digits, and the carries for the next plane.
-inline fn add_digits(digits: u64, carries: u64, is_falling: u64) -> (u64, u64) {
-  claim every k in 0..64 {
+inline fn add_digits(digits: u32, carries: u32, is_falling: u32) -> (u32, u32) {
+  tested claim every k in 0..32 {
     sign = if digit(is_falling, k) == 1 { -1 } else { 1 }
     digit(result.0, k) + 2 * sign * digit(result.1, k)
       == digit(digits, k) + sign * digit(carries, k)
@@ -55,15 +62,19 @@ inline fn add_digits(digits: u64, carries: u64, is_falling: u64) -> (u64, u64) {
   (digits ^ carries, carries & (digits ^ is_falling))
 }
 
-spec fn digit(word: u64, k: Int) -> Int {
+spec fn digit(word: u32, k: Int) -> Int {
   if has_bit(word, k) { 1 } else { 0 }
 }
 
-fn Counts.add_plane(edit self, block: Int, carries: Block, is_falling: Block) {
+fn Counts.add_plane(edit self, frame: Frame, carries: Square, is_falling: Square) {
   // A count that falls below 0 would also carry out of the top plane.
-  require every row in 0..block_height { carries[row] & is_falling[row] == 0 }
+  require every row in 0..square_side { carries[row] & is_falling[row] == 0 }
 
   var plane = Plane.new(@grid)
-  plane.blocks[block] = carries
+  for row in 0..square_side {
+    plane.words[frame.left + row] |= carries[row] & frame.left_columns
+    plane.words[frame.right + row] |= carries[row] & ~frame.left_columns
+  }
+
   @planes.push(plane)
 }

@@ -41,11 +41,11 @@ pub fn Memory.all_enemies(self) -> List<Sighting> {
 }
 
 // Forgets the cells of a block that the team can see for itself.
-pub inline fn Memory.forget(edit self, block: Int, corner: Cell, visible: Block) {
-  outdated = intersection(@marked.blocks[block], visible)
+pub inline fn Memory.forget(edit self, block: Size, visible: Block) {
+  outdated = intersection(@marked.block(block), visible)
   if is_clear(outdated) { return }
-  @marked.blocks[block] = without(@marked.blocks[block], visible)
-  Patch { corner, bits: outdated }.each(cell => {
+  @marked.set_block(block, without(@marked.block(block), visible))
+  Patch { corner: @grid.corner_of(block), bits: outdated }.each(cell => {
     _ = @tiles.swap_remove(cell)
     _ = @enemies.swap_remove(cell)
   })

@@ -1,49 +1,44 @@
 // The precomputed masks: the cells that a blocker at each offset from a unit would hide, and the
 // cells that are within each range.
 //
-// The masks cover a half window, which is the unit's own row and the rows below it. The half above
-// is its mirror image. A half window is cut into strips of 64 columns, with the unit in the middle,
-// and is stored one strip after another, with a word for each row.
+// The masks cover one quadrant, which has the unit in its top left corner. The other three are its
+// mirror images. A quadrant is cut into squares, which are numbered along each row of them in turn.
 
-import ./cells { bits_between }
+import ./cells { Square, bits_between, empty_square, square_side }
 
-// The masks' memory grows with the cube of the range, and is about 70 MB at this one.
+// The masks' memory grows with the cube of the range, and is about 30 MB at this one.
 pub const max_range = 255
 
 pub type Range = Int where 0 <= it <= max_range
 
-// A half window has a power of two of rows, so that similar ranges share their masks.
-pub fn rows_for(range: Range) -> Int { max(piece_height, 1 << range.bit_width()) }
+// A quadrant has a power of two of squares along each side, so that similar ranges share their
+// masks.
+pub fn squares_for(range: Range) -> Int { 1 << (range / square_side).bit_width() }
 
-pub const piece_height = 16
-
-// Part of a shadow. `at` is the position of its first word in the half window.
-pub data Piece { at: Int, words: [u64; piece_height] }
-
-// The masks for a half window of `rows` rows, which serve every range below that.
+// The masks for a quadrant of `side` by `side` squares, which serve every range that fits in it.
 pub type Shadows {
-  pub readonly rows: Int,
-  strips: Int,
+  pub readonly side: Int,
 
-  // The pieces of all the shadows, and where each blocker's pieces start.
-  pieces: List<Piece> = [],
-  starts: List<Int> = [0],
+  // The pieces of all the shadows, the square that each is for, and where each blocker's start.
+  pub readonly pieces: List<Square> = [],
+  pub readonly places: List<u8> = [],
+  pub readonly starts: List<u32> = [0],
 
-  // A whole half window for each range.
-  discs: List<u64> = [],
+  // A whole quadrant for each range.
+  discs: List<Square> = [],
 }
 
+// Blockers are numbered along each row of the quadrant in turn. If that's a single square, each has
+// just one piece, which is at its own number.
 pub fn Shadows.new(range: Range) -> Shadows {
-  rows = rows_for(range)
-  var shadows = Shadows { rows, strips: (2 * rows).ceil_div(64) }
+  var shadows = Shadows { side: squares_for(range) }
+  rows = shadows.side * square_side
   half_widths = List.filled_by(rows, dy => half_width(rows - 1, dy))
   for dy in 0..rows {
-    for dx in -32 * shadows.strips..32 * shadows.strips {
-      if (dx, dy) != (0, 0) and dx.abs() <= half_widths[dy] {
-        shadows.add_shadow(dx, dy, half_widths)
-      }
-
-      shadows.starts.push(shadows.pieces.size)
+    for dx in 0..rows {
+      if shadows.side == 1 { _ = shadows.piece_for(0, shadows.pieces.size) }
+      if (dx, dy) != (0, 0) and dx <= half_widths[dy] { shadows.add_shadow(dx, dy, half_widths) }
+      shadows.starts.push(u32(shadows.pieces.size))
     }
   }
 
@@ -51,15 +46,7 @@ pub fn Shadows.new(range: Range) -> Shadows {
   shadows
 }
 
-// Returns a blocker's shadow. Blockers are numbered along each row of the half window in turn.
-pub inline fn Shadows.cast_by(self, blocker: u32) -> [Piece] {
-  @pieces[@starts[blocker]..@starts[Int(blocker) + 1]]
-}
-
-pub inline fn Shadows.disc(self, range: Range) -> [u64] {
-  size = @strips * @rows
-  @discs[range * size..(range + 1) * size]
-}
+pub inline fn Shadows.disc(self, range: Range) -> [Square] { @discs.chunk(range, @side * @side) }
 
 // How far a range reaches to each side, `dy` rows from the unit. A cell is in range if its distance
 // rounds to the range or less, which gives a rounder disc than an exact comparison would.
@@ -70,47 +57,39 @@ fn half_width(range: Range, dy: Range) -> Int {
 }
 
 fn Shadows.add_disc(edit self, range: Range) {
-  for strip in 0..@strips {
-    for dy in 0..@rows {
-      if dy > range {
-        @discs.push(0)
-      } else {
-        side = half_width(range, dy)
-        @discs.push(@bits_in(strip, Span { first: -side, last: side }))
-      }
+  start = @discs.size
+  @discs.grow_by(@side * @side, empty_square)
+  for dy in 0..=range {
+    last = half_width(range, dy)
+    for across in 0..@side {
+      @discs[start + dy / square_side * @side + across][dy % square_side] =
+        bits_between(0, last - across * square_side)
     }
   }
 }
 
-fn Shadows.add_shadow(edit self, dx: Int, dy: Range, half_widths: [Int]) {
-  start = @pieces.size
-  for row in dy..@rows {
-    span = shadow_span(dx.abs(), dy, row, half_widths[row])
+fn Shadows.add_shadow(edit self, dx: Range, dy: Range, half_widths: [Int]) {
+  start = Int(@starts[@starts.size - 1])
+  for row in dy..half_widths.size {
+    span = shadow_span(dx, dy, row, half_widths[row])
 
     // Below the blocker's own row, a shadow that has left the disc never comes back.
     if row > dy and span.first > half_widths[row] { break }
-    if dx >= 0 { @paint(start, row, span) }
-    if dx <= 0 {
-      @paint(start, row, Span { first: -span.last, last: -span.first })
+    if span.first > span.last { continue }
+    for across in span.first / square_side..=span.last / square_side {
+      left = across * square_side
+      piece = @piece_for(u8(row / square_side * @side + across), start)
+      @pieces[piece][row % square_side] = bits_between(span.first - left, span.last - left)
     }
   }
 }
 
-// Adds one row to the shadow whose pieces begin at `start`.
-fn Shadows.paint(edit self, start: Int, row: Range, span: Span) {
-  for strip in 0..@strips {
-    bits = @bits_in(strip, span)
-    if bits == 0 { continue }
-    at = strip * @rows + row - row % piece_height
-    index = @pieces[start..].find_last_where(piece => piece.at == at) else (@pieces.size - start)
-    @pieces.grow_to(start + index + 1, Piece { at, words: [0; piece_height] })
-    @pieces[start + index].words[row % piece_height] |= bits
-  }
-}
-
-fn Shadows.bits_in(self, strip: Int, span: Span) -> u64 {
-  left = 64 * strip - 32 * @strips
-  bits_between(span.first - left, span.last - left)
+// Finds or adds the piece for a square, in the shadow whose pieces begin at `start`.
+fn Shadows.piece_for(edit self, place: u8, start: Int) -> Int {
+  if @places[start..].find_last(place) is some(index) { return start + index }
+  @places.push(place)
+  @pieces.push(empty_square)
+  @pieces.size - 1
 }
 
 // A run of columns, counted from the unit's. It's empty if last < first.

@@ -1,23 +1,24 @@
-// Returns the half window that a blocker's pieces add up to.
-fn Shadows.shade(self, dx: Int, dy: Int) -> List<u64> {
-  var words = List.filled(@strips * @rows, u64(0))
-  for piece in @cast_by(u32(64 * @strips * dy + 32 * @strips + dx)) {
-    for k, word in piece.words { words[piece.at + k] |= word }
+// Returns the quadrant that a blocker's pieces add up to.
+fn Shadows.shade(self, dx: Int, dy: Int) -> List<Square> {
+  var squares = List.filled(@side * @side, empty_square)
+  blocker = dy * @side * square_side + dx
+  for piece in Int(@starts[blocker])..Int(@starts[blocker + 1]) {
+    for k, word in @pieces[piece] { squares[@places[piece]][k] |= word }
   }
 
-  words
+  squares
 }
 
-fn Shadows.has(self, words: [u64], x: Int, y: Int) -> Bool {
-  column = x + 32 * @strips
-  (words[column / 64 * @rows + y] >> (column % 64)) & 1 == 1
+fn Shadows.has(self, squares: [Square], x: Int, y: Int) -> Bool {
+  (squares[y / square_side * @side + x / square_side][y % square_side] >> (x % square_side)) & 1
+    == 1
 }
 
-fn Shadows.picture(self, words: [u64], reach: Int) -> List<Text> {
+fn Shadows.picture(self, squares: [Square], reach: Int) -> List<Text> {
   List.filled_by(reach + 1, y => {
     var line = ""
-    for x in -reach..=reach {
-      line.add(if @has(words, x, y) { "x" } else { "." })
+    for x in 0..=reach {
+      line.add(if @has(squares, x, y) { "x" } else { "." })
     }
 
     line
@@ -27,49 +28,49 @@ fn Shadows.picture(self, words: [u64], reach: Int) -> List<Text> {
 test "a shadow widens behind its blocker" {
   shadows = Shadows.new(5)
   expect shadows.picture(shadows.shade(0, 2), 5) == [
-    "...........",
-    "...........",
-    "...........",
-    "....xxx....",
-    "....xxx....",
-    "....xxx....",
+    "......",
+    "......",
+    "......",
+    "xx....",
+    "xx....",
+    "xx....",
   ]
 
-  expect shadows.picture(shadows.shade(-2, 1), 5) == [
-    "...........",
-    "xxx........",
-    "xxxx.......",
-    "xxx........",
-    "xx.........",
-    "x..........",
+  expect shadows.picture(shadows.shade(2, 1), 5) == [
+    "......",
+    "...xxx",
+    "..xxxx",
+    "...xxx",
+    "....xx",
+    ".....x",
   ]
 }
 
 test "a disc is round" {
   shadows = Shadows.new(3)
-  expect shadows.picture(shadows.disc(0), 1) == [".x.", "..."]
+  expect shadows.picture(shadows.disc(0), 1) == ["x.", ".."]
   expect shadows.picture(shadows.disc(3), 4) == [
-    ".xxxxxxx.",
-    ".xxxxxxx.",
-    "..xxxxx..",
-    "...xxx...",
-    ".........",
+    "xxxx.",
+    "xxxx.",
+    "xxx..",
+    "xx...",
+    ".....",
   ]
 }
 
-test rows_for {
-  0   => 16
-  15  => 16
-  16  => 32
-  31  => 32
-  32  => 64
-  255 => 256
+test squares_for {
+  0   => 1
+  31  => 1
+  32  => 2
+  63  => 2
+  64  => 4
+  255 => 8
 }
 
 // Whether the line to (x, y) touches the square of (dx, dy): the square is between the line's ends,
 // and its corners aren't all on one side.
 fn touches(dx: Int, dy: Int, x: Int, y: Int) -> Bool {
-  if (dx, dy) == (x, y) or not (min(0, x) <= dx <= max(0, x) and dy <= y) { return false }
+  if (dx, dy) == (x, y) or not (dx <= x and dy <= y) { return false }
   sides = [(-1, -1), (-1, 1), (1, -1), (1, 1)].map(((i, j)) => (2 * dx + i) * y - (2 * dy + j) * x)
   sides.any(side => side <= 0) and sides.any(side => side >= 0)
 }
@@ -79,12 +80,12 @@ fn expect_exact_masks(range: Range, step: Int) {
   shadows = Shadows.new(range)
   disc = shadows.disc(range)
   for dy in 0..=range {
-    for dx in -range..=range {
-      is_tried = (dy * (2 * range + 1) + dx) % step == 0 or max(dx.abs(), dy) == 1
+    for dx in 0..=range {
+      is_tried = (dy * (range + 1) + dx) % step == 0 or max(dx, dy) == 1
       if not is_tried or (dx, dy) == (0, 0) { continue }
       shade = shadows.shade(dx, dy)
       for y in 0..=range {
-        for x in -range..=range {
+        for x in 0..=range {
           expect shadows.has(shade, x, y) == (shadows.has(disc, x, y) and touches(dx, dy, x, y))
         }
       }
@@ -93,6 +94,6 @@ fn expect_exact_masks(range: Range, step: Int) {
 }
 
 test "a mask has exactly the cells whose line of sight touches its blocker" {
-  (range, step) = each((15, 1), (31, 7), (63, 101))
+  (range, step) = each((31, 1), (63, 47))
   expect_exact_masks(range, step)
 }

@@ -1,12 +1,26 @@
 import random
 import ../tests/plain_sight
+import ./cells { Grid, unwrapped }
 import ./terrain { Height, Tile }
 
+fn Sight.cells_seen(self, terrain: Terrain, viewpoint: Viewpoint) -> List<Cell> {
+  var view = List<Part>(), seen = List<Cell>()
+  @look(terrain, viewpoint, edit view)
+  for Part { corner, cells } in view {
+    for y, word in unwrapped(cells, corner.x) {
+      for x in 0..square_side {
+        if (word >> x) & 1 == 1 { seen.push(Cell { x: corner.x + x, y: corner.y + y }) }
+      }
+    }
+  }
+
+  seen
+}
+
 fn view_from(terrain: Terrain, viewpoint: Viewpoint) -> List<Cell> {
-  var sight = Sight {}, view = CellSet {}
+  var sight = Sight {}
   sight.prepare(viewpoint.range)
-  sight.look(terrain, viewpoint, edit view)
-  view.list()
+  sight.cells_seen(terrain, viewpoint)
 }
 
 // In a drawing, @ is the unit, # is a wall and a digit is the height of the ground. Returns the
@@ -128,7 +142,7 @@ fn expect_plain_view(sight: Sight, terrain: Terrain, viewpoint: Viewpoint) {
   Grid { width, height } = terrain.grid
   tops =
     List.filled_by(height, y => List.filled_by(width, x => Int(terrain.tile(Cell { x, y }).top())))
-  var expected = Set<Cell>(), view = CellSet {}
+  var expected = Set<Cell>()
   for y in 0..height {
     for x in 0..width {
       if plain_sight.can_see(tops, viewpoint.cell, viewpoint.eye, viewpoint.range, Cell { x, y }) {
@@ -137,9 +151,8 @@ fn expect_plain_view(sight: Sight, terrain: Terrain, viewpoint: Viewpoint) {
     }
   }
 
-  sight.look(terrain, viewpoint, edit view)
-  expect view.count() == expected.size and Set.of(view.list()) == expected
-  expect view.patches.is_sorted_by(patch => (patch.corner.x, patch.corner.y))
+  view = sight.cells_seen(terrain, viewpoint)
+  expect view.size == expected.size and Set.of(view) == expected
 }
 
 fn expect_plain_views(seed: u32, grid: Grid, ranges: [Range]) {
@@ -147,7 +160,7 @@ fn expect_plain_views(seed: u32, grid: Grid, ranges: [Range]) {
   terrain = random_terrain(edit rng, grid)
   for range in ranges {
     cell = Cell { x: rng.below(grid.width), y: rng.below(grid.height) }
-    eye = terrain.ground(cell) + u8(rng.below(2))
+    eye = terrain.tile(cell).ground + u8(rng.below(2))
     sight.prepare(range)
     expect_plain_view(sight, terrain, Viewpoint { cell, eye, range })
   }
@@ -177,7 +190,7 @@ test "so is a view that's several words wide" {
   expect_plain_views(each(u32(1), 2, 3), grid, ranges)
 }
 
-test "the fullest batch of blockers is cast whole" {
+test "rows that are full of blockers are cast whole" {
   // The 64 columns to the unit's left have 63 blockers in one row, and then 64 in another. There's
   // open ground in front of each row, so none of them is buried.
   var terrain = Terrain.new(Grid { width: 130, height: 12 }), sight = Sight {}

@@ -1,6 +1,7 @@
 // What one team sees, has explored and remembers.
 
-import ./cells { Block, Cell, CellSet, Grid, Patch, Plane, corner_of, empty_block, union, without }
+import masks
+import ./cells { Cell, CellSet, Grid, Patch, Plane, Square, block_height, union, without }
 import ./counts { Counts }
 import ./memory { Memory }
 import ./terrain { Terrain, Tile }
@@ -34,10 +35,8 @@ pub type Team {
   pub readonly in_view: List<Sighting> = [],
   was_in_view: List<Sighting> = [],
 
-  // The corners of the blocks that `settle` has to look at, and a flag for each block of the map
-  // that keeps it from being listed twice.
-  touched: List<Cell> = [],
-  is_touched: List<Bool>,
+  // A bit for each block that `settle` has to look at.
+  touched: List<u8>,
 }
 
 pub fn Team.new(grid: Grid) -> Team {
@@ -47,7 +46,7 @@ pub fn Team.new(grid: Grid) -> Team {
     visible: Plane.new(grid),
     explored: Plane.new(grid),
     memory: Memory.new(grid),
-    is_touched: List.filled(grid.block_count(), false),
+    touched: List.filled((grid.block_count() + 8).round_up(64) / 8, u8(0)),
   }
 }
 
@@ -72,41 +71,20 @@ pub fn Team.appearance(self, cell: Cell, terrain: Terrain) -> Appearance {
 pub fn Team.keep_tile(edit self, cell: Cell, tile: Tile) {
   if not @has_explored(cell) { return }
   @memory.keep_tile(cell, tile)
-  if @sees(cell) { @touch(@grid.spot(cell).block, corner_of(cell)) }
+  if @sees(cell) { @touch(@grid.spot(cell).block(), 0b1) }
 }
 
-// Takes one view out of the counts, and puts another in. Both have their patches in the order of
-// their blocks, so a block that they share is only visited once.
-pub simd fn Team.replace_view(edit self, before: CellSet, after: CellSet) {
-  var next = 0
-  for patch in after.patches {
-    var replaced = empty_block
-    while before.patches.get(next) is some(gone) and not is_before(patch.corner, gone.corner) {
-      if gone.corner == patch.corner {
-        replaced = gone.bits
-      } else {
-        @recount(gone.corner, gone.bits, empty_block)
-      }
-
-      next += 1
-    }
-
-    @recount(patch.corner, replaced, patch.bits)
-  }
-
-  for gone in before.patches[next..] { @recount(gone.corner, gone.bits, empty_block) }
+// Takes the cells of one wrapped square out of the counts, and puts another's in.
+pub inline fn Team.recount(edit self, corner: Cell, before: Square, after: Square) {
+  frame = @grid.frame(corner)
+  @counts.replace(frame, before, after)
+  @touch(frame.left / block_height, 0b111)
+  @touch(frame.right / block_height, 0b111)
 }
 
-inline fn is_before(a: Cell, b: Cell) -> Bool { (a.x, a.y) < (b.x, b.y) }
-
-inline fn Team.recount(edit self, corner: Cell, before: Block, after: Block) {
-  block = @grid.spot(corner).block
-  @counts.replace(block, before, after)
-  @touch(block, corner)
-}
-
-inline fn Team.touch(edit self, block: Int, corner: Cell) {
-  if not replace(edit @is_touched[block], true) { @touched.push(corner) }
+// Bit k of `blocks` stands for the block that's k after the first.
+inline fn Team.touch(edit self, first: Size, blocks: u8) {
+  @touched.store_le16(first / 8, @touched.load_le16(first / 8) | (u16(blocks) << (first % 8)))
 }
 
 // Brings what's visible into line with the counts, once all of a tick's views are in them. So a
@@ -114,16 +92,26 @@ inline fn Team.touch(edit self, block: Int, corner: Cell) {
 pub simd fn Team.settle(edit self) {
   @report.newly_seen.patches.clear()
   @report.newly_hidden.patches.clear()
-  while @touched.pop() is some(corner) {
-    block = @grid.spot(corner).block
-    @is_touched[block] = false
-    now = @counts.watched(block)
-    before = replace(edit @visible.blocks[block], now)
-    @explored.blocks[block] = union(@explored.blocks[block], now)
-    @memory.forget(block, corner, now)
-    @report.newly_seen.add(Patch { corner, bits: without(now, before) })
-    @report.newly_hidden.add(Patch { corner, bits: without(before, now) })
+  for at in 0..@touched.size by 8 {
+    var blocks = @touched.load_le64(at)
+    @touched.store_le64(at, 0)
+    while blocks != 0 {
+      decreases blocks
+
+      @settle_block(8 * at + masks.first_set_bit(blocks))
+      blocks = masks.clear_first_set_bit(blocks)
+    }
   }
+}
+
+inline fn Team.settle_block(edit self, block: Size) {
+  (before, now) = (@visible.block(block), @counts.watched(block))
+  @visible.set_block(block, now)
+  @explored.set_block(block, union(@explored.block(block), now))
+  @memory.forget(block, now)
+  corner = @grid.corner_of(block)
+  @report.newly_seen.add(Patch { corner, bits: without(now, before) })
+  @report.newly_hidden.add(Patch { corner, bits: without(before, now) })
 }
 
 // Finds the enemies that each team can see, once all the teams have settled.

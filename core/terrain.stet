@@ -1,10 +1,12 @@
 // What's in each cell, and which cells block sight.
 
-import masks
-import ./cells { Cell, Grid, Plane, bits_between, block_width, empty_block, is_clear }
-import ./shadows { Range, max_range }
+import ./cells {
+  Cell, Grid, Plane, Square, bits_between, empty_block, empty_square, is_clear, rows_of,
+  square_side, strip_width, unwrapped,
+}
+import ./shadows { Range }
 
-// Two heights add up to a byte, so a vector compares 32 cells with an eye at once.
+// Two heights add up to a byte.
 pub type Height = u8 where it <= 127
 
 // `wall` is how far a wall rises above the ground, and is 0 where there's none. `content` is the
@@ -14,17 +16,25 @@ pub data Tile { ground: Height = 0, wall: Height = 0, content: u32 = 0 }
 
 pub fn Tile.top(self) -> u8 { @ground + @wall }
 
-// The widest window reaches this far before the first cell and after the last.
-const margin = max_range + 1
+// A tile in six bytes, where a Tile is padded to eight.
+pub data PackedTile { ground: Height = 0, wall: Height = 0, content: [u8; 4] = [0; 4] }
+
+internal inline fn Tile.packed(self) -> PackedTile {
+  PackedTile { ground: @ground, wall: @wall, content: @content.le_bytes() }
+}
+
+pub inline fn PackedTile.unpacked(self) -> Tile {
+  Tile { ground: @ground, wall: @wall, content: @content.load_le32(0) }
+}
 
 pub type Terrain {
   pub readonly grid: Grid,
 
-  // The tiles, in rows, with a list for each part so that sight only brings what it needs into the
-  // cache. `tops` has a margin at each end.
-  grounds: List<Height>,
-  tops: List<u8>,
-  contents: List<u32>,
+  // The tiles, in rows.
+  tiles: List<PackedTile>,
+
+  // Plane k has binary digit k of each cell's top. A plane is added when some top first needs it.
+  tops: List<Plane> = [],
 
   // The cells whose heights have changed since `settle`, and the blocks that have any of them.
   reshaped: Plane,
@@ -32,31 +42,27 @@ pub type Terrain {
 }
 
 pub fn Terrain.new(grid: Grid) -> Terrain {
-  size = grid.width * grid.height
   Terrain {
     grid,
-    grounds: List.filled(size, Height(0)),
-    tops: List.filled(size + 2 * margin, u8(0)),
-    contents: List.filled(size, u32(0)),
+    tiles: List.filled(grid.width * grid.height, PackedTile {}),
     reshaped: Plane.new(grid),
   }
 }
 
-pub fn Terrain.ground(self, cell: Cell) -> Height { @grounds[@position(cell)] }
-
-pub fn Terrain.tile(self, cell: Cell) -> Tile {
-  at = @position(cell)
-  Tile { ground: @grounds[at], wall: @tops[margin + at] - @grounds[at], content: @contents[at] }
-}
+pub inline fn Terrain.tile(self, cell: Cell) -> Tile { @tiles[@position(cell)].unpacked() }
 
 pub fn Terrain.set(edit self, cell: Cell, tile: Tile) {
-  at = @position(cell)
-  @contents[at] = tile.content
-  if @grounds[at] == tile.ground and @tops[margin + at] == tile.top() { return }
-  @grounds[at] = tile.ground
-  @tops[margin + at] = tile.top()
+  before = @tile(cell)
+  @tiles[@position(cell)] = tile.packed()
+  if (before.ground, before.wall) == (tile.ground, tile.wall) { return }
+
   spot = @grid.spot(cell)
-  if is_clear(@reshaped.blocks[spot.block]) { @reshaped_blocks.push(spot.block) }
+  for _ in @tops.size..tile.top().bit_width() { @tops.push(Plane.new(@grid)) }
+  for digit, edit plane in @tops {
+    if ((before.top() ^ tile.top()) >> digit) & 1 == 1 { plane.flip(spot) }
+  }
+
+  if is_clear(@reshaped.block(spot.block())) { @reshaped_blocks.push(spot.block()) }
   @reshaped.add(spot)
 }
 
@@ -64,12 +70,12 @@ pub fn Terrain.is_reshaped(self) -> Bool { not @reshaped_blocks.is_empty() }
 
 // Whether a height has changed in the square that a range spans around a cell.
 pub fn Terrain.is_reshaped_near(self, cell: Cell, range: Range) -> Bool {
-  first_x = max(cell.x - range, 0).round_down(block_width)
-  for x in first_x..min(cell.x + range + 1, @grid.width) by block_width {
+  first_x = max(cell.x - range, 0).round_down(strip_width)
+  for x in first_x..min(cell.x + range + 1, @grid.width) by strip_width {
     columns = bits_between(cell.x - range - x, cell.x + range - x)
     for y in max(cell.y - range, 0)..min(cell.y + range + 1, @grid.height) {
       spot = @grid.spot(Cell { x, y })
-      if @reshaped.blocks[spot.block][spot.row] & columns != 0 { return true }
+      if @reshaped.words[spot.word] & columns != 0 { return true }
     }
   }
 
@@ -78,19 +84,27 @@ pub fn Terrain.is_reshaped_near(self, cell: Cell, range: Range) -> Bool {
 
 // Forgets which heights have changed, once the views allow for them.
 pub fn Terrain.settle(edit self) {
-  while @reshaped_blocks.pop() is some(block) { @reshaped.blocks[block] = empty_block }
+  while @reshaped_blocks.pop() is some(block) { @reshaped.set_block(block, empty_block) }
 }
 
-fn Terrain.position(self, cell: Cell) -> Int {
+inline fn Terrain.position(self, cell: Cell) -> Int {
   require @grid.has(cell)
 
   cell.y * @grid.width + cell.x
 }
 
-// Returns a bit for each of the 64 cells from (left, y) that's higher than the eye. Bits for
-// columns that are off the map mean nothing, so the caller has to mask them.
-pub inline fn Terrain.blockers(self, left: Int, y: Int, eye: u8) -> u64 {
-  start = margin + y * @grid.width + left
-  tops = @tops[start..start + 64]
-  masks.bitmask_x64(k => tops[k] > eye)
+// Returns the cells of a square that are higher than the eye. Bits for cells that are off the map
+// mean nothing, so the caller has to mask them.
+pub inline fn Terrain.blockers(self, corner: Cell, eye: u8) -> Square {
+  frame = @grid.frame(corner)
+  var higher = empty_square, digits = u32(eye)
+
+  // Each digit decides, unless it's the same as the eye's. Then the lower ones do.
+  for plane in @tops {
+    (tops, zeros) = (plane.square(frame), (digits & 1) -% 1)
+    higher = rows_of<square_side>(row => (tops[row] & zeros) | (higher[row] & (tops[row] | zeros)))
+    digits >>= 1
+  }
+
+  if digits == 0 { unwrapped(higher, corner.x) } else { empty_square }
 }
