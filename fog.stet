@@ -70,7 +70,8 @@ pub fn Fog.set_tile(edit self, cell: Cell, tile: Tile) fails Problem {
   @terrain.set(cell, tile)
 }
 
-// The first unit with a range up to 31, 63, 127 or 255 computes the masks for all such ranges.
+// The first unit with a range from 16 to 31, or up to 63, 127 or 255, computes the masks for all
+// such ranges.
 pub fn Fog.add_unit(edit self, unit: Unit) -> UnitId fails Problem {
   tested claim succeeds == (old self).has_place_for(unit.team, unit.cell)
   tested claim if fails { identical(self, old self) }
@@ -127,12 +128,13 @@ fn Fog.admit(edit self, unit: Unit) fails Problem {
 
 // Lets the teams see all the changes since the last tick, and writes their reports. It only
 // rebuilds the views that those changes could affect.
-pub fn Fog.tick(edit self) {
+pub simd fn Fog.tick(edit self) {
   if @terrain.is_reshaped() {
     @units.mark_stale_where(unit => @terrain.is_reshaped_near(unit.cell, unit.range))
     @terrain.settle()
   }
 
+  @views.make_room(@units.slot_count())
   @units.refresh((slot, unit) => @views.rebuild(slot, unit, @terrain, edit @teams))
 
   for edit team in @teams { team.settle() }

@@ -223,3 +223,31 @@ test "a refusal says what was wrong" {
   expect "{Problem.no_such_team(2)}" == "there's no team 2"
   expect "{Problem.no_such_unit}" == "the unit has been removed"
 }
+
+test "a move of any length leaves just the counts that a unit added there would have" {
+  (range, next_range) =
+    each((Range(0), Range(0)), (9, 9), (14, 14), (15, 15), (14, 3), (3, 15), (15, 16), (16, 15))
+  (dx, dy) =
+    each((1, 0), (-1, 1), (0, -1), (2, 2), (6, -6), (-7, 7), (0, 15), (-15, -15), (16, 0), (0, -16))
+  start = Unit { team: 0, cell: Cell { x: 33, y: 17 }, range }
+  end = Unit { team: 0, cell: Cell { x: 33 + dx, y: 17 + dy }, range: next_range }
+
+  // The units on either side of it in the list have views that fill their squares.
+  var moved = Fog.new(66, 36, 2), added = Fog.new(66, 36, 2)
+  ids = [1, 0, 1].map(team => moved.add_unit(Unit {
+    ..start,
+    team,
+    range: if team == 0 { range } else { 15 },
+  }))
+
+  moved.tick()
+  moved.update_unit(ids[1], end)
+  moved.tick()
+  _ = added.add_unit(end)
+  added.tick()
+  for y in 0..36 {
+    for x in 0..66 {
+      expect moved.watchers(0, Cell { x, y }) == added.watchers(0, Cell { x, y })
+    }
+  }
+}

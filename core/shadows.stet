@@ -50,7 +50,7 @@ pub inline fn Shadows.disc(self, range: Range) -> [Square] { @discs.chunk(range,
 
 // How far a range reaches to each side, `dy` rows from the unit. A cell is in range if its distance
 // rounds to the range or less, which gives a rounder disc than an exact comparison would.
-fn half_width(range: Range, dy: Range) -> Int {
+pub fn half_width(range: Range, dy: Range) -> Int {
   require dy <= range
 
   (range * range + range - dy * dy).isqrt()
@@ -93,11 +93,11 @@ fn Shadows.piece_for(edit self, place: u8, start: Int) -> Int {
 }
 
 // A run of columns, counted from the unit's. It's empty if last < first.
-data Span { first: Int, last: Int }
+pub data Span { first: Int, last: Int }
 
 // Returns the columns from 0 to `limit` that a blocker at (dx, dy) hides in one row. The shadow's
 // edges are the rays that graze the blocker's corners.
-fn shadow_span(dx: Range, dy: Range, row: Range, limit: Range) -> Span {
+pub fn shadow_span(dx: Range, dy: Range, row: Range, limit: Range) -> Span {
   require dy <= row
 
   claim every x in 0..=limit {

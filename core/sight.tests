@@ -1,11 +1,25 @@
 import random
 import ../tests/plain_sight
 import ./cells { Grid, unwrapped }
+import ./near_sight { corner_around, look_near, max_near_range }
 import ./terrain { Height, Tile }
 
+// A short range can be looked at in either way, and they have to agree.
 fn Sight.cells_seen(self, terrain: Terrain, viewpoint: Viewpoint) -> List<Cell> {
-  var view = List<Part>(), seen = List<Cell>()
+  var view = List<Part>()
   @look(terrain, viewpoint, edit view)
+  seen = cells_in(view)
+  Viewpoint { cell, eye, range } = viewpoint
+  if range <= max_near_range {
+    near = Part { corner: corner_around(cell), cells: look_near(terrain, cell, eye, range) }
+    expect Set.of(cells_in([near])) == Set.of(seen)
+  }
+
+  seen
+}
+
+fn cells_in(view: [Part]) -> List<Cell> {
+  var seen = List<Cell>()
   for Part { corner, cells } in view {
     for y, word in unwrapped(cells, corner.x) {
       for x in 0..square_side {
@@ -176,7 +190,7 @@ test "a view is what walking each line gives" (
   height: Depth,
   range: NearRange,
 ) {
-  expect_plain_views(seed, Grid { width, height }, [range, range, 15, 16, 31])
+  expect_plain_views(seed, Grid { width, height }, [range, range, range / 2, 15, 16, 31])
 }
 
 test "so is a view that's several words wide" {

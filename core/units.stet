@@ -23,6 +23,8 @@ pub type Units { slots: List<Slot> = [], vacant: List<Int> = [], stale: List<Int
 
 pub fn Units.new() -> Units { Units {} }
 
+pub fn Units.slot_count(self) -> Size { @slots.size }
+
 pub fn Units.add(edit self, unit: Unit) -> UnitId {
   slot = @vacant.pop() else @slots.size
   @slots.grow_to(slot + 1, Slot {})
@@ -71,7 +73,7 @@ fn Units.mark_stale(edit self, slot: Int) {
 }
 
 // Visits each slot whose view is out of date, with the unit that's in it now, if there's one.
-pub fn Units.refresh(edit self, rebuild: fn(Int, Unit?)) {
+pub inline fn Units.refresh(edit self, rebuild: fn(Int, Unit?)) {
   for slot in @stale {
     @slots[slot].is_stale = false
     rebuild(slot, @slots[slot].unit)
