@@ -27,4 +27,5 @@
   to another enemy team while in view isn't spotted again.
 - A cell off the map is never visible or explored, and has no watchers.
 - A unit's id is never reused, and only means something to the Fog that gave it, or a copy of that Fog.
-- The cells and enemies in a report are in no promised order, but it's the same on every run.
+- The cells in a report, and every list of enemies, are in no promised order, but it's the same on
+  every run.

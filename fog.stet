@@ -5,7 +5,9 @@
 
 pub module
 
+import hint
 import ./core/cells { Grid }
+import ./core/seers { Seers }
 import ./core/shadows
 import ./core/team as teams { Team }
 import ./core/terrain { Terrain }
@@ -39,6 +41,7 @@ pub Problem is Shown {
 pub type Fog {
   terrain: Terrain,
   teams: List<Team>,
+  seers: Seers,
   units: Units = Units.new(),
   views: Views = Views.new(),
 }
@@ -48,7 +51,11 @@ pub fn Fog.new(width: Int, height: Int, team_count: Int) -> Fog {
   require width >= 1, height >= 1, team_count >= 1
 
   grid = Grid { width, height }
-  Fog { terrain: Terrain.new(grid), teams: List.filled(team_count, Team.new(grid)) }
+  Fog {
+    terrain: Terrain.new(grid),
+    teams: List.filled(team_count, Team.new(grid)),
+    seers: Seers.new(grid, team_count),
+  }
 }
 
 pub fn Fog.width(self) -> Int { @terrain.grid.width }
@@ -77,19 +84,21 @@ pub fn Fog.add_unit(edit self, unit: Unit) -> UnitId fails Problem {
   tested claim if fails { identical(self, old self) }
 
   @admit(unit)
-  @units.add(unit)
+  id = @units.add(unit)
+  @teams[unit.team].enlist(id)
+  id
 }
 
 // Returns none if the unit has been removed.
 pub fn Fog.unit(self, id: UnitId) -> Unit? { @units.get(id) }
 
-pub fn Fog.move_unit(edit self, id: UnitId, cell: Cell) fails Problem {
-  tested claim succeeds
-    == ((old self).unit(id) is some(unit) and (old self).has_place_for(unit.team, cell))
+pub inline fn Fog.move_unit(edit self, id: UnitId, cell: Cell) fails Problem {
+  tested claim succeeds == ((old self).unit(id) is not none and (old self).has_cell(cell))
   tested claim if fails { identical(self, old self) }
 
-  unit = @units.get(id) else fail :no_such_unit
-  @update_unit(id, Unit { ..unit, cell })
+  if not @units.has(id) { fail :no_such_unit }
+  if not @terrain.grid.has(cell) { fail :off_map(cell) }
+  @units.move(id, cell)
 }
 
 // Changes anything about a unit, such as its range or its team.
@@ -98,8 +107,10 @@ pub fn Fog.update_unit(edit self, id: UnitId, unit: Unit) fails Problem {
     == ((old self).unit(id) is not none and (old self).has_place_for(unit.team, unit.cell))
   tested claim if fails { identical(self, old self) }
 
-  if @units.get(id) is none { fail :no_such_unit }
+  before = @units.get(id) else fail :no_such_unit
   @admit(unit)
+  @teams[before.team].discharge(id)
+  @teams[unit.team].enlist(id)
   @units.set(id, unit)
 }
 
@@ -107,7 +118,8 @@ pub fn Fog.remove_unit(edit self, id: UnitId) fails Problem {
   tested claim succeeds == ((old self).unit(id) is not none)
   tested claim if fails { identical(self, old self) }
 
-  if @units.get(id) is none { fail :no_such_unit }
+  unit = @units.get(id) else fail :no_such_unit
+  @teams[unit.team].discharge(id)
   @units.remove(id)
 }
 
@@ -134,11 +146,30 @@ pub simd fn Fog.tick(edit self) {
     @terrain.settle()
   }
 
-  @views.make_room(@units.slot_count())
-  @units.refresh((slot, unit) => @views.rebuild(slot, unit, @terrain, edit @teams))
+  @rebuild_views()
+  for number, edit team in @teams { team.settle(number, edit @seers) }
+  @spot_enemies()
+  @units.settle()
+}
 
-  for edit team in @teams { team.settle() }
-  teams.spot_enemies(edit @teams, @units, @terrain.grid)
+simd fn Fog.rebuild_views(edit self) {
+  hint.no_inline()
+  @views.make_room(@units.slot_count())
+  @seers.make_room(@units.slot_count())
+  @units.stale.each(slot => {
+    occupant = @units.occupant(slot)
+    @views.rebuild(slot, occupant, @terrain, edit @teams)
+    @seers.place(slot, occupant?.cell)
+  })
+}
+
+simd fn Fog.spot_enemies(edit self) {
+  hint.no_inline()
+  for edit team in @teams { team.make_room(@units.slot_count()) }
+  @seers.each_batch(
+    @teams.size,
+    (team, batch, seen) => @teams[team].spot_enemies(batch, seen, @units),
+  )
 }
 
 // Returns what the last tick changed for a team.

@@ -251,3 +251,34 @@ test "a move of any length leaves just the counts that a unit added there would 
     }
   }
 }
+
+test "each of many teams follows each of many enemies" {
+  var fog = Fog.new(200, 1, 19)
+  ids = List.filled_by(200, x => fog.add_unit(Unit {
+    team: x % 19,
+    cell: at(x),
+    range: 2,
+    tag: u64(x),
+  }))
+
+  var places = List.filled_by(200, x => x)
+  for step in 1..6 {
+    fog.tick()
+    for team in 0..19 {
+      expected = List
+        .filled_by(200, n => Sighting {
+          id: ids[n],
+          team: n % 19,
+          cell: at(places[n]),
+          tag: u64(n),
+        })
+        .filter(unit => unit.team != team and fog.is_visible(team, unit.cell))
+      expect fog.enemies_in_view(team).sorted_by(unit => unit.tag) == expected
+    }
+
+    for n in step..200 by 3 {
+      places[n] = (places[n] + step) % 200
+      fog.move_unit(ids[n], at(places[n]))
+    }
+  }
+}

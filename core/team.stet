@@ -1,11 +1,12 @@
 // What one team sees, has explored and remembers.
 
-import masks
+import ./bit_list { BitList, each_bit }
 import ./cells { Cell, CellSet, Grid, Patch, Plane, Square, block_height, union, without }
 import ./counts { Counts }
 import ./memory { Memory }
+import ./seers { Seers }
 import ./terrain { Terrain, Tile }
-import ./units { Sighting, Units }
+import ./units { Sighting, UnitId, Units }
 
 // What changed for a team between the last two ticks.
 pub data Report {
@@ -31,9 +32,13 @@ pub type Team {
   pub readonly memory: Memory,
   pub readonly report: Report = Report {},
 
-  // The enemies on visible cells, at the last tick and the one before, in the order of their slots.
+  // The slots of the team's own units.
+  members: BitList = BitList {},
+
+  // The enemies on visible cells, their slots, and the index of each slot's in the list.
   pub readonly in_view: List<Sighting> = [],
-  was_in_view: List<Sighting> = [],
+  slots_in_view: BitList = BitList {},
+  indexes_in_view: List<u32> = [],
 
   // A bit for each block that `settle` has to look at.
   touched: List<u8>,
@@ -89,62 +94,80 @@ inline fn Team.touch(edit self, first: Size, blocks: u8) {
 
 // Brings what's visible into line with the counts, once all of a tick's views are in them. So a
 // cell that one unit hands over to another is never reported.
-pub simd fn Team.settle(edit self) {
+pub simd fn Team.settle(edit self, number: Size, edit seers: Seers) {
   @report.newly_seen.patches.clear()
   @report.newly_hidden.patches.clear()
+  @report.spotted.clear()
+  @report.lost.clear()
   for at in 0..@touched.size by 8 {
-    var blocks = @touched.load_le64(at)
+    blocks = @touched.load_le64(at)
     @touched.store_le64(at, 0)
-    while blocks != 0 {
-      decreases blocks
-
-      @settle_block(8 * at + masks.first_set_bit(blocks))
-      blocks = masks.clear_first_set_bit(blocks)
-    }
+    each_bit(blocks, bit => @settle_block(8 * at + bit, number, edit seers))
   }
 }
 
-inline fn Team.settle_block(edit self, block: Size) {
+inline fn Team.settle_block(edit self, block: Size, number: Size, edit seers: Seers) {
   (before, now) = (@visible.block(block), @counts.watched(block))
   @visible.set_block(block, now)
   @explored.set_block(block, union(@explored.block(block), now))
   @memory.forget(block, now)
+  seers.flip(number, block, union(without(now, before), without(before, now)))
   corner = @grid.corner_of(block)
   @report.newly_seen.add(Patch { corner, bits: without(now, before) })
   @report.newly_hidden.add(Patch { corner, bits: without(before, now) })
 }
 
-// Finds the enemies that each team can see, once all the teams have settled.
-pub fn spot_enemies(edit teams: [Team], units: Units, grid: Grid) {
-  for edit team in teams {
-    swap(edit team.in_view, edit team.was_in_view)
-    team.in_view.clear()
-  }
+pub fn Team.enlist(edit self, id: UnitId) {
+  @members.make_room(id.slot + 1)
+  @members.add(id.slot)
+}
 
-  units.each(unit => {
-    spot = grid.spot(unit.cell)
-    for number, edit team in teams {
-      if team.visible.has(spot) & (number != unit.team) { team.in_view.push(unit) }
-    }
-  })
+pub fn Team.discharge(edit self, id: UnitId) { @members.remove(id.slot) }
 
-  for edit team in teams {
-    list_missing(team.in_view, team.was_in_view, edit team.report.spotted)
-    list_missing(team.was_in_view, team.in_view, edit team.report.lost)
+pub fn Team.make_room(edit self, slots: Size) {
+  @members.make_room(slots)
+  @slots_in_view.make_room(slots)
+}
 
-    // An enemy is remembered if its cell was hidden, and not if the team saw the cell empty.
-    for enemy in team.was_in_view {
-      if not team.sees(enemy.cell) { team.memory.keep_enemy(enemy) }
-    }
+// Brings the enemies in view up to date for one batch of 64 slots, once the team has settled.
+// `seen` has a bit for each whose unit is on a visible cell.
+pub inline fn Team.spot_enemies(edit self, batch: Size, seen: u64, units: Units) {
+  now = seen & ~@members.words[batch]
+  before = replace(edit @slots_in_view.words[batch], now)
+  each_bit(
+    before & now & units.stale.words[batch],
+    bit => @follow(units.sighting(64 * batch + bit)),
+  )
+  each_bit(before & ~now, bit => @lose(64 * batch + bit))
+  each_bit(now & ~before, bit => @spot(units.sighting(64 * batch + bit)))
+}
+
+// The slot's unit was in view, and still is, unless it's another that has taken the slot.
+inline fn Team.follow(edit self, enemy: Sighting) {
+  last = replace(edit @in_view[@indexes_in_view[enemy.id.slot]], enemy)
+  @remember_if_hidden(last)
+  if last.id != enemy.id {
+    @report.lost.push(last)
+    @report.spotted.push(enemy)
   }
 }
 
-// Replaces `missing` with the sightings whose units aren't in `others`. Both are in slot order.
-fn list_missing(sightings: [Sighting], others: [Sighting], edit missing: List<Sighting>) {
-  missing.clear()
-  var next = 0
-  for sighting in sightings {
-    while next < others.size and others[next].id.slot < sighting.id.slot { next += 1 }
-    if next == others.size or others[next].id != sighting.id { missing.push(sighting) }
-  }
+inline fn Team.lose(edit self, slot: Size) {
+  index = @indexes_in_view[slot]
+  @indexes_in_view[@in_view[@in_view.size - 1].id.slot] = index
+  last = @in_view.swap_remove(index)
+  @remember_if_hidden(last)
+  @report.lost.push(last)
+}
+
+inline fn Team.spot(edit self, enemy: Sighting) {
+  @indexes_in_view.grow_to(enemy.id.slot + 1, 0)
+  @indexes_in_view[enemy.id.slot] = u32(@in_view.size)
+  @in_view.push(enemy)
+  @report.spotted.push(enemy)
+}
+
+// An enemy is remembered if its cell was hidden, and not if the team saw the cell empty.
+inline fn Team.remember_if_hidden(edit self, last: Sighting) {
+  if not @visible.has(@grid.spot(last.cell)) { @memory.keep_enemy(last) }
 }

@@ -1,5 +1,6 @@
 // The units, and which of them need their views rebuilt.
 
+import ./bit_list { BitList, each_bit }
 import ./cells { Cell }
 import ./shadows { Range }
 import ./terrain { Height }
@@ -9,17 +10,32 @@ import ./terrain { Height }
 pub data Unit { team: Int, cell: Cell, range: Range, eye_height: Height = 0, tag: u64 = 0 }
 
 // No id is given out twice, so a removed unit's id never finds the one that took its slot.
-pub type UnitId { internal slot: Int, generation: Int }
+pub type UnitId { internal slot: Size, generation: Int }
 
 pub UnitId is Equal
 
 // A unit as its enemies see it.
 pub data Sighting { id: UnitId, team: Int, cell: Cell, tag: u64 }
 
-// The generation counts the units that have been removed from the slot.
-type Slot { unit: Unit? = none, generation: Int = 0, is_stale: Bool = false }
+// A Unit, without the padding. The generation counts the units that have been removed from the
+// slot.
+type Slot {
+  generation: Int = 0,
+  team: Int = 0,
+  cell: Cell = Cell { x: 0, y: 0 },
+  tag: u64 = 0,
+  range: u8 = 0,
+  eye_height: Height = 0,
+  is_occupied: Bool = false,
+}
 
-pub type Units { slots: List<Slot> = [], vacant: List<Int> = [], stale: List<Int> = [] }
+pub type Units {
+  slots: List<Slot> = [],
+  vacant: List<Size> = [],
+
+  // The slots that have changed since the last tick, or whose views may have.
+  pub readonly stale: BitList = BitList {},
+}
 
 pub fn Units.new() -> Units { Units {} }
 
@@ -28,56 +44,79 @@ pub fn Units.slot_count(self) -> Size { @slots.size }
 pub fn Units.add(edit self, unit: Unit) -> UnitId {
   slot = @vacant.pop() else @slots.size
   @slots.grow_to(slot + 1, Slot {})
-  @slots[slot].unit = unit
-  @mark_stale(slot)
+  @stale.make_room(slot + 1)
+  @put(slot, unit)
   UnitId { slot, generation: @slots[slot].generation }
 }
 
+fn Units.put(edit self, slot: Size, unit: Unit) {
+  Unit { team, cell, tag, range, eye_height } = unit
+  generation = @slots[slot].generation
+  @slots[slot] = Slot {
+    generation,
+    team,
+    cell,
+    tag,
+    range: u8(range),
+    eye_height,
+    is_occupied: true,
+  }
+
+  @stale.add(slot)
+}
+
+pub inline fn Units.has(self, id: UnitId) -> Bool {
+  @slots.get(id.slot) is some(slot) and slot.generation == id.generation and slot.is_occupied
+}
+
 pub fn Units.get(self, id: UnitId) -> Unit? {
-  slot = try @slots.get(id.slot)
-  if slot.generation == id.generation { slot.unit } else { none }
+  if @has(id) { @occupant(id.slot) } else { none }
+}
+
+pub inline fn Units.occupant(self, slot: Size) -> Unit? {
+  Slot { team, cell, tag, range, eye_height, is_occupied, .. } = @slots[slot]
+  if is_occupied { Unit { team, cell, range, eye_height, tag } } else { none }
+}
+
+// The slot has to have a unit.
+pub inline fn Units.sighting(self, slot: Size) -> Sighting {
+  Slot { generation, team, cell, tag, .. } = @slots[slot]
+  Sighting { id: UnitId { slot, generation }, team, cell, tag }
 }
 
 pub fn Units.set(edit self, id: UnitId, unit: Unit) {
-  require @get(id) is not none
+  require @has(id)
 
-  if replace(edit @slots[id.slot].unit, unit) != unit { @mark_stale(id.slot) }
+  if @occupant(id.slot) != unit { @put(id.slot, unit) }
+}
+
+pub inline fn Units.move(edit self, id: UnitId, cell: Cell) {
+  require @has(id)
+
+  before = replace(edit @slots[id.slot].cell, cell)
+  @stale.add_if(id.slot, (before.x != cell.x) | (before.y != cell.y))
 }
 
 pub fn Units.remove(edit self, id: UnitId) {
-  require @get(id) is not none
+  require @has(id)
 
-  @slots[id.slot].unit = none
+  @slots[id.slot].is_occupied = false
   @slots[id.slot].generation += 1
   @vacant.push(id.slot)
-  @mark_stale(id.slot)
+  @stale.add(id.slot)
 }
 
-// Visits the units in the order of their slots.
-pub inline fn Units.each(self, visit: fn(Sighting)) {
-  for slot, Slot { unit, generation, .. } in @slots {
-    Unit { team, cell, tag, .. } = unit else continue
-    visit(Sighting { id: UnitId { slot, generation }, team, cell, tag })
+pub inline fn Units.mark_stale_where(edit self, is_affected: fn(Unit) -> Bool) {
+  for index, edit word in @stale.words {
+    each_bit(~word, bit => {
+      slot = @slots.get(64 * index + bit) else return
+      Slot { team, cell, tag, range, eye_height, is_occupied, .. } = slot
+      if is_occupied and is_affected(Unit { team, cell, range, eye_height, tag }) {
+        word |= u64(1) << bit
+      }
+    })
   }
 }
 
-pub fn Units.mark_stale_where(edit self, is_affected: fn(Unit) -> Bool) {
-  for slot in 0..@slots.size {
-    if @slots[slot].is_stale { continue }
-    if @slots[slot].unit is some(unit) and is_affected(unit) { @mark_stale(slot) }
-  }
-}
-
-fn Units.mark_stale(edit self, slot: Int) {
-  if not replace(edit @slots[slot].is_stale, true) { @stale.push(slot) }
-}
-
-// Visits each slot whose view is out of date, with the unit that's in it now, if there's one.
-pub inline fn Units.refresh(edit self, rebuild: fn(Int, Unit?)) {
-  for slot in @stale {
-    @slots[slot].is_stale = false
-    rebuild(slot, @slots[slot].unit)
-  }
-
-  @stale.clear()
-}
+// Forgets which slots are stale, once the tick has allowed for them.
+pub fn Units.settle(edit self) { @stale.words.fill(0) }

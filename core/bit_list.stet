@@ -1,0 +1,34 @@
+// Sets of small numbers, with a bit for each.
+
+import masks
+
+// Bit k of word w stands for the number 64 * w + k.
+pub data BitList { words: List<u64> = [] }
+
+// Makes room for every number below `size`.
+pub fn BitList.make_room(edit self, size: Size) { @words.grow_to(size.ceil_div(64), 0) }
+
+pub inline fn BitList.add_if(edit self, number: Size, is_wanted: Bool) {
+  @words[number / 64] |= u64(is_wanted) << (number % 64)
+}
+
+pub inline fn BitList.add(edit self, number: Size) { @add_if(number, true) }
+
+pub inline fn BitList.remove(edit self, number: Size) {
+  @words[number / 64] &= ~(u64(1) << (number % 64))
+}
+
+pub inline fn BitList.each(self, visit: fn(Size)) {
+  for index, word in @words { each_bit(word, bit => visit(64 * index + bit)) }
+}
+
+// Visits the position of each bit that's set, from the lowest.
+pub inline fn each_bit(word: u64, visit: fn(masks.Lane64)) {
+  var rest = word
+  while rest != 0 {
+    decreases rest
+
+    visit(masks.first_set_bit(rest))
+    rest = masks.clear_first_set_bit(rest)
+  }
+}
