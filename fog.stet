@@ -7,6 +7,7 @@ pub module
 
 import hint
 import ./core/cells { Grid }
+import ./core/memory
 import ./core/seers { Seers }
 import ./core/shadows
 import ./core/team as teams { Team }
@@ -22,7 +23,7 @@ pub type Tile = terrain.Tile
 pub type Unit = units.Unit
 pub type UnitId = units.UnitId
 pub type Sighting = units.Sighting
-pub type Appearance = teams.Appearance
+pub type Appearance = memory.Appearance
 pub type Report = teams.Report
 
 // Why a change was refused. A change that's refused has no effect.
@@ -50,7 +51,7 @@ pub type Fog {
 pub fn Fog.new(width: Int, height: Int, team_count: Int) -> Fog {
   require width >= 1, height >= 1, team_count >= 1
 
-  grid = Grid { width, height }
+  grid = Grid.new(width, height)
   Fog {
     terrain: Terrain.new(grid),
     teams: List.filled(team_count, Team.new(grid)),
@@ -194,10 +195,10 @@ pub fn Fog.is_explored(self, team: Int, cell: Cell) -> Bool {
 }
 
 // Returns what to draw for a team. A hidden cell has the tile that the team last saw there.
-pub fn Fog.appearance(self, team: Int, cell: Cell) -> Appearance {
+pub inline fn Fog.appearance(self, team: Int, cell: Cell) -> Appearance {
   require 0 <= team < @team_count()
 
-  @teams[team].appearance(cell, @terrain)
+  @teams[team].memory.appearance(cell, @terrain)
 }
 
 // Returns how many of the team's units can see the cell.

@@ -282,3 +282,23 @@ test "each of many teams follows each of many enemies" {
     }
   }
 }
+
+test "a cell only keeps the enemies that it had when it was last hidden, however often that is" {
+  var fog = Fog.new(40, 1, 2)
+  scout = fog.add_unit(Unit { team: 0, cell: at(39), range: 3 })
+  var latest = Map<Int, List<u64>>()
+  for round in 0..200 {
+    x = 8 * (round * round % 7 % 4)
+    tags = List.filled_by(round % 5, n => u64(10 * round + n))
+    ids = tags.map(tag => fog.add_unit(Unit { team: 1, cell: at(x), range: 0, tag }))
+    fog.move_unit(scout, at(x + 1))
+    fog.tick()
+    fog.move_unit(scout, at(39))
+    for id in ids { fog.remove_unit(id) }
+    fog.tick()
+
+    latest[x] = tags
+    expect fog.remembered_enemies(0).map(enemy => enemy.tag).sorted()
+      == latest.values().flatten().sorted()
+  }
+}

@@ -109,41 +109,52 @@ pub type Side = Size where it >= 1
 
 // The map's size. Words are numbered down each strip, and then across. There's a margin before the
 // first and after the last, for the squares that hang over the map's edge.
-pub data Grid { width: Side, height: Side }
+pub data Grid { width: Side, height: Side, strip_size: Side }
 
 const margin = square_side
 
-pub inline fn Grid.has(self, cell: Cell) -> Bool { 0 <= cell.x < @width and 0 <= cell.y < @height }
+pub fn Grid.new(width: Side, height: Side) -> Grid {
+  Grid { width, height, strip_size: height.round_up(block_height) }
+}
 
-inline fn Grid.strip_size(self) -> Int { @height.round_up(block_height) }
+pub inline fn Grid.has(self, cell: Cell) -> Bool { 0 <= cell.x < @width and 0 <= cell.y < @height }
 
 inline fn Grid.last_strip(self) -> Int { (@width - 1) / strip_width }
 
 pub fn Grid.block_count(self) -> Int {
-  ((@last_strip() + 1) * @strip_size() + 2 * margin) / block_height
+  ((@last_strip() + 1) * @strip_size + 2 * margin) / block_height
 }
 
-// Returns the top left corner of a block that isn't in a margin.
-pub inline fn Grid.corner_of(self, block: Int) -> Cell {
-  word = block * block_height - margin
-  Cell { x: word / @strip_size() * strip_width, y: word % @strip_size() }
+// The number of a cell's bit, in any Plane of the map.
+pub data Spot { index: Size }
+
+pub inline fn Spot.of(block: Size, row: Int, column: Int) -> Spot {
+  Spot { index: (block * block_height + row) * strip_width + column }
 }
 
-// Where a cell's bit is, in any Plane of the map.
-pub data Spot { word: Size, column: Column }
+pub inline fn Spot.word(self) -> Size { @index / strip_width }
+pub inline fn Spot.block(self) -> Size { @word() / block_height }
+pub inline fn Spot.row(self) -> Size { @word() % block_height }
+pub inline fn Spot.bit(self) -> u32 { u32(1) << (@index % strip_width) }
 
-pub type Column = Int where 0 <= it < strip_width
-
-pub inline fn Spot.block(self) -> Size { @word / block_height }
+// These take some cells of the spot's own block.
+pub inline fn Spot.is_in(self, cells: Block) -> Bool { cells[@row()] & @bit() != 0 }
+pub inline fn Spot.flip_in(self, edit cells: Block) { cells[@row()] ^= @bit() }
 
 pub inline fn Grid.spot(self, cell: Cell) -> Spot {
   require @has(cell)
 
-  Spot {
-    word: margin + cell.x / strip_width * @strip_size() + cell.y,
-    column: cell.x % strip_width,
-  }
+  word = margin + cell.x / strip_width * @strip_size + cell.y
+  Spot { index: word * strip_width + cell.x % strip_width }
 }
+
+// The spot mustn't be in a margin.
+pub inline fn Grid.cell_at(self, spot: Spot) -> Cell {
+  word = spot.word() - margin
+  Cell { x: word / @strip_size * strip_width + spot.index % strip_width, y: word % @strip_size }
+}
+
+pub inline fn Grid.corner_of(self, block: Size) -> Cell { @cell_at(Spot.of(block, 0, 0)) }
 
 // Where a square is, in any Plane of the map. It lies across two strips, and starts at the word
 // `left` in one and `right` in the other. `left_columns` has the bits that are in the first.
@@ -154,8 +165,8 @@ pub data Frame { left: Size, right: Size, left_columns: u32 }
 pub inline fn Grid.frame(self, corner: Cell) -> Frame {
   strip = corner.x >> 5
   Frame {
-    left: margin + max(strip, 0) * @strip_size() + corner.y,
-    right: margin + min(strip + 1, @last_strip()) * @strip_size() + corner.y,
+    left: margin + max(strip, 0) * @strip_size + corner.y,
+    right: margin + min(strip + 1, @last_strip()) * @strip_size + corner.y,
     left_columns: u32.max_value() <<% (corner.x & 31),
   }
 }
@@ -174,11 +185,11 @@ pub fn Plane.new(grid: Grid) -> Plane {
   Plane { words: List.filled(grid.block_count() * block_height, u32(0)) }
 }
 
-pub inline fn Plane.has(self, spot: Spot) -> Bool { (@words[spot.word] >> spot.column) & 1 == 1 }
+pub inline fn Plane.has(self, spot: Spot) -> Bool { @words[spot.word()] & spot.bit() != 0 }
 
-pub inline fn Plane.add(edit self, spot: Spot) { @words[spot.word] |= u32(1) << spot.column }
+pub inline fn Plane.add(edit self, spot: Spot) { @words[spot.word()] |= spot.bit() }
 
-pub inline fn Plane.flip(edit self, spot: Spot) { @words[spot.word] ^= u32(1) << spot.column }
+pub inline fn Plane.flip(edit self, spot: Spot) { @words[spot.word()] ^= spot.bit() }
 
 pub inline fn Plane.rows<n>(self, first: Size) -> [u32; n] {
   words = @words[first..first + n]

@@ -1,7 +1,7 @@
 import random
 
 test "every cell has a bit of its own, whether or not the map ends where a block does" {
-  grid = Grid { width: each(1, 32, 33, 64, 65, 130), height: each(1, 8, 9, 16, 17) }
+  grid = Grid.new(each(1, 32, 33, 64, 65, 130), each(1, 8, 9, 16, 17))
   var plane = Plane.new(grid)
   for y in 0..grid.height {
     for x in 0..grid.width {
@@ -33,7 +33,7 @@ test "a square has the cells under it, wherever it hangs over the edge" (
   seed: u32,
 ) {
   var rng = random.new(seed)
-  grid = Grid { width, height }
+  grid = Grid.new(width, height)
   plane = Plane {
     words: List.filled_by(grid.block_count() * block_height, _ => u32.wrap(rng.next())),
   }

@@ -1,6 +1,6 @@
 import ./cells { Cell, block_height, empty_square, wrapped }
 
-const grid = Grid { width: 64, height: 48 }
+const grid = Grid.new(64, 48)
 
 fn has_cell(square: Square, corner: Cell, cell: Cell) -> Bool {
   (x, y) = (cell.x - corner.x, cell.y - corner.y)
@@ -30,8 +30,7 @@ test "each count is the number of views that have its cell" (looks: Looks) {
       expected =
         [0, 1, 2, 3, 4, 5].count(unit => has_cell(views[unit], corner_for(unit), Cell { x, y }))
       expect counts.at(spot) == expected
-      expect (counts.watched(spot.block())[y % block_height] >> spot.column) & 1
-        == u32(expected > 0)
+      expect spot.is_in(counts.watched(spot.block())) == (expected > 0)
     }
   }
 }

@@ -1,52 +1,138 @@
-// What a team last saw in the cells where that's no longer so.
+// What a team saw at the last tick, and what it last saw in the cells where that's no longer so.
 //
 // Nothing is copied when a cell is hidden. A tile is only kept when it's about to be overwritten,
 // so an explored cell with no tile here still has the one that the team saw.
 
-import ./cells { Block, Cell, Grid, Patch, Plane, intersection, is_clear, without }
-import ./terrain { Tile }
-import ./units { Sighting }
+import hint
+import ./bit_list { each_bit }
+import ./cells {
+  Block, Cell, Grid, Spot, block_height, empty_block, intersection, is_clear, union, without,
+}
+import ./terrain { PackedTile, Terrain, Tile }
+import ./units { Sighting, UnitId }
+
+// What a cell shows to a team.
+pub type Appearance = unexplored | remembered(Tile) | visible(Tile)
+
+// What the team knows of the cells of one block.
+data Known {
+  visible: Block = empty_block,
+
+  // An explored cell is in one of these. It's outdated if its tile has been kept.
+  current: Block = empty_block,
+  outdated: Block = empty_block,
+
+  // The hidden cells that had enemies on them.
+  haunted: Block = empty_block,
+}
+
+// An enemy on a cell that was then hidden. Seeing the cell again only clears its `haunted` bit, so
+// the next ghost there `is_first`, which says that all those before it have been forgotten.
+data Ghost { id: UnitId, tag: u64, spot: Spot, team: u32, is_first: Bool }
 
 pub type Memory {
-  grid: Grid,
-  tiles: Map<Cell, Tile> = Map(),
-  enemies: Map<Cell, List<Sighting>> = Map(),
+  pub readonly grid: Grid,
+  blocks: List<Known>,
+  tiles: Map<Spot, PackedTile> = Map(),
 
-  // The cells that are in either Map, so that all the others need no lookup.
-  marked: Plane,
+  // The oldest come first. The forgotten ones are swept out when the list reaches `ghost_limit`.
+  ghosts: List<Ghost> = [],
+  ghost_limit: Size = 0,
 }
 
-pub fn Memory.new(grid: Grid) -> Memory { Memory { grid, marked: Plane.new(grid) } }
-
-// Keeps a tile that's about to be overwritten. If the cell has one already, the team never saw this
-// one, and the earlier one stays.
-pub fn Memory.keep_tile(edit self, cell: Cell, tile: Tile) {
-  if not @tiles.has(cell) { @tiles[cell] = tile }
-  @marked.add(@grid.spot(cell))
+pub fn Memory.new(grid: Grid) -> Memory {
+  Memory { grid, blocks: List.filled(grid.block_count(), Known {}) }
 }
 
-pub fn Memory.keep_enemy(edit self, enemy: Sighting) {
-  @enemies.get_or_insert(enemy.cell, []).push(enemy)
-  @marked.add(@grid.spot(enemy.cell))
+pub inline fn Memory.sees(self, spot: Spot) -> Bool { spot.is_in(@blocks[spot.block()].visible) }
+
+pub inline fn Memory.has_explored(self, spot: Spot) -> Bool {
+  spot.is_in(@blocks[spot.block()].current) or spot.is_in(@blocks[spot.block()].outdated)
 }
 
-pub fn Memory.tile(self, cell: Cell) -> Tile? {
-  if @marked.has(@grid.spot(cell)) { try @tiles.get(cell) } else { none }
+pub inline fn Memory.appearance(self, cell: Cell, terrain: Terrain) -> Appearance {
+  if not @grid.has(cell) { return :unexplored }
+  spot = @grid.spot(cell)
+  tile = if spot.is_in(@blocks[spot.block()].current) {
+    terrain.tile(cell)
+  } else if spot.is_in(@blocks[spot.block()].outdated) {
+    hint.cold_path()
+    @kept_tile(spot)
+  } else {
+    return :unexplored
+  }
+
+  if @sees(spot) { :visible(tile) } else { :remembered(tile) }
+}
+
+fn Memory.kept_tile(self, spot: Spot) -> Tile {
+  hint.no_inline()
+  @tiles[spot].unpacked()
+}
+
+// Keeps a tile that's about to be overwritten, if it's the one that the team last saw there.
+pub inline fn Memory.keep_tile(edit self, spot: Spot, tile: Tile) {
+  edit known = @blocks[spot.block()]
+  if not spot.is_in(known.current) { return }
+  spot.flip_in(edit known.current)
+  spot.flip_in(edit known.outdated)
+  @tiles[spot] = tile.packed()
+}
+
+// Remembers an enemy on a cell that has just been hidden.
+pub inline fn Memory.keep_enemy(edit self, enemy: Sighting, spot: Spot) {
+  if @ghosts.size >= @ghost_limit { @sweep_ghosts() }
+  edit haunted = @blocks[spot.block()].haunted
+  Sighting { id, team, tag, .. } = enemy
+  @ghosts.push(Ghost { id, tag, spot, team: u32(team), is_first: not spot.is_in(haunted) })
+  haunted[spot.row()] |= spot.bit()
+}
+
+// Goes back from the newest ghost. A cell's bit is cleared at its first one, so that the earlier
+// ones are dropped, and is set again at the end.
+fn Memory.sweep_ghosts(edit self) {
+  hint.no_inline()
+  var start = @ghosts.size
+  for index in reverse 0..@ghosts.size {
+    ghost = @ghosts[index]
+    edit haunted = @blocks[ghost.spot.block()].haunted
+    @ghosts[start - 1] = ghost
+    start -= Int(ghost.spot.is_in(haunted))
+    haunted[ghost.spot.row()] &= ~(ghost.spot.bit() * u32(ghost.is_first))
+  }
+
+  @ghosts.remove_range(0, start)
+  for Ghost { spot, .. } in @ghosts { @blocks[spot.block()].haunted[spot.row()] |= spot.bit() }
+  @ghost_limit = @ghosts.size + @ghosts.size / 2 + 16
+  @ghosts.reserve_exact(@ghost_limit - @ghosts.size)
 }
 
 pub fn Memory.all_enemies(self) -> List<Sighting> {
-  var all = List<Sighting>()
-  for _, enemies in @enemies { all.extend(enemies) }
+  var all = List<Sighting>(), finished = Set<Spot>()
+  for Ghost { id, tag, spot, team, is_first } in reverse @ghosts {
+    if not spot.is_in(@blocks[spot.block()].haunted) or finished.has(spot) { continue }
+    if is_first { finished.add(spot) }
+    all.push(Sighting { id, team, cell: @grid.cell_at(spot), tag })
+  }
+
   all
 }
 
-// Forgets the cells of a block that the team can see for itself.
-pub inline fn Memory.forget(edit self, block: Size, visible: Block) {
-  outdated = intersection(@marked.block(block), visible)
-  if is_clear(outdated) { return }
-  @marked.set_block(block, without(@marked.block(block), visible))
-  Patch { corner: @grid.corner_of(block), bits: outdated }.each(cell => {
-    _ = @tiles.swap_remove(cell)
-    _ = @enemies.swap_remove(cell)
-  })
+// Records which cells of a block the team now sees, and forgets what it remembered of them. Returns
+// those that it saw before.
+pub inline fn Memory.see(edit self, block: Size, now: Block) -> Block {
+  edit known = @blocks[block]
+  refreshed = intersection(known.outdated, now)
+  known.current = union(known.current, now)
+  known.haunted = without(known.haunted, now)
+  before = replace(edit known.visible, now)
+  if not is_clear(refreshed) { @forget_tiles(block, refreshed) }
+  before
+}
+
+fn Memory.forget_tiles(edit self, block: Size, cells: Block) {
+  @blocks[block].outdated = without(@blocks[block].outdated, cells)
+  for row in 0..block_height {
+    each_bit(u64(cells[row]), column => _ = @tiles.swap_remove(Spot.of(block, row, column)))
+  }
 }

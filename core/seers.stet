@@ -28,8 +28,7 @@ pub fn Seers.new(grid: Grid, team_count: Int) -> Seers {
 pub fn Seers.make_room(edit self, slots: Size) { @positions.grow_to(slots.ceil_div(64), [0; 64]) }
 
 pub inline fn Seers.place(edit self, slot: Size, cell: Cell?) {
-  spot = cell.map(at => @grid.spot(at))
-  @positions[slot / 64][slot % 64] = spot.map(at => at.word * strip_width + at.column) else 0
+  @positions[slot / 64][slot % 64] = cell.map(at => @grid.spot(at).index) else 0
 }
 
 // Records that a team has started or stopped seeing these cells of a block.

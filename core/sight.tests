@@ -43,7 +43,7 @@ fn as_seen(drawing: Str, eye: u8 = 0, range: Range = 15) -> Text {
   lines = drawing.lines()
   is_rectangle = lines.size > 0 and lines.all(line => line.size > 0 and line.size == lines[0].size)
   if not is_rectangle { return "not a rectangle" }
-  var terrain = Terrain.new(Grid { width: lines[0].size, height: lines.size })
+  var terrain = Terrain.new(Grid.new(lines[0].size, lines.size))
   var cell = Cell { x: 0, y: 0 }
   for y, line in lines {
     for x, symbol in line.bytes {
@@ -112,7 +112,7 @@ test "a room is seen whole but for its corners, and its door lets out a beam" {
 // This is the harm that the rule of sight is there to prevent, and it doesn't use that rule.
 test "nothing outside a ring of walls is seen from within" (seed: u32, radius: NearRange) {
   var rng = random.new(seed)
-  var terrain = random_terrain(edit rng, Grid { width: 90, height: 80 })
+  var terrain = random_terrain(edit rng, Grid.new(90, 80))
   ring = each(Ring.all)
   for y in 0..80 {
     for x in 0..90 {
@@ -153,7 +153,7 @@ fn random_terrain(edit rng: random.Rng, grid: Grid) -> Terrain {
 }
 
 fn expect_plain_view(sight: Sight, terrain: Terrain, viewpoint: Viewpoint) {
-  Grid { width, height } = terrain.grid
+  Grid { width, height, .. } = terrain.grid
   tops =
     List.filled_by(height, y => List.filled_by(width, x => Int(terrain.tile(Cell { x, y }).top())))
   var expected = Set<Cell>()
@@ -190,15 +190,15 @@ test "a view is what walking each line gives" (
   height: Depth,
   range: NearRange,
 ) {
-  expect_plain_views(seed, Grid { width, height }, [range, range, range / 2, 15, 16, 31])
+  expect_plain_views(seed, Grid.new(width, height), [range, range, range / 2, 15, 16, 31])
 }
 
 test "so is a view that's several words wide" {
   set_time_limit(120s)
   (grid, ranges) = each(
-    (Grid { width: 150, height: 130 }, [Range(32), 47, 63, 63]),
-    (Grid { width: 260, height: 140 }, [Range(64), 100, 127, 127]),
-    (Grid { width: 520, height: 270 }, [Range(128), 200, 255, 255]),
+    (Grid.new(150, 130), [Range(32), 47, 63, 63]),
+    (Grid.new(260, 140), [Range(64), 100, 127, 127]),
+    (Grid.new(520, 270), [Range(128), 200, 255, 255]),
   )
 
   expect_plain_views(each(u32(1), 2, 3), grid, ranges)
@@ -207,7 +207,7 @@ test "so is a view that's several words wide" {
 test "rows that are full of blockers are cast whole" {
   // The 64 columns to the unit's left have 63 blockers in one row, and then 64 in another. There's
   // open ground in front of each row, so none of them is buried.
-  var terrain = Terrain.new(Grid { width: 130, height: 12 }), sight = Sight {}
+  var terrain = Terrain.new(Grid.new(130, 12)), sight = Sight {}
   for x in 0..130 {
     if x != 63 { terrain.set(Cell { x, y: 4 }, Tile { wall: 1 }) }
     terrain.set(Cell { x, y: 6 }, Tile { wall: 1 })

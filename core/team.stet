@@ -1,11 +1,11 @@
 // What one team sees, has explored and remembers.
 
 import ./bit_list { BitList, each_bit }
-import ./cells { Cell, CellSet, Grid, Patch, Plane, Square, block_height, union, without }
+import ./cells { Cell, CellSet, Grid, Patch, Square, block_height, union, without }
 import ./counts { Counts }
 import ./memory { Memory }
 import ./seers { Seers }
-import ./terrain { Terrain, Tile }
+import ./terrain { Tile }
 import ./units { Sighting, UnitId, Units }
 
 // What changed for a team between the last two ticks.
@@ -21,14 +21,9 @@ pub data Report {
   lost: List<Sighting> = [],
 }
 
-// What a cell shows to a team.
-pub type Appearance = unexplored | remembered(Tile) | visible(Tile)
-
 pub type Team {
   grid: Grid,
   counts: Counts,
-  visible: Plane,
-  explored: Plane,
   pub readonly memory: Memory,
   pub readonly report: Report = Report {},
 
@@ -48,8 +43,6 @@ pub fn Team.new(grid: Grid) -> Team {
   Team {
     grid,
     counts: Counts.new(grid),
-    visible: Plane.new(grid),
-    explored: Plane.new(grid),
     memory: Memory.new(grid),
     touched: List.filled((grid.block_count() + 8).round_up(64) / 8, u8(0)),
   }
@@ -59,24 +52,18 @@ pub fn Team.watchers(self, cell: Cell) -> Int {
   if @grid.has(cell) { @counts.at(@grid.spot(cell)) } else { 0 }
 }
 
-pub fn Team.sees(self, cell: Cell) -> Bool { @grid.has(cell) and @visible.has(@grid.spot(cell)) }
+pub fn Team.sees(self, cell: Cell) -> Bool { @grid.has(cell) and @memory.sees(@grid.spot(cell)) }
 
 pub fn Team.has_explored(self, cell: Cell) -> Bool {
-  @grid.has(cell) and @explored.has(@grid.spot(cell))
-}
-
-pub fn Team.appearance(self, cell: Cell, terrain: Terrain) -> Appearance {
-  if not @has_explored(cell) { return :unexplored }
-  tile = @memory.tile(cell) else terrain.tile(cell)
-  if @sees(cell) { :visible(tile) } else { :remembered(tile) }
+  @grid.has(cell) and @memory.has_explored(@grid.spot(cell))
 }
 
 // Keeps a tile that's about to be overwritten. That goes for a visible one too, since the next tick
 // may hide it. If it doesn't, `settle` forgets the tile again.
 pub fn Team.keep_tile(edit self, cell: Cell, tile: Tile) {
-  if not @has_explored(cell) { return }
-  @memory.keep_tile(cell, tile)
-  if @sees(cell) { @touch(@grid.spot(cell).block(), 0b1) }
+  spot = @grid.spot(cell)
+  @memory.keep_tile(spot, tile)
+  if @memory.sees(spot) { @touch(spot.block(), 0b1) }
 }
 
 // Takes the cells of one wrapped square out of the counts, and puts another's in.
@@ -107,10 +94,8 @@ pub simd fn Team.settle(edit self, number: Size, edit seers: Seers) {
 }
 
 inline fn Team.settle_block(edit self, block: Size, number: Size, edit seers: Seers) {
-  (before, now) = (@visible.block(block), @counts.watched(block))
-  @visible.set_block(block, now)
-  @explored.set_block(block, union(@explored.block(block), now))
-  @memory.forget(block, now)
+  now = @counts.watched(block)
+  before = @memory.see(block, now)
   seers.flip(number, block, union(without(now, before), without(before, now)))
   corner = @grid.corner_of(block)
   @report.newly_seen.add(Patch { corner, bits: without(now, before) })
@@ -169,5 +154,6 @@ inline fn Team.spot(edit self, enemy: Sighting) {
 
 // An enemy is remembered if its cell was hidden, and not if the team saw the cell empty.
 inline fn Team.remember_if_hidden(edit self, last: Sighting) {
-  if not @visible.has(@grid.spot(last.cell)) { @memory.keep_enemy(last) }
+  spot = @grid.spot(last.cell)
+  if not @memory.sees(spot) { @memory.keep_enemy(last, spot) }
 }

@@ -75,7 +75,7 @@ pub fn Terrain.is_reshaped_near(self, cell: Cell, range: Range) -> Bool {
     columns = bits_between(cell.x - range - x, cell.x + range - x)
     for y in max(cell.y - range, 0)..min(cell.y + range + 1, @grid.height) {
       spot = @grid.spot(Cell { x, y })
-      if @reshaped.words[spot.word] & columns != 0 { return true }
+      if @reshaped.words[spot.word()] & columns != 0 { return true }
     }
   }
 
