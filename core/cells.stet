@@ -23,9 +23,7 @@ pub const square_side = 32
 pub const empty_square: Square = [0; square_side]
 
 pub inline fn is_clear<n>(rows: [u32; n]) -> Bool {
-  var any_bits: u32 = 0
-  for row in 0..n { any_bits |= rows[row] }
-  any_bits == 0
+  masks.bitmask_x32(row => row < n and rows[row] != 0) == 0
 }
 
 // Returns the rows that a function gives, which it does for all of them at once if it's simple.
@@ -64,34 +62,38 @@ pub inline fn unwrapped(square: Square, left: Int) -> Square {
   rows_of<square_side>(row => square[row].rotate_right(left & 31))
 }
 
-// Some of the cells of one block, with the place of that block's top left corner.
-pub data Patch { corner: Cell, bits: Block }
-
-pub fn Patch.each<E>(self, visit: fn(Cell) fails E) fails E {
-  for row in 0..block_height {
-    var rest = u64(@bits[row])
-    while rest != 0 {
-      decreases rest
-
-      visit(Cell { x: @corner.x + masks.first_set_bit(rest), y: @corner.y + row })
-      rest = masks.clear_first_set_bit(rest)
-    }
-  }
+// Returns two rows of a block as one number, with the upper row in its low half.
+pub inline fn row_pair(cells: Block, pair: Int) -> u64 {
+  u64(cells[2 * pair]) | (u64(cells[2 * pair + 1]) << 32)
 }
 
-// A set of cells, which are only unpacked from their bits if someone asks for them.
+// Some of the cells of two rows of a strip, and the place of their top left corner.
+pub data Patch { bits: u64 = 0, left: Size = 0, top: Size = 0 }
+
+// A set of cells, which are only unpacked from their bits if someone asks for them. None of its
+// patches is empty.
 pub type CellSet { internal patches: List<Patch> = [] }
 
 pub fn CellSet.is_empty(self) -> Bool { @patches.is_empty() }
 
-pub fn CellSet.count(self) -> Int {
-  @patches.sum(patch => patch.bits.sum(row => row.count_ones()))
-}
+pub fn CellSet.count(self) -> Int { @patches.sum(patch => patch.bits.count_ones()) }
 
 // Visits each cell once, in an order that's the same on every run.
-pub fn CellSet.each<E>(self, visit: fn(Cell) fails E) fails E {
-  for patch in @patches { patch.each(cell => visit(cell)) }
+pub inline fn CellSet.each<E>(self, visit: fn(Cell) fails E) fails E {
+  // It moves on to the next patch without a branch, which would often be mispredicted.
+  var at = 0, rest = @bits_at(0)
+  while rest != 0 {
+    Patch { left, top, .. } = @patches[at]
+    bit = masks.first_set_bit(rest)
+    cell = Cell { x: left + bit % strip_width, y: top + bit / strip_width }
+    (others, next) = (masks.clear_first_set_bit(rest), @bits_at(at + 1))
+    rest = others | (next & (0 -% u64(others == 0)))
+    at += Int(others == 0)
+    visit(cell)
+  }
 }
+
+inline fn CellSet.bits_at(self, at: Int) -> u64 { @patches.get(at)?.bits else 0 }
 
 pub fn CellSet.list(self) -> List<Cell> {
   var cells = List<Cell>()
@@ -99,9 +101,21 @@ pub fn CellSet.list(self) -> List<Cell> {
   cells
 }
 
-// The set mustn't have any cells of this patch's block yet.
-internal inline fn CellSet.add(edit self, patch: Patch) {
-  if not is_clear(patch.bits) { @patches.push(patch) }
+internal inline fn CellSet.clear(edit self) { @patches.clear() }
+
+// Adds some cells of the block that has this corner. The set mustn't have any of that block yet.
+internal inline fn CellSet.add(edit self, corner: Cell, cells: Block) {
+  start = @patches.size
+  @patches.grow_by(block_height / 2, Patch {})
+  edit room = @patches[start..start + block_height / 2]
+  var used = 0
+  for pair in 0..block_height / 2 {
+    bits = row_pair(cells, pair)
+    room[used] = Patch { bits, left: corner.x, top: corner.y + 2 * pair }
+    used += Int(bits != 0)
+  }
+
+  @patches.truncate(start + used)
 }
 
 // No list can be longer than a Size, so no map that fits in memory has a longer side.
@@ -125,36 +139,46 @@ pub fn Grid.block_count(self) -> Int {
   ((@last_strip() + 1) * @strip_size + 2 * margin) / block_height
 }
 
-// The number of a cell's bit, in any Plane of the map.
-pub data Spot { index: Size }
+// Where a cell's bit is, in any Plane of the map.
+pub data Spot { block: Int, row: Row, column: Column }
 
-pub inline fn Spot.of(block: Size, row: Int, column: Int) -> Spot {
-  Spot { index: (block * block_height + row) * strip_width + column }
+pub type Row = Int where 0 <= it < block_height
+pub type Column = Int where 0 <= it < strip_width
+
+pub inline fn Spot.word(self) -> Int { @block * block_height + @row }
+pub inline fn Spot.bit(self) -> u32 { u32(1) << @column }
+
+// A spot as one number, for keeping.
+pub inline fn Spot.index(self) -> Size { @word() * strip_width + @column }
+
+pub inline fn Spot.at(index: Size) -> Spot {
+  word = index / strip_width
+  Spot { block: word / block_height, row: word % block_height, column: index % strip_width }
 }
 
-pub inline fn Spot.word(self) -> Size { @index / strip_width }
-pub inline fn Spot.block(self) -> Size { @word() / block_height }
-pub inline fn Spot.row(self) -> Size { @word() % block_height }
-pub inline fn Spot.bit(self) -> u32 { u32(1) << (@index % strip_width) }
-
 // These take some cells of the spot's own block.
-pub inline fn Spot.is_in(self, cells: Block) -> Bool { cells[@row()] & @bit() != 0 }
-pub inline fn Spot.flip_in(self, edit cells: Block) { cells[@row()] ^= @bit() }
+pub inline fn Spot.is_in(self, cells: Block) -> Bool { (cells[@row] >> @column) & 1 != 0 }
+pub inline fn Spot.flip_in(self, edit cells: Block) { cells[@row] ^= @bit() }
 
 pub inline fn Grid.spot(self, cell: Cell) -> Spot {
   require @has(cell)
 
-  word = margin + cell.x / strip_width * @strip_size + cell.y
-  Spot { index: word * strip_width + cell.x % strip_width }
+  Spot {
+    block: cell.x / strip_width * (@strip_size / block_height) + (margin + cell.y) / block_height,
+    row: cell.y % block_height,
+    column: cell.x % strip_width,
+  }
 }
 
 // The spot mustn't be in a margin.
 pub inline fn Grid.cell_at(self, spot: Spot) -> Cell {
   word = spot.word() - margin
-  Cell { x: word / @strip_size * strip_width + spot.index % strip_width, y: word % @strip_size }
+  Cell { x: word / @strip_size * strip_width + spot.column, y: word % @strip_size }
 }
 
-pub inline fn Grid.corner_of(self, block: Size) -> Cell { @cell_at(Spot.of(block, 0, 0)) }
+pub inline fn Grid.corner_of(self, block: Size) -> Cell {
+  @cell_at(Spot { block, row: 0, column: 0 })
+}
 
 // Where a square is, in any Plane of the map. It lies across two strips, and starts at the word
 // `left` in one and `right` in the other. `left_columns` has the bits that are in the first.

@@ -15,12 +15,12 @@ test "every cell has a bit of its own, whether or not the map ends where a block
 
 test "a set unpacks the cells of its patches" {
   var cells = CellSet {}
-  cells.add(Patch { corner: Cell { x: 0, y: 0 }, bits: empty_block })
+  cells.add(Cell { x: 0, y: 0 }, empty_block)
   expect cells.is_empty()
 
   var bits = empty_block
   (bits[0], bits[15]) = (0b101, 1 << 31)
-  cells.add(Patch { corner: Cell { x: 64, y: 16 }, bits })
+  cells.add(Cell { x: 64, y: 16 }, bits)
   expect cells.count() == 3
   expect cells.list() == [Cell { x: 64, y: 16 }, Cell { x: 66, y: 16 }, Cell { x: 95, y: 31 }]
 }
@@ -46,4 +46,20 @@ test "a square has the cells under it, wherever it hangs over the edge" (
       expect ((square[y] >> x) & 1 == 1) == (grid.has(cell) and plane.has(grid.spot(cell)))
     }
   }
+}
+
+test "a set lists exactly the cells that were added" (blocks: List<Block>, sparseness: u32) {
+  var cells = CellSet {}, expected = List<Cell>()
+  for number, block in blocks {
+    rows = rows_of<block_height>(y => if (sparseness >> y) & 1 == 1 { 0 } else { block[y] })
+    cells.add(Cell { x: 32 * number, y: 16 }, rows)
+    for y in 0..block_height {
+      for x in 0..strip_width {
+        if (rows[y] >> x) & 1 == 1 { expected.push(Cell { x: 32 * number + x, y: 16 + y }) }
+      }
+    }
+  }
+
+  expect cells.list() == expected and cells.count() == expected.size
+  expect cells.is_empty() == expected.is_empty()
 }

@@ -30,7 +30,7 @@ test "each count is the number of views that have its cell" (looks: Looks) {
       expected =
         [0, 1, 2, 3, 4, 5].count(unit => has_cell(views[unit], corner_for(unit), Cell { x, y }))
       expect counts.at(spot) == expected
-      expect spot.is_in(counts.watched(spot.block())) == (expected > 0)
+      expect spot.is_in(counts.watched(spot.block)) == (expected > 0)
     }
   }
 }
@@ -52,5 +52,5 @@ test "a count climbs through eleven planes and back, and leaves its neighbors al
   }
 
   expect counts.at(grid.spot(Cell { x: 2, y: 16 })) == 1
-  expect is_clear(counts.watched(crowded.block() - 1))
+  expect is_clear(counts.watched(crowded.block - 1))
 }

@@ -28,12 +28,14 @@ data Known {
 
 // An enemy on a cell that was then hidden. Seeing the cell again only clears its `haunted` bit, so
 // the next ghost there `is_first`, which says that all those before it have been forgotten.
-data Ghost { id: UnitId, tag: u64, spot: Spot, team: u32, is_first: Bool }
+data Ghost { id: UnitId, tag: u64, index: Size, team: u32, is_first: Bool }
 
 pub type Memory {
-  pub readonly grid: Grid,
+  grid: Grid,
   blocks: List<Known>,
-  tiles: Map<Spot, PackedTile> = Map(),
+
+  // By the indexes of their spots.
+  tiles: Map<Size, PackedTile> = Map(),
 
   // The oldest come first. The forgotten ones are swept out when the list reaches `ghost_limit`.
   ghosts: List<Ghost> = [],
@@ -44,20 +46,20 @@ pub fn Memory.new(grid: Grid) -> Memory {
   Memory { grid, blocks: List.filled(grid.block_count(), Known {}) }
 }
 
-pub inline fn Memory.sees(self, spot: Spot) -> Bool { spot.is_in(@blocks[spot.block()].visible) }
+pub inline fn Memory.sees(self, spot: Spot) -> Bool { spot.is_in(@blocks[spot.block].visible) }
 
 pub inline fn Memory.has_explored(self, spot: Spot) -> Bool {
-  spot.is_in(@blocks[spot.block()].current) or spot.is_in(@blocks[spot.block()].outdated)
+  spot.is_in(@blocks[spot.block].current) or spot.is_in(@blocks[spot.block].outdated)
 }
 
 pub inline fn Memory.appearance(self, cell: Cell, terrain: Terrain) -> Appearance {
-  if not @grid.has(cell) { return :unexplored }
-  spot = @grid.spot(cell)
-  tile = if spot.is_in(@blocks[spot.block()].current) {
+  if not terrain.grid.has(cell) { return :unexplored }
+  spot = terrain.grid.spot(cell)
+  tile = if spot.is_in(@blocks[spot.block].current) {
     terrain.tile(cell)
-  } else if spot.is_in(@blocks[spot.block()].outdated) {
+  } else if spot.is_in(@blocks[spot.block].outdated) {
     hint.cold_path()
-    @kept_tile(spot)
+    @kept_tile(spot.index())
   } else {
     return :unexplored
   }
@@ -65,27 +67,34 @@ pub inline fn Memory.appearance(self, cell: Cell, terrain: Terrain) -> Appearanc
   if @sees(spot) { :visible(tile) } else { :remembered(tile) }
 }
 
-fn Memory.kept_tile(self, spot: Spot) -> Tile {
+fn Memory.kept_tile(self, index: Size) -> Tile {
   hint.no_inline()
-  @tiles[spot].unpacked()
+  @tiles[index].unpacked()
 }
 
 // Keeps a tile that's about to be overwritten, if it's the one that the team last saw there.
 pub inline fn Memory.keep_tile(edit self, spot: Spot, tile: Tile) {
-  edit known = @blocks[spot.block()]
+  edit known = @blocks[spot.block]
   if not spot.is_in(known.current) { return }
   spot.flip_in(edit known.current)
   spot.flip_in(edit known.outdated)
-  @tiles[spot] = tile.packed()
+  @tiles[spot.index()] = tile.packed()
 }
 
 // Remembers an enemy on a cell that has just been hidden.
 pub inline fn Memory.keep_enemy(edit self, enemy: Sighting, spot: Spot) {
   if @ghosts.size >= @ghost_limit { @sweep_ghosts() }
-  edit haunted = @blocks[spot.block()].haunted
+  edit haunted = @blocks[spot.block].haunted
   Sighting { id, team, tag, .. } = enemy
-  @ghosts.push(Ghost { id, tag, spot, team: u32(team), is_first: not spot.is_in(haunted) })
-  haunted[spot.row()] |= spot.bit()
+  @ghosts.push(Ghost {
+    id,
+    tag,
+    index: spot.index(),
+    team: u32(team),
+    is_first: not spot.is_in(haunted),
+  })
+
+  haunted[spot.row] |= spot.bit()
 }
 
 // Goes back from the newest ghost. A cell's bit is cleared at its first one, so that the earlier
@@ -93,25 +102,31 @@ pub inline fn Memory.keep_enemy(edit self, enemy: Sighting, spot: Spot) {
 fn Memory.sweep_ghosts(edit self) {
   hint.no_inline()
   var start = @ghosts.size
-  for index in reverse 0..@ghosts.size {
-    ghost = @ghosts[index]
-    edit haunted = @blocks[ghost.spot.block()].haunted
+  for at in reverse 0..@ghosts.size {
+    ghost = @ghosts[at]
+    spot = Spot.at(ghost.index)
+    edit haunted = @blocks[spot.block].haunted
     @ghosts[start - 1] = ghost
-    start -= Int(ghost.spot.is_in(haunted))
-    haunted[ghost.spot.row()] &= ~(ghost.spot.bit() * u32(ghost.is_first))
+    start -= Int(spot.is_in(haunted))
+    haunted[spot.row] &= ~(spot.bit() * u32(ghost.is_first))
   }
 
   @ghosts.remove_range(0, start)
-  for Ghost { spot, .. } in @ghosts { @blocks[spot.block()].haunted[spot.row()] |= spot.bit() }
+  for ghost in @ghosts {
+    spot = Spot.at(ghost.index)
+    @blocks[spot.block].haunted[spot.row] |= spot.bit()
+  }
+
   @ghost_limit = @ghosts.size + @ghosts.size / 2 + 16
   @ghosts.reserve_exact(@ghost_limit - @ghosts.size)
 }
 
 pub fn Memory.all_enemies(self) -> List<Sighting> {
-  var all = List<Sighting>(), finished = Set<Spot>()
-  for Ghost { id, tag, spot, team, is_first } in reverse @ghosts {
-    if not spot.is_in(@blocks[spot.block()].haunted) or finished.has(spot) { continue }
-    if is_first { finished.add(spot) }
+  var all = List<Sighting>(), finished = Set<Size>()
+  for Ghost { id, tag, index, team, is_first } in reverse @ghosts {
+    spot = Spot.at(index)
+    if not spot.is_in(@blocks[spot.block].haunted) or finished.has(index) { continue }
+    if is_first { finished.add(index) }
     all.push(Sighting { id, team, cell: @grid.cell_at(spot), tag })
   }
 
@@ -133,6 +148,6 @@ pub inline fn Memory.see(edit self, block: Size, now: Block) -> Block {
 fn Memory.forget_tiles(edit self, block: Size, cells: Block) {
   @blocks[block].outdated = without(@blocks[block].outdated, cells)
   for row in 0..block_height {
-    each_bit(u64(cells[row]), column => _ = @tiles.swap_remove(Spot.of(block, row, column)))
+    each_bit(u64(cells[row]), column => _ = @tiles.swap_remove(Spot { block, row, column }.index()))
   }
 }

@@ -2,7 +2,7 @@
 // eight teams, so that one load finds all of those who see a unit.
 
 import masks
-import ./cells { Block, Cell, Grid, block_height, strip_width }
+import ./cells { Block, Cell, Grid, block_height, row_pair, strip_width }
 
 pub type Seers {
   grid: Grid,
@@ -28,7 +28,7 @@ pub fn Seers.new(grid: Grid, team_count: Int) -> Seers {
 pub fn Seers.make_room(edit self, slots: Size) { @positions.grow_to(slots.ceil_div(64), [0; 64]) }
 
 pub inline fn Seers.place(edit self, slot: Size, cell: Cell?) {
-  @positions[slot / 64][slot % 64] = cell.map(at => @grid.spot(at).index) else 0
+  @positions[slot / 64][slot % 64] = cell.map(at => @grid.spot(at).index()) else 0
 }
 
 // Records that a team has started or stopped seeing these cells of a block.
@@ -36,7 +36,7 @@ pub inline fn Seers.flip(edit self, team: Size, block: Size, cells: Block) {
   edit lines = @bytes[team / 8].chunk(block, lines_per_block)
   bit = u8(1) << (team % 8)
   for index in 0..lines_per_block {
-    changed = u64(cells[2 * index]) | (u64(cells[2 * index + 1]) << 32)
+    changed = row_pair(cells, index)
     var line = lines[index]
     for k in 0..64 {
       line[k] ^= if (changed >> k) & 1 != 0 { bit } else { 0 }

@@ -1,7 +1,7 @@
 // What one team sees, has explored and remembers.
 
 import ./bit_list { BitList, each_bit }
-import ./cells { Cell, CellSet, Grid, Patch, Square, block_height, union, without }
+import ./cells { Cell, CellSet, Grid, Square, block_height, is_clear, union, without }
 import ./counts { Counts }
 import ./memory { Memory }
 import ./seers { Seers }
@@ -63,7 +63,7 @@ pub fn Team.has_explored(self, cell: Cell) -> Bool {
 pub fn Team.keep_tile(edit self, cell: Cell, tile: Tile) {
   spot = @grid.spot(cell)
   @memory.keep_tile(spot, tile)
-  if @memory.sees(spot) { @touch(spot.block(), 0b1) }
+  if @memory.sees(spot) { @touch(spot.block, 0b1) }
 }
 
 // Takes the cells of one wrapped square out of the counts, and puts another's in.
@@ -82,8 +82,8 @@ inline fn Team.touch(edit self, first: Size, blocks: u8) {
 // Brings what's visible into line with the counts, once all of a tick's views are in them. So a
 // cell that one unit hands over to another is never reported.
 pub simd fn Team.settle(edit self, number: Size, edit seers: Seers) {
-  @report.newly_seen.patches.clear()
-  @report.newly_hidden.patches.clear()
+  @report.newly_seen.clear()
+  @report.newly_hidden.clear()
   @report.spotted.clear()
   @report.lost.clear()
   for at in 0..@touched.size by 8 {
@@ -96,10 +96,12 @@ pub simd fn Team.settle(edit self, number: Size, edit seers: Seers) {
 inline fn Team.settle_block(edit self, block: Size, number: Size, edit seers: Seers) {
   now = @counts.watched(block)
   before = @memory.see(block, now)
-  seers.flip(number, block, union(without(now, before), without(before, now)))
+  (seen, hidden) = (without(now, before), without(before, now))
+  if is_clear(union(seen, hidden)) { return }
+  seers.flip(number, block, union(seen, hidden))
   corner = @grid.corner_of(block)
-  @report.newly_seen.add(Patch { corner, bits: without(now, before) })
-  @report.newly_hidden.add(Patch { corner, bits: without(before, now) })
+  @report.newly_seen.add(corner, seen)
+  @report.newly_hidden.add(corner, hidden)
 }
 
 pub fn Team.enlist(edit self, id: UnitId) {

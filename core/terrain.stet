@@ -62,7 +62,7 @@ pub fn Terrain.set(edit self, cell: Cell, tile: Tile) {
     if ((before.top() ^ tile.top()) >> digit) & 1 == 1 { plane.flip(spot) }
   }
 
-  if is_clear(@reshaped.block(spot.block())) { @reshaped_blocks.push(spot.block()) }
+  if is_clear(@reshaped.block(spot.block)) { @reshaped_blocks.push(spot.block) }
   @reshaped.add(spot)
 }
 
