@@ -5,15 +5,14 @@
 
 pub module
 
-import hint
 import ./core/cells { Grid }
 import ./core/memory
-import ./core/seers { Seers }
+import ./core/near_sight { max_near_range }
 import ./core/shadows
+import ./core/sight { Sight }
 import ./core/team as teams { Team }
 import ./core/terrain { Terrain }
 import ./core/units { Units }
-import ./core/views { Views }
 
 pub type Cell = cells.Cell
 pub type CellSet = cells.CellSet
@@ -39,13 +38,7 @@ pub Problem is Shown {
   }
 }
 
-pub type Fog {
-  terrain: Terrain,
-  teams: List<Team>,
-  seers: Seers,
-  units: Units = Units.new(),
-  views: Views = Views.new(),
-}
+pub type Fog { terrain: Terrain, teams: List<Team>, units: Units, sight: Sight = Sight.new() }
 
 // Returns a flat, open map that nobody has explored.
 pub fn Fog.new(width: Int, height: Int, team_count: Int) -> Fog {
@@ -55,7 +48,7 @@ pub fn Fog.new(width: Int, height: Int, team_count: Int) -> Fog {
   Fog {
     terrain: Terrain.new(grid),
     teams: List.filled(team_count, Team.new(grid)),
-    seers: Seers.new(grid, team_count),
+    units: Units.new(grid),
   }
 }
 
@@ -85,7 +78,7 @@ pub fn Fog.add_unit(edit self, unit: Unit) -> UnitId fails Problem {
   tested claim if fails { identical(self, old self) }
 
   @admit(unit)
-  id = @units.add(unit)
+  id = @units.add(unit, @teams[unit.team].views.take_seat())
   @teams[unit.team].enlist(id)
   id
 }
@@ -110,9 +103,14 @@ pub fn Fog.update_unit(edit self, id: UnitId, unit: Unit) fails Problem {
 
   before = @units.get(id) else fail :no_such_unit
   @admit(unit)
-  @teams[before.team].discharge(id)
-  @teams[unit.team].enlist(id)
-  @units.set(id, unit)
+  var seat = @units.seat(id)
+  if unit.team != before.team {
+    @teams[before.team].discharge(id, seat)
+    seat = @teams[unit.team].views.take_seat()
+    @teams[unit.team].enlist(id)
+  }
+
+  @units.set(id, unit, seat)
 }
 
 pub fn Fog.remove_unit(edit self, id: UnitId) fails Problem {
@@ -120,7 +118,7 @@ pub fn Fog.remove_unit(edit self, id: UnitId) fails Problem {
   tested claim if fails { identical(self, old self) }
 
   unit = @units.get(id) else fail :no_such_unit
-  @teams[unit.team].discharge(id)
+  @teams[unit.team].discharge(id, @units.seat(id))
   @units.remove(id)
 }
 
@@ -136,7 +134,7 @@ spec fn Fog.has_place_for(self, team: Int, cell: Cell) -> Bool {
 fn Fog.admit(edit self, unit: Unit) fails Problem {
   if not 0 <= unit.team < @teams.size { fail :no_such_team(unit.team) }
   if not @terrain.grid.has(unit.cell) { fail :off_map(unit.cell) }
-  @views.prepare(unit.range)
+  if unit.range > max_near_range { @sight.prepare(unit.range) }
 }
 
 // Lets the teams see all the changes since the last tick, and writes their reports. It only
@@ -147,30 +145,8 @@ pub simd fn Fog.tick(edit self) {
     @terrain.settle()
   }
 
-  @rebuild_views()
-  for number, edit team in @teams { team.settle(number, edit @seers) }
-  @spot_enemies()
+  for edit team in @teams { team.tick(@units, @terrain, @sight) }
   @units.settle()
-}
-
-simd fn Fog.rebuild_views(edit self) {
-  hint.no_inline()
-  @views.make_room(@units.slot_count())
-  @seers.make_room(@units.slot_count())
-  @units.stale.each(slot => {
-    occupant = @units.occupant(slot)
-    @views.rebuild(slot, occupant, @terrain, edit @teams)
-    @seers.place(slot, occupant?.cell)
-  })
-}
-
-simd fn Fog.spot_enemies(edit self) {
-  hint.no_inline()
-  for edit team in @teams { team.make_room(@units.slot_count()) }
-  @seers.each_batch(
-    @teams.size,
-    (team, batch, seen) => @teams[team].spot_enemies(batch, seen, @units),
-  )
 }
 
 // Returns what the last tick changed for a team.

@@ -3,14 +3,26 @@
 // The counts are bit-sliced: plane k holds binary digit k of every count. So one pass up the planes
 // changes all 1,024 counts of a square, as a ripple-carry adder would change one.
 
+import masks
+import ./bit_list { each_bit }
 import ./cells {
-  Block, Frame, Grid, Plane, Spot, Square, empty_block, is_clear, rows_of, square_side, union,
+  Block, Frame, Grid, Plane, Spot, Square, block_height, empty_block, is_clear, rows_of,
+  square_side, union,
 }
 
-// A plane is added when some count first needs it, so a count can't overflow.
-pub type Counts { grid: Grid, planes: List<Plane> = [] }
+pub type Counts {
+  grid: Grid,
 
-pub fn Counts.new(grid: Grid) -> Counts { Counts { grid } }
+  // A plane is added when some count first needs it, so a count can't overflow.
+  planes: List<Plane> = [],
+
+  // A bit for each block whose counts may have changed.
+  touched: List<u8>,
+}
+
+pub fn Counts.new(grid: Grid) -> Counts {
+  Counts { grid, touched: List.filled((grid.block_count() + 8).round_up(512) / 8, u8(0)) }
+}
 
 pub fn Counts.at(self, spot: Spot) -> Int {
   var count = 0
@@ -37,8 +49,29 @@ pub inline fn Counts.replace(edit self, frame: Frame, before: Square, after: Squ
     carry_into(edit plane, frame.right, edit right, before)
   }
 
+  @touch(frame.left / block_height, 0b111)
+  @touch(frame.right / block_height, 0b111)
+
   // allow(slow-guard): a team only adds a plane a few times in a game.
   if not is_clear(union(left, right)) { @add_plane(frame, union(left, right), before) }
+}
+
+// Bit k of `blocks` stands for the block that's k after the first.
+pub inline fn Counts.touch(edit self, first: Size, blocks: u8) {
+  @touched.store_le16(first / 8, @touched.load_le16(first / 8) | (u16(blocks) << (first % 8)))
+}
+
+// Calls `visit(block, watched)` for each block that has been touched since the last call.
+pub inline fn Counts.take_touched(edit self, visit: fn(Size, Block)) {
+  for line in 0..@touched.size by 64 {
+    bytes = @touched[line..line + 64]
+    if masks.bitmask_x64(k => bytes[k] != 0) == 0 { continue }
+    for at in line..line + 64 by 8 {
+      blocks = @touched.load_le64(at)
+      @touched.store_le64(at, 0)
+      each_bit(blocks, bit => visit(8 * at + bit, @watched(8 * at + bit)))
+    }
+  }
 }
 
 inline fn carry_into(edit plane: Plane, first: Size, edit carries: Square, is_falling: Square) {

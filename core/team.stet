@@ -1,12 +1,13 @@
 // What one team sees, has explored and remembers.
 
+import masks
 import ./bit_list { BitList, each_bit }
-import ./cells { Cell, CellSet, Grid, Square, block_height, is_clear, union, without }
-import ./counts { Counts }
+import ./cells { Block, Cell, CellSet, Grid, Spot, is_clear, union, without }
 import ./memory { Memory }
-import ./seers { Seers }
-import ./terrain { Tile }
-import ./units { Sighting, UnitId, Units }
+import ./sight { Sight }
+import ./terrain { Terrain, Tile }
+import ./units { Seat, Sighting, UnitId, Units }
+import ./views { Views }
 
 // What changed for a team between the last two ticks.
 pub data Report {
@@ -23,7 +24,7 @@ pub data Report {
 
 pub type Team {
   grid: Grid,
-  counts: Counts,
+  pub views: Views,
   pub readonly memory: Memory,
   pub readonly report: Report = Report {},
 
@@ -34,22 +35,14 @@ pub type Team {
   pub readonly in_view: List<Sighting> = [],
   slots_in_view: BitList = BitList {},
   indexes_in_view: List<u32> = [],
-
-  // A bit for each block that `settle` has to look at.
-  touched: List<u8>,
 }
 
 pub fn Team.new(grid: Grid) -> Team {
-  Team {
-    grid,
-    counts: Counts.new(grid),
-    memory: Memory.new(grid),
-    touched: List.filled((grid.block_count() + 8).round_up(64) / 8, u8(0)),
-  }
+  Team { grid, views: Views.new(grid), memory: Memory.new(grid) }
 }
 
 pub fn Team.watchers(self, cell: Cell) -> Int {
-  if @grid.has(cell) { @counts.at(@grid.spot(cell)) } else { 0 }
+  if @grid.has(cell) { @views.counts.at(@grid.spot(cell)) } else { 0 }
 }
 
 pub fn Team.sees(self, cell: Cell) -> Bool { @grid.has(cell) and @memory.sees(@grid.spot(cell)) }
@@ -63,45 +56,7 @@ pub fn Team.has_explored(self, cell: Cell) -> Bool {
 pub fn Team.keep_tile(edit self, cell: Cell, tile: Tile) {
   spot = @grid.spot(cell)
   @memory.keep_tile(spot, tile)
-  if @memory.sees(spot) { @touch(spot.block, 0b1) }
-}
-
-// Takes the cells of one wrapped square out of the counts, and puts another's in.
-pub inline fn Team.recount(edit self, corner: Cell, before: Square, after: Square) {
-  frame = @grid.frame(corner)
-  @counts.replace(frame, before, after)
-  @touch(frame.left / block_height, 0b111)
-  @touch(frame.right / block_height, 0b111)
-}
-
-// Bit k of `blocks` stands for the block that's k after the first.
-inline fn Team.touch(edit self, first: Size, blocks: u8) {
-  @touched.store_le16(first / 8, @touched.load_le16(first / 8) | (u16(blocks) << (first % 8)))
-}
-
-// Brings what's visible into line with the counts, once all of a tick's views are in them. So a
-// cell that one unit hands over to another is never reported.
-pub simd fn Team.settle(edit self, number: Size, edit seers: Seers) {
-  @report.newly_seen.clear()
-  @report.newly_hidden.clear()
-  @report.spotted.clear()
-  @report.lost.clear()
-  for at in 0..@touched.size by 8 {
-    blocks = @touched.load_le64(at)
-    @touched.store_le64(at, 0)
-    each_bit(blocks, bit => @settle_block(8 * at + bit, number, edit seers))
-  }
-}
-
-inline fn Team.settle_block(edit self, block: Size, number: Size, edit seers: Seers) {
-  now = @counts.watched(block)
-  before = @memory.see(block, now)
-  (seen, hidden) = (without(now, before), without(before, now))
-  if is_clear(union(seen, hidden)) { return }
-  seers.flip(number, block, union(seen, hidden))
-  corner = @grid.corner_of(block)
-  @report.newly_seen.add(corner, seen)
-  @report.newly_hidden.add(corner, hidden)
+  if @memory.sees(spot) { @views.counts.touch(spot.block, 0b1) }
 }
 
 pub fn Team.enlist(edit self, id: UnitId) {
@@ -109,24 +64,59 @@ pub fn Team.enlist(edit self, id: UnitId) {
   @members.add(id.slot)
 }
 
-pub fn Team.discharge(edit self, id: UnitId) { @members.remove(id.slot) }
-
-pub fn Team.make_room(edit self, slots: Size) {
-  @members.make_room(slots)
-  @slots_in_view.make_room(slots)
+pub fn Team.discharge(edit self, id: UnitId, seat: Seat) {
+  @members.remove(id.slot)
+  @views.leave_seat(seat)
 }
 
-// Brings the enemies in view up to date for one batch of 64 slots, once the team has settled.
-// `seen` has a bit for each whose unit is on a visible cell.
-pub inline fn Team.spot_enemies(edit self, batch: Size, seen: u64, units: Units) {
-  now = seen & ~@members.words[batch]
-  before = replace(edit @slots_in_view.words[batch], now)
-  each_bit(
-    before & now & units.stale.words[batch],
-    bit => @follow(units.sighting(64 * batch + bit)),
-  )
-  each_bit(before & ~now, bit => @lose(64 * batch + bit))
-  each_bit(now & ~before, bit => @spot(units.sighting(64 * batch + bit)))
+// Lets the team see all the changes since the last tick. It only reads what the teams share.
+pub fn Team.tick(edit self, units: Units, terrain: Terrain, sight: Sight) {
+  @members.make_room(units.slot_count())
+  @slots_in_view.make_room(units.slot_count())
+  @rebuild_views(units, terrain, sight)
+  @settle()
+  @spot_enemies(units)
+}
+
+simd fn Team.rebuild_views(edit self, units: Units, terrain: Terrain, sight: Sight) {
+  @views.withdraw_leavers()
+  for batch, members in @members.words {
+    each_bit(members & units.stale.words[batch], bit => {
+      slot = 64 * batch + bit
+      @views.rebuild(units.seat_at(slot), units.occupant(slot), terrain, sight)
+    })
+  }
+}
+
+// Brings what's visible into line with the counts, once all of a tick's views are in them. So a
+// cell that one unit hands over to another is never reported.
+simd fn Team.settle(edit self) {
+  @report.newly_seen.clear()
+  @report.newly_hidden.clear()
+  @views.counts.take_touched((block, now) => {
+    before = @memory.see(block, now)
+    (seen, hidden) = (without(now, before), without(before, now))
+    if is_clear(union(seen, hidden)) { return }
+    corner = @grid.corner_of(block)
+    @report.newly_seen.add(corner, seen)
+    @report.newly_hidden.add(corner, hidden)
+  })
+}
+
+// Brings the enemies in view up to date, 64 slots at a time, once the team has settled.
+simd fn Team.spot_enemies(edit self, units: Units) {
+  @report.spotted.clear()
+  @report.lost.clear()
+  has_same_cells = @report.newly_seen.is_empty() and @report.newly_hidden.is_empty()
+  for batch, spots in units.spots {
+    stale = units.stale.words[batch]
+    if has_same_cells and stale == 0 { continue }
+    now = masks.bitmask_x64(k => @memory.sees(Spot.at(spots[k]))) & ~@members.words[batch]
+    before = replace(edit @slots_in_view.words[batch], now)
+    each_bit(before & now & stale, bit => @follow(units.sighting(64 * batch + bit)))
+    each_bit(before & ~now, bit => @lose(64 * batch + bit))
+    each_bit(now & ~before, bit => @spot(units.sighting(64 * batch + bit)))
+  }
 }
 
 // The slot's unit was in view, and still is, unless it's another that has taken the slot.

@@ -1,7 +1,7 @@
 // The units, and which of them need their views rebuilt.
 
 import ./bit_list { BitList, each_bit }
-import ./cells { Cell }
+import ./cells { Cell, Grid }
 import ./shadows { Range }
 import ./terrain { Height }
 
@@ -17,6 +17,9 @@ pub UnitId is Equal
 // A unit as its enemies see it.
 pub data Sighting { id: UnitId, team: Int, cell: Cell, tag: u64 }
 
+// A unit's number among those of its own team, which keeps its view.
+pub type Seat = u32
+
 // A Unit, without the padding. The generation counts the units that have been removed from the
 // slot.
 type Slot {
@@ -24,32 +27,39 @@ type Slot {
   team: Int = 0,
   cell: Cell = Cell { x: 0, y: 0 },
   tag: u64 = 0,
+  seat: Seat = 0,
   range: u8 = 0,
   eye_height: Height = 0,
   is_occupied: Bool = false,
 }
 
 pub type Units {
+  grid: Grid,
   slots: List<Slot> = [],
   vacant: List<Size> = [],
+
+  // The index of each unit's spot, in batches of 64 slots like the bits of a BitList. A vacant slot
+  // has 0, which is in the margin, where nobody sees.
+  pub readonly spots: List<[Size; 64]> = [],
 
   // The slots that have changed since the last tick, or whose views may have.
   pub readonly stale: BitList = BitList {},
 }
 
-pub fn Units.new() -> Units { Units {} }
+pub fn Units.new(grid: Grid) -> Units { Units { grid } }
 
 pub fn Units.slot_count(self) -> Size { @slots.size }
 
-pub fn Units.add(edit self, unit: Unit) -> UnitId {
+pub fn Units.add(edit self, unit: Unit, seat: Seat) -> UnitId {
   slot = @vacant.pop() else @slots.size
   @slots.grow_to(slot + 1, Slot {})
   @stale.make_room(slot + 1)
-  @put(slot, unit)
+  @spots.grow_to(slot / 64 + 1, [0; 64])
+  @put(slot, unit, seat)
   UnitId { slot, generation: @slots[slot].generation }
 }
 
-fn Units.put(edit self, slot: Size, unit: Unit) {
+fn Units.put(edit self, slot: Size, unit: Unit, seat: Seat) {
   Unit { team, cell, tag, range, eye_height } = unit
   generation = @slots[slot].generation
   @slots[slot] = Slot {
@@ -57,11 +67,13 @@ fn Units.put(edit self, slot: Size, unit: Unit) {
     team,
     cell,
     tag,
+    seat,
     range: u8(range),
     eye_height,
     is_occupied: true,
   }
 
+  @spots[slot / 64][slot % 64] = @grid.spot(cell).index()
   @stale.add(slot)
 }
 
@@ -73,27 +85,36 @@ pub fn Units.get(self, id: UnitId) -> Unit? {
   if @has(id) { @occupant(id.slot) } else { none }
 }
 
-pub inline fn Units.occupant(self, slot: Size) -> Unit? {
-  Slot { team, cell, tag, range, eye_height, is_occupied, .. } = @slots[slot]
-  if is_occupied { Unit { team, cell, range, eye_height, tag } } else { none }
+pub fn Units.seat(self, id: UnitId) -> Seat {
+  require @has(id)
+
+  @seat_at(id.slot)
 }
 
-// The slot has to have a unit.
+// These three take a slot that has a unit.
+pub inline fn Units.occupant(self, slot: Size) -> Unit {
+  Slot { team, cell, tag, range, eye_height, .. } = @slots[slot]
+  Unit { team, cell, range, eye_height, tag }
+}
+
+pub inline fn Units.seat_at(self, slot: Size) -> Seat { @slots[slot].seat }
+
 pub inline fn Units.sighting(self, slot: Size) -> Sighting {
   Slot { generation, team, cell, tag, .. } = @slots[slot]
   Sighting { id: UnitId { slot, generation }, team, cell, tag }
 }
 
-pub fn Units.set(edit self, id: UnitId, unit: Unit) {
+pub fn Units.set(edit self, id: UnitId, unit: Unit, seat: Seat) {
   require @has(id)
 
-  if @occupant(id.slot) != unit { @put(id.slot, unit) }
+  if @occupant(id.slot) != unit { @put(id.slot, unit, seat) }
 }
 
 pub inline fn Units.move(edit self, id: UnitId, cell: Cell) {
   require @has(id)
 
   before = replace(edit @slots[id.slot].cell, cell)
+  @spots[id.slot / 64][id.slot % 64] = @grid.spot(cell).index()
   @stale.add_if(id.slot, (before.x != cell.x) | (before.y != cell.y))
 }
 
@@ -102,6 +123,7 @@ pub fn Units.remove(edit self, id: UnitId) {
 
   @slots[id.slot].is_occupied = false
   @slots[id.slot].generation += 1
+  @spots[id.slot / 64][id.slot % 64] = 0
   @vacant.push(id.slot)
   @stale.add(id.slot)
 }
@@ -119,4 +141,4 @@ pub inline fn Units.mark_stale_where(edit self, is_affected: fn(Unit) -> Bool) {
 }
 
 // Forgets which slots are stale, once the tick has allowed for them.
-pub fn Units.settle(edit self) { @stale.words.fill(0) }
+pub fn Units.settle(edit self) { @stale.clear() }
