@@ -18,6 +18,8 @@ pub inline fn BitList.remove(edit self, number: Size) {
   @words[number / 64] &= ~(u64(1) << (number % 64))
 }
 
+pub fn BitList.count(self) -> Int { @words.sum(word => word.count_ones()) }
+
 pub fn BitList.clear(edit self) { @words.fill(0) }
 
 pub inline fn BitList.each(self, visit: fn(Size)) {

@@ -4,5 +4,6 @@ test "it has the numbers that were added, and not removed" (added: List<u8>, rem
   for number in added { bits.add(number) }
   for number in removed { bits.remove(number) }
   bits.each(number => listed.push(number))
+  expect bits.count() == listed.size
   expect listed == Set.of(added).difference(Set.of(removed)).keys().map(n => Int(n)).sorted()
 }

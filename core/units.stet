@@ -44,6 +44,9 @@ pub type Units {
 
   // The slots that have changed since the last tick, or whose views may have.
   pub readonly stale: BitList = BitList {},
+
+  // The sum of the areas of all the slots' views. A vacant slot has that of its last unit.
+  area: Int = 0,
 }
 
 pub fn Units.new(grid: Grid) -> Units { Units { grid } }
@@ -62,6 +65,7 @@ pub fn Units.add(edit self, unit: Unit, seat: Seat) -> UnitId {
 fn Units.put(edit self, slot: Size, unit: Unit, seat: Seat) {
   Unit { team, cell, tag, range, eye_height } = unit
   generation = @slots[slot].generation
+  @area += area_of(range) - area_of(@slots[slot].range)
   @slots[slot] = Slot {
     generation,
     team,
@@ -76,6 +80,12 @@ fn Units.put(edit self, slot: Size, unit: Unit, seat: Seat) {
   @spots[slot / 64][slot % 64] = @grid.spot(cell).index()
   @stale.add(slot)
 }
+
+// Roughly the cells that a view covers. Even the smallest takes some work, but a new slot has none.
+fn area_of(range: Range) -> Int { 4 * range * (range + 16) }
+
+// Estimates how many cells the stale views cover, as a measure of the next tick's work.
+pub fn Units.stale_area(self) -> Int { @stale.count() * (@area / max(@slots.size, 1)) }
 
 pub inline fn Units.has(self, id: UnitId) -> Bool {
   @slots.get(id.slot) is some(slot) and slot.generation == id.generation and slot.is_occupied
