@@ -140,19 +140,16 @@ fn Fog.admit(edit self, unit: Unit) fails Problem {
 // Lets the teams see all the changes since the last tick, and writes their reports. It only
 // rebuilds the views that those changes could affect. If there are many, the teams are shared out
 // among the cores, which changes no answer.
-pub simd fn Fog.tick(edit self) {
-  if @terrain.is_reshaped() {
-    @units.mark_stale_where(unit => @terrain.is_reshaped_near(unit.cell, unit.range))
-    @terrain.settle()
-  }
-
-  if @units.stale_area() >= area_worth_threads {
+pub fn Fog.tick(edit self) {
+  // A changed height is taken to disturb a few units.
+  if @units.stale_area(4 * @terrain.reshaped_block_count()) >= area_worth_threads {
     @teams.parallel_each((_, edit team) => team.tick(@units, @terrain, @sight))
   } else {
     for edit team in @teams { team.tick(@units, @terrain, @sight) }
   }
 
   @units.settle()
+  @terrain.settle()
 }
 
 // Waking other cores takes as long as rebuilding about a hundred ordinary views.

@@ -1,3 +1,5 @@
+import random
+
 // These tests use a map of one row, and name each cell by its x.
 fn at(x: Int) -> Cell { Cell { x, y: 0 } }
 
@@ -300,5 +302,31 @@ test "a cell only keeps the enemies that it had when it was last hidden, however
     latest[x] = tags
     expect fog.remembered_enemies(0).map(enemy => enemy.tag).sorted()
       == latest.values().flatten().sorted()
+  }
+}
+
+test "a unit that stands still sees what a newcomer would, whichever height changes" (seed: u32) {
+  var rng = random.new(seed), fog = Fog.new(100, 70, 2)
+  unit = Unit {
+    team: 0,
+    cell: Cell { x: rng.below(100), y: rng.below(70) },
+    range: Range(if rng.chance(0.7) { rng.between(14, 18) } else { rng.below(60) }),
+    eye_height: Height(rng.below(3)),
+  }
+
+  _ = fog.add_unit(unit)
+  for _ in 0..12 {
+    newcomer = fog.add_unit(Unit { ..unit, team: 1 })
+    reach = if rng.chance(0.2) { 0 } else { unit.range }
+    cell = Cell {
+      x: (unit.cell.x + rng.between(-reach, reach)).clamp(0, 99),
+      y: (unit.cell.y + rng.between(-reach, reach)).clamp(0, 69),
+    }
+
+    fog.set_tile(cell, Tile { ground: Height(rng.below(3)), wall: Height(rng.below(3)) })
+    fog.tick()
+    expect fog.report(0).newly_seen.list() == fog.report(1).newly_seen.list()
+    expect fog.report(0).newly_hidden.list() == fog.report(1).newly_hidden.list()
+    fog.remove_unit(newcomer)
   }
 }

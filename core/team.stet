@@ -6,7 +6,7 @@ import ./cells { Block, Cell, CellSet, Grid, Spot, is_clear, union, without }
 import ./memory { Memory }
 import ./sight { Sight }
 import ./terrain { Terrain, Tile }
-import ./units { Seat, Sighting, UnitId, Units }
+import ./units { Seat, Sighting, Unit, UnitId, Units }
 import ./views { Views }
 
 // What changed for a team between the last two ticks.
@@ -81,7 +81,15 @@ pub fn Team.tick(edit self, units: Units, terrain: Terrain, sight: Sight) {
 simd fn Team.rebuild_views(edit self, units: Units, terrain: Terrain, sight: Sight) {
   @views.withdraw_leavers()
   for batch, members in @members.words {
-    each_bit(members & units.stale.words[batch], bit => {
+    var stale = members & units.stale.words[batch]
+    if terrain.reshaped_block_count() > 0 {
+      each_bit(members & ~stale, bit => {
+        Unit { cell, range, eye_height, .. } = units.occupant(64 * batch + bit)
+        stale |= u64(terrain.may_disturb(cell, range, eye_height)) << bit
+      })
+    }
+
+    each_bit(stale, bit => {
       slot = 64 * batch + bit
       @views.rebuild(units.seat_at(slot), units.occupant(slot), terrain, sight)
     })

@@ -1,8 +1,8 @@
 // What's in each cell, and which cells block sight.
 
 import ./cells {
-  Cell, Grid, Plane, Square, bits_between, empty_block, empty_square, is_clear, rows_of,
-  square_side, strip_width, unwrapped,
+  Cell, Grid, Plane, Square, block_height, empty_block, empty_square, intersection, is_clear,
+  bits_between, rows_of, square_side, unwrapped,
 }
 import ./shadows { Range }
 
@@ -39,6 +39,13 @@ pub type Terrain {
   // The cells whose heights have changed since `settle`, and the blocks that have any of them.
   reshaped: Plane,
   reshaped_blocks: List<Int> = [],
+
+  // Whether each block is one of those, or is next to one.
+  is_nearby: List<Bool>,
+
+  // The lowest and the highest of those cells' tops, before and after they changed.
+  lowest: u8 = 255,
+  highest: u8 = 0,
 }
 
 pub fn Terrain.new(grid: Grid) -> Terrain {
@@ -46,6 +53,7 @@ pub fn Terrain.new(grid: Grid) -> Terrain {
     grid,
     tiles: List.filled(grid.width * grid.height, PackedTile {}),
     reshaped: Plane.new(grid),
+    is_nearby: List.filled(grid.block_count(), false),
   }
 }
 
@@ -62,20 +70,46 @@ pub fn Terrain.set(edit self, cell: Cell, tile: Tile) {
     if ((before.top() ^ tile.top()) >> digit) & 1 == 1 { plane.flip(spot) }
   }
 
-  if is_clear(@reshaped.block(spot.block)) { @reshaped_blocks.push(spot.block) }
+  if is_clear(@reshaped.block(spot.block)) {
+    @reshaped_blocks.push(spot.block)
+    @mark_nearby(spot.block, true)
+  }
+
   @reshaped.add(spot)
+  @lowest = min(@lowest, min(before.top(), tile.top()))
+  @highest = max(@highest, max(before.top(), tile.top()))
 }
 
-pub fn Terrain.is_reshaped(self) -> Bool { not @reshaped_blocks.is_empty() }
+fn Terrain.mark_nearby(edit self, block: Int, is_nearby: Bool) {
+  for across in -1..=1 {
+    middle = block + across * (@grid.strip_size / block_height)
+    for near in max(middle - 1, 0)..min(middle + 2, @is_nearby.size) {
+      @is_nearby[near] = is_nearby
+    }
+  }
+}
+
+pub fn Terrain.reshaped_block_count(self) -> Size { @reshaped_blocks.size }
+
+// Whether the heights that have changed may have changed the view of a unit that has stood still.
+pub inline fn Terrain.may_disturb(self, cell: Cell, range: Range, eye_height: Height) -> Bool {
+  spot = @grid.spot(cell)
+  if range <= block_height and not @is_nearby[spot.block] { return false }
+  if @reshaped.has(spot) { return true }
+
+  // The eye is as high as it was, so a cell only matters if its top has passed that height.
+  @lowest <= @tile(cell).ground + eye_height < @highest and @is_reshaped_near(cell, range)
+}
 
 // Whether a height has changed in the square that a range spans around a cell.
-pub fn Terrain.is_reshaped_near(self, cell: Cell, range: Range) -> Bool {
-  first_x = max(cell.x - range, 0).round_down(strip_width)
-  for x in first_x..min(cell.x + range + 1, @grid.width) by strip_width {
-    columns = bits_between(cell.x - range - x, cell.x + range - x)
-    for y in max(cell.y - range, 0)..min(cell.y + range + 1, @grid.height) {
-      spot = @grid.spot(Cell { x, y })
-      if @reshaped.words[spot.word()] & columns != 0 { return true }
+inline fn Terrain.is_reshaped_near(self, cell: Cell, range: Range) -> Bool {
+  (right, bottom) = (min(cell.x + range, @grid.width - 1), min(cell.y + range, @grid.height - 1))
+  for y in max(cell.y - range, 0)..=bottom by square_side {
+    for x in max(cell.x - range, 0)..=right by square_side {
+      (columns, rows) = (bits_between(0, right - x), bits_between(0, bottom - y))
+      span = rows_of<square_side>(row => if (rows >> row) & 1 != 0 { columns } else { 0 })
+      reshaped = unwrapped(@reshaped.square(@grid.frame(Cell { x, y })), x)
+      if not is_clear(intersection(reshaped, span)) { return true }
     }
   }
 
@@ -84,7 +118,12 @@ pub fn Terrain.is_reshaped_near(self, cell: Cell, range: Range) -> Bool {
 
 // Forgets which heights have changed, once the views allow for them.
 pub fn Terrain.settle(edit self) {
-  while @reshaped_blocks.pop() is some(block) { @reshaped.set_block(block, empty_block) }
+  while @reshaped_blocks.pop() is some(block) {
+    @reshaped.set_block(block, empty_block)
+    @mark_nearby(block, false)
+  }
+
+  (@lowest, @highest) = (255, 0)
 }
 
 inline fn Terrain.position(self, cell: Cell) -> Int {

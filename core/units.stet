@@ -1,6 +1,6 @@
 // The units, and which of them need their views rebuilt.
 
-import ./bit_list { BitList, each_bit }
+import ./bit_list { BitList }
 import ./cells { Cell, Grid }
 import ./shadows { Range }
 import ./terrain { Height }
@@ -42,7 +42,7 @@ pub type Units {
   // has 0, which is in the margin, where nobody sees.
   pub readonly spots: List<[Size; 64]> = [],
 
-  // The slots that have changed since the last tick, or whose views may have.
+  // The slots that have changed since the last tick.
   pub readonly stale: BitList = BitList {},
 
   // The sum of the areas of all the slots' views. A vacant slot has that of its last unit.
@@ -84,8 +84,11 @@ fn Units.put(edit self, slot: Size, unit: Unit, seat: Seat) {
 // Roughly the cells that a view covers. Even the smallest takes some work, but a new slot has none.
 fn area_of(range: Range) -> Int { 4 * range * (range + 16) }
 
-// Estimates how many cells the stale views cover, as a measure of the next tick's work.
-pub fn Units.stale_area(self) -> Int { @stale.count() * (@area / max(@slots.size, 1)) }
+// Estimates how many cells the views of the stale units and of some others cover, as a measure of
+// the next tick's work.
+pub fn Units.stale_area(self, others: Size) -> Int {
+  min(@stale.count() + others, @slots.size) * (@area / max(@slots.size, 1))
+}
 
 pub inline fn Units.has(self, id: UnitId) -> Bool {
   @slots.get(id.slot) is some(slot) and slot.generation == id.generation and slot.is_occupied
@@ -136,18 +139,6 @@ pub fn Units.remove(edit self, id: UnitId) {
   @spots[id.slot / 64][id.slot % 64] = 0
   @vacant.push(id.slot)
   @stale.add(id.slot)
-}
-
-pub inline fn Units.mark_stale_where(edit self, is_affected: fn(Unit) -> Bool) {
-  for index, edit word in @stale.words {
-    each_bit(~word, bit => {
-      slot = @slots.get(64 * index + bit) else return
-      Slot { team, cell, tag, range, eye_height, is_occupied, .. } = slot
-      if is_occupied and is_affected(Unit { team, cell, range, eye_height, tag }) {
-        word |= u64(1) << bit
-      }
-    })
-  }
 }
 
 // Forgets which slots are stale, once the tick has allowed for them.
