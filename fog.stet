@@ -62,8 +62,8 @@ pub fn Fog.tile(self, cell: Cell) -> Tile? {
 }
 
 pub fn Fog.set_tile(edit self, cell: Cell, tile: Tile) fails Problem {
-  tested claim succeeds == (old self).has_cell(cell)
-  tested claim if fails { identical(self, old self) }
+  claim succeeds == (old self).has_cell(cell)
+  claim if fails { identical(self, old self) }
 
   before = @tile(cell) else fail :off_map(cell)
   if tile == before { return }
@@ -74,8 +74,8 @@ pub fn Fog.set_tile(edit self, cell: Cell, tile: Tile) fails Problem {
 // The first unit with a range from 16 to 31, or up to 63, 127 or 255, computes the masks for all
 // such ranges.
 pub fn Fog.add_unit(edit self, unit: Unit) -> UnitId fails Problem {
-  tested claim succeeds == (old self).has_place_for(unit.team, unit.cell)
-  tested claim if fails { identical(self, old self) }
+  claim succeeds == (old self).has_place_for(unit.team, unit.cell)
+  claim if fails { identical(self, old self) }
 
   @admit(unit)
   id = @units.add(unit, @teams[unit.team].views.take_seat())
@@ -87,8 +87,8 @@ pub fn Fog.add_unit(edit self, unit: Unit) -> UnitId fails Problem {
 pub fn Fog.unit(self, id: UnitId) -> Unit? { @units.get(id) }
 
 pub inline fn Fog.move_unit(edit self, id: UnitId, cell: Cell) fails Problem {
-  tested claim succeeds == ((old self).unit(id) is not none and (old self).has_cell(cell))
-  tested claim if fails { identical(self, old self) }
+  claim succeeds == ((old self).unit(id) is not none and (old self).has_cell(cell))
+  claim if fails { identical(self, old self) }
 
   if not @units.has(id) { fail :no_such_unit }
   if not @terrain.grid.has(cell) { fail :off_map(cell) }
@@ -97,9 +97,9 @@ pub inline fn Fog.move_unit(edit self, id: UnitId, cell: Cell) fails Problem {
 
 // Changes anything about a unit, such as its range or its team.
 pub fn Fog.update_unit(edit self, id: UnitId, unit: Unit) fails Problem {
-  tested claim succeeds
+  claim succeeds
     == ((old self).unit(id) is not none and (old self).has_place_for(unit.team, unit.cell))
-  tested claim if fails { identical(self, old self) }
+  claim if fails { identical(self, old self) }
 
   before = @units.get(id) else fail :no_such_unit
   @admit(unit)
@@ -114,8 +114,8 @@ pub fn Fog.update_unit(edit self, id: UnitId, unit: Unit) fails Problem {
 }
 
 pub fn Fog.remove_unit(edit self, id: UnitId) fails Problem {
-  tested claim succeeds == ((old self).unit(id) is not none)
-  tested claim if fails { identical(self, old self) }
+  claim succeeds == ((old self).unit(id) is not none)
+  claim if fails { identical(self, old self) }
 
   unit = @units.get(id) else fail :no_such_unit
   @teams[unit.team].discharge(id, @units.seat(id))

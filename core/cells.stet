@@ -46,7 +46,7 @@ pub inline fn intersection<n>(a: [u32; n], b: [u32; n]) -> [u32; n] {
 
 // Returns a word in which bit k is set if first <= k <= last.
 pub inline fn bits_between(first: Int, last: Int) -> u32 {
-  tested claim every k in 0..32 { has_bit(result, k) == (first <= k <= last) }
+  claim every k in 0..32 { has_bit(result, k) == (first <= k <= last) }
 
   if first > 31 or last < 0 { return 0 }
   (u32.max_value() <<% max(first, 0)) & (u32.max_value() >> (31 - min(last, 31)))

@@ -86,7 +86,7 @@ inline fn carry_into(edit plane: Plane, first: Size, edit carries: Square, is_fa
 // Adds each carry to its digit, or subtracts it where `is_falling` has a bit. Returns the new
 // digits, and the carries for the next plane.
 inline fn add_digits(digits: u32, carries: u32, is_falling: u32) -> (u32, u32) {
-  tested claim every k in 0..32 {
+  claim every k in 0..32 {
     sign = if digit(is_falling, k) == 1 { -1 } else { 1 }
     digit(result.0, k) + 2 * sign * digit(result.1, k)
       == digit(digits, k) + sign * digit(carries, k)
