@@ -6,7 +6,7 @@
 
 import ./cells { Square, bits_between, empty_square, square_side }
 
-// The masks' memory grows with the cube of the range, and is about 30 MB at this one.
+// The masks' memory grows with the cube of the range, and is tens of MB at this one.
 pub const max_range = 255
 
 pub type Range = Int where 0 <= it <= max_range
