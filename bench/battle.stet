@@ -2,7 +2,6 @@
 // were told, which doesn't depend on the order of a report, and logs the time spent in the package.
 // An argument gives the number of ticks.
 
-import arrays
 import fog { Appearance, Cell, Fog, Height, Range, Sighting, Tile, Unit, UnitId }
 import random
 
@@ -263,6 +262,7 @@ fn main() {
   }
 
   Console.print("The digest is {tally.digest.hex(16)}")
-  [changes, tick, reports] = arrays.map(times, time => time.micros() / ticks)
+  (changes, tick, reports) =
+    (times[0].micros() / ticks, times[1].micros() / ticks, times[2].micros() / ticks)
   Log.line("{changes} + {tick} + {reports} us a tick, in changes, tick() and reports")
 }

@@ -3,7 +3,6 @@
 // Nothing is copied when a cell is hidden. A tile is only kept when it's about to be overwritten,
 // so an explored cell with no tile here still has the one that the team saw.
 
-import hint
 import ./bit_list { each_bit }
 import ./cells {
   Block, Cell, Grid, Spot, block_height, empty_block, intersection, is_clear, union, without,
@@ -58,7 +57,6 @@ pub inline fn Memory.appearance(self, cell: Cell, terrain: Terrain) -> Appearanc
   tile = if spot.is_in(@blocks[spot.block].current) {
     terrain.tile(cell)
   } else if spot.is_in(@blocks[spot.block].outdated) {
-    hint.cold_path()
     @kept_tile(spot.index())
   } else {
     return :unexplored
@@ -67,10 +65,7 @@ pub inline fn Memory.appearance(self, cell: Cell, terrain: Terrain) -> Appearanc
   if @sees(spot) { :visible(tile) } else { :remembered(tile) }
 }
 
-fn Memory.kept_tile(self, index: Size) -> Tile {
-  hint.no_inline()
-  @tiles[index].unpacked()
-}
+fn Memory.kept_tile(self, index: Size) -> Tile { @tiles[index].unpacked() }
 
 // Keeps a tile that's about to be overwritten, if it's the one that the team last saw there.
 pub inline fn Memory.keep_tile(edit self, spot: Spot, tile: Tile) {
@@ -100,7 +95,6 @@ pub inline fn Memory.keep_enemy(edit self, enemy: Sighting, spot: Spot) {
 // Goes back from the newest ghost. A cell's bit is cleared at its first one, so that the earlier
 // ones are dropped, and is set again at the end.
 fn Memory.sweep_ghosts(edit self) {
-  hint.no_inline()
   var start = @ghosts.size
   for at in reverse 0..@ghosts.size {
     ghost = @ghosts[at]

@@ -4,11 +4,10 @@
 // It follows the same rule as sight.stet. But each half of the square is a single block, and the
 // masks are combined in advance for each pattern of blockers in four columns.
 
-import arrays
 import masks
 import ./cells {
-  Block, Cell, Square, bits_between, block_height, empty_block, intersection, rows_of, square_side,
-  union, without, wrapped,
+  Block, Cell, Square, bits_between, block_height, empty_block, empty_square, intersection, rows_of,
+  square_side, union, without, wrapped,
 }
 import ./shadows { half_width, shadow_span }
 import ./terrain { Terrain }
@@ -138,8 +137,14 @@ fn shadow_of(dx: Int, dy: NearRange) -> Block {
   shadow
 }
 
+fn for_each_range<T: Copy>(blank: T, mask_of: fn(NearRange) -> T) -> [T; 16] {
+  var all = [blank; 16]
+  for range in 0..=max_near_range { all[range] = mask_of(range) }
+  all
+}
+
 // The cells that are within each range.
-const discs: [Square; 16] = arrays.filled_by(range => disc_of(range))
+const discs: [Square; 16] = for_each_range(empty_square, range => disc_of(range))
 
 fn disc_of(range: NearRange) -> Square {
   rows_of<square_side>(row => {
@@ -150,7 +155,7 @@ fn disc_of(range: NearRange) -> Square {
 }
 
 // The cells of a half that have a neighbor which is further out, and still in range.
-const interiors: [Block; 16] = arrays.filled_by(range => interior_of(range))
+const interiors: [Block; 16] = for_each_range(empty_block, range => interior_of(range))
 
 fn interior_of(range: NearRange) -> Block {
   half = lower_half(discs[range])
