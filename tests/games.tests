@@ -5,7 +5,23 @@ import fog { Appearance, Cell, CellSet, Fog, Height, Range, Sighting, Tile, Unit
 import random
 import ./plain_sight
 
-const team_count = 3
+// What a random game is made of.
+data Style {
+  team_count: Int = 3,
+
+  // Each ground, wall and eye height is drawn from these.
+  grounds: List<Height> = [0, 1, 2],
+  walls: List<Height> = [0, 1],
+  eye_heights: List<Height> = [0, 0, 0, 1],
+
+  // Most ranges are below the first limit, and a tenth of them only below the second.
+  usual_range: Int = 9,
+  rare_range: Int = 40,
+
+  // A tick has fewer changes than this, and this share of the moves go anywhere on the map.
+  changes: Int = 12,
+  jumps: F64 = 0.2,
+}
 
 // The model takes one of these of every visible cell at every tick.
 data Snapshot { tile: Tile, enemies: List<Sighting> }
@@ -29,20 +45,27 @@ fn Knowledge.enemies_on_hidden_cells(self) -> List<Sighting> {
 }
 
 type Game {
+  style: Style,
   fog: Fog,
   rng: random.Rng,
   tiles: Map<Cell, Tile>,
   units: Map<UnitId, Unit> = Map(),
-  teams: List<Knowledge> = List.filled(team_count, Knowledge {}),
+  teams: List<Knowledge>,
 }
 
-fn Game.new(seed: u32, width: Int, height: Int) -> Game {
+fn Game.new(seed: u32, width: Int, height: Int, style: Style) -> Game {
   var tiles = Map<Cell, Tile>()
   for y in 0..height {
     for x in 0..width { tiles[Cell { x, y }] = Tile {} }
   }
 
-  Game { fog: Fog.new(width, height, team_count), rng: random.new(seed), tiles }
+  Game {
+    style,
+    fog: Fog.new(width, height, style.team_count),
+    rng: random.new(seed),
+    tiles,
+    teams: List.filled(style.team_count, Knowledge {}),
+  }
 }
 
 fn Game.any_cell(edit self) -> Cell {
@@ -63,12 +86,15 @@ fn Game.cell_near(edit self, cell: Cell, reach: Int) -> Cell {
   }
 }
 
+fn Game.any_of(edit self, heights: [Height]) -> Height { heights[@rng.below(heights.size)] }
+
 fn Game.any_unit(edit self) -> Unit {
+  is_rare = @rng.chance(0.1)
   Unit {
-    team: @rng.below(team_count),
+    team: @rng.below(@teams.size),
     cell: @busy_cell(),
-    range: Range(if @rng.chance(0.1) { @rng.below(40) } else { @rng.below(9) }),
-    eye_height: Height(@rng.below(4) / 3),
+    range: Range(@rng.below(if is_rare { @style.rare_range } else { @style.usual_range })),
+    eye_height: @any_of(@style.eye_heights),
     tag: u64(@rng.below(100)),
   }
 }
@@ -92,7 +118,7 @@ fn Game.change_tile(edit self) {
   tile = if @rng.chance(0.3) {
     Tile { ..@tiles[cell], content }
   } else {
-    Tile { ground: Height(@rng.below(3)), wall: Height(@rng.below(2)), content }
+    Tile { ground: @any_of(@style.grounds), wall: @any_of(@style.walls), content }
   }
 
   @fog.set_tile(cell, tile)
@@ -110,7 +136,7 @@ fn Game.change_unit(edit self) {
       @units[id] = unit
     }
     else => {
-      cell = if @rng.chance(0.2) { @any_cell() } else { @cell_near(@units[id].cell, 2) }
+      cell = if @rng.chance(@style.jumps) { @any_cell() } else { @cell_near(@units[id].cell, 2) }
       @fog.move_unit(id, cell)
       @units[id].cell = cell
     }
@@ -118,7 +144,7 @@ fn Game.change_unit(edit self) {
 }
 
 fn Game.make_changes(edit self) {
-  for _ in 0..@rng.below(12) {
+  for _ in 0..@rng.below(@style.changes) {
     match @rng.below(6) {
       0 => _ = @add_unit()
       1 | 2 => @change_tile()
@@ -170,7 +196,7 @@ fn expect_same_units(actual: [Sighting], expected: [Sighting]) {
 
 fn Game.tick(edit self) {
   @fog.tick()
-  for team in 0..team_count {
+  for team in 0..@teams.size {
     watchers = @plain_watchers(team)
     in_view = @enemies_on(watchers, team)
     report = @fog.report(team)
@@ -207,30 +233,94 @@ fn Game.expect_same_answers(self) {
   }
 }
 
+fn Game.play_turn(edit self) {
+  @make_changes()
+  @expect_same_answers()
+  @tick()
+  @expect_same_answers()
+}
+
 // The first is crowded, and the others cross the edges of blocks.
 type Board = small | wide | tall
 
-fn Game.on(board: Board, seed: u32) -> Game {
+fn Game.on(board: Board, seed: u32, style: Style = Style {}) -> Game {
   match board {
-    :small => Game.new(seed, 9, 7)
-    :wide => Game.new(seed, 70, 10)
-    :tall => Game.new(seed, 17, 34)
+    :small => Game.new(seed, 9, 7, style)
+    :wide => Game.new(seed, 70, 10, style)
+    :tall => Game.new(seed, 17, 34, style)
   }
 }
 
 test "a game agrees with the model after each tick, and between ticks" (board: Board, seed: u32) {
   set_time_limit(120s)
   var game = Game.on(board, seed)
-  for _ in 0..20 {
-    game.make_changes()
-    game.expect_same_answers()
-    game.tick()
-    game.expect_same_answers()
+  for _ in 0..20 { game.play_turn() }
+}
+
+// A few heights serve for everything, so that a top is often level with an eye, or one above it.
+test "so does a game on tall terrain" (seed: u32) {
+  set_time_limit(120s)
+  var rng = random.new(seed)
+  (low, high) = (Height(rng.below(127)), Height(rng.between(64, 126)))
+  heights: List<Height> = [0, 1, low, low + 1, high, high + 1, 127]
+  style = Style { team_count: 2, grounds: heights, walls: heights, eye_heights: heights }
+  var game = Game.new(seed, 36, 6, style)
+  for _ in 0..60 { game.change_tile() }
+  for _ in 0..8 { _ = game.add_unit() }
+  for _ in 0..12 { game.play_turn() }
+  expect game.tiles.any((_, tile) => tile.top() >= 128)
+}
+
+test "so does a game of one team or many, whose units fill several batches of slots" {
+  set_time_limit(120s)
+  style = Style { team_count: each(1, 2, 9), usual_range: 3, rare_range: 6, changes: each(4, 150) }
+  var game = Game.new(each(u32(1), 2), 40, 20, style)
+
+  // The army grows, dwindles and grows again, so that slots and seats in each batch are reused.
+  for size in [200, 30, 260] {
+    while game.units.size < size { _ = game.add_unit() }
+    while game.units.size > size {
+      game.remove_unit(game.units.keys()[game.rng.below(game.units.size)])
+    }
+
+    for _ in 0..4 { game.play_turn() }
   }
 }
 
+test "so does a long game, in which enemies are remembered and forgotten again and again" {
+  set_time_limit(120s)
+  style = Style { team_count: 2, usual_range: 3, rare_range: 5, changes: 30, jumps: 0.9 }
+  var game = Game.new(each(u32(1), 2, 3), 34, 8, style)
+  var remembered = Set<Sighting>(), forgotten = 0
+  for _ in 0..400 {
+    while game.units.size > 24 { game.remove_unit(game.units.keys()[0]) }
+    game.play_turn()
+    now = Set.of(game.teams[0].enemies_on_hidden_cells())
+    forgotten += remembered.difference(now).size
+    remembered = now
+  }
+
+  // That's enough for the log of ghosts to be swept many times.
+  expect forgotten > 300
+}
+
+test "so does a game with ranges up to the longest" {
+  set_time_limit(120s)
+  (width, height) = each((300, 4), (4, 300))
+  var game = Game.new(1, width, height, Style {
+    team_count: 2,
+    usual_range: 256,
+    rare_range: 16,
+    grounds: [0, 0, 0, 1],
+  })
+
+  for _ in 0..8 { _ = game.add_unit() }
+  for _ in 0..12 { game.play_turn() }
+  expect game.units.any((_, unit) => unit.range > 127)
+}
+
 fn Game.all_counts(self) -> List<Int> {
-  @tiles.keys().flat_map(cell => List.filled_by(team_count, team => @fog.watchers(team, cell)))
+  @tiles.keys().flat_map(cell => List.filled_by(@teams.size, team => @fog.watchers(team, cell)))
 }
 
 test "adding units and then removing them restores every count" (board: Board, seed: u32) {
