@@ -140,9 +140,15 @@ fn Fog.admit(edit self, unit: Unit) fails Problem {
 // Lets the teams see all the changes since the last tick, and writes their reports. It only
 // rebuilds the views that those changes could affect. If there are many, the teams are shared out
 // among the cores, which changes no answer.
-pub fn Fog.tick(edit self) {
+pub fn Fog.tick(edit self) { @tick_teams(side_by_side: @is_worth_threads()) }
+
+internal fn Fog.is_worth_threads(self) -> Bool {
   // A changed height is taken to disturb a few units.
-  if @units.stale_area(4 * @terrain.reshaped_block_count()) >= area_worth_threads {
+  @units.stale_area(4 * @terrain.reshaped_block_count()) >= area_worth_threads
+}
+
+internal fn Fog.tick_teams(edit self, side_by_side: Bool) {
+  if side_by_side {
     @teams.parallel_each((_, edit team) => team.tick(@units, @terrain, @sight))
   } else {
     for edit team in @teams { team.tick(@units, @terrain, @sight) }
