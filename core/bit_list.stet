@@ -5,22 +5,45 @@ import masks
 // Bit k of word w stands for the number 64 * w + k.
 pub data BitList { words: List<u64> = [] }
 
+pub spec fn BitList.has(self, number: Int) -> Bool {
+  0 <= number < 64 * @words.size and has_bit(@words[number / 64], number % 64)
+}
+
 // Makes room for every number below `size`.
-pub fn BitList.make_room(edit self, size: Size) { @words.grow_to(size.ceil_div(64), 0) }
+pub fn BitList.make_room(edit self, size: Size) {
+  claim every number: Size { @has(number) == (old self).has(number) }
+  claim 64 * @words.size >= size
+
+  @words.grow_to(size.ceil_div(64), 0)
+}
 
 pub inline fn BitList.add_if(edit self, number: Size, is_wanted: Bool) {
+  claim every other: Size {
+    @has(other) == ((old self).has(other) or (is_wanted and other == number))
+  }
+
   @words[number / 64] |= u64(is_wanted) << (number % 64)
 }
 
-pub inline fn BitList.add(edit self, number: Size) { @add_if(number, true) }
+pub inline fn BitList.add(edit self, number: Size) {
+  claim every other: Size { @has(other) == ((old self).has(other) or other == number) }
+
+  @add_if(number, true)
+}
 
 pub inline fn BitList.remove(edit self, number: Size) {
+  claim every other: Size { @has(other) == ((old self).has(other) and other != number) }
+
   @words[number / 64] &= ~(u64(1) << (number % 64))
 }
 
 pub fn BitList.count(self) -> Int { @words.sum(word => word.count_ones()) }
 
-pub fn BitList.clear(edit self) { @words.fill(0) }
+pub fn BitList.clear(edit self) {
+  claim every number: Size { not @has(number) }
+
+  @words.fill(0)
+}
 
 pub inline fn BitList.each(self, visit: fn(Size)) {
   for index, word in @words { each_bit(word, bit => visit(64 * index + bit)) }

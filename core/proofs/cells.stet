@@ -1,0 +1,38 @@
+part of cells
+
+proof fn word_in_strip(grid: Grid, strip: Int, y: Int) {
+  require 0 <= strip <= (grid.width - 1) / 32, 0 <= y < grid.strip_size
+
+  claim 0 <= strip * grid.strip_size and strip * grid.strip_size + y < max_words
+  claim (strip * grid.strip_size + y) / grid.strip_size == strip
+  claim (strip * grid.strip_size + y) % grid.strip_size == y
+}
+
+pub proof fn index_of_its_cell(grid: Grid, index: Size) {
+  require grid.is_on_map(index)
+
+  claim grid.index_of(grid.cell_of(index)) == index
+}
+
+// A square that's all on the map has its own cells' bits, and no others.
+pub proof fn frame_has_own_cells(
+  grid: Grid,
+  frame: Frame,
+  corner: Cell,
+  square: Square,
+  index: Size,
+) {
+  require grid.is_frame_for(frame, corner), grid.has_all(corner, square)
+  require corner.x < grid.width, corner.y < grid.height
+
+  claim frame.has(square, index)
+    == (grid.is_on_map(index) and covers(corner, square, grid.cell_of(index)))
+
+  if grid.is_on_map(index) { index_of_its_cell(grid, index) }
+  if frame.has(square, index) {
+    cell = Cell { x: corner.x + ((index - corner.x) & 31), y: corner.y + frame.row_of(index) }
+    prove covers(corner, square, cell)
+    prove grid.index_of(cell) % 32 == index % 32
+    prove grid.index_of(cell) == index
+  }
+}
