@@ -6,9 +6,11 @@
 import masks
 import ./bit_list { each_bit }
 import ./cells {
-  Block, Frame, Grid, Plane, Spot, Square, block_height, empty_block, is_clear, rows_of,
-  square_side, union,
+  Block, Frame, Grid, Plane, Spot, Square, block_height, empty_block, has_index, is_clear, is_set,
+  rows_of, square_side, union,
 }
+
+part proofs/counts
 
 pub type Counts {
   grid: Grid,
@@ -20,33 +22,109 @@ pub type Counts {
   touched: List<u8>,
 }
 
+// The count at the spot with this index.
+pub spec fn Counts.count(self, index: Size) -> Int { low_digits(@planes, @planes.size, index) }
+
+// The number that the first `size` planes spell at a spot.
+spec fn low_digits(planes: [Plane], size: Int, index: Size) -> Int {
+  require 0 <= size <= planes.size
+  claim 0 <= result < weight(size)
+
+  if size == 0 { return 0 }
+  low_digits(planes, size - 1, index)
+    + if planes[size - 1].has_index(index) { weight(size - 1) } else { 0 }
+}
+
+spec fn weight(place: Int) -> Int {
+  claim result >= 1
+
+  if place <= 0 { 1 } else { 2 * weight(place - 1) }
+}
+
+pub spec fn Counts.is_touched(self, block: Int) -> Bool { has_flag(@touched, block) }
+
+spec fn has_flag(bytes: [u8], number: Int) -> Bool {
+  0 <= number < 8 * bytes.size and has_bit(bytes[number / 8], number % 8)
+}
+
 pub fn Counts.new(grid: Grid) -> Counts {
+  claim every index: Size { result.count(index) == 0 }
+
   Counts { grid, touched: List.filled((grid.block_count() + 8).round_up(512) / 8, u8(0)) }
 }
 
 pub fn Counts.at(self, spot: Spot) -> Int {
+  claim every index: Size {
+    if index == spot.number() { result == @count(index) }
+  }
+
   var count = 0
-  for plane in reverse @planes { count = 2 * count + Int(plane.has(spot)) }
+  for place, plane in reverse @planes {
+    invariant every index: Size {
+      if index == spot.number() {
+        count * weight(place) + low_digits(@planes, place, index) == @count(index)
+      }
+    }
+
+    count = 2 * count + Int(plane.has(spot))
+  }
+
   count
 }
 
 // Returns the cells of a block whose counts aren't 0.
 pub inline fn Counts.watched(self, block: Size) -> Block {
+  claim every index: Size {
+    if index / 512 == block { has_index(result, index) == (@count(index) > 0) }
+  }
+
   var watched = empty_block
-  for plane in @planes { watched = union(watched, plane.block(block)) }
+  for place, plane in @planes {
+    invariant every index: Size {
+      if index / 512 == block {
+        has_index(watched, index) == (low_digits(@planes, place, index) > 0)
+      }
+    }
+
+    watched = union(watched, plane.block(block))
+  }
+
   watched
 }
 
 // Records that a unit which was watching the cells `before` is now watching the cells `after`. Both
 // are wrapped squares. The counts that go up and those that go down share one pass.
 pub inline fn Counts.replace(edit self, frame: Frame, before: Square, after: Square) {
+  claim every index: Size {
+    @count(index)
+      == (old self).count(index) - Int(frame.has(before, index)) + Int(frame.has(after, index))
+  }
+
+  claim @has_noted_changes_since(old self)
+
   var left = rows_of<square_side>(row => (before[row] ^ after[row]) & frame.left_columns)
   var right = rows_of<square_side>(row => (before[row] ^ after[row]) & ~frame.left_columns)
 
+  prove every index: Size {
+    carry_at(frame, left, right, index) == (frame.has(before, index) != frame.has(after, index))
+  }
+
   // Stopping at the last carry would cost more in mispredicted branches than it saves.
-  for edit plane in @planes {
-    carry_into(edit plane, frame.left, edit left, before)
-    carry_into(edit plane, frame.right, edit right, before)
+  for place in 0..@planes.size {
+    invariant is_split(frame, left, right)
+    invariant every index: Size {
+      if carry_at(frame, left, right, index) { frame.has(before, index) != frame.has(after, index) }
+    }
+
+    invariant every index: Size {
+      @count(index)
+          + carry_worth(carry_at(frame, left, right, index), frame.has(before, index), place)
+        == (old self).count(index) - Int(frame.has(before, index)) + Int(frame.has(after, index))
+    }
+
+    spec earlier = @planes
+    carry_across(edit @planes[place], frame, edit left, edit right, before)
+    proof one_plane_changes(earlier, @planes, place, @planes.size)
   }
 
   @touch(frame.left / block_height, 0b111)
@@ -56,8 +134,22 @@ pub inline fn Counts.replace(edit self, frame: Frame, before: Square, after: Squ
   if not is_clear(union(left, right)) { @add_plane(frame, union(left, right), before) }
 }
 
+// Whether each block whose counts differ from the earlier ones is touched, as are all that were
+// then.
+pub spec fn Counts.has_noted_changes_since(self, earlier: Counts) -> Bool {
+  every index: Size {
+    @is_touched(index / 512)
+      or (@count(index) == earlier.count(index) and not earlier.is_touched(index / 512))
+  }
+}
+
 // Bit k of `blocks` stands for the block that's k after the first.
 pub inline fn Counts.touch(edit self, first: Size, blocks: u8) {
+  claim every index: Size { @count(index) == (old self).count(index) }
+  claim every block: Size {
+    @is_touched(block) == ((old self).is_touched(block) or has_bit(blocks, block - first))
+  }
+
   @touched.store_le16(first / 8, @touched.load_le16(first / 8) | (u16(blocks) << (first % 8)))
 }
 
@@ -74,7 +166,45 @@ pub inline fn Counts.take_touched(edit self, visit: fn(Size, Block)) {
   }
 }
 
+// Adds a square's carries to one plane, in both of its strips, and leaves those for the next plane.
+inline fn carry_across(
+  edit plane: Plane,
+  frame: Frame,
+  edit left: Square,
+  edit right: Square,
+  is_falling: Square,
+) {
+  proved require is_split(frame, left, right)
+  claim is_split(frame, left, right)
+  claim every index: Size {
+    plane.has_index(index)
+      == ((old plane).has_index(index) != carry_at(frame, old left, old right, index))
+  }
+
+  claim every index: Size {
+    carry_at(frame, left, right, index)
+      == (carry_at(frame, old left, old right, index)
+        and (old plane).has_index(index) != frame.has(is_falling, index))
+  }
+
+  carry_into(edit plane, frame.left, edit left, is_falling)
+  carry_into(edit plane, frame.right, edit right, is_falling)
+}
+
 inline fn carry_into(edit plane: Plane, first: Size, edit carries: Square, is_falling: Square) {
+  claim every index: Size {
+    plane.has_index(index)
+      == ((old plane).has_index(index) != is_set(old carries, index % 32, index / 32 - first))
+  }
+
+  claim every y in 0..32 {
+    every x in 0..32 {
+      is_set(carries, x, y)
+        == (is_set(old carries, x, y)
+          and is_set(old plane.words, x, first + y) != is_set(is_falling, x, y))
+    }
+  }
+
   var digits = plane.rows<square_side>(first)
   for row in 0..square_side {
     (digits[row], carries[row]) = add_digits(digits[row], carries[row], is_falling[row])
@@ -103,11 +233,22 @@ fn Counts.add_plane(edit self, frame: Frame, carries: Square, is_falling: Square
   // A count that falls below 0 would also carry out of the top plane.
   require every row in 0..square_side { carries[row] & is_falling[row] == 0 }
 
+  claim every index: Size {
+    @count(index)
+      == (old self).count(index)
+        + carry_worth(frame.has(carries, index), frame.has(is_falling, index), old @planes.size)
+  }
+
   var plane = Plane.new(@grid)
   for row in 0..square_side {
+    invariant every index: Size {
+      plane.has_index(index) == (frame.has(carries, index) and frame.row_of(index) < row)
+    }
+
     plane.words[frame.left + row] |= carries[row] & frame.left_columns
     plane.words[frame.right + row] |= carries[row] & ~frame.left_columns
   }
 
   @planes.push(plane)
+  proof one_plane_changes(old @planes, @planes, old @planes.size, old @planes.size)
 }
