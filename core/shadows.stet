@@ -52,6 +52,8 @@ pub inline fn Shadows.disc(self, range: Range) -> [Square] { @discs.chunk(range,
 // rounds to the range or less, which gives a rounder disc than an exact comparison would.
 pub fn half_width(range: Range, dy: Range) -> Int {
   require dy <= range
+  claim 0 <= result <= range
+  claim every dx: Size { (dx <= result) == is_in_range(dx, dy, range) }
 
   (range * range + range - dy * dy).isqrt()
 }
@@ -113,6 +115,29 @@ pub fn shadow_span(dx: Range, dy: Range, row: Range, limit: Range) -> Span {
 
 // Whether the line from the middle of the unit's cell to the middle of the cell (x, y) touches the
 // square of another cell, (dx, dy). None of the offsets is negative.
-spec fn is_in_the_way(dx: Int, dy: Int, x: Int, y: Int) -> Bool {
+pub spec fn is_in_the_way(dx: Int, dy: Int, x: Int, y: Int) -> Bool {
+  opaque
+
+  claim if result { dx <= x and dy <= y and (dx != x or dy != y) }
+
   dx <= x and dy <= y and (dx != x or dy != y) and 2 * (dx * y - dy * x).abs() <= x + y
+}
+
+// Whether a cell's distance from the unit rounds to the range or less. Neither offset is negative.
+pub spec fn is_in_range(dx: Int, dy: Int, range: Int) -> Bool {
+  opaque
+
+  claim if result and range >= 0 { dx <= range and dy <= range }
+
+  4 * (dx * dx + dy * dy) < (2 * range + 1) * (2 * range + 1)
+}
+
+pub proof fn nearer_is_in_range(dx: Int, dy: Int, range: Range) {
+  require is_in_range(dx, dy, range)
+
+  claim every y in 0..=dy {
+    every x in 0..=dx { is_in_range(x, y, range) }
+  } by {
+    prove x * x <= dx * dx and y * y <= dy * dy
+  }
 }

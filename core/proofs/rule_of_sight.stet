@@ -1,0 +1,108 @@
+part of rule_of_sight
+
+// An offset in one quarter of a view, as it lies on the map.
+pub spec fn turned(offset: Int, is_backward: Bool) -> Int {
+  if is_backward { -offset } else { offset }
+}
+
+// Whether all of a cell's inner neighbors are blockers.
+pub spec fn Scene.is_buried(self, x: Int, y: Int) -> Bool {
+  (x == 0 or @blocks(inward(x), y)) and y != 0 and @blocks(x, inward(y))
+}
+
+pub spec fn Scene.has_caster(self, dx: Int, dy: Int) -> Bool {
+  any y in -@range..=@range {
+    any x in -@range..=@range {
+      @blocks(x, y) and not @is_buried(x, y) and touches(x, y, dx, dy)
+    }
+  }
+}
+
+// Leaving out the buried blockers loses no shade.
+pub proof fn shade_has_a_caster(scene: Scene, dx: Int, dy: Int) {
+  claim scene.is_shaded(dx, dy) == scene.has_caster(dx, dy)
+
+  prove every y in -scene.range..=scene.range {
+    every x in -scene.range..=scene.range {
+      if scene.blocks(x, y) and touches(x, y, dx, dy) { scene.has_caster(dx, dy) }
+    }
+  } by {
+    dig_out(scene, x, y, dx, dy)
+  }
+}
+
+proof fn dig_out(scene: Scene, x: Int, y: Int, dx: Int, dy: Int) {
+  require x.abs() <= scene.range, y.abs() <= scene.range, scene.blocks(x, y), touches(x, y, dx, dy)
+  decreases x.abs() + y.abs()
+
+  claim scene.has_caster(dx, dy)
+
+  if scene.is_buried(x, y) {
+    comes_by_a_neighbor(x.abs(), y.abs(), dx.abs(), dy.abs())
+    if touches(x, inward(y), dx, dy) {
+      dig_out(scene, x, inward(y), dx, dy)
+    } else {
+      dig_out(scene, inward(x), y, dx, dy)
+    }
+  }
+}
+
+proof fn comes_by_a_neighbor(x: Int, y: Int, dx: Int, dy: Int) {
+  require x >= 0, y >= 1, is_in_the_way(x, y, dx, dy)
+
+  claim is_in_the_way(x, y - 1, dx, dy) or (x >= 1 and is_in_the_way(x - 1, y, dx, dy))
+}
+
+// Whatever lies between a unit and a cell in its reach is in its reach too.
+pub proof fn reaches_all_the_way(scene: Scene, dx: Int, dy: Int) {
+  require scene.land.grid.has(scene.cell), scene.reaches(dx, dy)
+
+  claim dx.abs() <= scene.range and dy.abs() <= scene.range
+  claim every y in -255..256 {
+    every x in -255..256 {
+      if is_toward(x, dx) and is_toward(y, dy) { scene.reaches(x, y) }
+    }
+  }
+
+  shadows.nearer_is_in_range(dx.abs(), dy.abs(), scene.range)
+}
+
+// A view only depends on the blockers in the square that its range spans.
+pub proof fn same_blockers_same_view(a: Scene, b: Scene) {
+  require a.land.grid == b.land.grid, a.cell == b.cell, a.eye == b.eye, a.range == b.range
+  require every y in a.cell.y - a.range..=a.cell.y + a.range {
+    every x in a.cell.x - a.range..=a.cell.x + a.range {
+      a.land.is_above(x, y, a.eye) == b.land.is_above(x, y, a.eye)
+    }
+  }
+
+  claim every cell: Cell { a.shows(cell) == b.shows(cell) } by {
+    same_blockers_same_cell(a, b, cell.x - a.cell.x, cell.y - a.cell.y)
+  }
+}
+
+spec fn have_same_blockers(a: Scene, b: Scene) -> Bool {
+  a.land.grid == b.land.grid
+    and a.cell == b.cell
+    and a.range == b.range
+    and every y in -a.range..=a.range {
+      every x in -a.range..=a.range { a.blocks(x, y) == b.blocks(x, y) }
+    }
+}
+
+proof fn same_blockers_same_cell(a: Scene, b: Scene, dx: Int, dy: Int) {
+  require have_same_blockers(a, b)
+
+  claim a.is_seen(dx, dy) == b.is_seen(dx, dy)
+
+  if a.reaches(dx, dy) { shadows.nearer_is_in_range(dx.abs(), dy.abs(), a.range) }
+  same_blockers_same_shade(a, b, dx, dy)
+  same_blockers_same_shade(a, b, inward(dx), dy)
+  same_blockers_same_shade(a, b, dx, inward(dy))
+}
+
+proof fn same_blockers_same_shade(a: Scene, b: Scene, dx: Int, dy: Int) {
+  require have_same_blockers(a, b)
+
+  claim a.is_shaded(dx, dy) == b.is_shaded(dx, dy)
+}

@@ -1,0 +1,54 @@
+// What a unit sees, as README.md words it. The claims of all the other modules rest on this one,
+// which has no code that runs.
+
+import ./cells { Cell }
+import ./shadows { Range, is_in_range, is_in_the_way }
+import ./terrain { Land }
+
+part proofs/rule_of_sight
+
+// A unit's surroundings. Its methods name a cell by its offset from the unit's, unless they take a
+// Cell.
+pub spec data Scene { land: Land, cell: Cell, eye: Int, range: Range }
+
+pub spec fn Scene.shows(self, cell: Cell) -> Bool { @is_seen(cell.x - @cell.x, cell.y - @cell.y) }
+
+// A cell is seen if the line to it is clear, or if it's a blocker with an open cell in front of it.
+pub spec fn Scene.is_seen(self, dx: Int, dy: Int) -> Bool {
+  has_open_front = (dx != 0 and @is_open(inward(dx), dy)) or (dy != 0 and @is_open(dx, inward(dy)))
+  @reaches(dx, dy) and (not @is_shaded(dx, dy) or (@blocks(dx, dy) and has_open_front))
+}
+
+pub spec fn Scene.is_open(self, dx: Int, dy: Int) -> Bool {
+  @reaches(dx, dy) and not @is_shaded(dx, dy) and not @blocks(dx, dy)
+}
+
+// Whether a cell is on the map, and in range.
+pub spec fn Scene.reaches(self, dx: Int, dy: Int) -> Bool {
+  0 <= @cell.x + dx < @land.grid.width
+    and 0 <= @cell.y + dy < @land.grid.height
+    and is_in_range(dx.abs(), dy.abs(), @range)
+}
+
+pub spec fn Scene.blocks(self, dx: Int, dy: Int) -> Bool {
+  (dx != 0 or dy != 0) and @land.is_above(@cell.x + dx, @cell.y + dy, @eye)
+}
+
+pub spec fn Scene.is_shaded(self, dx: Int, dy: Int) -> Bool {
+  opaque
+
+  any y in -@range..=@range {
+    any x in -@range..=@range { @blocks(x, y) and touches(x, y, dx, dy) }
+  }
+}
+
+// Whether the line to the cell (dx, dy) touches the cell (x, y) on its way, in any quarter.
+pub spec fn touches(x: Int, y: Int, dx: Int, dy: Int) -> Bool {
+  is_toward(x, dx) and is_toward(y, dy) and is_in_the_way(x.abs(), y.abs(), dx.abs(), dy.abs())
+}
+
+pub spec fn is_toward(offset: Int, end: Int) -> Bool { 0 <= offset <= end or end <= offset <= 0 }
+
+pub spec fn inward(offset: Int) -> Int {
+  if offset > 0 { offset - 1 } else { offset + 1 }
+}
