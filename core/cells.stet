@@ -314,7 +314,7 @@ pub spec fn Grid.is_frame_for(self, frame: Frame, corner: Cell) -> Bool {
 
 // Whether all the cells of a wrapped square are on the map.
 pub spec fn Grid.has_all(self, corner: Cell, square: Square) -> Bool {
-  every cell: Cell {
+  corner.x < @width and corner.y < @height and every cell: Cell {
     if covers(corner, square, cell) { @has(cell) }
   }
 }

@@ -111,6 +111,8 @@ simd fn Views.rebuild_far(
   terrain: Terrain,
   sight: Sight,
 ) {
+  proved require terrain.grid.has(viewpoint.cell)
+
   @withdraw(seat)
   var parts = List<Part>()
   parts.reserve_exact(4)

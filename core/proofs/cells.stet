@@ -23,7 +23,6 @@ pub proof fn frame_has_own_cells(
   index: Size,
 ) {
   require grid.is_frame_for(frame, corner), grid.has_all(corner, square)
-  require corner.x < grid.width, corner.y < grid.height
 
   claim frame.has(square, index)
     == (grid.is_on_map(index) and covers(corner, square, grid.cell_of(index)))
