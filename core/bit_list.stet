@@ -50,10 +50,13 @@ pub inline fn BitList.each(self, visit: fn(Size)) {
 }
 
 // Visits the position of each bit that's set, from the lowest.
-pub inline fn each_bit(word: u64, visit: fn(masks.Lane64)) {
+pub inline fn each_bit(word: u64, visit: fn(Int)) {
   var rest = word
   while rest != 0 {
     decreases rest
+    invariant every k in 0..64 {
+      has_bit(rest, k) == (has_bit(word, k) and k >= masks.first_set_bit(rest))
+    }
 
     visit(masks.first_set_bit(rest))
     rest = masks.clear_first_set_bit(rest)

@@ -4,16 +4,15 @@
 // changes all 1,024 counts of a square, as a ripple-carry adder would change one.
 
 import masks
-import ./bit_list { each_bit }
 import ./cells {
-  Block, Frame, Grid, Plane, Spot, Square, block_height, empty_block, has_index, is_clear, is_set,
-  rows_of, square_side, union,
+  Block, Cell, Frame, Grid, Plane, Spot, Square, block_height, covers, empty_block, has_index,
+  is_clear, is_set, rows_of, square_side, union,
 }
 
 part proofs/counts
 
 pub type Counts {
-  grid: Grid,
+  pub readonly grid: Grid,
 
   // A plane is added when some count first needs it, so a count can't overflow.
   planes: List<Plane> = [],
@@ -24,6 +23,14 @@ pub type Counts {
 
 // The count at the spot with this index.
 pub spec fn Counts.count(self, index: Size) -> Int { low_digits(@planes, @planes.size, index) }
+
+pub spec fn Counts.watchers(self, cell: Cell) -> Int {
+  if @grid.has(cell) { @count(@grid.index_of(cell)) } else { 0 }
+}
+
+pub spec fn Counts.is_zero_off_map(self) -> Bool {
+  every index: Size { @grid.is_on_map(index) or @count(index) == 0 }
+}
 
 // The number that the first `size` planes spell at a spot.
 spec fn low_digits(planes: [Plane], size: Int, index: Size) -> Int {
@@ -92,6 +99,34 @@ pub inline fn Counts.watched(self, block: Size) -> Block {
   watched
 }
 
+// Takes the cells of one wrapped square out of the counts, and puts another's in.
+pub inline fn Counts.recount(edit self, corner: Cell, before: Square, after: Square) {
+  proved require @is_zero_off_map()
+    and @grid.has_all(corner, before)
+    and @grid.has_all(corner, after)
+  claim every cell: Cell {
+    @watchers(cell)
+      == (old self).watchers(cell)
+        - Int(covers(corner, before, cell))
+        + Int(covers(corner, after, cell))
+  }
+
+  claim @is_zero_off_map() and @has_noted_changes_since(old self)
+
+  frame = @grid.frame(corner)
+  prove every index: Size {
+    frame.has(before, index)
+        == (@grid.is_on_map(index) and covers(corner, before, @grid.cell_of(index)))
+      and frame.has(after, index)
+        == (@grid.is_on_map(index) and covers(corner, after, @grid.cell_of(index)))
+  } by {
+    cells.frame_has_own_cells(@grid, frame, corner, before, index)
+    cells.frame_has_own_cells(@grid, frame, corner, after, index)
+  }
+
+  @replace(frame, before, after)
+}
+
 // Records that a unit which was watching the cells `before` is now watching the cells `after`. Both
 // are wrapped squares. The counts that go up and those that go down share one pass.
 pub inline fn Counts.replace(edit self, frame: Frame, before: Square, after: Square) {
@@ -153,17 +188,36 @@ pub inline fn Counts.touch(edit self, first: Size, blocks: u8) {
   @touched.store_le16(first / 8, @touched.load_le16(first / 8) | (u16(blocks) << (first % 8)))
 }
 
-// Calls `visit(block, watched)` for each block that has been touched since the last call.
-pub inline fn Counts.take_touched(edit self, visit: fn(Size, Block)) {
-  for line in 0..@touched.size by 64 {
-    bytes = @touched[line..line + 64]
-    if masks.bitmask_x64(k => bytes[k] != 0) == 0 { continue }
-    for at in line..line + 64 by 8 {
-      blocks = @touched.load_le64(at)
-      @touched.store_le64(at, 0)
-      each_bit(blocks, bit => visit(8 * at + bit, @watched(8 * at + bit)))
-    }
+// A batch is 64 blocks, and a line is eight batches.
+pub inline fn Counts.line_count(self) -> Size {
+  claim every block: Size {
+    if @is_touched(block) { block / 512 < result }
   }
+
+  @touched.size.ceil_div(64)
+}
+
+pub inline fn Counts.is_line_touched(self, line: Size) -> Bool {
+  claim result or every block: Size {
+    if block / 512 == line { not @is_touched(block) }
+  }
+
+  bytes = @touched[64 * line..64 * line + 64]
+  masks.bitmask_x64(k => bytes[k] != 0) != 0
+}
+
+// Returns a bit for each block of a batch that has been touched since the last call.
+pub inline fn Counts.take_touched(edit self, batch: Size) -> u64 {
+  claim every k in 0..64 { has_bit(result, k) == (old self).is_touched(64 * batch + k) }
+  claim every block: Size {
+    @is_touched(block) == ((old self).is_touched(block) and block / 64 != batch)
+  }
+
+  claim every index: Size { @count(index) == (old self).count(index) }
+
+  blocks = @touched.load_le64(8 * batch)
+  @touched.store_le64(8 * batch, 0)
+  blocks
 }
 
 // Adds a square's carries to one plane, in both of its strips, and leaves those for the next plane.

@@ -1,4 +1,4 @@
-import ./cells { Cell, block_height, empty_square, wrapped }
+import ./cells { block_height, empty_square, wrapped }
 
 const grid = Grid.new(64, 48)
 

@@ -11,7 +11,15 @@ part proofs/rule_of_sight
 // Cell.
 pub spec data Scene { land: Land, cell: Cell, eye: Int, range: Range }
 
-pub spec fn Scene.shows(self, cell: Cell) -> Bool { @is_seen(cell.x - @cell.x, cell.y - @cell.y) }
+pub spec fn Scene.shows(self, cell: Cell) -> Bool {
+  opaque
+
+  claim if result {
+    @land.grid.has(cell) and max((cell.x - @cell.x).abs(), (cell.y - @cell.y).abs()) <= @range
+  }
+
+  @is_seen(cell.x - @cell.x, cell.y - @cell.y)
+}
 
 // A cell is seen if the line to it is clear, or if it's a blocker with an open cell in front of it.
 pub spec fn Scene.is_seen(self, dx: Int, dy: Int) -> Bool {

@@ -56,7 +56,7 @@ pub fn Team.has_explored(self, cell: Cell) -> Bool {
 pub fn Team.keep_tile(edit self, cell: Cell, tile: Tile) {
   spot = @grid.spot(cell)
   @memory.keep_tile(spot, tile)
-  if @memory.sees(spot) { @views.counts.touch(spot.block, 0b1) }
+  if @memory.sees(spot) { @views.touch(spot.block) }
 }
 
 pub fn Team.enlist(edit self, id: UnitId) {
@@ -101,14 +101,22 @@ simd fn Team.rebuild_views(edit self, units: Units, terrain: Terrain, sight: Sig
 simd fn Team.settle(edit self) {
   @report.newly_seen.clear()
   @report.newly_hidden.clear()
-  @views.counts.take_touched((block, now) => {
-    before = @memory.see(block, now)
-    (seen, hidden) = (without(now, before), without(before, now))
-    if is_clear(union(seen, hidden)) { return }
-    corner = @grid.corner_of(block)
-    @report.newly_seen.add(corner, seen)
-    @report.newly_hidden.add(corner, hidden)
-  })
+  for line in 0..@views.counts.line_count() {
+    if not @views.counts.is_line_touched(line) { continue }
+    for batch in 8 * line..8 * line + 8 {
+      each_bit(@views.take_touched(batch), bit => @settle_block(64 * batch + bit))
+    }
+  }
+}
+
+inline fn Team.settle_block(edit self, block: Size) {
+  now = @views.counts.watched(block)
+  before = @memory.see(block, now)
+  (seen, hidden) = (without(now, before), without(before, now))
+  if is_clear(union(seen, hidden)) { return }
+  corner = @grid.corner_of(block)
+  @report.newly_seen.add(corner, seen)
+  @report.newly_hidden.add(corner, hidden)
 }
 
 // Brings the enemies in view up to date, 64 slots at a time, once the team has settled.

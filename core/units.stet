@@ -2,12 +2,17 @@
 
 import ./bit_list { BitList }
 import ./cells { Cell, Grid }
+import ./rule_of_sight { Scene }
 import ./shadows { Range }
-import ./terrain { Height }
+import ./terrain { Height, Land }
 
 // `team` counts from 0. `eye_height` is how far the unit's eye is above the ground, as for a tower
 // or an aircraft. `tag` is the game's own number for the unit, or for its kind.
 pub data Unit { team: Int, cell: Cell, range: Range, eye_height: Height = 0, tag: u64 = 0 }
+
+internal spec fn Unit.on(self, land: Land) -> Scene {
+  Scene { land, cell: @cell, eye: land.tile(@cell).ground + @eye_height, range: @range }
+}
 
 // No id is given out twice, so a removed unit's id never finds the one that took its slot.
 pub type UnitId { internal slot: Size, generation: Int }
