@@ -39,7 +39,7 @@ type Slot {
 }
 
 pub type Units {
-  grid: Grid,
+  pub readonly grid: Grid,
   slots: List<Slot> = [],
   vacant: List<Size> = [],
 
@@ -53,12 +53,67 @@ pub type Units {
   // The sum of the areas of all the slots' views. A vacant slot has that of its last unit.
   area: Int = 0,
 }
+  claim @spots.size == (@slots.size + 63) / 64
+  claim every slot in 0..64 * @spots.size {
+    index = @spots[slot / 64][slot % 64]
+    if slot < @slots.size and @slots[slot].is_occupied {
+      @grid.has(@slots[slot].cell) and index == @grid.index_of(@slots[slot].cell)
+    } else {
+      index == 0
+    }
+  }
+  claim every slot in @vacant { slot < @slots.size and not @slots[slot].is_occupied }
+  claim every j in 0..@vacant.size {
+    every i in 0..j { @vacant[i] != @vacant[j] }
+  }
 
-pub fn Units.new(grid: Grid) -> Units { Units { grid } }
+// All that's known of the unit in a slot.
+pub spec data Entry { id: UnitId, unit: Unit, seat: Seat }
+
+pub spec fn Entry.sighting(self) -> Sighting {
+  Sighting { id: @id, team: @unit.team, cell: @unit.cell, tag: @unit.tag }
+}
+
+pub spec fn Units.entry(self, slot: Int) -> Entry? {
+  opaque
+
+  claim if result is some(entry) {
+    0 <= slot < @slot_count() and entry.id.slot == slot and @grid.has(entry.unit.cell)
+  }
+
+  if not 0 <= slot < @slots.size or not @slots[slot].is_occupied { return none }
+  Slot { generation, team, cell, tag, seat, range, eye_height, .. } = @slots[slot]
+  Entry { id: UnitId { slot, generation }, unit: Unit { team, cell, range, eye_height, tag }, seat }
+}
+
+// Whether an id is a unit's, or once was.
+pub spec fn Units.has_given(self, id: UnitId) -> Bool {
+  @has(id) or (id.slot < @slots.size and id.generation < @slots[id.slot].generation)
+}
+
+// Whether no other slot has changed, and this one is stale if it has.
+pub spec fn Units.differs_at(self, earlier: Units, slot: Size) -> Bool {
+  @grid == earlier.grid
+    and (every other: Size { other == slot or @entry(other) == earlier.entry(other) })
+    and (every other: Size { @stale.has(other) or not earlier.stale.has(other) })
+    and (@stale.has(slot) or @entry(slot) == earlier.entry(slot))
+    and @slot_count() >= earlier.slot_count()
+    and every id: UnitId { @has_given(id) or not earlier.has_given(id) }
+}
+
+pub fn Units.new(grid: Grid) -> Units {
+  claim result.grid == grid and every slot: Size { result.entry(slot) is none }
+
+  Units { grid }
+}
 
 pub fn Units.slot_count(self) -> Size { @slots.size }
 
 pub fn Units.add(edit self, unit: Unit, seat: Seat) -> UnitId {
+  claim @entry(result.slot) == Entry { id: result, unit, seat }
+  claim (old self).entry(result.slot) is none and @differs_at(old self, result.slot)
+  claim not (old self).has_given(result)
+
   slot = @vacant.pop() else @slots.size
   @slots.grow_to(slot + 1, Slot {})
   @stale.make_room(slot + 1)
@@ -68,6 +123,11 @@ pub fn Units.add(edit self, unit: Unit, seat: Seat) -> UnitId {
 }
 
 fn Units.put(edit self, slot: Size, unit: Unit, seat: Seat) {
+  proved require not @vacant.has(slot)
+  claim slot < @slots.size and @slots.size == old @slots.size and @differs_at(old self, slot)
+  claim @entry(slot)
+    == Entry { id: UnitId { slot, generation: (old @slots)[slot].generation }, unit, seat }
+
   Unit { team, cell, tag, range, eye_height } = unit
   generation = @slots[slot].generation
   @area += area_of(range) - area_of(@slots[slot].range)
@@ -96,10 +156,15 @@ pub fn Units.stale_area(self, others: Size) -> Int {
 }
 
 pub inline fn Units.has(self, id: UnitId) -> Bool {
+  claim result == (@entry(id.slot) is some(entry) and entry.id == id)
+
   @slots.get(id.slot) is some(slot) and slot.generation == id.generation and slot.is_occupied
 }
 
 pub fn Units.get(self, id: UnitId) -> Unit? {
+  claim result
+    == if @entry(id.slot) is some(entry) and entry.id == id { some(entry.unit) } else { none }
+
   if @has(id) { @occupant(id.slot) } else { none }
 }
 
@@ -111,25 +176,42 @@ pub fn Units.seat(self, id: UnitId) -> Seat {
 
 // These three take a slot that has a unit.
 pub inline fn Units.occupant(self, slot: Size) -> Unit {
+  claim if @entry(slot) is some(entry) { result == entry.unit }
+
   Slot { team, cell, tag, range, eye_height, .. } = @slots[slot]
   Unit { team, cell, range, eye_height, tag }
 }
 
-pub inline fn Units.seat_at(self, slot: Size) -> Seat { @slots[slot].seat }
+pub inline fn Units.seat_at(self, slot: Size) -> Seat {
+  claim if @entry(slot) is some(entry) { result == entry.seat }
+
+  @slots[slot].seat
+}
 
 pub inline fn Units.sighting(self, slot: Size) -> Sighting {
+  claim if @entry(slot) is some(entry) { result == entry.sighting() }
+
   Slot { generation, team, cell, tag, .. } = @slots[slot]
   Sighting { id: UnitId { slot, generation }, team, cell, tag }
 }
 
 pub fn Units.set(edit self, id: UnitId, unit: Unit, seat: Seat) {
   require @has(id)
+  claim @differs_at(old self, id.slot)
+  claim if (old self).get(id) == unit {
+    identical(self, old self)
+  } else {
+    @entry(id.slot) == Entry { id, unit, seat }
+  }
 
   if @occupant(id.slot) != unit { @put(id.slot, unit, seat) }
 }
 
 pub inline fn Units.move(edit self, id: UnitId, cell: Cell) {
   require @has(id)
+  claim @differs_at(old self, id.slot)
+  claim (old self).entry(id.slot) is some(entry)
+    and @entry(id.slot) == Entry { ..entry, unit: Unit { ..entry.unit, cell } }
 
   before = replace(edit @slots[id.slot].cell, cell)
   @spots[id.slot / 64][id.slot % 64] = @grid.spot(cell).index()
@@ -138,6 +220,7 @@ pub inline fn Units.move(edit self, id: UnitId, cell: Cell) {
 
 pub fn Units.remove(edit self, id: UnitId) {
   require @has(id)
+  claim @entry(id.slot) is none and @differs_at(old self, id.slot)
 
   @slots[id.slot].is_occupied = false
   @slots[id.slot].generation += 1
@@ -147,4 +230,10 @@ pub fn Units.remove(edit self, id: UnitId) {
 }
 
 // Forgets which slots are stale, once the tick has allowed for them.
-pub fn Units.settle(edit self) { @stale.clear() }
+pub fn Units.settle(edit self) {
+  claim every slot: Size {
+    @entry(slot) == (old self).entry(slot) and not @stale.has(slot)
+  }
+
+  @stale.clear()
+}
