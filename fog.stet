@@ -78,7 +78,7 @@ pub fn Fog.add_unit(edit self, unit: Unit) -> UnitId fails Problem {
   claim if fails { identical(self, old self) }
 
   @admit(unit)
-  id = @units.add(unit, @teams[unit.team].views.take_seat())
+  id = @units.add(unit, @teams[unit.team].take_seat())
   @teams[unit.team].enlist(id)
   id
 }
@@ -106,7 +106,7 @@ pub fn Fog.update_unit(edit self, id: UnitId, unit: Unit) fails Problem {
   var seat = @units.seat(id)
   if unit.team != before.team {
     @teams[before.team].discharge(id, seat)
-    seat = @teams[unit.team].views.take_seat()
+    seat = @teams[unit.team].take_seat()
     @teams[unit.team].enlist(id)
   }
 

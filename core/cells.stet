@@ -110,40 +110,83 @@ pub spec fn covers(corner: Cell, square: Square, cell: Cell) -> Bool {
 
 // Returns two rows of a block as one number, with the upper row in its low half.
 pub inline fn row_pair(cells: Block, pair: Int) -> u64 {
+  claim every k in 0..64 {
+    has_bit(result, k) == is_set(cells, k % 32, 2 * pair + k / 32)
+  }
+
   u64(cells[2 * pair]) | (u64(cells[2 * pair + 1]) << 32)
 }
 
 // Some of the cells of two rows of a strip, and the place of their top left corner.
 pub data Patch { bits: u64 = 0, left: Size = 0, top: Size = 0 }
 
-// A set of cells, which are only unpacked from their bits if someone asks for them. None of its
-// patches is empty.
-pub type CellSet { internal patches: List<Patch> = [] }
+spec fn Patch.has(self, cell: Cell) -> Bool {
+  0 <= cell.x - @left < 32 and has_bit(@bits, 32 * (cell.y - @top) + cell.x - @left)
+}
 
-pub fn CellSet.is_empty(self) -> Bool { @patches.is_empty() }
+// A set of cells, which are only unpacked from their bits if someone asks for them.
+pub type CellSet { patches: List<Patch> = [] }
+  claim every patch in @patches { patch.bits != 0 }
+
+// How many times the set lists a cell.
+pub spec fn CellSet.times(self, cell: Cell) -> Int { @patches.count(patch => patch.has(cell)) }
+
+internal fn CellSet.empty() -> CellSet { CellSet {} }
+
+pub fn CellSet.is_empty(self) -> Bool {
+  claim if result {
+    every cell: Cell { @times(cell) == 0 }
+  }
+
+  @patches.is_empty()
+}
 
 pub fn CellSet.count(self) -> Int { @patches.sum(patch => patch.bits.count_ones()) }
 
 // Visits each cell once, in an order that's the same on every run.
 pub inline fn CellSet.each<E>(self, visit: fn(Cell) fails E) fails E {
-  // It moves on to the next patch without a branch, which would often be mispredicted.
   var at = 0, rest = @bits_at(0)
-  while rest != 0 {
-    Patch { left, top, .. } = @patches[at]
-    bit = masks.first_set_bit(rest)
-    cell = Cell { x: left + bit % strip_width, y: top + bit / strip_width }
-    (others, next) = (masks.clear_first_set_bit(rest), @bits_at(at + 1))
-    rest = others | (next & (0 -% u64(others == 0)))
-    at += Int(others == 0)
-    visit(cell)
+  while rest != 0 { visit(@take_cell(edit at, edit rest)) }
+}
+
+// Takes a cell from the bits that are left of the patch `at`. It moves on to the next patch without
+// a branch, which would often be mispredicted.
+inline fn CellSet.take_cell(self, edit at: Int, edit rest: u64) -> Cell {
+  proved require rest != 0
+  claim 0 <= at <= @patches.size and (rest != 0 or at == @patches.size)
+  claim every cell: Cell {
+    @times_left(at, rest, cell) + Int(cell == result) == @times_left(old at, old rest, cell)
   }
+
+  Patch { left, top, .. } = @patches[at]
+  bit = masks.first_set_bit(rest)
+  (others, next) = (masks.clear_first_set_bit(rest), @bits_at(at + 1))
+  rest = others | (next & (0 -% u64(others == 0)))
+  prove rest == if others == 0 { next } else { others }
+  at += Int(others == 0)
+  Cell { x: left + bit % strip_width, y: top + bit / strip_width }
+}
+
+spec fn CellSet.times_left(self, at: Int, rest: u64, cell: Cell) -> Int {
+  patch = @patches.get(at) else return 0
+  Int(Patch { ..patch, bits: rest }.has(cell)) + @patches[at + 1..].count(later => later.has(cell))
 }
 
 inline fn CellSet.bits_at(self, at: Int) -> u64 { @patches.get(at)?.bits else 0 }
 
 pub fn CellSet.list(self) -> List<Cell> {
-  var cells = List<Cell>()
-  @each(cell => cells.push(cell))
+  claim every cell: Cell { result.count_of(cell) == @times(cell) }
+
+  var cells = List<Cell>(), at = 0, rest = @bits_at(0)
+  while rest != 0 {
+    invariant rest != 0 or at == @patches.size
+    invariant every cell: Cell {
+      cells.count_of(cell) + @times_left(at, rest, cell) == @times(cell)
+    }
+
+    cells.push(@take_cell(edit at, edit rest))
+  }
+
   cells
 }
 
@@ -151,17 +194,35 @@ internal inline fn CellSet.clear(edit self) { @patches.clear() }
 
 // Adds some cells of the block that has this corner. The set mustn't have any of that block yet.
 internal inline fn CellSet.add(edit self, corner: Cell, cells: Block) {
+  claim every cell: Cell {
+    @times(cell)
+      == (old self).times(cell) + Int(is_set(cells, cell.x - corner.x, cell.y - corner.y))
+  }
+
   start = @patches.size
   @patches.grow_by(block_height / 2, Patch {})
-  edit room = @patches[start..start + block_height / 2]
+  used = write_patches(edit @patches[start..start + block_height / 2], corner, cells)
+  spec added = @patches[start..start + block_height / 2][..used]
+  @patches.truncate(start + used)
+  prove @patches == old @patches + added
+}
+
+// Writes a block's patches that aren't empty, and returns how many there are.
+inline fn write_patches(edit room: [Patch], corner: Cell, cells: Block) -> Int {
+  claim 0 <= result <= room.size and are_patches_of(room[..result], corner, cells, block_height)
+
   var used = 0
   for pair in 0..block_height / 2 {
+    invariant 0 <= used <= room.size and are_patches_of(room[..used], corner, cells, 2 * pair)
+
+    spec done = room[..used]
     bits = row_pair(cells, pair)
     room[used] = Patch { bits, left: corner.x, top: corner.y + 2 * pair }
+    prove room[..used] == done and room[..used + 1] == done + [room[used]]
     used += Int(bits != 0)
   }
 
-  @patches.truncate(start + used)
+  used
 }
 
 // No list can be longer than a Size, so no map that fits in memory has a longer side.
@@ -216,6 +277,8 @@ pub spec fn Grid.cell_of(self, index: Size) -> Cell {
 
 // Whether a bit stands for a cell, and isn't in a margin or past the map's edge.
 pub spec fn Grid.is_on_map(self, index: Size) -> Bool {
+  claim if result { index < 1 << 55 }
+
   index >= margin * 32 and @has(@cell_of(index))
 }
 

@@ -49,21 +49,34 @@ pub type Memory {
       has_index(known.current, index) or not has_index(known.visible, index)
     }
   }
+  claim @blocks.size == @grid.block_count()
   claim every ghost in @ghosts { @grid.is_on_map(ghost.index) }
 
 spec fn known_at(blocks: [Known], index: Size) -> Known { blocks.get(index / 512) else Known {} }
 
 pub spec fn Memory.is_visible(self, index: Size) -> Bool {
+  opaque
+
   has_index(known_at(@blocks, index).visible, index)
 }
 
 // Whether the team last saw the tile that's really there.
 pub spec fn Memory.is_current(self, index: Size) -> Bool {
+  opaque
+
   has_index(known_at(@blocks, index).current, index)
 }
 
 // The tile that the team last saw, if that has been overwritten since.
 pub spec fn Memory.kept(self, index: Size) -> Tile? {
+  opaque
+
+  claim if result is none {
+    @is_current(index) or not @is_visible(index)
+  } else {
+    not @is_current(index)
+  }
+
   if has_index(known_at(@blocks, index).outdated, index) and @tiles.get(index) is some(tile) {
     tile.unpacked()
   } else {
@@ -96,7 +109,13 @@ pub spec fn Memory.is_refreshed_at(self, earlier: Memory, index: Size) -> Bool {
   }
 }
 
-pub spec fn Memory.remembers(self, enemy: Sighting) -> Bool { @remembers_from(0, enemy) }
+pub spec fn Memory.remembers(self, enemy: Sighting) -> Bool {
+  opaque
+
+  claim if result { @grid.has(enemy.cell) }
+
+  @remembers_from(0, enemy)
+}
 
 spec fn Memory.remembers_from(self, start: Size, enemy: Sighting) -> Bool {
   any at in start..@ghosts.size {
@@ -338,6 +357,7 @@ pub fn Memory.all_enemies(self) -> List<Sighting> {
 // Records which cells of a block the team now sees, and forgets what it remembered of them. Returns
 // those that it saw before.
 pub inline fn Memory.see(edit self, block: Size, now: Block) -> Block {
+  claim 512 * block < 1 << 56
   claim every index: Size {
     if index / 512 == block {
       has_index(result, index) == (old self).is_visible(index)

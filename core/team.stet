@@ -2,17 +2,19 @@
 
 import masks
 import ./bit_list { BitList, each_bit }
-import ./cells { Block, Cell, CellSet, Grid, Spot, is_clear, union, without }
+import ./cells { Block, Cell, CellSet, Grid, Spot, has_index, is_clear, is_set, union, without }
 import ./memory { Memory }
 import ./sight { Sight }
 import ./terrain { Terrain, Tile }
 import ./units { Seat, Sighting, Unit, UnitId, Units }
 import ./views { Views }
 
+part proofs/team
+
 // What changed for a team between the last two ticks.
 pub data Report {
-  newly_seen: CellSet = CellSet {},
-  newly_hidden: CellSet = CellSet {},
+  newly_seen: CellSet = CellSet.empty(),
+  newly_hidden: CellSet = CellSet.empty(),
 
   // The enemies that came into view.
   spotted: List<Sighting> = [],
@@ -23,8 +25,8 @@ pub data Report {
 }
 
 pub type Team {
-  grid: Grid,
-  pub views: Views,
+  pub readonly grid: Grid,
+  pub readonly views: Views,
   pub readonly memory: Memory,
   pub readonly report: Report = Report {},
 
@@ -35,6 +37,23 @@ pub type Team {
   pub readonly in_view: List<Sighting> = [],
   slots_in_view: BitList = BitList {},
   indexes_in_view: List<u32> = [],
+}
+  claim @memory.grid == @grid and @views.counts.grid == @grid
+  claim every index: Size {
+    if @memory.is_visible(index) { @grid.is_on_map(index) }
+  }
+
+pub spec fn Team.is_visible(self, cell: Cell) -> Bool {
+  @grid.has(cell) and @memory.is_visible(@grid.index_of(cell))
+}
+
+// Whether the report lists just the cells that have been seen or hidden since, once each.
+pub spec fn Team.has_reported_cells(self, earlier: Team) -> Bool {
+  every cell: Cell {
+    (was, now) = (earlier.is_visible(cell), @is_visible(cell))
+    @report.newly_seen.times(cell) == Int(now and not was)
+      and @report.newly_hidden.times(cell) == Int(was and not now)
+  }
 }
 
 pub fn Team.new(grid: Grid) -> Team {
@@ -58,6 +77,8 @@ pub fn Team.keep_tile(edit self, cell: Cell, tile: Tile) {
   @memory.keep_tile(spot, tile)
   if @memory.sees(spot) { @views.touch(spot.block) }
 }
+
+pub fn Team.take_seat(edit self) -> Seat { @views.take_seat() }
 
 pub fn Team.enlist(edit self, id: UnitId) {
   @members.make_room(id.slot + 1)
@@ -99,24 +120,56 @@ simd fn Team.rebuild_views(edit self, units: Units, terrain: Terrain, sight: Sig
 // Brings what's visible into line with the counts, once all of a tick's views are in them. So a
 // cell that one unit hands over to another is never reported.
 simd fn Team.settle(edit self) {
+  proved require @has_touched_all_changes() and @remembers_only_hidden()
+  claim @is_settled_until(old self, 1 << 56)
+
   @report.newly_seen.clear()
   @report.newly_hidden.clear()
   for line in 0..@views.counts.line_count() {
+    invariant @is_settled_until(old self, 512 * line) and @has_touches_from(old self, 512 * line)
+
     if not @views.counts.is_line_touched(line) { continue }
     for batch in 8 * line..8 * line + 8 {
-      each_bit(@views.take_touched(batch), bit => @settle_block(64 * batch + bit))
+      invariant @is_settled_until(old self, 64 * batch) and @has_touches_from(old self, 64 * batch)
+
+      each_bit(@views.take_touched(batch), bit => {
+        invariant @is_settled_until(old self, 64 * batch + bit)
+
+        spec before = self
+        @settle_block(64 * batch + bit)
+        proof one_more_block(old self, before, self, 64 * batch + bit)
+      })
     }
   }
 }
 
 inline fn Team.settle_block(edit self, block: Size) {
+  claim @has_settled_block(old self, block)
+
   now = @views.counts.watched(block)
   before = @memory.see(block, now)
   (seen, hidden) = (without(now, before), without(before, now))
+
+  prove every cell: Cell {
+    index = @grid.index_of(cell)
+    is_here = @grid.has(cell) and index / 512 == block
+    (is_here and has_index(seen, index)) == (@is_visible(cell) and not (old self).is_visible(cell))
+      and (is_here and has_index(hidden, index))
+        == ((old self).is_visible(cell) and not @is_visible(cell))
+  }
+
   if is_clear(union(seen, hidden)) { return }
   corner = @grid.corner_of(block)
+  proof cells.block_has_own_cells(@grid, block, corner, seen)
+  proof cells.block_has_own_cells(@grid, block, corner, hidden)
   @report.newly_seen.add(corner, seen)
   @report.newly_hidden.add(corner, hidden)
+  prove every cell: Cell {
+    (was, is_now) = ((old self).is_visible(cell), @is_visible(cell))
+    @report.newly_seen.times(cell) == (old @report).newly_seen.times(cell) + Int(is_now and not was)
+      and @report.newly_hidden.times(cell)
+        == (old @report).newly_hidden.times(cell) + Int(was and not is_now)
+  }
 }
 
 // Brings the enemies in view up to date, 64 slots at a time, once the team has settled.

@@ -127,7 +127,14 @@ pub spec fn Views.has_withdrawn(self, earlier: Views, end: Int) -> Bool {
 }
 
 // Has the next tick look at a block again, though its counts may not change.
-pub inline fn Views.touch(edit self, block: Size) { @counts.touch(block, 0b1) }
+pub inline fn Views.touch(edit self, block: Size) {
+  claim every index: Size { @counts.count(index) == (old @counts).count(index) }
+  claim every other: Size {
+    @counts.is_touched(other) == ((old @counts).is_touched(other) or other == block)
+  }
+
+  @counts.touch(block, 0b1)
+}
 
 pub inline fn Views.take_touched(edit self, batch: Size) -> u64 { @counts.take_touched(batch) }
 
