@@ -54,11 +54,16 @@ pub inline fn each_bit(word: u64, visit: fn(Int)) {
   var rest = word
   while rest != 0 {
     decreases rest
-    invariant every k in 0..64 {
-      has_bit(rest, k) == (has_bit(word, k) and k >= masks.first_set_bit(rest))
-    }
+    invariant is_top_of(rest, word)
 
     visit(masks.first_set_bit(rest))
     rest = masks.clear_first_set_bit(rest)
+  }
+}
+
+// Whether `rest` has just the word's bits, from its own lowest one up.
+pub spec fn is_top_of(rest: u64, word: u64) -> Bool {
+  every k in 0..64 {
+    has_bit(rest, k) == (has_bit(word, k) and k >= masks.first_set_bit(rest))
   }
 }

@@ -199,19 +199,20 @@ fn mark_around(edit marks: [Bool], grid: Grid, block: Int, mark: Bool) {
   }
 }
 
-pub fn Terrain.reshaped_block_count(self) -> Size { @reshaped_blocks.size }
+pub fn Terrain.reshaped_block_count(self) -> Size {
+  claim if result == 0 {
+    every cell: Cell {
+      @now().tile(cell).ground == @settled().tile(cell).ground
+        and @now().tile(cell).wall == @settled().tile(cell).wall
+    }
+  }
+
+  @reshaped_blocks.size
+}
 
 // Whether the heights that have changed may have changed the view of a unit that has stood still.
 pub inline fn Terrain.may_disturb(self, cell: Cell, range: Range, eye_height: Height) -> Bool {
-  spec eye = @now().tile(cell).ground + eye_height
-
-  // A unit is only skipped if its eye is where it was, and it has the same blockers in range.
-  claim result or @now().tile(cell).ground == @settled().tile(cell).ground
-  claim result or every y in cell.y - range..=cell.y + range {
-    every x in cell.x - range..=cell.x + range {
-      @now().is_above(x, y, eye) == @settled().is_above(x, y, eye)
-    }
-  }
+  claim result or @looks_the_same(cell, range, eye_height)
 
   spot = @grid.spot(cell)
   if range <= block_height and not @is_nearby[spot.block] {
@@ -230,6 +231,17 @@ pub inline fn Terrain.may_disturb(self, cell: Cell, range: Range, eye_height: He
 
   // The eye is as high as it was, so a cell only matters if its top has passed that height.
   @lowest <= @tile(cell).ground + eye_height < @highest and @is_reshaped_near(cell, range)
+}
+
+// Whether a unit's eye is as high as at the last `settle`, and it has the same blockers around it.
+pub spec fn Terrain.looks_the_same(self, cell: Cell, range: Range, eye_height: Height) -> Bool {
+  eye = @now().tile(cell).ground + eye_height
+  @now().tile(cell).ground == @settled().tile(cell).ground
+    and every y in cell.y - range..=cell.y + range {
+      every x in cell.x - range..=cell.x + range {
+        @now().is_above(x, y, eye) == @settled().is_above(x, y, eye)
+      }
+    }
 }
 
 spec fn is_within(cell: Cell, range: Int, other: Cell) -> Bool {

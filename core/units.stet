@@ -86,6 +86,15 @@ pub spec fn Units.entry(self, slot: Int) -> Entry? {
   Entry { id: UnitId { slot, generation }, unit: Unit { team, cell, range, eye_height, tag }, seat }
 }
 
+// How many of a team's units see a cell, by the rule of sight.
+pub spec fn Units.watcher_count(self, team: Int, land: Land, cell: Cell) -> Int {
+  range_list(0, @slot_count()).count(slot => @is_watcher(slot, team, land, cell))
+}
+
+pub spec fn Units.is_watcher(self, slot: Int, team: Int, land: Land, cell: Cell) -> Bool {
+  @entry(slot) is some(entry) and entry.unit.team == team and entry.unit.on(land).shows(cell)
+}
+
 // Whether an id is a unit's, or once was.
 pub spec fn Units.has_given(self, id: UnitId) -> Bool {
   @has(id) or (id.slot < @slots.size and id.generation < @slots[id.slot].generation)
