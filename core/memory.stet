@@ -3,6 +3,7 @@
 // Nothing is copied when a cell is hidden. A tile is only kept when it's about to be overwritten,
 // so an explored cell with no tile here still has the one that the team saw.
 
+import masks
 import ./bit_list { each_bit }
 import ./cells {
   Block, Cell, Grid, Spot, block_height, empty_block, has_index, index_of_its_cell, intersection,
@@ -160,6 +161,13 @@ pub inline fn Memory.sees(self, spot: Spot) -> Bool {
   spot.is_in(@blocks[spot.block].visible)
 }
 
+// Returns a bit for each of these spots that's visible.
+pub inline fn Memory.visible_among(self, indexes: [Size; 64]) -> u64 {
+  claim every k in 0..64 { has_bit(result, k) == @is_visible(indexes[k]) }
+
+  masks.bitmask_x64(k => @sees(Spot.at(indexes[k])))
+}
+
 pub inline fn Memory.has_explored(self, spot: Spot) -> Bool {
   claim every index: Size {
     if index == spot.number() { result == (@is_current(index) or @kept(index) is not none) }
@@ -213,14 +221,14 @@ pub inline fn Memory.keep_tile(edit self, spot: Spot, tile: Tile) {
 }
 
 // Remembers an enemy on a cell that has just been hidden.
-pub inline fn Memory.keep_enemy(edit self, enemy: Sighting, spot: Spot) {
-  proved require @grid.has(enemy.cell) and spot.number() == @grid.index_of(enemy.cell)
+pub inline fn Memory.keep_enemy(edit self, enemy: Sighting) {
   claim every other: Sighting {
     @remembers(other) == ((old self).remembers(other) or other == enemy)
   }
 
   claim @has_same_cells(old self)
 
+  spot = @grid.spot(enemy.cell)
   if @ghosts.size >= @ghost_limit { @sweep_ghosts() }
   spec swept = self
   Sighting { id, team, tag, .. } = enemy
