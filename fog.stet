@@ -12,7 +12,7 @@ import ./core/shadows
 import ./core/sight { Sight }
 import ./core/team as teams { Team }
 import ./core/terrain { Terrain }
-import ./core/units { Units }
+import ./core/units { Units, slot_of }
 
 pub type Cell = cells.Cell
 pub type CellSet = cells.CellSet
@@ -78,8 +78,7 @@ pub fn Fog.add_unit(edit self, unit: Unit) -> UnitId fails Problem {
   claim if fails { identical(self, old self) }
 
   @admit(unit)
-  id = @units.add(unit, @teams[unit.team].take_seat())
-  @teams[unit.team].enlist(id)
+  id = @units.add(unit, @teams[unit.team].enlist(@units.next_slot()))
   id
 }
 
@@ -105,9 +104,8 @@ pub fn Fog.update_unit(edit self, id: UnitId, unit: Unit) fails Problem {
   @admit(unit)
   var seat = @units.seat(id)
   if unit.team != before.team {
-    @teams[before.team].discharge(id, seat)
-    seat = @teams[unit.team].take_seat()
-    @teams[unit.team].enlist(id)
+    @teams[before.team].discharge(slot_of(id), seat)
+    seat = @teams[unit.team].enlist(slot_of(id))
   }
 
   @units.set(id, unit, seat)
@@ -118,7 +116,7 @@ pub fn Fog.remove_unit(edit self, id: UnitId) fails Problem {
   claim if fails { identical(self, old self) }
 
   unit = @units.get(id) else fail :no_such_unit
-  @teams[unit.team].discharge(id, @units.seat(id))
+  @teams[unit.team].discharge(slot_of(id), @units.seat(id))
   @units.remove(id)
 }
 
@@ -149,9 +147,9 @@ internal fn Fog.is_worth_threads(self) -> Bool {
 
 internal fn Fog.tick_teams(edit self, side_by_side: Bool) {
   if side_by_side {
-    @teams.parallel_each((_, edit team) => team.tick(@units, @terrain, @sight))
+    @teams.parallel_each((number, edit team) => team.tick(number, @units, @terrain, @sight))
   } else {
-    for edit team in @teams { team.tick(@units, @terrain, @sight) }
+    for number, edit team in @teams { team.tick(number, @units, @terrain, @sight) }
   }
 
   @units.settle()

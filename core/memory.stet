@@ -201,16 +201,7 @@ fn Memory.kept_tile(self, index: Size) -> Tile { @tiles[index].unpacked() }
 
 // Keeps a tile that's about to be overwritten, if it's the one that the team last saw there.
 pub inline fn Memory.keep_tile(edit self, spot: Spot, tile: Tile) {
-  claim every index: Size {
-    if index == spot.number() and (old self).is_current(index) {
-      not @is_current(index)
-        and @kept(index) == tile
-        and @is_visible(index) == (old self).is_visible(index)
-    } else {
-      @agrees_at(old self, index)
-    }
-  }
-
+  claim @has_kept(old self, spot.number(), tile)
   claim every enemy: Sighting { @remembers(enemy) == (old self).remembers(enemy) }
 
   edit known = @blocks[spot.block]
@@ -218,6 +209,18 @@ pub inline fn Memory.keep_tile(edit self, spot: Spot, tile: Tile) {
   spot.flip_in(edit known.current)
   spot.flip_in(edit known.outdated)
   @tiles[spot.index()] = tile.packed()
+}
+
+pub spec fn Memory.has_kept(self, earlier: Memory, spot: Int, tile: Tile) -> Bool {
+  every index: Size {
+    if index == spot and earlier.is_current(index) {
+      not @is_current(index)
+        and @kept(index) == tile
+        and @is_visible(index) == earlier.is_visible(index)
+    } else {
+      @agrees_at(earlier, index)
+    }
+  }
 }
 
 // Remembers an enemy on a cell that has just been hidden.

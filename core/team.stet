@@ -3,14 +3,14 @@
 import masks
 import ./bit_list { BitList, each_bit, is_top_of }
 import ./cells { Block, Cell, CellSet, Grid, Spot, has_index, is_clear, is_set, union, without }
-import ./memory { Memory }
+import ./memory { Appearance, Memory }
 import ./rule_of_sight { Scene }
 import ./sight { Sight }
 import ./terrain { Land, Terrain, Tile }
 import ./units { Seat, Sighting, Unit, UnitId, Units }
 import ./views as seats { Views, shows, times_shown }
 
-part proofs/enemies, proofs/team
+part proofs/enemies, proofs/steps, proofs/team
 
 // What changed for a team between the last two ticks.
 pub data Report {
@@ -48,6 +48,69 @@ pub spec fn Team.is_visible(self, cell: Cell) -> Bool {
   @grid.has(cell) and @memory.is_visible(@grid.index_of(cell))
 }
 
+// What a cell shows, given the land as it really is.
+pub spec fn Team.shown(self, land: Land, cell: Cell) -> Appearance {
+  if @grid.has(cell) { @memory.shown(@grid.index_of(cell), land.tile(cell)) } else { :unexplored }
+}
+
+// Whether a visible cell shows its real tile, and a hidden one shows what it did before.
+pub spec fn Team.has_refreshed_tiles(self, earlier: Team, land: Land) -> Bool {
+  every cell: Cell {
+    @shown(land, cell)
+      == if @is_visible(cell) {
+        :visible(land.tile(cell))
+      } else {
+        once_hidden(earlier.shown(land, cell))
+      }
+  }
+}
+
+spec fn once_hidden(appearance: Appearance) -> Appearance {
+  if appearance is :visible(tile) { :remembered(tile) } else { appearance }
+}
+
+// Whether the team remembers just the enemies that it knew of on the cells that are now hidden.
+pub spec fn Team.has_kept_hidden_enemies(self, earlier: Team) -> Bool {
+  every enemy: Sighting {
+    was_known = earlier.memory.remembers(enemy) or earlier.in_view.has(enemy)
+    @memory.remembers(enemy) == (was_known and not @is_visible(enemy.cell))
+  }
+}
+
+// Whether the list has just the other teams' units that are on visible cells, once each.
+pub spec fn Team.lists_enemies(self, number: Int, units: Units) -> Bool {
+  every enemy: Sighting {
+    is_real = units.entry(enemy.id.slot) is some(entry) and entry.sighting() == enemy
+    @in_view.count_of(enemy) == Int(is_real and enemy.team != number and @is_visible(enemy.cell))
+  }
+}
+
+// Whether the report lists just the enemies that have come into view or left it, once each.
+pub spec fn Team.has_reported_comings_and_goings(self, earlier: Team) -> Bool {
+  every enemy: Sighting {
+    @report.spotted.count_of(enemy)
+        == Int(@in_view.has(enemy) and not has_unit(earlier.in_view, enemy.id))
+      and @report.lost.count_of(enemy)
+        == Int(earlier.in_view.has(enemy) and not has_unit(@in_view, enemy.id))
+  }
+}
+
+// Whether every question has the same answer for this team on its land as for the other on its own.
+pub spec fn Team.is_told_the_same(self, land: Land, other: Team, other_land: Land) -> Bool {
+  identical(@report, other.report)
+    and @in_view == other.in_view
+    and (every enemy: Sighting { @memory.remembers(enemy) == other.memory.remembers(enemy) })
+    and every cell: Cell {
+      @shown(land, cell) == other.shown(other_land, cell)
+        and @is_visible(cell) == other.is_visible(cell)
+        and @views.counts.watchers(cell) == other.views.counts.watchers(cell)
+    }
+}
+
+spec fn has_unit(enemies: [Sighting], id: UnitId) -> Bool {
+  any enemy in enemies { enemy.id == id }
+}
+
 // Whether the report lists just the cells that have been seen or hidden since, once each.
 pub spec fn Team.has_reported_cells(self, earlier: Team) -> Bool {
   every cell: Cell {
@@ -63,46 +126,74 @@ pub spec fn Team.listed(self, slot: Int) -> Sighting? {
 }
 
 pub fn Team.new(grid: Grid) -> Team {
+  claim result.grid == grid and result.is_blank()
+
   Team { grid, views: Views.new(grid), memory: Memory.new(grid) }
 }
 
 pub fn Team.watchers(self, cell: Cell) -> Int {
+  claim result == @views.counts.watchers(cell)
+
   if @grid.has(cell) { @views.counts.at(@grid.spot(cell)) } else { 0 }
 }
 
-pub fn Team.sees(self, cell: Cell) -> Bool { @grid.has(cell) and @memory.sees(@grid.spot(cell)) }
+pub fn Team.sees(self, cell: Cell) -> Bool {
+  claim result == @is_visible(cell)
+
+  @grid.has(cell) and @memory.sees(@grid.spot(cell))
+}
 
 pub fn Team.has_explored(self, cell: Cell) -> Bool {
+  claim every land: Land { result == (@shown(land, cell) is not :unexplored) }
+
   @grid.has(cell) and @memory.has_explored(@grid.spot(cell))
 }
 
 // Keeps a tile that's about to be overwritten. That goes for a visible one too, since the next tick
 // may hide it. If it doesn't, `settle` forgets the tile again.
 pub fn Team.keep_tile(edit self, cell: Cell, tile: Tile) {
+  claim @has_kept_tile(old self, cell, tile)
+
   spot = @grid.spot(cell)
   @memory.keep_tile(spot, tile)
   if @memory.sees(spot) { @views.touch(spot.block) }
 }
 
-pub fn Team.take_seat(edit self) -> Seat { @views.take_seat() }
+pub fn Team.enlist(edit self, slot: Size) -> Seat {
+  claim @has_enlisted(old self, slot, result)
 
-pub fn Team.enlist(edit self, id: UnitId) {
-  @members.make_room(id.slot + 1)
-  @members.add(id.slot)
+  @members.make_room(slot + 1)
+  @members.add(slot)
+  @views.take_seat()
 }
 
-pub fn Team.discharge(edit self, id: UnitId, seat: Seat) {
-  @members.remove(id.slot)
+pub fn Team.discharge(edit self, slot: Size, seat: Seat) {
+  proved require @views.is_taken(seat)
+  claim @has_discharged(old self, slot, seat)
+
+  @members.remove(slot)
   @views.leave_seat(seat)
 }
 
 // Lets the team see all the changes since the last tick. It only reads what the teams share.
-pub fn Team.tick(edit self, units: Units, terrain: Terrain, sight: Sight) {
+// Only its claims use the team's number.
+pub fn Team.tick(edit self, _number: Int, units: Units, terrain: Terrain, sight: Sight) {
+  proved require @is_in_step(_number, units, terrain.settled())
+  claim @has_ticked(old self, _number, units, terrain.now())
+
   @members.make_room(units.slot_count())
   @slots_in_view.make_room(units.slot_count())
+  proof same_members(old self, self, _number, units, terrain.settled())
   @rebuild_views(units, terrain, sight)
+  proof counts_are_exact(@members, units, _number, @views, terrain)
+  spec rebuilt = self
   @settle()
+  spec settled = self
+  proof ready_to_spot(old self, self, units)
   @spot_enemies(units)
+  proof cells_are_right(old self, rebuilt, settled, self, terrain.now())
+  proof enemies_are_right(old self, settled, self, _number, units)
+  prove @is_up_to_date(_number, units, terrain.now())
 }
 
 simd fn Team.rebuild_views(edit self, units: Units, terrain: Terrain, sight: Sight) {
@@ -193,6 +284,7 @@ inline fn due_slots(members: u64, batch: Size, units: Units, terrain: Terrain) -
 simd fn Team.settle(edit self) {
   proved require @has_touched_all_changes() and @remembers_only_hidden()
   claim @is_settled_until(old self, 1 << 56)
+  claim have_same_counts(@views, old @views)
 
   @report.newly_seen.clear()
   @report.newly_hidden.clear()

@@ -19,6 +19,8 @@ pub type UnitId { internal slot: Size, generation: Int }
 
 pub UnitId is Equal
 
+pub inline fn slot_of(id: UnitId) -> Size { id.slot }
+
 // A unit as its enemies see it.
 pub data Sighting { id: UnitId, team: Int, cell: Cell, tag: u64 }
 
@@ -118,7 +120,11 @@ pub fn Units.new(grid: Grid) -> Units {
 
 pub fn Units.slot_count(self) -> Size { @slots.size }
 
+// Returns the slot that `add` will use.
+pub fn Units.next_slot(self) -> Size { @vacant.last() else @slots.size }
+
 pub fn Units.add(edit self, unit: Unit, seat: Seat) -> UnitId {
+  claim result.slot == (old self).next_slot()
   claim @entry(result.slot) == Entry { id: result, unit, seat }
   claim (old self).entry(result.slot) is none and @differs_at(old self, result.slot)
   claim not (old self).has_given(result)

@@ -65,7 +65,12 @@ pub spec fn Views.is_recounted_from(self, earlier: Views) -> Bool {
     and @counts.has_noted_changes_since(earlier.counts)
 }
 
-pub fn Views.new(grid: Grid) -> Views { Views { counts: Counts.new(grid) } }
+pub fn Views.new(grid: Grid) -> Views {
+  claim result.counts.grid == grid and result.scenes.is_empty()
+  claim every index: Size { result.counts.count(index) == 0 }
+
+  Views { counts: Counts.new(grid) }
+}
 
 pub fn Views.take_seat(edit self) -> Seat {
   claim not (old self).is_taken(result)

@@ -1,0 +1,303 @@
+// What holds of a team between calls, and why each change and each tick keeps it so.
+
+part of team
+
+// `land` is as it was at the last tick, and so is each unit whose slot isn't stale.
+pub spec fn Team.is_in_step(self, number: Int, units: Units, land: Land) -> Bool {
+  opaque
+
+  claim if result { units.grid == @grid and land.grid == @grid }
+
+  units.grid == @grid
+    and land.grid == @grid
+    and @is_sound()
+    and are_members(@members, units, number)
+    and are_seated(@members, units, @views)
+    and are_fresh_unless_stale(@members, units, @views, land)
+    and @is_listed_unless_stale(units)
+}
+
+// The part of that which doesn't depend on the units.
+spec fn Team.is_sound(self) -> Bool {
+  @has_touched_all_changes()
+    and @remembers_only_hidden()
+    and @is_indexed()
+    and @has_bits_of_listed()
+}
+
+// Whether it would be in step even if no slot were stale.
+spec fn Team.is_up_to_date(self, number: Int, units: Units, land: Land) -> Bool {
+  units.grid == @grid
+    and land.grid == @grid
+    and @is_sound()
+    and are_members(@members, units, number)
+    and are_seated(@members, units, @views)
+    and (every seat: Size { not @views.was_left(seat) })
+    and (every slot: Size {
+      if @members.has(slot) { has_view(units, @views.scenes, land, slot) }
+    })
+    and every slot: Size { @listed(slot) == @enemy_at(units, slot) }
+}
+
+pub spec fn Team.has_ticked(self, earlier: Team, number: Int, units: Units, land: Land) -> Bool {
+  @is_up_to_date(number, units, land)
+    and (every cell: Cell {
+      @views.counts.watchers(cell) == units.watcher_count(number, land, cell)
+    })
+    and @sees_what_is_watched()
+    and @has_reported_cells(earlier)
+    and @has_refreshed_tiles(earlier, land)
+    and @lists_enemies(number, units)
+    and @has_reported_comings_and_goings(earlier)
+    and @has_kept_hidden_enemies(earlier)
+}
+
+spec fn Team.sees_what_is_watched(self) -> Bool {
+  every cell: Cell { @is_visible(cell) == (@views.counts.watchers(cell) > 0) }
+}
+
+pub spec fn Team.is_blank(self) -> Bool {
+  @members.words.is_empty()
+    and @slots_in_view.words.is_empty()
+    and @in_view.is_empty()
+    and @views.scenes.is_empty()
+    and (every enemy: Sighting { not @memory.remembers(enemy) })
+    and every index: Size {
+      @views.counts.count(index) == 0
+        and not @memory.is_current(index)
+        and @memory.kept(index) is none
+        and not @memory.is_visible(index)
+    }
+}
+
+pub proof fn blank_is_in_step(team: Team, number: Int, units: Units, land: Land) {
+  require team.is_blank(), units.grid == team.grid, land.grid == team.grid
+  require every slot: Size { units.entry(slot) is none }
+
+  claim team.is_in_step(number, units, land)
+}
+
+pub proof fn settled_is_in_step(team: Team, number: Int, before: Units, after: Units, land: Land) {
+  require team.is_up_to_date(number, before, land), after.grid == before.grid
+  require every slot: Size { after.entry(slot) == before.entry(slot) }
+
+  claim team.is_in_step(number, after, land)
+}
+
+spec fn have_same_counts(a: Views, b: Views) -> Bool {
+  every index: Size { a.counts.count(index) == b.counts.count(index) }
+}
+
+spec fn Team.has_same_lists(self, other: Team) -> Bool {
+  @grid == other.grid
+    and @in_view == other.in_view
+    and @indexes_in_view == other.indexes_in_view
+    and every slot: Size { @slots_in_view.has(slot) == other.slots_in_view.has(slot) }
+}
+
+spec fn Team.has_same_members(self, other: Team) -> Bool {
+  every slot: Size { @members.has(slot) == other.members.has(slot) }
+}
+
+proof fn same_members(before: Team, after: Team, number: Int, units: Units, land: Land) {
+  require before.is_in_step(number, units, land), after.has_same_members(before)
+
+  claim are_members(after.members, units, number), are_seated(after.members, units, before.views)
+  claim are_fresh_unless_stale(after.members, units, before.views, land)
+  claim before.is_sound() and before.is_listed_unless_stale(units)
+}
+
+proof fn ready_to_spot(before: Team, after: Team, units: Units) {
+  require before.is_sound(), before.is_listed_unless_stale(units)
+  require after.has_same_lists(before),
+    after.has_same_members(before),
+    after.has_reported_cells(before)
+
+  claim after.is_ready_to_spot(units)
+}
+
+proof fn cells_are_right(start: Team, rebuilt: Team, settled: Team, end: Team, land: Land) {
+  require identical(rebuilt.memory, start.memory), settled.is_settled_until(rebuilt, 1 << 56)
+  require end.memory.has_same_cells(settled.memory), identical(end.views, settled.views)
+  require identical(end.report.newly_seen, settled.report.newly_seen)
+  require identical(end.report.newly_hidden, settled.report.newly_hidden)
+
+  claim end.has_touched_all_changes() and end.sees_what_is_watched()
+  claim end.has_reported_cells(start)
+  claim end.has_refreshed_tiles(start, land)
+}
+
+proof fn listed_is_in_view(team: Team) {
+  require team.is_indexed()
+
+  claim every enemy: Sighting {
+    team.in_view.has(enemy) == (team.listed(enemy.id.slot) == enemy)
+  }
+
+  claim every id: UnitId {
+    has_unit(team.in_view, id) == (team.listed(id.slot) is some(enemy) and enemy.id == id)
+  }
+
+  claim every enemy: Sighting { team.in_view.count_of(enemy) == Int(team.in_view.has(enemy)) } by {
+    listed_once(team.in_view, enemy)
+  }
+}
+
+proof fn listed_once(enemies: [Sighting], enemy: Sighting) {
+  require every j in 0..enemies.size {
+    every i in 0..j { enemies[i] != enemies[j] }
+  }
+
+  claim enemies.count_of(enemy) == Int(enemies.has(enemy))
+
+  if enemies.size > 0 { listed_once(enemies[..enemies.size - 1], enemy) }
+}
+
+proof fn enemies_are_right(start: Team, settled: Team, end: Team, number: Int, units: Units) {
+  require start.is_indexed(), settled.has_same_lists(start)
+  require every enemy: Sighting {
+    settled.memory.remembers(enemy)
+      == (start.memory.remembers(enemy) and not settled.is_visible(enemy.cell))
+  }
+
+  require end.members == settled.members, are_members(end.members, units, number)
+  require end.has_spotted_until(settled, units, 1 << 56), end.has_reported_enemies(settled, [], [])
+
+  claim every slot: Size { end.listed(slot) == end.enemy_at(units, slot) }
+  claim end.lists_enemies(number, units)
+  claim end.has_reported_comings_and_goings(start)
+  claim end.has_kept_hidden_enemies(start) and end.remembers_only_hidden()
+
+  prove every cell: Cell { end.is_visible(cell) == settled.is_visible(cell) }
+
+  listed_is_in_view(start)
+  listed_is_in_view(end)
+}
+
+// Whether nothing differs but the members and their seats.
+pub spec fn Team.knows_the_same(self, other: Team) -> Bool {
+  @has_same_lists(other)
+    and identical(@memory, other.memory)
+    and identical(@report, other.report)
+    and identical(@views.counts, other.views.counts)
+}
+
+pub spec fn Team.has_enlisted(self, earlier: Team, slot: Size, seat: Seat) -> Bool {
+  (now, was) = (@views, earlier.views)
+  @knows_the_same(earlier)
+    and not was.is_taken(seat)
+    and was.scenes.is_prefix_of(now.scenes)
+    and (every other: Size {
+      @members.has(other) == (earlier.members.has(other) or other == slot)
+    })
+    and (every other: Size {
+      now.is_taken(other) == (was.is_taken(other) or other == seat)
+    })
+    and every other: Size { now.was_left(other) == was.was_left(other) }
+}
+
+pub spec fn Team.has_discharged(self, earlier: Team, slot: Size, seat: Seat) -> Bool {
+  (now, was) = (@views, earlier.views)
+  @knows_the_same(earlier)
+    and now.scenes == was.scenes
+    and (every other: Size {
+      @members.has(other) == (earlier.members.has(other) and other != slot)
+    })
+    and (every other: Size {
+      now.is_taken(other) == (was.is_taken(other) and other != seat)
+    })
+    and every other: Size {
+      now.was_left(other) == (was.was_left(other) or other == seat)
+    }
+}
+
+// The seat that a slot's unit has in a team, if it's a member.
+spec fn seat_in(units: Units, number: Int, slot: Size) -> Seat? {
+  if units.entry(slot) is some(entry) and entry.unit.team == number { entry.seat } else { none }
+}
+
+// Whether a team has done what the change of one slot asks of it.
+pub spec fn Team.has_followed(
+  self,
+  earlier: Team,
+  number: Int,
+  was: Units,
+  now: Units,
+  slot: Size,
+) -> Bool {
+  match (seat_in(was, number, slot), seat_in(now, number, slot)) {
+    (none, some(seat)) => @has_enlisted(earlier, slot, seat)
+    (some(seat), none) => @has_discharged(earlier, slot, seat)
+    (seat, next) => seat == next and identical(self, earlier)
+  }
+}
+
+pub proof fn one_unit_changes(
+  before: Team,
+  after: Team,
+  number: Int,
+  was: Units,
+  now: Units,
+  land: Land,
+  slot: Size,
+) {
+  require before.is_in_step(number, was, land), now.differs_at(was, slot)
+  require after.has_followed(before, number, was, now, slot)
+
+  claim after.is_in_step(number, now, land) and after.knows_the_same(before)
+
+  unfold before.is_in_step(number, was, land)
+  prove after.knows_the_same(before)
+  prove after.is_sound()
+  prove are_members(after.members, now, number)
+  prove have_own_seats(after.members, now)
+  prove are_seated(after.members, now, after.views)
+  prove are_fresh_unless_stale(after.members, now, after.views, land)
+  prove after.is_listed_unless_stale(now)
+}
+
+pub proof fn member_has_a_seat(team: Team, number: Int, units: Units, land: Land, slot: Size) {
+  require team.is_in_step(number, units, land)
+
+  claim if seat_in(units, number, slot) is some(seat) { team.views.is_taken(seat) }
+}
+
+pub spec fn Team.has_kept_tile(self, earlier: Team, cell: Cell, tile: Tile) -> Bool {
+  opaque
+
+  (now, was) = (@views, earlier.views)
+  @has_same_lists(earlier)
+    and @members == earlier.members
+    and identical(@report, earlier.report)
+    and now.scenes == was.scenes
+    and have_same_counts(now, was)
+    and (every seat: Size {
+      now.is_taken(seat) == was.is_taken(seat) and now.was_left(seat) == was.was_left(seat)
+    })
+    and (every enemy: Sighting { @memory.remembers(enemy) == earlier.memory.remembers(enemy) })
+    and (@has_touched_all_changes() or not earlier.has_touched_all_changes())
+    and @memory.has_kept(earlier.memory, @grid.index_of(cell), tile)
+}
+
+pub proof fn one_tile_changes(
+  before: Team,
+  after: Team,
+  number: Int,
+  units: Units,
+  was: Terrain,
+  now: Terrain,
+  cell: Cell,
+) {
+  require before.is_in_step(number, units, was.settled()), before.grid.has(cell)
+  require after.has_kept_tile(before, cell, was.now().tile(cell))
+  require every other: Cell {
+    other == cell or now.now().tile(other) == was.now().tile(other)
+  }
+
+  claim after.is_in_step(number, units, was.settled())
+  claim after.is_told_the_same(now.now(), before, was.now())
+
+  unfold before.is_in_step(number, units, was.settled())
+  unfold after.has_kept_tile(before, cell, was.now().tile(cell))
+  prove every other: Cell { after.is_visible(other) == before.is_visible(other) }
+}
