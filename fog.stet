@@ -12,7 +12,9 @@ import ./core/shadows
 import ./core/sight { Sight }
 import ./core/team as teams { Team }
 import ./core/terrain { Terrain }
-import ./core/units { Units, slot_of }
+import ./core/units { Units, scene_of, slot_of }
+
+part proofs/fog
 
 pub type Cell = cells.Cell
 pub type CellSet = cells.CellSet
@@ -39,17 +41,36 @@ pub Problem is Shown {
 }
 
 pub type Fog { terrain: Terrain, teams: List<Team>, units: Units, sight: Sight = Sight.new() }
+  claim @units.grid == @terrain.grid and are_in_step(@teams, @units, @terrain)
+
+  // Only a tick changes what a team is told. So a hidden cell's appearance survives `set_tile`.
+  claim every method except [tick, tick_teams] { @tells_the_same(old self) }
+
+  // What's explored stays explored.
+  claim every method { @has_explored_all_of(old self) }
+
+  // An id that has been given out is never free again.
+  claim every method {
+    every id: UnitId { @units.has_given(id) or not (old @units).has_given(id) }
+  }
 
 // Returns a flat, open map that nobody has explored.
 pub fn Fog.new(width: Int, height: Int, team_count: Int) -> Fog {
   require width >= 1, height >= 1, team_count >= 1
+  claim result.width() == width and result.height() == height and result.team_count() == team_count
+  claim every id: UnitId { result.unit(id) is none }
+  claim every cell: Cell { result.real_tile(cell) == Tile {} }
+  claim every team in 0..team_count {
+    every cell: Cell { result.shown(team, cell) is :unexplored }
+  }
 
   grid = Grid.new(width, height)
-  Fog {
-    terrain: Terrain.new(grid),
-    teams: List.filled(team_count, Team.new(grid)),
-    units: Units.new(grid),
+  (flat, blank, nobody) = (Terrain.new(grid), Team.new(grid), Units.new(grid))
+  prove every number in 0..team_count { blank.is_in_step(number, nobody, flat.settled()) } by {
+    teams.blank_is_in_step(blank, number, nobody, flat.settled())
   }
+
+  Fog { terrain: flat, teams: List.filled(team_count, blank), units: nobody }
 }
 
 pub fn Fog.width(self) -> Int { @terrain.grid.width }
@@ -58,17 +79,55 @@ pub fn Fog.team_count(self) -> Int { @teams.size }
 
 // Returns what's really in a cell now, whoever can see it, or none if it's off the map.
 pub fn Fog.tile(self, cell: Cell) -> Tile? {
+  claim result == if @has_cell(cell) { some(@real_tile(cell)) } else { none }
+
   if @terrain.grid.has(cell) { @terrain.tile(cell) } else { none }
 }
 
 pub fn Fog.set_tile(edit self, cell: Cell, tile: Tile) fails Problem {
   claim succeeds == (old self).has_cell(cell)
   claim if fails { identical(self, old self) }
+  claim if succeeds {
+    every other: Cell {
+      @real_tile(other) == if other == cell { tile } else { (old self).real_tile(other) }
+    }
+  }
+
+  claim identical(@units, old @units)
 
   before = @tile(cell) else fail :off_map(cell)
   if tile == before { return }
-  for edit team in @teams { team.keep_tile(cell, before) }
+  for done, edit team in @teams {
+    invariant every number in 0..@teams.size {
+      if number < done {
+        @teams[number].has_kept_tile((old @teams)[number], cell, before)
+      } else {
+        identical(@teams[number], (old @teams)[number])
+      }
+    }
+
+    team.keep_tile(cell, before)
+  }
+
   @terrain.set(cell, tile)
+  prove every number in 0..@teams.size {
+    @teams[number].is_in_step(number, @units, @terrain.settled())
+      and @teams[number].is_told_the_same(
+        @terrain.now(),
+        (old @teams)[number],
+        (old @terrain).now(),
+      )
+  } by {
+    teams.one_tile_changes(
+      (old @teams)[number],
+      @teams[number],
+      number,
+      @units,
+      old @terrain,
+      @terrain,
+      cell,
+    )
+  }
 }
 
 // The first unit with a range from 16 to 31, or up to 63, 127 or 255, computes the masks for all
@@ -76,9 +135,12 @@ pub fn Fog.set_tile(edit self, cell: Cell, tile: Tile) fails Problem {
 pub fn Fog.add_unit(edit self, unit: Unit) -> UnitId fails Problem {
   claim succeeds == (old self).has_place_for(unit.team, unit.cell)
   claim if fails { identical(self, old self) }
+  claim if succeeds { @has_only_changed(old self, result, unit) }
+  claim if succeeds { not (old @units).has_given(result) }
 
   @admit(unit)
   id = @units.add(unit, @teams[unit.team].enlist(@units.next_slot()))
+  proof teams_follow(old @teams, @teams, old @units, @units, @terrain, slot_of(id))
   id
 }
 
@@ -88,10 +150,14 @@ pub fn Fog.unit(self, id: UnitId) -> Unit? { @units.get(id) }
 pub inline fn Fog.move_unit(edit self, id: UnitId, cell: Cell) fails Problem {
   claim succeeds == ((old self).unit(id) is not none and (old self).has_cell(cell))
   claim if fails { identical(self, old self) }
+  claim if succeeds and (old self).unit(id) is some(unit) {
+    @has_only_changed(old self, id, Unit { ..unit, cell })
+  }
 
   if not @units.has(id) { fail :no_such_unit }
   if not @terrain.grid.has(cell) { fail :off_map(cell) }
   @units.move(id, cell)
+  proof teams_follow(old @teams, @teams, old @units, @units, @terrain, slot_of(id))
 }
 
 // Changes anything about a unit, such as its range or its team.
@@ -99,25 +165,38 @@ pub fn Fog.update_unit(edit self, id: UnitId, unit: Unit) fails Problem {
   claim succeeds
     == ((old self).unit(id) is not none and (old self).has_place_for(unit.team, unit.cell))
   claim if fails { identical(self, old self) }
+  claim if succeeds { @has_only_changed(old self, id, unit) }
 
   before = @units.get(id) else fail :no_such_unit
   @admit(unit)
   var seat = @units.seat(id)
   if unit.team != before.team {
+    proof members_have_seats(@teams, @units, @terrain, slot_of(id))
     @teams[before.team].discharge(slot_of(id), seat)
     seat = @teams[unit.team].enlist(slot_of(id))
   }
 
   @units.set(id, unit, seat)
+  proof teams_follow(old @teams, @teams, old @units, @units, @terrain, slot_of(id))
 }
 
 pub fn Fog.remove_unit(edit self, id: UnitId) fails Problem {
   claim succeeds == ((old self).unit(id) is not none)
   claim if fails { identical(self, old self) }
+  claim if succeeds { @has_only_changed(old self, id, none) }
 
   unit = @units.get(id) else fail :no_such_unit
+  proof members_have_seats(@teams, @units, @terrain, slot_of(id))
   @teams[unit.team].discharge(slot_of(id), @units.seat(id))
   @units.remove(id)
+  proof teams_follow(old @teams, @teams, old @units, @units, @terrain, slot_of(id))
+}
+
+// Whether an id now finds this unit, and no other unit or tile has changed.
+spec fn Fog.has_only_changed(self, earlier: Fog, id: UnitId, unit: Unit?) -> Bool {
+  identical(@terrain, earlier.terrain) and every other: UnitId {
+    @unit(other) == if other == id { unit } else { earlier.unit(other) }
+  }
 }
 
 spec fn Fog.has_cell(self, cell: Cell) -> Bool {
@@ -138,7 +217,44 @@ fn Fog.admit(edit self, unit: Unit) fails Problem {
 // Lets the teams see all the changes since the last tick, and writes their reports. It only
 // rebuilds the views that those changes could affect. If there are many, the teams are shared out
 // among the cores, which changes no answer.
-pub fn Fog.tick(edit self) { @tick_teams(side_by_side: @is_worth_threads()) }
+pub fn Fog.tick(edit self) {
+  // A cell's count is the number of the team's units that see it, by the rule of sight.
+  claim every team in 0..@team_count() {
+    every cell: Cell {
+      @count(team, cell) == @units.watcher_count(team, @terrain.now(), cell)
+    }
+  }
+
+  // A cell is visible while any of them sees it, and no longer.
+  claim every team in 0..@team_count() {
+    every cell: Cell { @teams[team].is_visible(cell) == @has_watcher(team, cell) }
+  }
+
+  // A hidden cell keeps the tile and the enemies that the team last saw there.
+  claim @teams.size == old @teams.size and every number, team in @teams {
+    earlier = (old @teams)[number]
+    team.has_refreshed_tiles(earlier, @terrain.now()) and team.has_kept_hidden_enemies(earlier)
+  }
+
+  // The report is exactly the change in the visible cells, and in the enemies that are on them.
+  claim every number, team in @teams {
+    earlier = (old @teams)[number]
+    team.has_reported_cells(earlier)
+      and team.lists_enemies(number, @units)
+      and team.has_reported_comings_and_goings(earlier)
+  }
+
+  claim @has_same_world(old self)
+
+  @tick_teams(side_by_side: @is_worth_threads())
+  prove every team in 0..@team_count() {
+    every cell: Cell {
+      @has_watcher(team, cell) == (@units.watcher_count(team, @terrain.now(), cell) > 0)
+    }
+  } by {
+    watcher_is_counted(self, team, cell)
+  }
+}
 
 internal fn Fog.is_worth_threads(self) -> Bool {
   // A changed height is taken to disturb a few units.
@@ -146,14 +262,38 @@ internal fn Fog.is_worth_threads(self) -> Bool {
 }
 
 internal fn Fog.tick_teams(edit self, side_by_side: Bool) {
+  claim have_ticked_until(@teams, old @teams, @units, @terrain, @teams.size)
+  claim @has_same_world(old self)
+
   if side_by_side {
-    @teams.parallel_each((number, edit team) => team.tick(number, @units, @terrain, @sight))
+    @teams.parallel_each((number, edit team) => {
+      invariant have_ticked_until(@teams, old @teams, @units, @terrain, number)
+
+      team.tick(number, @units, @terrain, @sight)
+    })
   } else {
-    for number, edit team in @teams { team.tick(number, @units, @terrain, @sight) }
+    for number, edit team in @teams {
+      invariant have_ticked_until(@teams, old @teams, @units, @terrain, number)
+
+      team.tick(number, @units, @terrain, @sight)
+    }
   }
 
   @units.settle()
   @terrain.settle()
+  prove every number in 0..@teams.size {
+    @teams[number].is_in_step(number, @units, @terrain.settled())
+      and @teams[number].has_ticked((old @teams)[number], number, @units, @terrain.now())
+  } by {
+    teams.settled_is_in_step(
+      (old @teams)[number],
+      @teams[number],
+      number,
+      old @units,
+      @units,
+      @terrain.now(),
+    )
+  }
 }
 
 // Waking other cores takes as long as rebuilding about a hundred ordinary views.
@@ -162,6 +302,7 @@ const area_worth_threads = 80_000
 // Returns what the last tick changed for a team.
 pub fn Fog.report(self, team: Int) -> read Report {
   require 0 <= team < @team_count()
+  claim identical(result, @teams[team].report)
 
   @teams[team].report
 }
@@ -169,6 +310,7 @@ pub fn Fog.report(self, team: Int) -> read Report {
 // Whether any of the team's units can see the cell. Nobody sees a cell that's off the map.
 pub fn Fog.is_visible(self, team: Int, cell: Cell) -> Bool {
   require 0 <= team < @team_count()
+  claim result == @teams[team].is_visible(cell)
 
   @teams[team].sees(cell)
 }
@@ -176,6 +318,7 @@ pub fn Fog.is_visible(self, team: Int, cell: Cell) -> Bool {
 // Whether the cell is visible to the team, or ever has been.
 pub fn Fog.is_explored(self, team: Int, cell: Cell) -> Bool {
   require 0 <= team < @team_count()
+  claim result == (@shown(team, cell) is not :unexplored)
 
   @teams[team].has_explored(cell)
 }
@@ -183,6 +326,7 @@ pub fn Fog.is_explored(self, team: Int, cell: Cell) -> Bool {
 // Returns what to draw for a team. A hidden cell has the tile that the team last saw there.
 pub inline fn Fog.appearance(self, team: Int, cell: Cell) -> Appearance {
   require 0 <= team < @team_count()
+  claim result == @shown(team, cell)
 
   @teams[team].memory.appearance(cell, @terrain)
 }
@@ -190,6 +334,7 @@ pub inline fn Fog.appearance(self, team: Int, cell: Cell) -> Appearance {
 // Returns how many of the team's units can see the cell.
 pub fn Fog.watchers(self, team: Int, cell: Cell) -> Int {
   require 0 <= team < @team_count()
+  claim result == @count(team, cell)
 
   @teams[team].watchers(cell)
 }
@@ -197,6 +342,7 @@ pub fn Fog.watchers(self, team: Int, cell: Cell) -> Int {
 // Returns the other teams' units that are on cells which this team can see.
 pub fn Fog.enemies_in_view(self, team: Int) -> [Sighting] {
   require 0 <= team < @team_count()
+  claim result == @teams[team].in_view
 
   @teams[team].in_view
 }
@@ -205,6 +351,41 @@ pub fn Fog.enemies_in_view(self, team: Int) -> [Sighting] {
 // seen in several places may be listed at each, whether or not it's in view now.
 pub fn Fog.remembered_enemies(self, team: Int) -> List<Sighting> {
   require 0 <= team < @team_count()
+  claim every enemy: Sighting { result.has(enemy) == @teams[team].memory.remembers(enemy) }
 
   @teams[team].memory.all_enemies()
+}
+
+spec fn Fog.real_tile(self, cell: Cell) -> Tile { @terrain.now().tile(cell) }
+
+spec fn Fog.shown(self, team: Int, cell: Cell) -> Appearance {
+  @teams.get(team)?.shown(@terrain.now(), cell) else :unexplored
+}
+
+spec fn Fog.count(self, team: Int, cell: Cell) -> Int {
+  @teams.get(team)?.views.counts.watchers(cell) else 0
+}
+
+spec fn Fog.has_watcher(self, team: Int, cell: Cell) -> Bool {
+  any id: UnitId {
+    @unit(id) is some(unit) and unit.team == team and scene_of(unit, @terrain.now()).shows(cell)
+  }
+}
+
+spec fn Fog.tells_the_same(self, other: Fog) -> Bool {
+  @teams.size == other.teams.size and every number, team in @teams {
+    team.is_told_the_same(@terrain.now(), other.teams[number], other.terrain.now())
+  }
+}
+
+spec fn Fog.has_explored_all_of(self, earlier: Fog) -> Bool {
+  every team: Int {
+    every cell: Cell {
+      earlier.shown(team, cell) is :unexplored or @shown(team, cell) is not :unexplored
+    }
+  }
+}
+
+spec fn Fog.has_same_world(self, other: Fog) -> Bool {
+  @terrain.now() == other.terrain.now() and @units.has_same_entries(other.units)
 }

@@ -7,7 +7,7 @@ import ./memory { Appearance, Memory }
 import ./rule_of_sight { Scene }
 import ./sight { Sight }
 import ./terrain { Land, Terrain, Tile }
-import ./units { Seat, Sighting, Unit, UnitId, Units }
+import ./units { Seat, Sighting, Unit, UnitId, Units, same_units_same_watchers, scene_of }
 import ./views as seats { Views, shows, times_shown }
 
 part proofs/enemies, proofs/steps, proofs/team

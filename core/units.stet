@@ -6,12 +6,19 @@ import ./rule_of_sight { Scene }
 import ./shadows { Range }
 import ./terrain { Height, Land }
 
+part proofs/units
+
 // `team` counts from 0. `eye_height` is how far the unit's eye is above the ground, as for a tower
 // or an aircraft. `tag` is the game's own number for the unit, or for its kind.
 pub data Unit { team: Int, cell: Cell, range: Range, eye_height: Height = 0, tag: u64 = 0 }
 
-internal spec fn Unit.on(self, land: Land) -> Scene {
-  Scene { land, cell: @cell, eye: land.tile(@cell).ground + @eye_height, range: @range }
+pub spec fn scene_of(unit: Unit, land: Land) -> Scene {
+  Scene {
+    land,
+    cell: unit.cell,
+    eye: land.tile(unit.cell).ground + unit.eye_height,
+    range: unit.range,
+  }
 }
 
 // No id is given out twice, so a removed unit's id never finds the one that took its slot.
@@ -94,12 +101,16 @@ pub spec fn Units.watcher_count(self, team: Int, land: Land, cell: Cell) -> Int 
 }
 
 pub spec fn Units.is_watcher(self, slot: Int, team: Int, land: Land, cell: Cell) -> Bool {
-  @entry(slot) is some(entry) and entry.unit.team == team and entry.unit.on(land).shows(cell)
+  @entry(slot) is some(entry) and entry.unit.team == team and scene_of(entry.unit, land).shows(cell)
 }
 
 // Whether an id is a unit's, or once was.
 pub spec fn Units.has_given(self, id: UnitId) -> Bool {
   @has(id) or (id.slot < @slots.size and id.generation < @slots[id.slot].generation)
+}
+
+pub spec fn Units.has_same_entries(self, other: Units) -> Bool {
+  every slot: Size { @entry(slot) == other.entry(slot) }
 }
 
 // Whether no other slot has changed, and this one is stale if it has.

@@ -8,7 +8,7 @@ import ./near_sight { NearRange, corner_around, look_near, max_near_range }
 import ./rule_of_sight { Scene }
 import ./sight { Part, Sight, Viewpoint, are_on, times_covered }
 import ./terrain { Terrain }
-import ./units { Seat, Unit }
+import ./units { Seat, Unit, scene_of }
 
 part proofs/views
 
@@ -146,7 +146,7 @@ pub inline fn Views.take_touched(edit self, batch: Size) -> u64 { @counts.take_t
 // Gives a seat the view of the unit that's now in it, and updates the counts.
 pub inline fn Views.rebuild(edit self, seat: Size, unit: Unit, terrain: Terrain, sight: Sight) {
   proved require terrain.grid == @counts.grid and terrain.grid.has(unit.cell) and @is_taken(seat)
-  claim @scenes == (old @scenes).with_item_at(seat, some(unit.on(terrain.now())))
+  claim @scenes == (old @scenes).with_item_at(seat, some(scene_of(unit, terrain.now())))
   claim @is_recounted_from(old self)
 
   Unit { cell, range, eye_height, .. } = unit
@@ -161,7 +161,7 @@ pub inline fn Views.rebuild(edit self, seat: Size, unit: Unit, terrain: Terrain,
   @counts.recount(corner_around(cell), before, after)
   @by_seat[seat] = :near(Anchor { cell, range })
   keep_square(edit @squares, seat, after)
-  @scenes = proof_only(@scenes.with_item_at(seat, some(unit.on(terrain.now()))))
+  @scenes = proof_only(@scenes.with_item_at(seat, some(scene_of(unit, terrain.now()))))
   proof one_scene_changes(earlier.scenes, seat, @scenes[seat])
 }
 

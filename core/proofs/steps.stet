@@ -77,11 +77,27 @@ pub proof fn blank_is_in_step(team: Team, number: Int, units: Units, land: Land)
   claim team.is_in_step(number, units, land)
 }
 
-pub proof fn settled_is_in_step(team: Team, number: Int, before: Units, after: Units, land: Land) {
-  require team.is_up_to_date(number, before, land), after.grid == before.grid
-  require every slot: Size { after.entry(slot) == before.entry(slot) }
+pub proof fn settled_is_in_step(
+  earlier: Team,
+  team: Team,
+  number: Int,
+  was: Units,
+  now: Units,
+  land: Land,
+) {
+  require team.has_ticked(earlier, number, was, land),
+    now.grid == was.grid,
+    now.has_same_entries(was)
 
-  claim team.is_in_step(number, after, land)
+  claim team.is_in_step(number, now, land)
+  claim team.has_ticked(earlier, number, now, land)
+
+  prove team.is_up_to_date(number, now, land)
+  prove every cell: Cell {
+    now.watcher_count(number, land, cell) == was.watcher_count(number, land, cell)
+  } by {
+    same_units_same_watchers(now, was, number, land, cell)
+  }
 }
 
 spec fn have_same_counts(a: Views, b: Views) -> Bool {

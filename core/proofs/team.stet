@@ -110,7 +110,7 @@ spec fn are_seated(members: BitList, units: Units, views: Views) -> Bool {
 spec fn is_view_of(scene: Scene?, unit: Unit, land: Land) -> Bool {
   opaque
 
-  every cell: Cell { shows(scene, cell) == unit.on(land).shows(cell) }
+  every cell: Cell { shows(scene, cell) == scene_of(unit, land).shows(cell) }
 }
 
 spec fn has_view(units: Units, scenes: [Scene?], land: Land, slot: Int) -> Bool {
@@ -164,7 +164,10 @@ proof fn same_heights_same_view(unit: Unit, terrain: Terrain) {
 
   claim sees_the_same(unit, terrain)
 
-  rule_of_sight.same_blockers_same_view(unit.on(terrain.now()), unit.on(terrain.settled()))
+  rule_of_sight.same_blockers_same_view(
+    scene_of(unit, terrain.now()),
+    scene_of(unit, terrain.settled()),
+  )
 }
 
 proof fn one_more_view(
@@ -181,7 +184,7 @@ proof fn one_more_view(
     are_rebuilt_until(members, units, before, terrain, slot)
   require units.entry(slot) is some(entry)
     and entry.seat < before.size
-    and after == before.with_item_at(entry.seat, some(entry.unit.on(terrain.now())))
+    and after == before.with_item_at(entry.seat, some(scene_of(entry.unit, terrain.now())))
 
   claim are_rebuilt_until(members, units, after, terrain, slot + 1)
 }

@@ -1,0 +1,64 @@
+part of fog
+
+spec fn are_in_step(all: [Team], army: Units, map: Terrain) -> Bool {
+  every number, team in all { team.is_in_step(number, army, map.settled()) }
+}
+
+spec fn have_ticked_until(
+  after: [Team],
+  before: [Team],
+  army: Units,
+  map: Terrain,
+  end: Int,
+) -> Bool {
+  after.size == before.size and every number, team in after {
+    if number < end {
+      team.has_ticked(before[number], number, army, map.now())
+    } else {
+      identical(team, before[number])
+    }
+  }
+}
+
+proof fn members_have_seats(all: [Team], army: Units, map: Terrain, slot: Size) {
+  require are_in_step(all, army, map)
+
+  claim every number, team in all {
+    if army.entry(slot) is some(entry) and entry.unit.team == number {
+      team.views.is_taken(entry.seat)
+    }
+  } by {
+    teams.member_has_a_seat(team, number, army, map.settled(), slot)
+  }
+}
+
+proof fn teams_follow(
+  before: [Team],
+  after: [Team],
+  was: Units,
+  now: Units,
+  map: Terrain,
+  slot: Size,
+) {
+  require are_in_step(before, was, map), now.differs_at(was, slot), after.size == before.size
+  require every number, team in after { team.has_followed(before[number], number, was, now, slot) }
+
+  claim every number, team in after {
+    team.is_in_step(number, now, map.settled())
+      and team.is_told_the_same(map.now(), before[number], map.now())
+  } by {
+    teams.one_unit_changes(before[number], team, number, was, now, map.settled(), slot)
+  }
+}
+
+proof fn watcher_is_counted(fog: Fog, team: Int, cell: Cell) {
+  claim fog.has_watcher(team, cell) == (fog.units.watcher_count(team, fog.terrain.now(), cell) > 0)
+
+  prove every slot: Size {
+    if fog.units.entry(slot) is some(entry) { fog.unit(entry.id) == entry.unit }
+  }
+
+  prove fog.has_watcher(team, cell) == any slot in 0..fog.units.slot_count() {
+    fog.units.is_watcher(slot, team, fog.terrain.now(), cell)
+  }
+}
