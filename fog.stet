@@ -356,6 +356,26 @@ pub fn Fog.remembered_enemies(self, team: Int) -> List<Sighting> {
   @teams[team].memory.all_enemies()
 }
 
+// Adding a unit and then removing it restores every count. This is only here for its claim.
+internal fn Fog.around_a_visit(take self, unit: Unit) -> (Fog, Fog) fails Problem {
+  claim succeeds == @has_place_for(unit.team, unit.cell)
+  claim if succeeds {
+    every team in 0..@team_count() {
+      every cell: Cell { result.1.count(team, cell) == result.0.count(team, cell) }
+    }
+  }
+
+  var before = self
+  before.tick()
+  var after = copy before
+  visitor = after.add_unit(unit)
+  after.tick()
+  after.remove_unit(visitor)
+  after.tick()
+  proof same_units_same_counts(before, after)
+  (before, after)
+}
+
 spec fn Fog.real_tile(self, cell: Cell) -> Tile { @terrain.now().tile(cell) }
 
 spec fn Fog.shown(self, team: Int, cell: Cell) -> Appearance {

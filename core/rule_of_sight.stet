@@ -60,3 +60,51 @@ pub spec fn is_toward(offset: Int, end: Int) -> Bool { 0 <= offset <= end or end
 pub spec fn inward(offset: Int) -> Int {
   if offset > 0 { offset - 1 } else { offset + 1 }
 }
+
+// The rest is what a player would expect of any rule of sight, in words that don't use this one.
+
+pub proof fn nobody_sees_beyond_range(scene: Scene, dx: Int, dy: Int) {
+  require scene.is_seen(dx, dy)
+
+  claim dx * dx + dy * dy <= scene.range * scene.range + scene.range
+}
+
+// A column that's higher than the eye hides all that's behind it, whether it's wall or ground.
+pub proof fn nobody_sees_past_a_column(scene: Scene, x: Int, dx: Int, dy: Int) {
+  require 0 < x < dx or dx < x < 0
+  require every y in min(dy, 0)..=max(dy, 0) {
+    scene.land.is_above(scene.cell.x + x, scene.cell.y + y, scene.eye)
+  }
+
+  claim not scene.is_seen(dx, dy)
+
+  column_shades(scene, x, dx, dy)
+  if dy != 0 { column_shades(scene, x, dx, inward(dy)) }
+  if inward(dx) != x { column_shades(scene, x, inward(dx), dy) }
+}
+
+pub proof fn nobody_sees_past_a_row(scene: Scene, y: Int, dx: Int, dy: Int) {
+  require 0 < y < dy or dy < y < 0
+  require every x in min(dx, 0)..=max(dx, 0) {
+    scene.land.is_above(scene.cell.x + x, scene.cell.y + y, scene.eye)
+  }
+
+  claim not scene.is_seen(dx, dy)
+
+  row_shades(scene, y, dx, dy)
+  if dx != 0 { row_shades(scene, y, inward(dx), dy) }
+  if inward(dy) != y { row_shades(scene, y, dx, inward(dy)) }
+}
+
+// A cell in range is seen if nothing else is higher than the eye, in the rectangle from there to
+// the unit. So a unit always sees its own cell.
+pub proof fn open_ground_is_seen(scene: Scene, dx: Int, dy: Int) {
+  require 0 <= scene.cell.x + dx < scene.land.grid.width,
+    0 <= scene.cell.y + dy < scene.land.grid.height
+  require dx * dx + dy * dy <= scene.range * scene.range
+  require every y in min(dy, 0)..=max(dy, 0) {
+    every x in min(dx, 0)..=max(dx, 0) { (x == dx and y == dy) or not scene.blocks(x, y) }
+  }
+
+  claim scene.is_seen(dx, dy)
+}

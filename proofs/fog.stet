@@ -62,3 +62,16 @@ proof fn watcher_is_counted(fog: Fog, team: Int, cell: Cell) {
     fog.units.is_watcher(slot, team, fog.terrain.now(), cell)
   }
 }
+
+proof fn same_units_same_counts(a: Fog, b: Fog) {
+  require every id: UnitId { a.unit(id) == b.unit(id) }
+
+  claim every team: Int {
+    every cell: Cell {
+      a.units.watcher_count(team, a.terrain.now(), cell)
+        == b.units.watcher_count(team, a.terrain.now(), cell)
+    }
+  } by {
+    units.same_units_same_watchers(a.units, b.units, team, a.terrain.now(), cell)
+  }
+}

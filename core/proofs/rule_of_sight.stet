@@ -106,3 +106,29 @@ proof fn same_blockers_same_shade(a: Scene, b: Scene, dx: Int, dy: Int) {
 
   claim a.is_shaded(dx, dy) == b.is_shaded(dx, dy)
 }
+
+// The row in which the line to (dx, dy) crosses the column x.
+spec fn crossing(x: Int, dx: Int, dy: Int) -> Int {
+  require 0 < x < dx, dy >= 0
+  claim 0 <= result <= dy and is_in_the_way(x, result, dx, dy) and is_in_the_way(result, x, dy, dx)
+
+  (2 * x * dy + dx) / (2 * dx)
+}
+
+proof fn column_shades(scene: Scene, x: Int, dx: Int, dy: Int) {
+  require 0 < x < dx or dx < x < 0, every y in min(dy, 0)..=max(dy, 0) { scene.blocks(x, y) }
+
+  claim if scene.reaches(dx, dy) { scene.is_shaded(dx, dy) }
+
+  row = turned(crossing(x.abs(), dx.abs(), dy.abs()), dy < 0)
+  prove scene.blocks(x, row) and touches(x, row, dx, dy)
+}
+
+proof fn row_shades(scene: Scene, y: Int, dx: Int, dy: Int) {
+  require 0 < y < dy or dy < y < 0, every x in min(dx, 0)..=max(dx, 0) { scene.blocks(x, y) }
+
+  claim if scene.reaches(dx, dy) { scene.is_shaded(dx, dy) }
+
+  column = turned(crossing(y.abs(), dy.abs(), dx.abs()), dx < 0)
+  prove scene.blocks(column, y) and touches(column, y, dx, dy)
+}
