@@ -134,8 +134,11 @@ pub spec fn CellSet.times(self, cell: Cell) -> Int { @patches.count(patch => pat
 internal fn CellSet.empty() -> CellSet { CellSet {} }
 
 pub fn CellSet.is_empty(self) -> Bool {
-  claim if result {
-    every cell: Cell { @times(cell) == 0 }
+  claim result == every cell: Cell { @times(cell) == 0 }
+
+  proof if @patches.first() is some(patch) {
+    bit = masks.first_set_bit(patch.bits)
+    prove @times(Cell { x: patch.left + bit % 32, y: patch.top + bit / 32 }) > 0
   }
 
   @patches.is_empty()

@@ -62,4 +62,8 @@ test "a set lists exactly the cells that were added" (blocks: List<Block>, spars
 
   expect cells.list() == expected and cells.count() == expected.size
   expect cells.is_empty() == expected.is_empty()
+
+  var visited = List<Cell>()
+  cells.each(cell => visited.push(cell))
+  expect visited == expected
 }

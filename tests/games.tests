@@ -178,6 +178,10 @@ fn expect_difference(set: CellSet, cells: Map<Cell, Int>, except: Map<Cell, Int>
   expected = Set.of(cells.keys().filter(cell => not except.has(cell)))
   expect Set.of(set.list()) == expected and set.count() == expected.size
   expect set.is_empty() == (expected.size == 0)
+
+  var visited = List<Cell>()
+  set.each(cell => visited.push(cell))
+  expect visited == set.list()
 }
 
 fn Game.enemies_on(self, cells: Map<Cell, Int>, viewer: Int) -> List<Sighting> {
