@@ -66,9 +66,6 @@ pub fn Fog.new(width: Int, height: Int, team_count: Int) -> Fog {
 
   grid = Grid.new(width, height)
   (flat, blank, nobody) = (Terrain.new(grid), Team.new(grid), Units.new(grid))
-  prove every number in 0..team_count { blank.is_in_step(number, nobody, flat.settled()) } by {
-    teams.blank_is_in_step(blank, number, nobody, flat.settled())
-  }
 
   Fog { terrain: flat, teams: List.filled(team_count, blank), units: nobody }
 }
@@ -97,17 +94,7 @@ pub fn Fog.set_tile(edit self, cell: Cell, tile: Tile) fails Problem {
 
   before = @tile(cell) else fail :off_map(cell)
   if tile == before { return }
-  for done, edit team in @teams {
-    invariant every number in 0..@teams.size {
-      if number < done {
-        @teams[number].has_kept_tile((old @teams)[number], cell, before)
-      } else {
-        identical(@teams[number], (old @teams)[number])
-      }
-    }
-
-    team.keep_tile(cell, before)
-  }
+  for edit team in @teams { team.keep_tile(cell, before) }
 
   @terrain.set(cell, tile)
   prove every number in 0..@teams.size {
@@ -171,7 +158,6 @@ pub fn Fog.update_unit(edit self, id: UnitId, unit: Unit) fails Problem {
   @admit(unit)
   var seat = @units.seat(id)
   if unit.team != before.team {
-    proof members_have_seats(@teams, @units, @terrain, slot_of(id))
     @teams[before.team].discharge(slot_of(id), seat)
     seat = @teams[unit.team].enlist(slot_of(id))
   }
@@ -186,7 +172,6 @@ pub fn Fog.remove_unit(edit self, id: UnitId) fails Problem {
   claim if succeeds { @has_only_changed(old self, id, none) }
 
   unit = @units.get(id) else fail :no_such_unit
-  proof members_have_seats(@teams, @units, @terrain, slot_of(id))
   @teams[unit.team].discharge(slot_of(id), @units.seat(id))
   @units.remove(id)
   proof teams_follow(old @teams, @teams, old @units, @units, @terrain, slot_of(id))

@@ -182,7 +182,6 @@ pub fn CellSet.list(self) -> List<Cell> {
 
   var cells = List<Cell>(), at = 0, rest = @bits_at(0)
   while rest != 0 {
-    invariant rest != 0 or at == @patches.size
     invariant every cell: Cell {
       cells.count_of(cell) + @times_left(at, rest, cell) == @times(cell)
     }

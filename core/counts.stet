@@ -120,8 +120,9 @@ pub inline fn Counts.recount(edit self, corner: Cell, before: Square, after: Squ
       and frame.has(after, index)
         == (@grid.is_on_map(index) and covers(corner, after, @grid.cell_of(index)))
   } by {
-    cells.frame_has_own_cells(@grid, frame, corner, before, index)
+    // Both squares are all on the map, so neither has a bit that stands for some other cell.
     cells.frame_has_own_cells(@grid, frame, corner, after, index)
+    cells.frame_has_own_cells(@grid, frame, corner, before, index)
   }
 
   @replace(frame, before, after)
@@ -140,13 +141,8 @@ pub inline fn Counts.replace(edit self, frame: Frame, before: Square, after: Squ
   var left = rows_of<square_side>(row => (before[row] ^ after[row]) & frame.left_columns)
   var right = rows_of<square_side>(row => (before[row] ^ after[row]) & ~frame.left_columns)
 
-  prove every index: Size {
-    carry_at(frame, left, right, index) == (frame.has(before, index) != frame.has(after, index))
-  }
-
   // Stopping at the last carry would cost more in mispredicted branches than it saves.
   for place in 0..@planes.size {
-    invariant is_split(frame, left, right)
     invariant every index: Size {
       if carry_at(frame, left, right, index) { frame.has(before, index) != frame.has(after, index) }
     }
@@ -304,5 +300,4 @@ fn Counts.add_plane(edit self, frame: Frame, carries: Square, is_falling: Square
   }
 
   @planes.push(plane)
-  proof one_plane_changes(old @planes, @planes, old @planes.size, old @planes.size)
 }

@@ -241,8 +241,6 @@ pub inline fn Memory.keep_enemy(edit self, enemy: Sighting) {
   prove every at in 0..swept.ghosts.size {
     is_remembered(@blocks, @ghosts, at) == is_remembered(swept.blocks, swept.ghosts, at)
   }
-
-  prove is_remembered(@blocks, @ghosts, swept.ghosts.size)
 }
 
 inline fn haunt(edit blocks: [Known], spot: Spot) {
@@ -281,16 +279,7 @@ fn Memory.sweep_ghosts(edit self) {
   claim @has_same_cells(old self)
 
   drop_forgotten(edit @ghosts, edit @blocks)
-  spec cleared = @blocks
-  for done, ghost in @ghosts {
-    invariant only_ghosts_differ(@blocks, old @blocks)
-    invariant every index: Size {
-      is_haunted(@blocks, index)
-        == (is_haunted(cleared, index) or any at in 0..done { @ghosts[at].index == index })
-    }
-
-    haunt(edit @blocks, Spot.at(ghost.index))
-  }
+  for ghost in @ghosts { haunt(edit @blocks, Spot.at(ghost.index)) }
 
   prove every at in 0..@ghosts.size { is_remembered(@blocks, @ghosts, at) }
   @ghost_limit = @ghosts.size + @ghosts.size / 2 + 16
@@ -305,20 +294,16 @@ inline fn drop_forgotten(edit ghosts: List<Ghost>, edit blocks: [Known]) {
   for at in reverse 0..ghosts.size {
     invariant at <= start <= ghosts.size and ghosts[start..] == kept
     invariant every earlier in 0..at { ghosts[earlier] == (old ghosts)[earlier] }
-    invariant only_ghosts_differ(blocks, old blocks)
     invariant every index: Size {
       is_haunted(blocks, index)
         == (is_haunted(old blocks, index) and not starts_anew(old ghosts, at, index))
     }
 
-    invariant every ghost in kept { not (ghost.is_first and is_haunted(blocks, ghost.index)) }
     invariant are_survivors(kept, old blocks, old ghosts, at)
 
     ghost = ghosts[at]
     spot = Spot.at(ghost.index)
     is_kept = spot.is_in(blocks[spot.block].haunted)
-    prove is_kept == is_haunted(blocks, ghost.index)
-    prove is_kept == is_remembered(old blocks, old ghosts, at)
     ghosts[start - 1] = ghost
     start -= Int(is_kept)
     spec kept = if is_kept { [ghost] + kept } else { kept }
@@ -417,11 +402,7 @@ fn forget_tiles(edit tiles: Map<Size, PackedTile>, block: Size, cells: Block) {
   claim keeps_other_tiles(tiles, old tiles, block, cells)
 
   for row in 0..block_height {
-    invariant keeps_other_tiles(tiles, old tiles, block, cells)
-
     each_bit(u64(cells[row]), column => {
-      invariant keeps_other_tiles(tiles, old tiles, block, cells)
-
       _ = tiles.swap_remove(Spot { block, row, column }.index())
     })
   }

@@ -192,10 +192,6 @@ inline fn Shading.cast_next(edit self) {
   byte = @bytes[at]
   @shade =
     union(@shade, union(patterns.by_run[2 * at][byte & 15], patterns.by_run[2 * at + 1][byte >> 4]))
-  proof {
-    pattern_is_exact(patterns, 2 * at, byte & 15)
-    pattern_is_exact(patterns, 2 * at + 1, byte >> 4)
-  }
 
   prove every y in 0..16 {
     every x in 1..32 {
@@ -219,13 +215,7 @@ const patterns: Patterns = combine_shadows()
 
 fn combine_shadows() -> Patterns {
   var all = [[empty_block; 16]; 128]
-  for run in 0..128 {
-    invariant every done in 0..run {
-      every pattern in 0..16 { is_shadow_of_run(all[done][pattern], done, pattern) }
-    }
-
-    all[run] = shadows_of_run(run)
-  }
+  for run in 0..128 { all[run] = shadows_of_run(run) }
 
   Patterns { by_run: all }
 }
@@ -301,8 +291,6 @@ const interiors: [Block; 16] = for_each_range(empty_block, range => interior_of(
 
 fn interior_of(range: NearRange) -> Block {
   claim is_interior(result, range)
-
-  proof disc_is_exact(range)
 
   half = lower_half(discs[range])
   rows_of<block_height>(dy => ((half[dy] <<% 1) & (half[dy] >> 1)) | (half.get(dy + 1) else 0))

@@ -103,18 +103,9 @@ pub fn Shadows.new(range: Range) -> Shadows {
   var shadows = Shadows { side: squares_for(range) }
   rows = shadows.side * square_side
   half_widths = List.filled_by(rows, dy => half_width(rows - 1, dy))
-  prove are_half_widths(half_widths, shadows.side)
-  for blocker in 0..rows * rows {
-    invariant shadows.has_first_shadows(blocker)
+  for blocker in 0..rows * rows { shadows.add_blocker(blocker, half_widths) }
 
-    shadows.add_blocker(blocker, half_widths)
-  }
-
-  spec without_discs = shadows
   shadows.discs = all_discs(shadows.side)
-  prove every blocker in 0..rows * rows { shadows.has_shadow(blocker) } by {
-    shadow_is_kept(without_discs, shadows, blocker)
-  }
 
   shadows
 }
@@ -124,7 +115,6 @@ fn Shadows.add_blocker(edit self, blocker: Size, half_widths: [Int]) {
   claim @has_first_shadows(blocker + 1)
 
   (dx, dy) = (blocker % (square_side * @side), blocker / (square_side * @side))
-  spec start = @pieces.size
   if @side == 1 { _ = @piece_for(0, @pieces.size) }
   if (dx, dy) != (0, 0) and dx <= half_widths[dy] {
     @add_shadow(dx, dy, half_widths)
@@ -136,16 +126,8 @@ fn Shadows.add_blocker(edit self, blocker: Size, half_widths: [Int]) {
     }
   }
 
-  spec unlisted = self
-  prove @has_shadow_so_far(start, dx, dy, 32 * @side, 0)
   @starts.push(u32(@pieces.size))
-  prove every y in 0..32 * @side {
-    every x in 0..32 * @side {
-      @pieces_have(start, @pieces.size, x, y) == unlisted.pieces_have(start, @pieces.size, x, y)
-    }
-  }
 
-  prove @has_shadow(blocker) by { unfold @has_shadow(blocker) }
   prove every earlier in 0..blocker { @has_shadow(earlier) } by {
     shadow_is_kept(old self, self, earlier)
   }
@@ -178,16 +160,7 @@ fn all_discs(side: Int) -> List<Square> {
   claim every range in 0..32 * side { has_disc(result, side, range) }
 
   var discs = List<Square>()
-  for range in 0..side * square_side {
-    invariant discs.size == range * (side * side)
-      and every done in 0..range { has_disc(discs, side, done) }
-
-    spec before = discs
-    add_disc(edit discs, side, range)
-    prove every done in 0..range { has_disc(discs, side, done) } by {
-      disc_is_kept(before, discs, side, done)
-    }
-  }
+  for range in 0..side * square_side { add_disc(edit discs, side, range) }
 
   discs
 }
@@ -200,7 +173,6 @@ fn add_disc(edit discs: List<Square>, side: Int, range: Range) {
   start = discs.size
   discs.grow_by(side * side, empty_square)
   for dy in 0..range + 1 {
-    invariant (old discs).is_prefix_of(discs)
     invariant every y in 0..32 * side {
       every x in 0..32 * side {
         quadrant_has(discs, start, side, x, y) == (y < dy and is_in_range(x, y, range))
@@ -209,15 +181,6 @@ fn add_disc(edit discs: List<Square>, side: Int, range: Range) {
 
     last = half_width(range, dy)
     for across in 0..side {
-      invariant (old discs).is_prefix_of(discs)
-      invariant every y in 0..32 * side {
-        every x in 0..32 * side {
-          quadrant_has(discs, start, side, x, y)
-            == ((y < dy or (y == dy and x / 32 < across)) and is_in_range(x, y, range))
-        }
-      }
-
-      proof places_differ(side, across, dy / 32)
       discs[start + dy / square_side * side + across][dy % square_side] =
         bits_between(0, last - across * square_side)
     }
@@ -256,7 +219,6 @@ fn Shadows.add_shadow(edit self, dx: Range, dy: Range, half_widths: [Int]) {
     if span.first > span.last { continue }
     for across in span.first / square_side..span.last / square_side + 1 {
       invariant @has_shadow_so_far(start, dx, dy, row, across) and @extends(old self, start)
-      invariant if (old self).has_only_piece(start) { @has_only_piece(start) }
 
       @set_row(start, across, row, span)
     }
@@ -285,21 +247,7 @@ inline fn Shadows.set_row(edit self, start: Int, across: Int, row: Int, span: Sp
 
   left = across * square_side
   piece = @piece_for(u8(row / square_side * @side + across), start)
-  spec before = self
   @pieces[piece][row % square_side] = bits_between(span.first - left, span.last - left)
-  proof places_differ(@side, across, row / 32)
-  prove every y in 0..32 * @side {
-    every x in 0..32 * @side {
-      every other in start..@pieces.size {
-        @piece_has(other, x, y)
-          == if other == piece and y == row and x / 32 == across {
-            span.first <= x <= span.last
-          } else {
-            before.piece_has(other, x, y)
-          }
-      }
-    }
-  }
 }
 
 // Finds or adds the piece for a square, in the shadow whose pieces begin at `start`.

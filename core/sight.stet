@@ -81,7 +81,6 @@ simd fn look_around<side>(
   }
 
   for quarter in 0..4 {
-    invariant are_on(terrain.grid, view)
     invariant every cell: Cell {
       is_done = Int(cell.x < viewpoint.cell.x) + 2 * Int(cell.y < viewpoint.cell.y) < quarter
       times_covered(view, cell)
@@ -119,8 +118,6 @@ inline fn Facing.mirror(self, square: Square) -> Square {
     every x in 0..32 {
       is_set(rows, x, y) == is_set(square, if @is_left { 31 - x } else { x }, y)
     }
-  } by {
-    reversed_bits(square[y])
   }
 
   if @is_up {
@@ -157,7 +154,6 @@ inline fn look_into_quadrant<side>(
     invariant blocked.is_marked_until(quarter, :blocker, 0, down)
     invariant open.is_marked_until(quarter, :open, 0, down)
     invariant shade.is_shaded_until(quarter, 0, down)
-    invariant quarter.is_added_until(old view, view, 0, down)
 
     for across in 0..side {
       invariant blocked.is_marked_until(quarter, :blocker, across, down)
@@ -166,15 +162,6 @@ inline fn look_into_quadrant<side>(
       invariant quarter.is_added_until(old view, view, across, down)
 
       if across * square_side > width or down * square_side > depth { break }
-      prove every row in 0..32 {
-        every column in 0..32 {
-          is_set(disc[down * side + across], column, row)
-            == is_in_range(32 * across + column, 32 * down + row, range)
-        }
-      } by {
-        prove quadrant_has(disc, 0, side, 32 * across + column, 32 * down + row)
-          == is_set(disc[down * side + across], column, row)
-      }
 
       (in_range, blockers) =
         survey(terrain, viewpoint, facing, disc[down * side + across], across, down)
@@ -294,13 +281,6 @@ inline fn Quadrant.light<side>(
   @cast(shadows, casters, across, down)
   proof shade_of_one_more_square(old self, self, quarter, casters, across, down)
   lit = without(in_range, @squares[down * side + across])
-  prove every row in 0..32 {
-    every column in 0..32 {
-      is_set(lit, column, row) == quarter.has(:lit, 32 * across + column, 32 * down + row)
-    }
-  } by {
-    shade_is_final(self, quarter, across, down, column, row)
-  }
 
   lit
 }
@@ -491,14 +471,6 @@ inline fn Quadrant.cast_one<side>(edit self, shadows: Shadows, dx: Int, dy: Int)
 
   blocker = dy * side * square_side + dx
   prove shadows.has_shadow(blocker)
-  prove every y in 0..32 * side {
-    every x in 0..32 * side {
-      shadows.pieces_have(shadows.starts[blocker], shadows.starts[blocker + 1], x, y)
-        == is_in_shadow(side, dx, dy, x, y)
-    }
-  } by {
-    unfold shadows.has_shadow(blocker)
-  }
 
   if side == 1 { return @add_piece(shadows, blocker, 0) }
   for piece in Int(shadows.starts[blocker])..Int(shadows.starts[blocker + 1]) {

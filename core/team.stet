@@ -189,11 +189,9 @@ pub fn Team.tick(edit self, _number: Int, units: Units, terrain: Terrain, sight:
   spec rebuilt = self
   @settle()
   spec settled = self
-  proof ready_to_spot(old self, self, units)
   @spot_enemies(units)
   proof cells_are_right(old self, rebuilt, settled, self, terrain.now())
   proof enemies_are_right(old self, settled, self, _number, units)
-  prove @is_up_to_date(_number, units, terrain.now())
 }
 
 simd fn Team.rebuild_views(edit self, units: Units, terrain: Terrain, sight: Sight) {
@@ -206,8 +204,6 @@ simd fn Team.rebuild_views(edit self, units: Units, terrain: Terrain, sight: Sig
 
   @views.withdraw_leavers()
   for batch, members in @members.words {
-    invariant @views.is_recounted_from(old @views)
-      and every seat: Size { not @views.was_left(seat) }
     invariant are_rebuilt_until(@members, units, @views.scenes, terrain, 64 * batch)
 
     due = due_slots(members, batch, units, terrain)
@@ -219,14 +215,13 @@ simd fn Team.rebuild_views(edit self, units: Units, terrain: Terrain, sight: Sig
       }
     }
 
+    // This isn't `each_bit`, since a closure there couldn't prove what `rebuild` requires.
     var rest = due
     while rest != 0 {
       spec next = 64 * batch + masks.first_set_bit(rest)
 
       decreases rest
       invariant is_top_of(rest, due)
-      invariant @views.is_recounted_from(old @views)
-        and every seat: Size { not @views.was_left(seat) }
       invariant are_rebuilt_until(@members, units, @views.scenes, terrain, next)
 
       slot = 64 * batch + masks.first_set_bit(rest)
@@ -272,6 +267,8 @@ inline fn due_slots(members: u64, batch: Size, units: Units, terrain: Terrain) -
 
     unit = units.occupant(64 * batch + bit)
     is_due = terrain.may_disturb(unit.cell, unit.range, unit.eye_height)
+
+    // This is why the unit can be skipped.
     proof if not is_due { same_heights_same_view(unit, terrain) }
     due |= u64(is_due) << bit
   })
@@ -327,12 +324,6 @@ inline fn Team.settle_block(edit self, block: Size) {
   proof cells.block_has_own_cells(@grid, block, corner, hidden)
   @report.newly_seen.add(corner, seen)
   @report.newly_hidden.add(corner, hidden)
-  prove every cell: Cell {
-    (was, is_now) = ((old self).is_visible(cell), @is_visible(cell))
-    @report.newly_seen.times(cell) == (old @report).newly_seen.times(cell) + Int(is_now and not was)
-      and @report.newly_hidden.times(cell)
-        == (old @report).newly_hidden.times(cell) + Int(was and not is_now)
-  }
 }
 
 // Brings the enemies in view up to date, 64 slots at a time, once the team has settled.

@@ -1,6 +1,5 @@
 // What's in each cell, and which cells block sight.
 
-import masks
 import ./cells {
   Cell, Grid, Plane, Spot, Square, block_height, empty_block, empty_square, intersection, is_clear,
   bits_between, covers, is_set, rows_of, square_side, unwrapped,
@@ -150,11 +149,6 @@ inline fn change_top(edit tops: List<Plane>, grid: Grid, spot: Spot, before: u8,
 
   for size in tops.size..after.bit_width() {
     invariant tops.size == size
-    invariant every index: Size {
-      every digit in 0..8 {
-        has_digit(tops, index, digit) == has_digit(old tops, index, digit)
-      }
-    }
 
     tops.push(Plane.new(grid))
   }
@@ -180,22 +174,8 @@ fn mark_around(edit marks: [Bool], grid: Grid, block: Int, mark: Bool) {
   claim every at in 0..marks.size { marks[at] == mark or marks[at] == (old marks)[at] }
 
   for across in -1..2 {
-    invariant every at in 0..marks.size { marks[at] == mark or marks[at] == (old marks)[at] }
-    invariant every at in 0..marks.size {
-      every done in -1..across {
-        if is_beside(grid, block, done, at) { marks[at] == mark }
-      }
-    }
-
     middle = block + across * (grid.strip_size / block_height)
-    spec before = marks
-    for near in max(middle - 1, 0)..min(middle + 2, marks.size) {
-      invariant every at in 0..marks.size {
-        marks[at] == if middle - 1 <= at < near { mark } else { before[at] }
-      }
-
-      marks[near] = mark
-    }
+    for near in max(middle - 1, 0)..min(middle + 2, marks.size) { marks[near] = mark }
   }
 }
 

@@ -108,8 +108,6 @@ pub inline fn Views.withdraw_leavers(edit self) {
   claim @has_withdrawn(old self, @scenes.size)
 
   for batch in 0..@left.words.size {
-    invariant @is_recounted_from(old self) and @has_withdrawn(old self, 64 * batch)
-
     each_bit(@left.words[batch], bit => {
       invariant @is_recounted_from(old self) and @has_withdrawn(old self, 64 * batch + bit)
 
@@ -176,16 +174,15 @@ inline fn Views.square_to_replace(edit self, seat: Size, cell: Cell) -> Square {
 
   if @by_seat[seat] is :near(last) and last.fits_around(cell) {
     moved = moved_square(@squares, seat, cell.y - last.cell.y)
-    prove is_kept(@counts.grid, @scenes[seat], @by_seat[seat], @squares, seat)
     prove every other: Cell {
       if covers(corner_around(cell), moved, other) { shows(@scenes[seat], other) }
     } by {
-      // This is the cell that had the same bit in the old square. It was in range, so it's the
-      // same.
+      // This is the cell that had the same bit in the old square.
       twin = Cell { x: last.cell.x - 16 + ((other.x - last.cell.x + 16) & 31), y: other.y }
       prove square_has(@squares, seat, last.cell, twin)
-      prove shows(@scenes[seat], twin)
-      prove twin == other
+
+      // It was in range, so it's in the new square too, where no two cells share a bit.
+      prove shows(@scenes[seat], twin) and twin == other
     }
 
     return moved
@@ -241,7 +238,6 @@ simd fn Views.withdraw(edit self, seat: Size) {
       @counts.recount(corner_around(last.cell), moved_square(@squares, seat, 0), empty_square)
     :far(parts) => {
       for done, part in parts {
-        invariant @counts.is_zero_off_map() and @counts.has_noted_changes_since(old @counts)
         invariant every cell: Cell {
           @counts.watchers(cell)
             == (old @counts).watchers(cell) - times_covered(parts[..done], cell)
@@ -256,7 +252,6 @@ simd fn Views.withdraw(edit self, seat: Size) {
     @counts.watchers(cell) == (old @counts).watchers(cell) - Int(shows(@scenes[seat], cell))
   }
 
-  proof one_scene_changes(@scenes, seat, none)
   @scenes = proof_only(@scenes.with_item_at(seat, none))
 }
 

@@ -20,18 +20,6 @@ spec fn have_ticked_until(
   }
 }
 
-proof fn members_have_seats(all: [Team], army: Units, map: Terrain, slot: Size) {
-  require are_in_step(all, army, map)
-
-  claim every number, team in all {
-    if army.entry(slot) is some(entry) and entry.unit.team == number {
-      team.views.is_taken(entry.seat)
-    }
-  } by {
-    teams.member_has_a_seat(team, number, army, map.settled(), slot)
-  }
-}
-
 proof fn teams_follow(
   before: [Team],
   after: [Team],
@@ -53,10 +41,6 @@ proof fn teams_follow(
 
 proof fn watcher_is_counted(fog: Fog, team: Int, cell: Cell) {
   claim fog.has_watcher(team, cell) == (fog.units.watcher_count(team, fog.terrain.now(), cell) > 0)
-
-  prove every slot: Size {
-    if fog.units.entry(slot) is some(entry) { fog.unit(entry.id) == entry.unit }
-  }
 
   prove fog.has_watcher(team, cell) == any slot in 0..fog.units.slot_count() {
     fog.units.is_watcher(slot, team, fog.terrain.now(), cell)

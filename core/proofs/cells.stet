@@ -57,29 +57,9 @@ pub proof fn block_has_own_cells(grid: Grid, block: Size, corner: Cell, bits: Bl
         and grid.index_of(cell) / 512 == block
         and has_index(bits, grid.index_of(cell)))
   } by {
-    if grid.has(cell) { cell_in_block(grid, grid.index_of(cell)) }
     if is_set(bits, cell.x - corner.x, cell.y - corner.y) {
       index = 512 * block + 32 * (cell.y - corner.y) + cell.x - corner.x
       prove has_index(bits, index)
-      cell_in_block(grid, index)
-      index_of_its_cell(grid, index)
     }
   }
-}
-
-proof fn cell_in_block(grid: Grid, index: Size) {
-  require index >= 32 * margin
-
-  claim grid.cell_of(index).x == grid.cell_of(index / 512 * 512).x + index % 32
-  claim grid.cell_of(index).y == grid.cell_of(index / 512 * 512).y + index / 32 % 16
-
-  row_in_block(index / 512 - 2, grid.strip_size / 16, index / 32 % 16)
-  row_in_block(index / 512 - 2, grid.strip_size / 16, 0)
-}
-
-proof fn row_in_block(block: Int, blocks: Int, row: Row) {
-  require block >= 0, blocks >= 1
-
-  claim (16 * block + row) / (16 * blocks) == block / blocks
-  claim (16 * block + row) % (16 * blocks) == 16 * (block % blocks) + row
 }

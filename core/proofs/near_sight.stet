@@ -39,14 +39,6 @@ proof fn one_more_blocker(run: Int, pattern: Int, k: Int) {
         == (is_hidden_by_run(run, pattern, x, y) or hides(run % 8 * 4 + k, run / 8, x, y))
     }
   }
-
-  cases k
-}
-
-proof fn pattern_is_exact(table: Patterns, run: Int, pattern: Int) {
-  require 0 <= run < 128, 0 <= pattern < 16
-
-  claim is_shadow_of_run(table.by_run[run][pattern], run, pattern)
 }
 
 spec fn is_disc(square: Square, range: Int) -> Bool {
@@ -183,7 +175,6 @@ proof fn casters_are_enough(
       }
     } by {
       prove scene.blocks(column - middle, turned(row, is_up))
-      prove not touches(column - middle, turned(row, is_up), dx, dy)
     }
   }
 }

@@ -38,19 +38,14 @@ proof fn dig_out(scene: Scene, x: Int, y: Int, dx: Int, dy: Int) {
   claim scene.has_caster(dx, dy)
 
   if scene.is_buried(x, y) {
-    comes_by_a_neighbor(x.abs(), y.abs(), dx.abs(), dy.abs())
+    // A line comes into a cell by one of its inner neighbors.
+    prove touches(x, inward(y), dx, dy) or (x != 0 and touches(inward(x), y, dx, dy))
     if touches(x, inward(y), dx, dy) {
       dig_out(scene, x, inward(y), dx, dy)
     } else {
       dig_out(scene, inward(x), y, dx, dy)
     }
   }
-}
-
-proof fn comes_by_a_neighbor(x: Int, y: Int, dx: Int, dy: Int) {
-  require x >= 0, y >= 1, is_in_the_way(x, y, dx, dy)
-
-  claim is_in_the_way(x, y - 1, dx, dy) or (x >= 1 and is_in_the_way(x - 1, y, dx, dy))
 }
 
 // Whatever lies between a unit and a cell in its reach is in its reach too.
@@ -63,8 +58,6 @@ pub proof fn reaches_all_the_way(scene: Scene, dx: Int, dy: Int) {
       if is_toward(x, dx) and is_toward(y, dy) { scene.reaches(x, y) }
     }
   }
-
-  shadows.nearer_is_in_range(dx.abs(), dy.abs(), scene.range)
 }
 
 // A view only depends on the blockers in the square that its range spans.
@@ -94,17 +87,6 @@ proof fn same_blockers_same_cell(a: Scene, b: Scene, dx: Int, dy: Int) {
   require have_same_blockers(a, b)
 
   claim a.is_seen(dx, dy) == b.is_seen(dx, dy)
-
-  if a.reaches(dx, dy) { shadows.nearer_is_in_range(dx.abs(), dy.abs(), a.range) }
-  same_blockers_same_shade(a, b, dx, dy)
-  same_blockers_same_shade(a, b, inward(dx), dy)
-  same_blockers_same_shade(a, b, dx, inward(dy))
-}
-
-proof fn same_blockers_same_shade(a: Scene, b: Scene, dx: Int, dy: Int) {
-  require have_same_blockers(a, b)
-
-  claim a.is_shaded(dx, dy) == b.is_shaded(dx, dy)
 }
 
 // The row in which the line to (dx, dy) crosses the column x.

@@ -5,21 +5,7 @@ pub proof fn nearer_is_in_range(dx: Int, dy: Int, range: Range) {
 
   claim every y in 0..=dy {
     every x in 0..=dx { is_in_range(x, y, range) }
-  } by {
-    prove x * x <= dx * dx and y * y <= dy * dy
   }
-}
-
-proof fn places_differ(side: Int, across: Int, down: Int) {
-  require side is 1 | 2 | 4 | 8, 0 <= across < side, 0 <= down < side
-
-  claim every y in 0..32 * side {
-    every x in 0..32 * side {
-      (place_of(side, x, y) == down * side + across) == (x / 32 == across and y / 32 == down)
-    }
-  }
-
-  cases side
 }
 
 spec fn are_half_widths(half_widths: [Int], side: Int) -> Bool {
@@ -75,10 +61,8 @@ proof fn shadow_never_returns(
 
   claim shadow_span(dx, dy, row, limit).first <= limit
 
-  nearer_is_in_range(x, y, range)
   prove x <= limit
   prove y * (2 * dx - 1) <= x * (2 * dy + 1)
-  prove row * (2 * dx - 1) <= x * (2 * dy + 1)
 }
 
 // Whether the first `count` blockers have their shadows, and there are no other pieces.
@@ -104,10 +88,4 @@ proof fn shadow_is_kept(before: Shadows, after: Shadows, blocker: Int) {
       after.pieces_have(first, end, x, y) == before.pieces_have(first, end, x, y)
     }
   }
-}
-
-proof fn disc_is_kept(before: [Square], after: [Square], side: Int, range: Int) {
-  require has_disc(before, side, range), before.is_prefix_of(after)
-
-  claim has_disc(after, side, range)
 }

@@ -45,10 +45,6 @@ proof fn marks_of_a_cell(quarter: Quarter, x: Int, y: Int) {
     == (quarter.has(:lit, x, y)
       or (quarter.has(:blocker, x, y)
         and (quarter.has(:open, x - 1, y) or quarter.has(:open, x, y - 1))))
-
-  if quarter.has(:in_reach, x, y) {
-    rule_of_sight.reaches_all_the_way(quarter.scene, quarter.dx(x), quarter.dy(y))
-  }
 }
 
 spec fn Quarter.is_hidden_from(self, side: Int, dx: Int, dy: Int, x: Int, y: Int) -> Bool {
@@ -63,7 +59,6 @@ proof fn lit_unless_in_a_shadow(quarter: Quarter, side: Int, x: Int, y: Int) {
   }
 
   (scene, to_x, to_y) = (quarter.scene, quarter.dx(x), quarter.dy(y))
-  longer_range_reaches(x, y, scene.range, 32 * side - 1)
   rule_of_sight.reaches_all_the_way(scene, to_x, to_y)
   rule_of_sight.shade_has_a_caster(scene, to_x, to_y)
   prove every dy in -scene.range..=scene.range {
@@ -73,20 +68,6 @@ proof fn lit_unless_in_a_shadow(quarter: Quarter, side: Int, x: Int, y: Int) {
       }
     }
   }
-
-  prove every dy in 0..=y {
-    every dx in 0..=x {
-      if quarter.is_hidden_from(side, dx, dy, x, y) {
-        touches(quarter.dx(dx), quarter.dy(dy), to_x, to_y) and scene.has_caster(to_x, to_y)
-      }
-    }
-  }
-}
-
-proof fn longer_range_reaches(x: Int, y: Int, range: Int, longer: Int) {
-  require 0 <= range <= longer, is_in_range(x, y, range)
-
-  claim is_in_range(x, y, longer)
 }
 
 spec fn Quadrant.has<side>(self, x: Int, y: Int) -> Bool {
@@ -187,32 +168,6 @@ proof fn shade_of_one_more_square<side>(
   } by {
     lit_unless_in_a_shadow(quarter, side, x, y)
   }
-
-  prove every dy in 32 * down..32 * down + 32 {
-    every dx in 32 * across..32 * across + 32 {
-      quarter.has(:caster, dx, dy) == is_set(casters, dx - 32 * across, dy - 32 * down)
-    }
-  }
-}
-
-proof fn shade_is_final<side>(
-  shade: Quadrant<side>,
-  quarter: Quarter,
-  across: Int,
-  down: Int,
-  column: Int,
-  row: Int,
-) {
-  require quarter.fits(side), 0 <= across < side, 0 <= down < side, 0 <= column < 32, 0 <= row < 32
-  require shade.is_shaded_until(quarter, across + 1, down)
-
-  claim quarter.has(:lit, 32 * across + column, 32 * down + row)
-    == (quarter.has(:in_reach, 32 * across + column, 32 * down + row)
-      and not is_set(shade.squares[down * side + across], column, row))
-
-  (x, y) = (32 * across + column, 32 * down + row)
-  prove shade.has(x, y) == is_set(shade.squares[down * side + across], column, row)
-  if quarter.has(:in_reach, x, y) { lit_unless_in_a_shadow(quarter, side, x, y) }
 }
 
 // Whether the unit sees a cell of the map that belongs to this quarter, and comes before a square.
@@ -230,8 +185,4 @@ spec fn Quarter.is_added_until(self, before: [Part], view: [Part], across: Int, 
     times_covered(view, cell)
       == times_covered(before, cell) + Int(@shows_before(cell, across, down))
   }
-}
-
-proof fn reversed_bits(word: u32) {
-  claim every k in 0..32 { has_bit(word.reverse_bits(), k) == has_bit(word, 31 - k) }
 }

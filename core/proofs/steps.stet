@@ -123,15 +123,6 @@ proof fn same_members(before: Team, after: Team, number: Int, units: Units, land
   claim before.is_sound() and before.is_listed_unless_stale(units)
 }
 
-proof fn ready_to_spot(before: Team, after: Team, units: Units) {
-  require before.is_sound(), before.is_listed_unless_stale(units)
-  require after.has_same_lists(before),
-    after.has_same_members(before),
-    after.has_reported_cells(before)
-
-  claim after.is_ready_to_spot(units)
-}
-
 proof fn cells_are_right(start: Team, rebuilt: Team, settled: Team, end: Team, land: Land) {
   require identical(rebuilt.memory, start.memory), settled.is_settled_until(rebuilt, 1 << 56)
   require end.memory.has_same_cells(settled.memory), identical(end.views, settled.views)
@@ -154,19 +145,7 @@ proof fn listed_is_in_view(team: Team) {
     has_unit(team.in_view, id) == (team.listed(id.slot) is some(enemy) and enemy.id == id)
   }
 
-  claim every enemy: Sighting { team.in_view.count_of(enemy) == Int(team.in_view.has(enemy)) } by {
-    listed_once(team.in_view, enemy)
-  }
-}
-
-proof fn listed_once(enemies: [Sighting], enemy: Sighting) {
-  require every j in 0..enemies.size {
-    every i in 0..j { enemies[i] != enemies[j] }
-  }
-
-  claim enemies.count_of(enemy) == Int(enemies.has(enemy))
-
-  if enemies.size > 0 { listed_once(enemies[..enemies.size - 1], enemy) }
+  claim every enemy: Sighting { team.in_view.count_of(enemy) == Int(team.in_view.has(enemy)) }
 }
 
 proof fn enemies_are_right(start: Team, settled: Team, end: Team, number: Int, units: Units) {
@@ -262,9 +241,7 @@ pub proof fn one_unit_changes(
 
   claim after.is_in_step(number, now, land) and after.knows_the_same(before)
 
-  unfold before.is_in_step(number, was, land)
   prove after.knows_the_same(before)
-  prove after.is_sound()
   prove are_members(after.members, now, number)
   prove have_own_seats(after.members, now)
   prove are_seated(after.members, now, after.views)

@@ -215,8 +215,6 @@ proof fn count_by_units(
 
   if end > 0 {
     if members.has(end - 1) and units.entry(end - 1) is some(entry) {
-      seats.one_scene_changes(scenes, entry.seat, none)
-      prove shows(scenes[entry.seat], cell) == units.is_watcher(end - 1, team, land, cell)
       count_by_units(
         members,
         units,

@@ -51,16 +51,6 @@ proof fn blocks_are_close(grid: Grid, a: Cell, b: Cell) {
   require grid.has(a), grid.has(b), is_within(a, block_height, b)
 
   claim is_around(grid, grid.index_of(a) / 512, grid.index_of(b) / 512)
-
-  block_of(grid, a)
-  block_of(grid, b)
-  cases b.x / 32 - a.x / 32 == 1, b.x / 32 - a.x / 32 == 0
-}
-
-proof fn block_of(grid: Grid, cell: Cell) {
-  require grid.has(cell)
-
-  claim grid.index_of(cell) / 512 == 2 + cell.x / 32 * (grid.strip_size / 16) + cell.y / 16
 }
 
 proof fn one_tile_changes(before: Land, after: Land, cell: Cell, tile: PackedTile) {
@@ -70,8 +60,6 @@ proof fn one_tile_changes(before: Land, after: Land, cell: Cell, tile: PackedTil
 
   claim every other: Cell {
     after.tile(other) == if other == cell { tile.unpacked() } else { before.tile(other) }
-  } by {
-    cases other.y < cell.y, other.y > cell.y
   }
 }
 
@@ -80,11 +68,6 @@ proof fn block_has_a_bit(plane: Plane, block: Size) {
   require any row in 0..16 { plane.words[16 * block + row] != 0 }
 
   claim any index: Size { index / 512 == block and plane.has_index(index) }
-
-  if plane.words[16 * block..16 * block + 16].find_where(word => word != 0) is some(row) {
-    column = masks.first_set_bit(plane.words[16 * block + row])
-    prove column < 32 and plane.has_index(512 * block + 32 * row + column)
-  }
 }
 
 // Whether a top is higher than the eye, going by their lowest digits alone.

@@ -16,6 +16,5 @@ proof fn same_watchers_until(a: Units, b: Units, team: Int, land: Land, cell: Ce
     == range_list(0, min(end, b.slot_count())).count(slot => b.is_watcher(slot, team, land, cell))
 
   if a.entry(end - 1) is some(entry) { prove b.get(entry.id) == entry.unit }
-  if b.entry(end - 1) is some(entry) { prove a.get(entry.id) == entry.unit }
   if end > 0 { same_watchers_until(a, b, team, land, cell, end - 1) }
 }
