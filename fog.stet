@@ -46,6 +46,11 @@ pub type Fog { terrain: Terrain, teams: List<Team>, units: Units, sight: Sight =
   // Only a tick changes what a team is told. So a hidden cell's appearance survives `set_tile`.
   claim every method except [tick, tick_teams] { @tells_the_same(old self) }
 
+  // The map keeps its size, and the game its teams.
+  claim every method {
+    @terrain.grid == old @terrain.grid and @teams.size == old @teams.size
+  }
+
   // What's explored stays explored.
   claim every method { @has_explored_all_of(old self) }
 
@@ -63,6 +68,8 @@ pub fn Fog.new(width: Int, height: Int, team_count: Int) -> Fog {
   claim every team in 0..team_count {
     every cell: Cell { result.shown(team, cell) is :unexplored }
   }
+
+  claim every team in result.teams { team.is_blank() }
 
   grid = Grid.new(width, height)
   (flat, blank, nobody) = (Terrain.new(grid), Team.new(grid), Units.new(grid))
@@ -216,7 +223,7 @@ pub fn Fog.tick(edit self) {
   }
 
   // A hidden cell keeps the tile and the enemies that the team last saw there.
-  claim @teams.size == old @teams.size and every number, team in @teams {
+  claim every number, team in @teams {
     earlier = (old @teams)[number]
     team.has_refreshed_tiles(earlier, @terrain.now()) and team.has_kept_hidden_enemies(earlier)
   }

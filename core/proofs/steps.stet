@@ -61,6 +61,10 @@ pub spec fn Team.is_blank(self) -> Bool {
     and @slots_in_view.words.is_empty()
     and @in_view.is_empty()
     and @views.scenes.is_empty()
+    and @report.newly_seen.is_empty()
+    and @report.newly_hidden.is_empty()
+    and @report.spotted.is_empty()
+    and @report.lost.is_empty()
     and (every enemy: Sighting { not @memory.remembers(enemy) })
     and every index: Size {
       @views.counts.count(index) == 0
@@ -68,13 +72,6 @@ pub spec fn Team.is_blank(self) -> Bool {
         and @memory.kept(index) is none
         and not @memory.is_visible(index)
     }
-}
-
-pub proof fn blank_is_in_step(team: Team, number: Int, units: Units, land: Land) {
-  require team.is_blank(), units.grid == team.grid, land.grid == team.grid
-  require every slot: Size { units.entry(slot) is none }
-
-  claim team.is_in_step(number, units, land)
 }
 
 pub proof fn settled_is_in_step(
@@ -247,12 +244,6 @@ pub proof fn one_unit_changes(
   prove are_seated(after.members, now, after.views)
   prove are_fresh_unless_stale(after.members, now, after.views, land)
   prove after.is_listed_unless_stale(now)
-}
-
-pub proof fn member_has_a_seat(team: Team, number: Int, units: Units, land: Land, slot: Size) {
-  require team.is_in_step(number, units, land)
-
-  claim if seat_in(units, number, slot) is some(seat) { team.views.is_taken(seat) }
 }
 
 pub spec fn Team.has_kept_tile(self, earlier: Team, cell: Cell, tile: Tile) -> Bool {
