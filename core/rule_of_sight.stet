@@ -101,7 +101,7 @@ pub proof fn nobody_sees_past_a_row(scene: Scene, y: Int, dx: Int, dy: Int) {
 pub proof fn open_ground_is_seen(scene: Scene, dx: Int, dy: Int) {
   require 0 <= scene.cell.x + dx < scene.land.grid.width,
     0 <= scene.cell.y + dy < scene.land.grid.height
-  require dx * dx + dy * dy <= scene.range * scene.range
+  require dx * dx + dy * dy <= scene.range * scene.range + scene.range
   require every y in min(dy, 0)..=max(dy, 0) {
     every x in min(dx, 0)..=max(dx, 0) { (x == dx and y == dy) or not scene.blocks(x, y) }
   }
