@@ -29,20 +29,20 @@ pub spec fn are_on(grid: Grid, view: [Part]) -> Bool {
   every part in view { grid.has_all(part.corner, part.cells) }
 }
 
-// The shadow masks for the ranges that are in use.
-pub type Sight { tables: List<Shadows> = [] }
+// The shadow masks for the ranges that are in use. They can take tens of MB, so copies share them.
+pub type Sight { tables: List<Frozen<Shadows>> = [] }
   claim every table in @tables { table.is_exact() }
 
 pub fn Sight.new() -> Sight { Sight {} }
 
 // Computes the masks for a range, unless a similar range already has.
 pub fn Sight.prepare(edit self, range: Range) {
-  if @shadows_for(range) is none { @tables.push(Shadows.new(range)) }
+  if @shadows_for(range) is none { @tables.push(Frozen.of(Shadows.new(range))) }
 }
 
 fn Sight.shadows_for(self, range: Range) -> read Shadows? {
   side = squares_for(range)
-  @tables.first_where(shadows => shadows.side == side)
+  @tables.first_where(shadows => shadows.side == side)?.value
 }
 
 // Adds the cells that can be seen from a viewpoint to `view`.
