@@ -44,9 +44,12 @@ pub spec fn Land.tile(self, cell: Cell) -> Tile {
   }
 }
 
-// Whether there's a cell at (x, y) whose top is higher than the eye.
+// Whether there's a cell at (x, y) whose top is higher than the eye. The code finds a top with
+// `Tile.top`, so this mustn't, or a slip there would change the rule of sight too.
 pub spec fn Land.is_above(self, x: Int, y: Int, eye: Int) -> Bool {
-  0 <= x < @grid.width and 0 <= y < @grid.height and @tile(Cell { x, y }).top() > eye
+  0 <= x < @grid.width
+    and 0 <= y < @grid.height
+    and @tile(Cell { x, y }).ground + @tile(Cell { x, y }).wall > eye
 }
 
 pub type Terrain {
