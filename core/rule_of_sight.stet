@@ -96,6 +96,38 @@ pub proof fn nobody_sees_past_a_row(scene: Scene, y: Int, dx: Int, dy: Int) {
   if inward(dy) != y { row_shades(scene, y, dx, inward(dy)) }
 }
 
+// Whether the unit is in a yard whose every side is the map's edge or a cell that's higher than its
+// eye. So the ring around it may have any shape, and its walls need only meet at corners.
+spec fn Scene.is_walled_in(self, yard: Set<Cell>) -> Bool {
+  yard.has(@cell) and every inside in yard {
+    every next: Cell {
+      if share_a_side(inside, next) and @land.grid.has(next) {
+        yard.has(next) or @land.is_above(next.x, next.y, @eye)
+      }
+    }
+  }
+}
+
+spec fn share_a_side(a: Cell, b: Cell) -> Bool { (a.x - b.x).abs() + (a.y - b.y).abs() == 1 }
+
+// A unit that's walled in sees nothing but its yard and the ring itself.
+pub proof fn nobody_sees_out_of_a_ring(scene: Scene, yard: Set<Cell>, cell: Cell) {
+  require scene.land.grid.has(scene.cell), scene.is_walled_in(yard), scene.shows(cell)
+
+  claim yard.has(cell)
+    or (scene.land.is_above(cell.x, cell.y, scene.eye)
+      and any inside in yard { share_a_side(inside, cell) })
+
+  (dx, dy) = (cell.x - scene.cell.x, cell.y - scene.cell.y)
+  if not scene.is_shaded(dx, dy) {
+    line_stays_in(scene, yard, dx, dy, dx, dy)
+  } else if dx != 0 and scene.is_open(inward(dx), dy) {
+    line_stays_in(scene, yard, inward(dx), dy, inward(dx), dy)
+  } else {
+    line_stays_in(scene, yard, dx, inward(dy), dx, inward(dy))
+  }
+}
+
 // A cell in range is seen if nothing else is higher than the eye, in the rectangle from there to
 // the unit. So a unit always sees its own cell.
 pub proof fn open_ground_is_seen(scene: Scene, dx: Int, dy: Int) {

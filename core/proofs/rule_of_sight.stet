@@ -114,3 +114,30 @@ proof fn row_shades(scene: Scene, y: Int, dx: Int, dy: Int) {
   column = turned(crossing(y.abs(), dy.abs(), dx.abs()), dx < 0)
   prove scene.blocks(column, y) and touches(column, y, dx, dy)
 }
+
+spec fn Scene.cell_at(self, dx: Int, dy: Int) -> Cell { Cell { x: @cell.x + dx, y: @cell.y + dy } }
+
+// Each cell (x, y) of a clear line is in the yard, but for a blocker at its end.
+proof fn line_stays_in(scene: Scene, yard: Set<Cell>, x: Int, y: Int, dx: Int, dy: Int) {
+  require scene.land.grid.has(scene.cell), scene.is_walled_in(yard)
+  require scene.reaches(dx, dy), not scene.is_shaded(dx, dy)
+  require (x == dx and y == dy) or touches(x, y, dx, dy)
+  decreases x.abs() + y.abs()
+
+  claim yard.has(scene.cell_at(x, y))
+    or (scene.blocks(x, y) and any inside in yard { share_a_side(inside, scene.cell_at(x, y)) })
+
+  if x != 0 or y != 0 {
+    // A line comes into a cell by one of its inner neighbors.
+    prove (y != 0 and touches(x, inward(y), dx, dy)) or (x != 0 and touches(inward(x), y, dx, dy))
+    (from_x, from_y) = if y != 0 and touches(x, inward(y), dx, dy) {
+      (x, inward(y))
+    } else {
+      (inward(x), y)
+    }
+
+    line_stays_in(scene, yard, from_x, from_y, dx, dy)
+    prove not scene.blocks(from_x, from_y)
+    prove share_a_side(scene.cell_at(from_x, from_y), scene.cell_at(x, y))
+  }
+}
