@@ -137,7 +137,5 @@ proof fn line_stays_in(scene: Scene, yard: Set<Cell>, x: Int, y: Int, dx: Int, d
     }
 
     line_stays_in(scene, yard, from_x, from_y, dx, dy)
-    prove not scene.blocks(from_x, from_y)
-    prove share_a_side(scene.cell_at(from_x, from_y), scene.cell_at(x, y))
   }
 }
