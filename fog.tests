@@ -114,6 +114,7 @@ test "a change that's refused has no effect" {
   expect fog.add_unit(Unit { ..unit, cell: outside }) fails Problem.off_map(outside)
   expect fog.add_unit(Unit { ..unit, team }) fails Problem.no_such_team(team)
   expect fog.move_unit(heir, outside) fails Problem.off_map(outside)
+  expect fog.update_unit(heir, Unit { ..unit, cell: outside }) fails Problem.off_map(outside)
   expect fog.update_unit(heir, Unit { ..unit, team }) fails Problem.no_such_team(team)
   expect fog.set_tile(outside, Tile { wall: 1 }) fails Problem.off_map(outside)
   expect fog.move_unit(gone, at(1)) fails :no_such_unit
@@ -218,6 +219,21 @@ test "an enemy that's seen to walk away isn't remembered" {
   fog.move_unit(id, at(2))
   fog.tick()
   expect fog.remembered_enemies(0).is_empty()
+}
+
+test "an enemy that follows at the edge of sight is remembered on each cell that it leaves" {
+  var fog = Fog.new(9, 1, 2)
+  scout = fog.add_unit(Unit { team: 0, cell: at(2), range: 2 })
+  id = fog.add_unit(Unit { team: 1, cell: at(0), range: 0 })
+  fog.tick()
+  for x in 1..=3 {
+    fog.move_unit(scout, at(x + 2))
+    fog.move_unit(id, at(x))
+    fog.tick()
+    expect fog.enemies_in_view(0).map(enemy => enemy.cell) == [at(x)]
+  }
+
+  expect fog.remembered_enemies(0).map(enemy => enemy.cell.x).sorted() == [0, 1, 2]
 }
 
 test "a refusal says what was wrong" {

@@ -83,6 +83,11 @@ test "sight doesn't slip between walls that meet at a corner" {
   expect as_seen("@.#.\n.#..\n#...") == "@.#?\n.#??\n#???"
 }
 
+test "a wall beside the unit hides the cells at its ends, and the rest of a diagonal wall" {
+  expect as_seen("..\n@#\n..") == ".?\n@#\n.?"
+  expect as_seen("@#..\n..#.\n...#") == "@#??\n.???\n..??"
+}
+
 test "the walls of a corridor are seen all along it" {
   expect as_seen(".........\n#########\n..@......\n#########")
     == "?????????\n#########\n..@......\n#########"
