@@ -221,19 +221,84 @@ test "an enemy that's seen to walk away isn't remembered" {
   expect fog.remembered_enemies(0).is_empty()
 }
 
-test "an enemy that follows at the edge of sight is remembered on each cell that it leaves" {
-  var fog = Fog.new(9, 1, 2)
+// Returns a game in which team 0's scout at 2 has just seen team 1's unit at 0, and their two ids.
+fn first_contact() -> (Fog, UnitId, UnitId) {
+  var fog = Fog.new(30, 1, 3)
+  fog.set_tile(at(0), Tile { content: 5 })
   scout = fog.add_unit(Unit { team: 0, cell: at(2), range: 2 })
-  id = fog.add_unit(Unit { team: 1, cell: at(0), range: 0 })
+  id = fog.add_unit(Unit { team: 1, cell: at(0), range: 0, tag: 7 })
   fog.tick()
-  for x in 1..=3 {
+  (fog, scout, id)
+}
+
+fn Fog.move_and_tick(edit self, id: UnitId, x: Int) {
+  @move_unit(id, at(x))
+  @tick()
+}
+
+test "an enemy that follows at the edge of sight is only remembered once it's lost" {
+  var (fog, scout, id) = first_contact()
+  for x in 1..=10 {
     fog.move_unit(scout, at(x + 2))
-    fog.move_unit(id, at(x))
-    fog.tick()
-    expect fog.enemies_in_view(0).map(enemy => enemy.cell) == [at(x)]
+    fog.move_and_tick(id, x)
+    expect fog.enemies_in_view(0) == [Sighting { id, team: 1, cell: at(x), tag: 7 }]
+    expect fog.report(0).spotted.is_empty() and fog.report(0).lost.is_empty()
+    expect fog.remembered_enemies(0).is_empty()
   }
 
-  expect fog.remembered_enemies(0).map(enemy => enemy.cell.x).sorted() == [0, 1, 2]
+  fog.move_and_tick(scout, 13)
+  last_seen = Sighting { id, team: 1, cell: at(10), tag: 7 }
+  expect fog.report(0).lost == [last_seen] and fog.remembered_enemies(0) == [last_seen]
+}
+
+test "an enemy that's seen elsewhere is forgotten where it was, but the tile there isn't" {
+  var (fog, scout, id) = first_contact()
+  fog.move_and_tick(scout, 10)
+  expect fog.remembered_enemies(0) == [Sighting { id, team: 1, cell: at(0), tag: 7 }]
+
+  fog.set_tile(at(0), Tile { content: 6 })
+  fog.update_unit(id, Unit { team: 1, cell: at(12), range: 0, tag: 8 })
+  fog.tick()
+  last_seen = Sighting { id, team: 1, cell: at(12), tag: 8 }
+  expect fog.report(0).spotted == [last_seen] and fog.remembered_enemies(0).is_empty()
+  expect fog.appearance(0, at(0)) == :remembered(Tile { content: 5 })
+
+  fog.move_and_tick(scout, 5)
+  expect fog.remembered_enemies(0) == [last_seen]
+}
+
+test "a memory that has ended doesn't come back when the enemy is lost again" {
+  var (fog, scout, id) = first_contact()
+  fog.move_and_tick(scout, 10)
+  fog.move_and_tick(id, 12)
+  fog.move_and_tick(id, 20)
+  expect fog.report(0).lost == [Sighting { id, team: 1, cell: at(12), tag: 7 }]
+  expect fog.remembered_enemies(0).is_empty()
+}
+
+test "a memory outlasts a hidden move, another team's sighting and a removal" {
+  var (fog, scout, id) = first_contact()
+  last_seen = Sighting { id, team: 1, cell: at(0), tag: 7 }
+  fog.move_and_tick(scout, 10)
+  _ = fog.add_unit(Unit { team: 2, cell: at(21), range: 2 })
+  fog.move_and_tick(id, 20)
+  expect fog.report(2).spotted == [Sighting { ..last_seen, cell: at(20) }]
+  expect fog.remembered_enemies(0) == [last_seen]
+
+  fog.remove_unit(id)
+  fog.tick()
+  expect fog.remembered_enemies(0) == [last_seen]
+  fog.move_and_tick(scout, 2)
+  expect fog.remembered_enemies(0).is_empty()
+}
+
+test "an enemy that joins the team is forgotten at the next tick" {
+  var (fog, scout, id) = first_contact()
+  fog.move_and_tick(scout, 10)
+  fog.update_unit(id, Unit { team: 0, cell: at(20), range: 0, tag: 7 })
+  expect fog.remembered_enemies(0) == [Sighting { id, team: 1, cell: at(0), tag: 7 }]
+  fog.tick()
+  expect fog.remembered_enemies(0).is_empty()
 }
 
 test "a refusal says what was wrong" {
