@@ -43,6 +43,9 @@ pub Problem is Shown {
 pub type Fog { terrain: Terrain, teams: List<Team>, units: Units, sight: Sight = Sight.new() }
   claim @units.grid == @terrain.grid and are_in_step(@teams, @units, @terrain)
 
+  // A team knows each enemy in one place at most.
+  claim every team in @teams { team.knows_each_enemy_once() }
+
   // Only a tick changes what a team is told. So a hidden cell's appearance survives `set_tile`.
   claim every method except [tick, tick_teams] { @tells_the_same(old self) }
 
@@ -222,10 +225,17 @@ pub fn Fog.tick(edit self) {
     every cell: Cell { @teams[team].is_visible(cell) == @has_watcher(team, cell) }
   }
 
-  // A hidden cell keeps the tile and the enemies that the team last saw there.
+  // A hidden cell keeps the tile that the team last saw there, and an enemy that's out of view is
+  // remembered at its last known position.
   claim every number, team in @teams {
     earlier = (old @teams)[number]
-    team.has_refreshed_tiles(earlier, @terrain.now()) and team.has_kept_hidden_enemies(earlier)
+    team.has_refreshed_tiles(earlier, @terrain.now())
+      and team.has_kept_last_positions(earlier, number, @units)
+  }
+
+  // Nothing that a team doesn't see changes the enemies that it remembers.
+  claim every number, team in @teams {
+    team.has_only_learned_by_sight((old @teams)[number], @units)
   }
 
   // The report is exactly the change in the visible cells, and in the enemies that are on them.
@@ -343,7 +353,9 @@ pub fn Fog.enemies_in_view(self, team: Int) -> [Sighting] {
 // seen in several places may be listed at each, whether or not it's in view now.
 pub fn Fog.remembered_enemies(self, team: Int) -> List<Sighting> {
   require 0 <= team < @team_count()
-  claim every enemy: Sighting { result.has(enemy) == @teams[team].memory.remembers(enemy) }
+  claim every enemy: Sighting {
+    result.count_of(enemy) == Int(@teams[team].memory.remembers(enemy))
+  }
 
   @teams[team].memory.all_enemies()
 }

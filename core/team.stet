@@ -69,11 +69,42 @@ spec fn once_hidden(appearance: Appearance) -> Appearance {
   if appearance is :visible(tile) { :remembered(tile) } else { appearance }
 }
 
-// Whether the team remembers just the enemies that it knew of on the cells that are now hidden.
-pub spec fn Team.has_kept_hidden_enemies(self, earlier: Team) -> Bool {
+pub spec fn Team.knows(self, enemy: Sighting) -> Bool {
+  @in_view.has(enemy) or @memory.remembers(enemy)
+}
+
+// Whether the team remembers just the enemies that it knew of on the cells that are now hidden,
+// except those that it now sees anywhere, or has as its own.
+pub spec fn Team.has_kept_last_positions(self, earlier: Team, number: Int, units: Units) -> Bool {
   every enemy: Sighting {
-    was_known = earlier.memory.remembers(enemy) or earlier.in_view.has(enemy)
-    @memory.remembers(enemy) == (was_known and not @is_visible(enemy.cell))
+    is_own = units.get(enemy.id) is some(unit) and unit.team == number
+    @memory.remembers(enemy)
+      == (earlier.knows(enemy)
+        and not @is_visible(enemy.cell)
+        and not has_unit(@in_view, enemy.id)
+        and not is_own)
+  }
+}
+
+// Whether no unit is both in view and remembered, or is known in two places.
+pub spec fn Team.knows_each_enemy_once(self) -> Bool {
+  every enemy: Sighting {
+    not (@in_view.has(enemy) and @memory.remembers(enemy)) and every other: Sighting {
+      if @knows(enemy) and @knows(other) and other.id == enemy.id { other == enemy }
+    }
+  }
+}
+
+// Whether each new memory was in view, and each that has ended has its cell or its unit in sight.
+pub spec fn Team.has_only_learned_by_sight(self, earlier: Team, units: Units) -> Bool {
+  every enemy: Sighting {
+    if earlier.memory.remembers(enemy) {
+      @memory.remembers(enemy)
+        or @is_visible(enemy.cell)
+        or (units.get(enemy.id) is some(unit) and @is_visible(unit.cell))
+    } else {
+      not @memory.remembers(enemy) or earlier.in_view.has(enemy)
+    }
   }
 }
 

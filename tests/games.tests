@@ -23,25 +23,17 @@ data Style {
   jumps: F64 = 0.2,
 }
 
-// The model takes one of these of every visible cell at every tick.
-data Snapshot { tile: Tile, enemies: List<Sighting> }
-
 // What the model knows of one team, as of the last tick.
 data Knowledge {
   watchers: Map<Cell, Int> = Map(),
-  last_seen: Map<Cell, Snapshot> = Map(),
+  last_seen: Map<Cell, Tile> = Map(),
   in_view: List<Sighting> = [],
+  remembered: List<Sighting> = [],
 }
 
 fn Knowledge.appearance(self, cell: Cell) -> Appearance {
-  snapshot = @last_seen.get(cell) else return :unexplored
-  if @watchers.has(cell) { :visible(snapshot.tile) } else { :remembered(snapshot.tile) }
-}
-
-fn Knowledge.enemies_on_hidden_cells(self) -> List<Sighting> {
-  @last_seen.keys()
-    .filter(cell => not @watchers.has(cell))
-    .flat_map(cell => @last_seen[cell].enemies)
+  tile = @last_seen.get(cell) else return :unexplored
+  if @watchers.has(cell) { :visible(tile) } else { :remembered(tile) }
 }
 
 type Game {
@@ -209,10 +201,12 @@ fn Game.tick(edit self) {
     expect_difference(report.newly_hidden, known.watchers, watchers)
     expect_same_units(report.spotted, not_among(in_view, known.in_view))
     expect_same_units(report.lost, not_among(known.in_view, in_view))
-    for cell, _ in watchers {
-      enemies = in_view.filter(enemy => enemy.cell == cell)
-      known.last_seen[cell] = Snapshot { tile: @tiles[cell], enemies }
-    }
+    for cell, _ in watchers { known.last_seen[cell] = @tiles[cell] }
+
+    out_of_view = not_among(known.remembered + known.in_view, in_view)
+    known.remembered = out_of_view.filter(enemy => {
+      not watchers.has(enemy.cell) and @units.get(enemy.id)?.team != team
+    })
 
     known.in_view = in_view
     known.watchers = watchers
@@ -223,7 +217,11 @@ fn Game.expect_same_answers(self) {
   for id, unit in @units { expect @fog.unit(id) == unit }
   for team, known in @teams {
     expect_same_units(@fog.enemies_in_view(team), known.in_view)
-    expect_same_units(@fog.remembered_enemies(team), known.enemies_on_hidden_cells())
+    expect_same_units(@fog.remembered_enemies(team), known.remembered)
+
+    // Whatever the model says, no unit is in two places.
+    enemies = @fog.remembered_enemies(team) + @fog.enemies_in_view(team)
+    expect Set.of(enemies.map(enemy => enemy.id)).size == enemies.size
   }
 
   for cell, tile in @tiles {
@@ -299,7 +297,7 @@ test "so does a long game, in which enemies are remembered and forgotten again a
   for _ in 0..400 {
     while game.units.size > 24 { game.remove_unit(game.units.keys()[0]) }
     game.play_turn()
-    now = Set.of(game.teams[0].enemies_on_hidden_cells())
+    now = Set.of(game.teams[0].remembered)
     forgotten += remembered.difference(now).size
     remembered = now
   }
@@ -321,6 +319,40 @@ test "so does a game with ranges up to the longest" {
   for _ in 0..8 { _ = game.add_unit() }
   for _ in 0..12 { game.play_turn() }
   expect game.units.any((_, unit) => unit.range > 127)
+}
+
+// Changes the units that team 0 can't see, and keeps them on cells that it can't see.
+fn Game.change_in_secret(edit self) {
+  hidden = @tiles.keys().filter(cell => not @fog.is_visible(0, cell))
+  for id in @units.keys() {
+    if @fog.is_visible(0, @units[id].cell) { continue }
+    unit = Unit {
+      ..@any_unit(),
+      team: @rng.between(1, @teams.size - 1),
+      cell: hidden[@rng.below(hidden.size)],
+    }
+
+    if @rng.chance(0.5) {
+      @fog.update_unit(id, unit)
+    } else {
+      @fog.remove_unit(id)
+      if @rng.chance(0.5) { _ = @fog.add_unit(unit) }
+    }
+  }
+}
+
+test "nothing that a team doesn't see changes the enemies that it remembers" (seed: u32) {
+  var game = Game.on(:small, seed, Style { usual_range: 3, rare_range: 4, jumps: 0.9 })
+  for _ in 0..12 { _ = game.add_unit() }
+  for _ in 0..20 {
+    game.make_changes()
+    game.fog.tick()
+
+    var other = copy game
+    other.change_in_secret()
+    other.fog.tick()
+    expect other.fog.remembered_enemies(0) == game.fog.remembered_enemies(0)
+  }
 }
 
 fn Game.all_counts(self) -> List<Int> {

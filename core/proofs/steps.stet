@@ -49,7 +49,7 @@ pub spec fn Team.has_ticked(self, earlier: Team, number: Int, units: Units, land
     and @has_refreshed_tiles(earlier, land)
     and @lists_enemies(number, units)
     and @has_reported_comings_and_goings(earlier)
-    and @has_kept_hidden_enemies(earlier)
+    and @has_kept_last_positions(earlier, number, units)
 }
 
 spec fn Team.sees_what_is_watched(self) -> Bool {
@@ -158,7 +158,7 @@ proof fn enemies_are_right(start: Team, settled: Team, end: Team, number: Int, u
   claim every slot: Size { end.listed(slot) == end.enemy_at(units, slot) }
   claim end.lists_enemies(number, units)
   claim end.has_reported_comings_and_goings(start)
-  claim end.has_kept_hidden_enemies(start) and end.remembers_only_hidden()
+  claim end.has_kept_last_positions(start, number, units) and end.remembers_only_hidden()
 
   prove every cell: Cell { end.is_visible(cell) == settled.is_visible(cell) }
 
