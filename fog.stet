@@ -256,6 +256,12 @@ pub fn Fog.tick(edit self) {
   } by {
     watcher_is_counted(self, team, cell)
   }
+
+  prove every number, team in @teams {
+    team.has_only_learned_by_sight((old @teams)[number], @units)
+  } by {
+    teams.learns_by_sight((old @teams)[number], team, number, @units, @terrain.now())
+  }
 }
 
 internal fn Fog.is_worth_threads(self) -> Bool {
@@ -349,8 +355,8 @@ pub fn Fog.enemies_in_view(self, team: Int) -> [Sighting] {
   @teams[team].in_view
 }
 
-// Returns the enemies that were on each hidden cell when the team last saw it. A unit that has been
-// seen in several places may be listed at each, whether or not it's in view now.
+// Returns the last known position of each enemy that left the team's view as its cell was hidden,
+// until the team sees that cell or that unit again. None is listed twice, or is also in view.
 pub fn Fog.remembered_enemies(self, team: Int) -> List<Sighting> {
   require 0 <= team < @team_count()
   claim every enemy: Sighting {

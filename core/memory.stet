@@ -23,13 +23,13 @@ data Known {
   current: Block = empty_block,
   outdated: Block = empty_block,
 
-  // The hidden cells that had enemies on them.
+  // The hidden cells that an enemy was lost on, since they were last visible.
   haunted: Block = empty_block,
 }
 
-// An enemy on a cell that was then hidden. Seeing the cell again only clears its `haunted` bit, so
-// the next ghost there `is_first`, which says that all those before it have been forgotten.
-data Ghost { id: UnitId, tag: u64, index: Size, team: u32, is_first: Bool }
+// An enemy's last known position. Seeing the cell again only clears its `haunted` bit, so each time
+// that a cell becomes haunted has a number, and a ghost from an earlier time has been forgotten.
+data Ghost { tag: u64, index: Size, team: u32, haunting: Int }
 
 pub type Memory {
   pub readonly grid: Grid,
@@ -38,9 +38,12 @@ pub type Memory {
   // By the indexes of their spots.
   tiles: Map<Size, PackedTile> = Map(),
 
-  // The oldest come first. The forgotten ones are swept out when the list reaches `ghost_limit`.
-  ghosts: List<Ghost> = [],
-  ghost_limit: Size = 0,
+  // The forgotten ghosts, and the numbers of cells that are no longer haunted, are swept out when
+  // the two maps together reach `sweep_size`.
+  ghosts: Map<UnitId, Ghost> = Map(),
+  hauntings: Map<Size, Int> = Map(),
+  next_haunting: Int = 0,
+  sweep_size: Size = 0,
 }
   claim every index: Size {
     known = known_at(@blocks, index)
@@ -51,7 +54,10 @@ pub type Memory {
     }
   }
   claim @blocks.size == @grid.block_count()
-  claim every ghost in @ghosts { @grid.is_on_map(ghost.index) }
+  claim every _, ghost in @ghosts {
+    @grid.is_on_map(ghost.index) and ghost.haunting < @next_haunting
+  }
+  claim every _, haunting in @hauntings { haunting < @next_haunting }
 
 spec fn known_at(blocks: [Known], index: Size) -> Known { blocks.get(index / 512) else Known {} }
 
@@ -110,37 +116,24 @@ pub spec fn Memory.is_refreshed_at(self, earlier: Memory, index: Size) -> Bool {
   }
 }
 
-pub spec fn Memory.remembers(self, enemy: Sighting) -> Bool {
+// The last known position of a unit, if the team remembers it.
+pub spec fn Memory.last_known(self, id: UnitId) -> Sighting? {
   opaque
 
-  claim if result { @grid.has(enemy.cell) }
+  claim if result is some(enemy) { enemy.id == id and @grid.has(enemy.cell) }
 
-  @remembers_from(0, enemy)
-}
-
-spec fn Memory.remembers_from(self, start: Size, enemy: Sighting) -> Bool {
-  any at in start..@ghosts.size {
-    is_remembered(@blocks, @ghosts, at) and @ghosts[at].sighting(@grid) == enemy
+  ghost = try @ghosts.get(id)
+  if is_haunted(@blocks, ghost.index) and @hauntings.get(ghost.index) == ghost.haunting {
+    Sighting { id, team: ghost.team, cell: @grid.cell_of(ghost.index), tag: ghost.tag }
+  } else {
+    none
   }
 }
 
-spec fn is_remembered(blocks: [Known], ghosts: [Ghost], at: Int) -> Bool {
-  0 <= at < ghosts.size
-    and is_haunted(blocks, ghosts[at].index)
-    and not starts_anew(ghosts, at + 1, ghosts[at].index)
-}
+pub spec fn Memory.remembers(self, enemy: Sighting) -> Bool { @last_known(enemy.id) == enemy }
 
 spec fn is_haunted(blocks: [Known], index: Size) -> Bool {
   has_index(known_at(blocks, index).haunted, index)
-}
-
-// Whether a spot has a first ghost, at `start` or later in the log.
-spec fn starts_anew(ghosts: [Ghost], start: Int, index: Size) -> Bool {
-  any at in max(start, 0)..ghosts.size { ghosts[at].index == index and ghosts[at].is_first }
-}
-
-spec fn Ghost.sighting(self, grid: Grid) -> Sighting {
-  Sighting { id: @id, team: @team, cell: grid.cell_of(@index), tag: @tag }
 }
 
 pub fn Memory.new(grid: Grid) -> Memory {
@@ -223,128 +216,66 @@ pub spec fn Memory.has_kept(self, earlier: Memory, spot: Int, tile: Tile) -> Boo
   }
 }
 
-// Remembers an enemy on a cell that has just been hidden.
+// Remembers an enemy on a cell that has just been hidden, and nowhere else.
 pub inline fn Memory.keep_enemy(edit self, enemy: Sighting) {
-  claim every other: Sighting {
-    @remembers(other) == ((old self).remembers(other) or other == enemy)
+  claim every id: UnitId {
+    @last_known(id) == if id == enemy.id { some(enemy) } else { (old self).last_known(id) }
   }
 
   claim @has_same_cells(old self)
 
-  spot = @grid.spot(enemy.cell)
-  if @ghosts.size >= @ghost_limit { @sweep_ghosts() }
-  spec swept = self
-  Sighting { id, team, tag, .. } = enemy
-  is_first = not spot.is_in(@blocks[spot.block].haunted)
-  @ghosts.push(Ghost { id, tag, index: spot.index(), team: u32(team), is_first })
-  haunt(edit @blocks, spot)
-  prove every at in 0..swept.ghosts.size {
-    is_remembered(@blocks, @ghosts, at) == is_remembered(swept.blocks, swept.ghosts, at)
-  }
-}
-
-inline fn haunt(edit blocks: [Known], spot: Spot) {
-  claim every index: Size {
-    is_haunted(blocks, index) == (is_haunted(old blocks, index) or index == spot.number())
+  if @ghosts.size + @hauntings.size >= @sweep_size { @sweep_ghosts() }
+  Sighting { id, team, cell, tag } = enemy
+  spot = @grid.spot(cell)
+  index = spot.index()
+  if not spot.is_in(@blocks[spot.block].haunted) {
+    spot.flip_in(edit @blocks[spot.block].haunted)
+    @hauntings[index] = @next_haunting
+    @next_haunting += 1
   }
 
-  claim only_ghosts_differ(blocks, old blocks)
-
-  blocks[spot.block].haunted[spot.row] |= spot.bit()
+  @ghosts[id] = Ghost { tag, index, team: u32(team), haunting: @hauntings[index] }
 }
 
-inline fn unhaunt_if(edit blocks: [Known], spot: Spot, is_wanted: Bool) {
-  claim every index: Size {
-    is_haunted(blocks, index)
-      == (is_haunted(old blocks, index) and not (is_wanted and index == spot.number()))
+pub inline fn Memory.forget_enemy(edit self, id: UnitId) {
+  claim every other: UnitId {
+    @last_known(other) == if other == id { none } else { (old self).last_known(other) }
   }
 
-  claim only_ghosts_differ(blocks, old blocks)
+  claim @has_same_cells(old self)
 
-  blocks[spot.block].haunted[spot.row] &= ~(u32(is_wanted) << spot.column)
+  _ = @ghosts.swap_remove(id)
 }
 
-spec fn only_ghosts_differ(a: [Known], b: [Known]) -> Bool {
-  a.size == b.size and every block in 0..a.size {
-    a[block].visible == b[block].visible
-      and a[block].current == b[block].current
-      and a[block].outdated == b[block].outdated
-  }
-}
-
-// Goes back from the newest ghost. A cell's bit is cleared at its first one, so that the earlier
-// ones are dropped, and is set again at the end.
 fn Memory.sweep_ghosts(edit self) {
-  claim every enemy: Sighting { @remembers(enemy) == (old self).remembers(enemy) }
+  claim every id: UnitId { @last_known(id) == (old self).last_known(id) }
   claim @has_same_cells(old self)
 
-  drop_forgotten(edit @ghosts, edit @blocks)
-  for ghost in @ghosts { haunt(edit @blocks, Spot.at(ghost.index)) }
-
-  prove every at in 0..@ghosts.size { is_remembered(@blocks, @ghosts, at) }
-  @ghost_limit = @ghosts.size + @ghosts.size / 2 + 16
-  @ghosts.reserve_exact(@ghost_limit - @ghosts.size)
+  @hauntings.retain((index, _) => has_haunted_bit(@blocks, index))
+  @ghosts.retain((_, ghost) => @hauntings.get(ghost.index) == ghost.haunting)
+  size = @ghosts.size + @hauntings.size
+  @sweep_size = size + size / 2 + 16
 }
 
-inline fn drop_forgotten(edit ghosts: List<Ghost>, edit blocks: [Known]) {
-  claim only_ghosts_differ(blocks, old blocks) and are_survivors(ghosts, old blocks, old ghosts, 0)
+inline fn has_haunted_bit(blocks: [Known], index: Size) -> Bool {
+  claim result == is_haunted(blocks, index)
 
-  var start = ghosts.size
-  spec var kept = ghosts[start..]
-  for at in reverse 0..ghosts.size {
-    invariant at <= start <= ghosts.size and ghosts[start..] == kept
-    invariant every earlier in 0..at { ghosts[earlier] == (old ghosts)[earlier] }
-    invariant every index: Size {
-      is_haunted(blocks, index)
-        == (is_haunted(old blocks, index) and not starts_anew(old ghosts, at, index))
-    }
-
-    invariant are_survivors(kept, old blocks, old ghosts, at)
-
-    ghost = ghosts[at]
-    spot = Spot.at(ghost.index)
-    is_kept = spot.is_in(blocks[spot.block].haunted)
-    ghosts[start - 1] = ghost
-    start -= Int(is_kept)
-    spec kept = if is_kept { [ghost] + kept } else { kept }
-    unhaunt_if(edit blocks, spot, ghost.is_first)
-  }
-
-  ghosts.remove_range(0, start)
-}
-
-// Whether `kept` has just the ghosts from `start` on that are remembered, and none undoes another.
-spec fn are_survivors(kept: [Ghost], blocks: [Known], ghosts: [Ghost], start: Int) -> Bool {
-  (every ghost in kept {
-    any at in start..ghosts.size { is_remembered(blocks, ghosts, at) and ghosts[at] == ghost }
-  })
-    and (every at in start..ghosts.size {
-      if is_remembered(blocks, ghosts, at) { kept.has(ghosts[at]) }
-    })
-    and every later in 0..kept.size {
-      every at in 0..later {
-        not (kept[later].is_first and kept[later].index == kept[at].index)
-      }
-    }
+  spot = Spot.at(index)
+  spot.is_in(blocks[spot.block].haunted)
 }
 
 pub fn Memory.all_enemies(self) -> List<Sighting> {
-  claim every enemy: Sighting { result.has(enemy) == @remembers(enemy) }
+  claim every enemy: Sighting { result.count_of(enemy) == Int(@remembers(enemy)) }
 
-  var all = List<Sighting>(), finished = Set<Size>()
-  for at, Ghost { id, tag, index, team, is_first } in reverse @ghosts {
-    invariant every other: Size {
-      finished.has(other) == (is_haunted(@blocks, other) and starts_anew(@ghosts, at, other))
+  var all = List<Sighting>()
+  for id, Ghost { tag, index, team, haunting } in @ghosts {
+    invariant every enemy: Sighting {
+      all.count_of(enemy) == Int(@remembers(enemy) and not _rest.has(enemy.id))
     }
 
-    invariant every enemy: Sighting { all.has(enemy) == @remembers_from(at, enemy) }
-
-    spot = Spot.at(index)
-    prove spot.is_in(known_at(@blocks, index).haunted) == is_haunted(@blocks, index)
-    if not spot.is_in(@blocks[spot.block].haunted) or finished.has(index) { continue }
-    if is_first { finished.add(index) }
-    prove is_remembered(@blocks, @ghosts, at)
-    all.push(Sighting { id, team, cell: @grid.cell_at(spot), tag })
+    if has_haunted_bit(@blocks, index) and @hauntings.get(index) == haunting {
+      all.push(Sighting { id, team, cell: @grid.cell_at(Spot.at(index)), tag })
+    }
   }
 
   all
@@ -391,7 +322,7 @@ pub inline fn Memory.see(edit self, block: Size, now: Block) -> Block {
       == (is_haunted(old @blocks, index) and not (index / 512 == block and has_index(now, index)))
   }
 
-  prove every ghost in @ghosts { @grid.index_of(@grid.cell_of(ghost.index)) == ghost.index } by {
+  prove every _, ghost in @ghosts { @grid.index_of(@grid.cell_of(ghost.index)) == ghost.index } by {
     index_of_its_cell(@grid, ghost.index)
   }
 

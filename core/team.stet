@@ -31,8 +31,9 @@ pub type Team {
   pub readonly memory: Memory,
   pub readonly report: Report = Report {},
 
-  // The slots of the team's own units.
+  // The slots of the team's own units, and of those that have joined it since the last tick.
   members: BitList = BitList {},
+  recruits: BitList = BitList {},
 
   // The enemies on visible cells, their slots, and the index of each slot's in the list.
   pub readonly in_view: List<Sighting> = [],
@@ -195,6 +196,8 @@ pub fn Team.enlist(edit self, slot: Size) -> Seat {
 
   @members.make_room(slot + 1)
   @members.add(slot)
+  @recruits.make_room(slot + 1)
+  @recruits.add(slot)
   @views.take_seat()
 }
 
@@ -203,6 +206,7 @@ pub fn Team.discharge(edit self, slot: Size, seat: Seat) {
   claim @has_discharged(old self, slot, seat)
 
   @members.remove(slot)
+  @recruits.remove(slot)
   @views.leave_seat(seat)
 }
 
@@ -221,8 +225,11 @@ pub fn Team.tick(edit self, _number: Int, units: Units, terrain: Terrain, sight:
   @settle()
   spec settled = self
   @spot_enemies(units)
+  spec spotted = self
+  proof enemies_are_right(old self, settled, spotted, _number, units)
+  @remember_enemies(units)
   proof cells_are_right(old self, rebuilt, settled, self, terrain.now())
-  proof enemies_are_right(old self, settled, self, _number, units)
+  proof memories_are_right(old self, spotted, self, _number, units)
 }
 
 simd fn Team.rebuild_views(edit self, units: Units, terrain: Terrain, sight: Sight) {
@@ -522,16 +529,13 @@ inline fn Team.spot_all(edit self, units: Units, batch: Size, slots: u64) {
 
 // The slot's unit was in view, and still is, unless it's another that has taken the slot.
 inline fn Team.follow(edit self, enemy: Sighting) {
-  claim if (old self).is_indexed()
-      and (old self).listed(enemy.id.slot) is not none
-      and (old self).is_visible(enemy.cell) {
+  claim if (old self).is_indexed() and (old self).listed(enemy.id.slot) is not none {
     @has_reported_since(old self) and every other: Size {
       @listed(other) == if other == enemy.id.slot { some(enemy) } else { (old self).listed(other) }
     }
   }
 
   last = replace(edit @in_view[@indexes_in_view[enemy.id.slot]], enemy)
-  @remember_if_hidden(last)
   if last.id != enemy.id {
     @report.lost.push(last)
     @report.spotted.push(enemy)
@@ -547,9 +551,7 @@ inline fn Team.lose(edit self, slot: Size) {
 
   index = @indexes_in_view[slot]
   @indexes_in_view[@in_view[@in_view.size - 1].id.slot] = index
-  last = @in_view.swap_remove(index)
-  @remember_if_hidden(last)
-  @report.lost.push(last)
+  @report.lost.push(@in_view.swap_remove(index))
 }
 
 inline fn Team.spot(edit self, enemy: Sighting) {
@@ -565,14 +567,39 @@ inline fn Team.spot(edit self, enemy: Sighting) {
   @report.spotted.push(enemy)
 }
 
-// An enemy is remembered if its cell was hidden, and not if the team saw the cell empty.
-inline fn Team.remember_if_hidden(edit self, last: Sighting) {
-  claim @memory.has_same_cells(old @memory)
-  claim every enemy: Sighting {
-    @memory.remembers(enemy)
-      == ((old @memory).remembers(enemy)
-        or (enemy == last and not (old self).is_visible(last.cell)))
+// Brings the last known positions up to date, once the report has the enemies.
+fn Team.remember_enemies(edit self, units: Units) {
+  proved require @has_lost_each_once()
+  proved require every slot: Size {
+    if @recruits.has(slot) { units.entry(slot) is not none }
   }
 
-  if not @memory.sees(@memory.grid.spot(last.cell)) { @memory.keep_enemy(last) }
+  claim @has_remembered_enemies(old self, units, 1 << 56)
+  claim every slot: Size { not @recruits.has(slot) }
+
+  // An enemy is remembered if its cell was hidden, and not if the team saw the cell empty.
+  for done, enemy in @report.lost {
+    invariant @has_applied(old self, @report.lost[..done], [])
+
+    if not @memory.sees(@grid.spot(enemy.cell)) { @memory.keep_enemy(enemy) }
+  }
+
+  for done, enemy in @report.spotted {
+    invariant @has_applied(old self, @report.lost, @report.spotted[..done])
+
+    @memory.forget_enemy(enemy.id)
+  }
+
+  // This comes after the lost enemies, since one that has just joined the team may be among those.
+  for batch, recruits in @recruits.words {
+    invariant @has_remembered_enemies(old self, units, 64 * batch)
+
+    each_bit(recruits, bit => {
+      invariant @has_remembered_enemies(old self, units, 64 * batch + bit)
+
+      @memory.forget_enemy(units.sighting(64 * batch + bit).id)
+    })
+  }
+
+  @recruits.clear()
 }

@@ -294,7 +294,7 @@ test "so does a long game, in which enemies are remembered and forgotten again a
   style = Style { team_count: 2, usual_range: 3, rare_range: 5, changes: 30, jumps: 0.9 }
   var game = Game.new(each(u32(1), 2, 3), 34, 8, style)
   var remembered = Set<Sighting>(), forgotten = 0
-  for _ in 0..400 {
+  for _ in 0..500 {
     while game.units.size > 24 { game.remove_unit(game.units.keys()[0]) }
     game.play_turn()
     now = Set.of(game.teams[0].remembered)
@@ -302,7 +302,7 @@ test "so does a long game, in which enemies are remembered and forgotten again a
     remembered = now
   }
 
-  // That's enough for the log of ghosts to be swept many times.
+  // That's enough for the ghosts to be swept many times.
   expect forgotten > 300
 }
 

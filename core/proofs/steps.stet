@@ -15,12 +15,14 @@ pub spec fn Team.is_in_step(self, number: Int, units: Units, land: Land) -> Bool
     and are_seated(@members, units, @views)
     and are_fresh_unless_stale(@members, units, @views, land)
     and @is_listed_unless_stale(units)
+    and @knows_its_own(units)
 }
 
 // The part of that which doesn't depend on the units.
 spec fn Team.is_sound(self) -> Bool {
   @has_touched_all_changes()
     and @remembers_only_hidden()
+    and @remembers_none_in_view()
     and @is_indexed()
     and @has_bits_of_listed()
 }
@@ -32,6 +34,7 @@ spec fn Team.is_up_to_date(self, number: Int, units: Units, land: Land) -> Bool 
     and @is_sound()
     and are_members(@members, units, number)
     and are_seated(@members, units, @views)
+    and @knows_its_own(units)
     and (every seat: Size { not @views.was_left(seat) })
     and (every slot: Size {
       if @members.has(slot) { has_view(units, @views.scenes, land, slot) }
@@ -50,6 +53,7 @@ pub spec fn Team.has_ticked(self, earlier: Team, number: Int, units: Units, land
     and @lists_enemies(number, units)
     and @has_reported_comings_and_goings(earlier)
     and @has_kept_last_positions(earlier, number, units)
+    and @knows_each_enemy_once()
 }
 
 spec fn Team.sees_what_is_watched(self) -> Bool {
@@ -58,6 +62,7 @@ spec fn Team.sees_what_is_watched(self) -> Bool {
 
 pub spec fn Team.is_blank(self) -> Bool {
   @members.words.is_empty()
+    and @recruits.words.is_empty()
     and @slots_in_view.words.is_empty()
     and @in_view.is_empty()
     and @views.scenes.is_empty()
@@ -117,7 +122,7 @@ proof fn same_members(before: Team, after: Team, number: Int, units: Units, land
 
   claim are_members(after.members, units, number), are_seated(after.members, units, before.views)
   claim are_fresh_unless_stale(after.members, units, before.views, land)
-  claim before.is_sound() and before.is_listed_unless_stale(units)
+  claim before.is_sound() and before.is_listed_unless_stale(units) and before.knows_its_own(units)
 }
 
 proof fn cells_are_right(start: Team, rebuilt: Team, settled: Team, end: Team, land: Land) {
@@ -146,24 +151,62 @@ proof fn listed_is_in_view(team: Team) {
 }
 
 proof fn enemies_are_right(start: Team, settled: Team, end: Team, number: Int, units: Units) {
-  require start.is_indexed(), settled.has_same_lists(start)
+  require start.is_indexed(), start.remembers_none_in_view(), settled.has_same_lists(start)
   require every enemy: Sighting {
-    settled.memory.remembers(enemy)
-      == (start.memory.remembers(enemy) and not settled.is_visible(enemy.cell))
+    if settled.memory.remembers(enemy) { start.memory.remembers(enemy) }
   }
 
-  require end.members == settled.members, are_members(end.members, units, number)
+  require identical(end.memory, settled.memory), end.members == settled.members
+  require are_members(end.members, units, number)
   require end.has_spotted_until(settled, units, 1 << 56), end.has_reported_enemies(settled, [], [])
 
   claim every slot: Size { end.listed(slot) == end.enemy_at(units, slot) }
   claim end.lists_enemies(number, units)
   claim end.has_reported_comings_and_goings(start)
-  claim end.has_kept_last_positions(start, number, units) and end.remembers_only_hidden()
+  claim end.has_reported_enemies(start, [], [])
+  claim end.has_lost_each_once()
 
   prove every cell: Cell { end.is_visible(cell) == settled.is_visible(cell) }
 
   listed_is_in_view(start)
   listed_is_in_view(end)
+}
+
+proof fn memories_are_right(start: Team, spotted: Team, end: Team, number: Int, units: Units) {
+  require start.is_indexed(), start.remembers_none_in_view(), start.knows_its_own(units)
+  require spotted.has_same_members(start), spotted.recruits == start.recruits
+  require are_members(spotted.members, units, number), spotted.has_reported_enemies(start, [], [])
+  require every slot: Size { spotted.listed(slot) == spotted.enemy_at(units, slot) }
+  require every enemy: Sighting {
+    spotted.memory.remembers(enemy)
+      == (start.memory.remembers(enemy) and not spotted.is_visible(enemy.cell))
+  }
+
+  require end.has_remembered_enemies(spotted, units, 1 << 56), end.has_same_lists(spotted)
+  require end.members == spotted.members, every slot: Size { not end.recruits.has(slot) }
+
+  claim every cell: Cell { end.is_visible(cell) == spotted.is_visible(cell) }
+  claim end.has_kept_last_positions(start, number, units)
+  claim end.remembers_only_hidden() and end.remembers_none_in_view() and end.knows_its_own(units)
+  claim end.knows_each_enemy_once()
+
+  listed_is_in_view(start)
+  listed_is_in_view(end)
+  prove every cell: Cell { end.is_visible(cell) == spotted.is_visible(cell) }
+  prove every enemy: Sighting {
+    spotted.report.lost.has(enemy)
+      == is_only_in(start.listed(enemy.id.slot), end.listed(enemy.id.slot), enemy)
+  }
+
+  prove every enemy: Sighting {
+    spotted.report.spotted.has(enemy)
+      == is_only_in(end.listed(enemy.id.slot), start.listed(enemy.id.slot), enemy)
+  }
+
+  prove every id: UnitId {
+    has_unit(spotted.report.spotted, id)
+      == (has_unit(end.in_view, id) and not has_unit(start.in_view, id))
+  }
 }
 
 // Whether nothing differs but the members and their seats.
@@ -181,6 +224,7 @@ pub spec fn Team.has_enlisted(self, earlier: Team, slot: Size, seat: Seat) -> Bo
     and was.scenes.is_prefix_of(now.scenes)
     and (every other: Size {
       @members.has(other) == (earlier.members.has(other) or other == slot)
+        and @recruits.has(other) == (earlier.recruits.has(other) or other == slot)
     })
     and (every other: Size {
       now.is_taken(other) == (was.is_taken(other) or other == seat)
@@ -194,6 +238,7 @@ pub spec fn Team.has_discharged(self, earlier: Team, slot: Size, seat: Seat) -> 
     and now.scenes == was.scenes
     and (every other: Size {
       @members.has(other) == (earlier.members.has(other) and other != slot)
+        and @recruits.has(other) == (earlier.recruits.has(other) and other != slot)
     })
     and (every other: Size {
       now.is_taken(other) == (was.is_taken(other) and other != seat)
@@ -220,7 +265,9 @@ pub spec fn Team.has_followed(
   match (seat_in(was, number, slot), seat_in(now, number, slot)) {
     (none, some(seat)) => @has_enlisted(earlier, slot, seat)
     (some(seat), none) => @has_discharged(earlier, slot, seat)
-    (seat, next) => seat == next and identical(self, earlier)
+    (none, none) => identical(self, earlier)
+    (some(seat), some(next)) =>
+      seat == next and was.entry(slot)?.id == now.entry(slot)?.id and identical(self, earlier)
   }
 }
 
@@ -244,6 +291,7 @@ pub proof fn one_unit_changes(
   prove are_seated(after.members, now, after.views)
   prove are_fresh_unless_stale(after.members, now, after.views, land)
   prove after.is_listed_unless_stale(now)
+  prove after.knows_its_own(now)
 }
 
 pub spec fn Team.has_kept_tile(self, earlier: Team, cell: Cell, tile: Tile) -> Bool {
@@ -252,6 +300,7 @@ pub spec fn Team.has_kept_tile(self, earlier: Team, cell: Cell, tile: Tile) -> B
   (now, was) = (@views, earlier.views)
   @has_same_lists(earlier)
     and @members == earlier.members
+    and @recruits == earlier.recruits
     and identical(@report, earlier.report)
     and now.scenes == was.scenes
     and have_same_counts(now, was)
@@ -284,4 +333,25 @@ pub proof fn one_tile_changes(
   unfold before.is_in_step(number, units, was.settled())
   unfold after.has_kept_tile(before, cell, was.now().tile(cell))
   prove every other: Cell { after.is_visible(other) == before.is_visible(other) }
+}
+
+// An enemy that has joined the team is in sight too, since a unit sees its own cell.
+pub proof fn learns_by_sight(earlier: Team, team: Team, number: Int, units: Units, land: Land) {
+  require team.has_ticked(earlier, number, units, land)
+
+  claim team.has_only_learned_by_sight(earlier, units)
+
+  prove every id: UnitId {
+    if units.get(id) is some(unit) and unit.team == number { team.is_visible(unit.cell) }
+  } by {
+    if units.get(id) is some(own) {
+      rule_of_sight.open_ground_is_seen(scene_of(own, land), 0, 0)
+      prove units.is_watcher(id.slot, number, land, own.cell)
+      prove units.watcher_count(number, land, own.cell) > 0
+    }
+  }
+
+  prove every id: UnitId {
+    if has_unit(team.in_view, id) { units.get(id) is some(unit) and team.is_visible(unit.cell) }
+  }
 }
