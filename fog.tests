@@ -301,6 +301,61 @@ test "an enemy that joins the team is forgotten at the next tick" {
   expect fog.remembered_enemies(0).is_empty()
 }
 
+const tree = Tile { wall: 1 }
+
+// Returns the map as a team knows it, with # for a visible tree, . for any other visible cell, -
+// for one that's remembered and ? for one that's unexplored.
+fn Fog.picture(self, team: Int) -> List<Text> {
+  List.filled_by(@height(), y => {
+    var line = ""
+    for x in 0..@width() {
+      line.add(match @appearance(team, Cell { x, y }) {
+        :visible(tile) => if tile == tree { "#" } else { "." }
+        :remembered(_) => "-"
+        :unexplored => "?"
+      })
+    }
+
+    line
+  })
+}
+
+test "units that touch at a corner see each other past one tree, but not between two" {
+  var fog = Fog.new(5, 5, 2)
+  fog.set_tile(Cell { x: 3, y: 2 }, tree)
+  sightings = [(0, Cell { x: 2, y: 2 }), (1, Cell { x: 3, y: 3 })].map(((team, cell)) => {
+    Sighting { id: fog.add_unit(Unit { team, cell, range: 3 }), team, cell, tag: 0 }
+  })
+
+  fog.tick()
+  for team in 0..2 { expect fog.report(team).spotted == [sightings[1 - team]] }
+  expect fog.picture(0) == ["....?", "....?", "...#?", "....?", "....?"]
+
+  fog.set_tile(Cell { x: 2, y: 3 }, tree)
+  fog.tick()
+  for team in 0..2 {
+    expect fog.report(team).lost == [sightings[1 - team]]
+    expect fog.remembered_enemies(team) == [sightings[1 - team]]
+  }
+
+  expect fog.picture(0) == ["....?", "....?", "...#?", "..#-?", "----?"]
+}
+
+test "an open cell at a unit's corner shows the tree behind it, if that's in range" {
+  (range, expected) = each(
+    (Range(3), ["....?", "....?", "...#?", "....#", "....?"]),
+    (1, ["?????", "?...?", "?..#?", "?...?", "?????"]),
+    (0, ["?????", "?????", "??.??", "?????", "?????"]),
+  )
+
+  var fog = Fog.new(5, 5, 1)
+  fog.set_tile(Cell { x: 3, y: 2 }, tree)
+  fog.set_tile(Cell { x: 4, y: 3 }, tree)
+  _ = fog.add_unit(Unit { team: 0, cell: Cell { x: 2, y: 2 }, range })
+  fog.tick()
+  expect fog.picture(0) == expected.map(line => copy line)
+}
+
 test "a refusal says what was wrong" {
   expect "{Problem.off_map(at(-1))}" == "the cell (-1, 0) is off the map"
   expect "{Problem.no_such_team(2)}" == "there's no team 2"

@@ -83,9 +83,10 @@ test "sight doesn't slip between walls that meet at a corner" {
   expect as_seen("@.#.\n.#..\n#...") == "@.#?\n.#??\n#???"
 }
 
-test "a wall beside the unit hides the cells at its ends, and the rest of a diagonal wall" {
-  expect as_seen("..\n@#\n..") == ".?\n@#\n.?"
-  expect as_seen("@#..\n..#.\n...#") == "@#??\n.???\n..??"
+test "a wall beside the unit doesn't hide the cells at its ends, but does what's beyond them" {
+  range = each(Range(15), 16, 32)
+  expect as_seen("...\n@#.\n...", range: range) == "..?\n@#?\n..?"
+  expect as_seen("@#..\n..#.\n...#", range: range) == "@#??\n..#?\n..??"
 }
 
 test "the walls of a corridor are seen all along it" {
