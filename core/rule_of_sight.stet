@@ -96,6 +96,18 @@ pub proof fn nobody_sees_past_a_row(scene: Scene, y: Int, dx: Int, dy: Int) {
   if inward(dy) != y { row_shades(scene, y, dx, inward(dy)) }
 }
 
+// Two blockers that meet at a corner hide the cell that's behind that corner, however near it is.
+pub proof fn nobody_sees_between_two_blockers(scene: Scene, dx: Int, dy: Int) {
+  require dx != 0, dy != 0
+  require scene.land.is_above(scene.cell.x + dx - dx.sign(), scene.cell.y + dy, scene.eye)
+  require scene.land.is_above(scene.cell.x + dx, scene.cell.y + dy - dy.sign(), scene.eye)
+
+  claim not scene.is_seen(dx, dy)
+
+  // A line comes into a cell by one of its inner neighbors.
+  prove touches(inward(dx), dy, dx, dy) or touches(dx, inward(dy), dx, dy)
+}
+
 // Whether the unit is in a yard whose every side is the map's edge or a cell that's higher than its
 // eye. So the ring around it may have any shape, and its walls need only meet at corners.
 spec fn Scene.is_walled_in(self, yard: Set<Cell>) -> Bool {
@@ -139,4 +151,16 @@ pub proof fn open_ground_is_seen(scene: Scene, dx: Int, dy: Int) {
   }
 
   claim scene.is_seen(dx, dy)
+}
+
+// A unit that has any range sees each cell that touches its own, unless two blockers part them.
+pub proof fn a_neighbor_is_seen(scene: Scene, cell: Cell) {
+  require scene.range >= 1, scene.land.grid.has(scene.cell), scene.land.grid.has(cell)
+  require (cell.x - scene.cell.x).abs() <= 1, (cell.y - scene.cell.y).abs() <= 1
+
+  claim scene.shows(cell)
+    or (cell.x != scene.cell.x
+      and cell.y != scene.cell.y
+      and scene.land.is_above(cell.x, scene.cell.y, scene.eye)
+      and scene.land.is_above(scene.cell.x, cell.y, scene.eye))
 }

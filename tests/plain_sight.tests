@@ -7,15 +7,22 @@ pub type Tops = List<List<Int>>
 
 pub fn can_see(tops: Tops, from: Cell, eye: Int, range: Int, to: Cell) -> Bool {
   if not is_in_range(from, range, to) { return false }
-  if has_clear_line(tops, from, eye, to) { return true }
+  if sees_directly(tops, from, eye, to) { return true }
   if tops[to.y][to.x] <= eye { return false }
 
   // It's a blocker, which may be seen by a face.
   beside = Cell { x: to.x - (to.x - from.x).sign(), y: to.y }
   before = Cell { x: to.x, y: to.y - (to.y - from.y).sign() }
-  [beside, before].any(
-    cell => tops[cell.y][cell.x] <= eye and has_clear_line(tops, from, eye, cell)
-  )
+  [beside, before].any(cell => tops[cell.y][cell.x] <= eye and sees_directly(tops, from, eye, cell))
+}
+
+// It takes both of the cells between them to hide one that's diagonally next to the unit.
+fn sees_directly(tops: Tops, from: Cell, eye: Int, to: Cell) -> Bool {
+  if (to.x - from.x).abs() == 1 and (to.y - from.y).abs() == 1 {
+    return min(tops[from.y][to.x], tops[to.y][from.x]) <= eye
+  }
+
+  has_clear_line(tops, from, eye, to)
 }
 
 // The distance rounds to the range or less.
