@@ -5,16 +5,14 @@
   top is above the unit's eye, and blocks nothing otherwise, as on the cliffs of most strategy games.
 - **How far may a unit see?** The spec gives no limit. The masks' memory grows with about the cube
   of the range, so a range stops at 255 cells.
-- **Should a line that only grazes a blocker's corner be blocked?** Here it is. So a unit beside one
-  tree can't see an enemy that's diagonally next to it on that side, and one beside a diagonal wall
-  sees at most two cells of it. The alternative is to block a corner only where two blockers meet.
 - **Should a Fog refuse an id that another gave?** Here it can't tell, so the id may move or remove
   some other unit. That goes for an id kept from before a rollback to an earlier copy, too. The
   alternative is for the game to give each Fog a number of its own, and a new one at each rollback.
 
 ## Rules that must always hold
 1. A cell stays visible while any of my units can see it, and no longer.
-2. Nobody sees through a wall, over higher ground or beyond their range.
+2. Nobody sees through a wall, over higher ground or beyond their range. Seeing past one blocker to a
+   cell that's diagonally next to the unit doesn't count as that.
 3. A hidden cell shows what my team last saw there, however it has changed since. That holds for the
    tile without exception, and for an enemy until my team sees that enemy again.
 4. Adding a unit and then removing it restores every watcher count.
@@ -22,6 +20,7 @@
 6. What I've explored stays explored.
 7. My team knows each enemy in one place at most: in view, or remembered once where we last saw it.
 8. Nothing that my team doesn't see changes what it remembers.
+9. Nobody sees between two blockers that meet at a corner, or out of a closed ring of them.
 
 ## Other rules
 - An enemy that joins my team and leaves it again between two ticks is still remembered, since no tick

@@ -127,20 +127,29 @@ const left_side = bits_between(0, middle - 1)
 const right_side = bits_between(middle + 1, 31)
 const own_column: Block = [1 << middle; block_height]
 
+// The two cells of a half that are diagonally next to the unit.
+const diagonals: Block =
+  rows_of<block_height>(dy => if dy == 1 { 0b101 << (middle - 1) } else { 0 })
+
+// Returns the cells whose inner neighbors are all blockers.
+inline fn buried_by(blockers: Block) -> Block {
+  intersection(union(inner_column(blockers), own_column), inner_row(blockers))
+}
+
 // Leaves out the blockers that are buried behind others, and those with nothing in range behind
 // them.
 inline fn casters(blockers: Block, range: NearRange) -> Block {
   claim are_casters(result, blockers, range)
 
-  buried = intersection(union(inner_column(blockers), own_column), inner_row(blockers))
-  without(intersection(blockers, interiors[range]), buried)
+  without(intersection(blockers, interiors[range]), buried_by(blockers))
 }
 
 // Returns the cells that are lit, and the blockers that have a lit and open cell in front of them.
 inline fn seen(in_range: Block, blockers: Block, shade: Block) -> Block {
   claim is_lit_or_faced(result, in_range, blockers, shade)
 
-  lit = without(in_range, shade)
+  // It takes both of its inner neighbors to hide a cell that's diagonally next to the unit.
+  lit = without(in_range, without(shade, without(diagonals, buried_by(blockers))))
   open = without(lit, blockers)
   union(lit, intersection(blockers, union(inner_column(open), inner_row(open))))
 }

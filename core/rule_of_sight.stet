@@ -21,14 +21,21 @@ pub spec fn Scene.shows(self, cell: Cell) -> Bool {
   @is_seen(cell.x - @cell.x, cell.y - @cell.y)
 }
 
-// A cell is seen if the line to it is clear, or if it's a blocker with an open cell in front of it.
+// A cell is seen if it's lit, or if it's a blocker with an open cell in front of it.
 pub spec fn Scene.is_seen(self, dx: Int, dy: Int) -> Bool {
   has_open_front = (dx != 0 and @is_open(inward(dx), dy)) or (dy != 0 and @is_open(dx, inward(dy)))
-  @reaches(dx, dy) and (not @is_shaded(dx, dy) or (@blocks(dx, dy) and has_open_front))
+  @reaches(dx, dy) and (@is_lit(dx, dy) or (@blocks(dx, dy) and has_open_front))
 }
 
 pub spec fn Scene.is_open(self, dx: Int, dy: Int) -> Bool {
-  @reaches(dx, dy) and not @is_shaded(dx, dy) and not @blocks(dx, dy)
+  @reaches(dx, dy) and @is_lit(dx, dy) and not @blocks(dx, dy)
+}
+
+// Whether the line to a cell is clear, or the cell is diagonally next to the unit and the two
+// between them aren't both blockers.
+pub spec fn Scene.is_lit(self, dx: Int, dy: Int) -> Bool {
+  is_diagonal = dx.abs() == 1 and dy.abs() == 1
+  not @is_shaded(dx, dy) or (is_diagonal and not (@blocks(dx, 0) and @blocks(0, dy)))
 }
 
 // Whether a cell is on the map, and in range.
@@ -131,12 +138,12 @@ pub proof fn nobody_sees_out_of_a_ring(scene: Scene, yard: Set<Cell>, cell: Cell
       and any inside in yard { share_a_side(inside, cell) })
 
   (dx, dy) = (cell.x - scene.cell.x, cell.y - scene.cell.y)
-  if not scene.is_shaded(dx, dy) {
-    line_stays_in(scene, yard, dx, dy, dx, dy)
+  if scene.is_lit(dx, dy) {
+    light_stays_in(scene, yard, dx, dy)
   } else if dx != 0 and scene.is_open(inward(dx), dy) {
-    line_stays_in(scene, yard, inward(dx), dy, inward(dx), dy)
+    light_stays_in(scene, yard, inward(dx), dy)
   } else {
-    line_stays_in(scene, yard, dx, inward(dy), dx, inward(dy))
+    light_stays_in(scene, yard, dx, inward(dy))
   }
 }
 

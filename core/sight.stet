@@ -280,7 +280,34 @@ inline fn Quadrant.light<side>(
 
   @cast(shadows, casters, across, down)
   proof shade_of_one_more_square(old self, self, quarter, casters, across, down)
-  lit = without(in_range, @squares[down * side + across])
+  clear = without(in_range, @squares[down * side + across])
+  if across == 0 and down == 0 { with_diagonal(clear, in_range, buried, quarter) } else { clear }
+}
+
+// Returns the lit cells of the unit's own square, given those that it has a clear line to. It takes
+// both of its inner neighbors to hide the cell that's diagonally next to the unit.
+inline fn with_diagonal(
+  clear: Square,
+  in_range: Square,
+  buried: Square,
+  quarter: ProofOnly<Quarter>,
+) -> Square {
+  proved require quarter.marks(:clear, clear, 0, 0) and quarter.marks(:in_reach, in_range, 0, 0)
+  proved require is_set(buried, 1, 1)
+    == (quarter.has(:blocker, 0, 1) and quarter.has(:blocker, 1, 0))
+  proved require quarter.scene.land.grid.has(quarter.scene.cell)
+  claim quarter.marks(:lit, result, 0, 0)
+
+  prove every y in 0..32 {
+    every x in 0..32 { is_set(diagonal, x, y) == (x == 1 and y == 1) }
+  }
+
+  lit = union(clear, without(intersection(in_range, diagonal), buried))
+  prove every y in 0..32 {
+    every x in 0..32 { is_set(lit, x, y) == quarter.has(:lit, x, y) }
+  } by {
+    marks_of_a_cell(quarter, x, y)
+  }
 
   lit
 }
@@ -377,6 +404,7 @@ inline fn Facing.part(self, unit: Cell, square: Square, across: Int, down: Int) 
 }
 
 const own_cell: Square = rows_of<square_side>(row => u32(row == 0))
+const diagonal: Square = rows_of<square_side>(row => if row == 1 { 0b10 } else { 0 })
 const own_column: Square = [1; square_side]
 const own_row: Square = rows_of<square_side>(row => if row == 0 { u32.max_value() } else { 0 })
 

@@ -220,8 +220,15 @@ spec fn is_shadow_of(shade: Block, blockers: Block) -> Bool {
   }
 }
 
+spec fn is_lit_in(in_range: Block, blockers: Block, shade: Block, x: Int, y: Int) -> Bool {
+  is_diagonal = (x - middle).abs() == 1 and y == 1
+  is_set(in_range, x, y)
+    and (not is_set(shade, x, y)
+      or (is_diagonal and not (is_set(blockers, x, 0) and is_set(blockers, middle, 1))))
+}
+
 spec fn is_open_in(in_range: Block, blockers: Block, shade: Block, x: Int, y: Int) -> Bool {
-  is_set(in_range, x, y) and not is_set(shade, x, y) and not is_set(blockers, x, y)
+  is_lit_in(in_range, blockers, shade, x, y) and not is_set(blockers, x, y)
 }
 
 spec fn is_lit_or_faced(half: Block, in_range: Block, blockers: Block, shade: Block) -> Bool {
@@ -231,7 +238,7 @@ spec fn is_lit_or_faced(half: Block, in_range: Block, blockers: Block, shade: Bl
           and is_open_in(in_range, blockers, shade, middle + inward(x - middle), y))
         or is_open_in(in_range, blockers, shade, x, y - 1)
       is_set(half, x, y)
-        == ((is_set(in_range, x, y) and not is_set(shade, x, y))
+        == (is_lit_in(in_range, blockers, shade, x, y)
           or (is_set(blockers, x, y) and has_open_front))
     }
   }
@@ -262,4 +269,10 @@ proof fn half_is_exact(
   claim is_view_of(scene, is_up, half)
 
   shade_is_exact(scene, is_up, in_range, blockers, casting, shade)
+  prove every y in 0..16 {
+    every x in 0..32 {
+      (dx, dy) = (x - middle, turned(y, is_up))
+      is_lit_in(in_range, blockers, shade, x, y) == (scene.reaches(dx, dy) and scene.is_lit(dx, dy))
+    }
+  }
 }

@@ -117,6 +117,26 @@ proof fn row_shades(scene: Scene, y: Int, dx: Int, dy: Int) {
 
 spec fn Scene.cell_at(self, dx: Int, dy: Int) -> Cell { Cell { x: @cell.x + dx, y: @cell.y + dy } }
 
+spec fn Scene.is_in_yard_or_ring(self, yard: Set<Cell>, dx: Int, dy: Int) -> Bool {
+  yard.has(@cell_at(dx, dy))
+    or (@blocks(dx, dy) and any inside in yard { share_a_side(inside, @cell_at(dx, dy)) })
+}
+
+proof fn light_stays_in(scene: Scene, yard: Set<Cell>, dx: Int, dy: Int) {
+  require scene.land.grid.has(scene.cell), scene.is_walled_in(yard)
+  require scene.reaches(dx, dy), scene.is_lit(dx, dy)
+
+  claim scene.is_in_yard_or_ring(yard, dx, dy)
+
+  if scene.is_shaded(dx, dy) {
+    // It's diagonally next to the unit, and an open cell shares a side with them both.
+    between = if scene.blocks(dx, 0) { scene.cell_at(0, dy) } else { scene.cell_at(dx, 0) }
+    prove yard.has(between) and share_a_side(between, scene.cell_at(dx, dy))
+  } else {
+    line_stays_in(scene, yard, dx, dy, dx, dy)
+  }
+}
+
 // Each cell (x, y) of a clear line is in the yard, but for a blocker at its end.
 proof fn line_stays_in(scene: Scene, yard: Set<Cell>, x: Int, y: Int, dx: Int, dy: Int) {
   require scene.land.grid.has(scene.cell), scene.is_walled_in(yard)
@@ -124,8 +144,7 @@ proof fn line_stays_in(scene: Scene, yard: Set<Cell>, x: Int, y: Int, dx: Int, d
   require (x == dx and y == dy) or touches(x, y, dx, dy)
   decreases x.abs() + y.abs()
 
-  claim yard.has(scene.cell_at(x, y))
-    or (scene.blocks(x, y) and any inside in yard { share_a_side(inside, scene.cell_at(x, y)) })
+  claim scene.is_in_yard_or_ring(yard, x, y)
 
   if x != 0 or y != 0 {
     // A line comes into a cell by one of its inner neighbors.

@@ -7,7 +7,7 @@ spec fn Quarter.dx(self, x: Int) -> Int { turned(x, @facing.is_left) }
 spec fn Quarter.dy(self, y: Int) -> Int { turned(y, @facing.is_up) }
 
 // Each of these is true of some of a quarter's cells that are in reach.
-type Mark = in_reach | blocker | caster | lit | open | seen
+type Mark = in_reach | blocker | caster | clear | lit | open | seen
 
 spec fn Quarter.has(self, mark: Mark, x: Int, y: Int) -> Bool {
   (dx, dy) = (@dx(x), @dy(y))
@@ -15,7 +15,8 @@ spec fn Quarter.has(self, mark: Mark, x: Int, y: Int) -> Bool {
     :in_reach => true
     :blocker => @scene.blocks(dx, dy)
     :caster => @scene.blocks(dx, dy) and not @scene.is_buried(dx, dy)
-    :lit => not @scene.is_shaded(dx, dy)
+    :clear => not @scene.is_shaded(dx, dy)
+    :lit => @scene.is_lit(dx, dy)
     :open => @scene.is_open(dx, dy)
     :seen => @scene.is_seen(dx, dy)
   }
@@ -40,6 +41,12 @@ proof fn marks_of_a_cell(quarter: Quarter, x: Int, y: Int) {
   claim quarter.has(:caster, x, y)
     == (quarter.has(:blocker, x, y)
       and not ((x == 0 or quarter.has(:blocker, x - 1, y)) and quarter.has(:blocker, x, y - 1)))
+  claim quarter.has(:lit, x, y)
+    == (quarter.has(:clear, x, y)
+      or (x == 1
+        and y == 1
+        and quarter.has(:in_reach, 1, 1)
+        and not (quarter.has(:blocker, 0, 1) and quarter.has(:blocker, 1, 0))))
   claim quarter.has(:open, x, y) == (quarter.has(:lit, x, y) and not quarter.has(:blocker, x, y))
   claim quarter.has(:seen, x, y)
     == (quarter.has(:lit, x, y)
@@ -51,10 +58,10 @@ spec fn Quarter.is_hidden_from(self, side: Int, dx: Int, dy: Int, x: Int, y: Int
   @has(:caster, dx, dy) and is_in_shadow(side, dx, dy, x, y)
 }
 
-proof fn lit_unless_in_a_shadow(quarter: Quarter, side: Int, x: Int, y: Int) {
+proof fn clear_unless_in_a_shadow(quarter: Quarter, side: Int, x: Int, y: Int) {
   require quarter.fits(side), quarter.has(:in_reach, x, y)
 
-  claim quarter.has(:lit, x, y) == every dy in 0..=y {
+  claim quarter.has(:clear, x, y) == every dy in 0..=y {
     every dx in 0..=x { not quarter.is_hidden_from(side, dx, dy, x, y) }
   }
 
@@ -95,12 +102,13 @@ spec fn Quadrant.is_marked_until<side>(
   }
 }
 
-// Whether the shade has no lit cell, and has the shadow of each caster before a square.
+// Whether the shade has no cell with a clear line, and has the shadow of each caster before a
+// square.
 spec fn Quadrant.is_shaded_until<side>(self, quarter: Quarter, across: Int, down: Int) -> Bool {
   every y in 0..32 * side {
     every x in 0..32 * side {
       if @has(x, y) {
-        not quarter.has(:lit, x, y)
+        not quarter.has(:clear, x, y)
       } else {
         every dy in 0..=y {
           every dx in 0..=x {
@@ -163,10 +171,10 @@ proof fn shade_of_one_more_square<side>(
 
   prove every y in 0..32 * side {
     every x in 0..32 * side {
-      if quarter.has(:lit, x, y) { not is_cast_on(side, casters, across, down, 1024, x, y) }
+      if quarter.has(:clear, x, y) { not is_cast_on(side, casters, across, down, 1024, x, y) }
     }
   } by {
-    lit_unless_in_a_shadow(quarter, side, x, y)
+    clear_unless_in_a_shadow(quarter, side, x, y)
   }
 }
 
