@@ -1,13 +1,7 @@
 # Notes
 
 ## Open questions about the spec
-- **How do heights hide things?** The spec doesn't say. Here a cell blocks a unit's sight if its
-  top is above the unit's eye, and blocks nothing otherwise, as on the cliffs of most strategy games.
-- **How far may a unit see?** The spec gives no limit. The masks' memory grows with about the cube
-  of the range, so a range stops at 255 cells.
-- **Should a Fog refuse an id that another gave?** Here it can't tell, so the id may move or remove
-  some other unit. That goes for an id kept from before a rollback to an earlier copy, too. The
-  alternative is for the game to give each Fog a number of its own, and a new one at each rollback.
+None.
 
 ## Rules that must always hold
 1. A cell stays visible while any of my units can see it, and no longer.
@@ -32,6 +26,5 @@
 - `lost` doesn't say whether an enemy was hidden, was removed or joined the team. An enemy that changes
   to another enemy team while in view isn't spotted again.
 - A cell off the map is never visible or explored, and has no watchers.
-- A unit's id only means something to the Fog that gave it, and to the copies that are made afterward.
 - The cells in a report, and every list of enemies, are in no promised order, but it's the same on
   every run.
