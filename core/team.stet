@@ -592,8 +592,6 @@ fn Team.remember_enemies(edit self, units: Units) {
 
   // This comes after the lost enemies, since one that has just joined the team may be among those.
   for batch, recruits in @recruits.words {
-    invariant @has_remembered_enemies(old self, units, 64 * batch)
-
     each_bit(recruits, bit => {
       invariant @has_remembered_enemies(old self, units, 64 * batch + bit)
 

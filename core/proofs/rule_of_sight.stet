@@ -131,6 +131,8 @@ proof fn light_stays_in(scene: Scene, yard: Set<Cell>, dx: Int, dy: Int) {
   if scene.is_shaded(dx, dy) {
     // It's diagonally next to the unit, and an open cell shares a side with them both.
     between = if scene.blocks(dx, 0) { scene.cell_at(0, dy) } else { scene.cell_at(dx, 0) }
+
+    // That one is in the yard, so this one is too, unless it's part of the ring.
     prove yard.has(between) and share_a_side(between, scene.cell_at(dx, dy))
   } else {
     line_stays_in(scene, yard, dx, dy, dx, dy)

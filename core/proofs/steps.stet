@@ -166,8 +166,6 @@ proof fn enemies_are_right(start: Team, settled: Team, end: Team, number: Int, u
   claim end.has_reported_enemies(start, [], [])
   claim end.has_lost_each_once()
 
-  prove every cell: Cell { end.is_visible(cell) == settled.is_visible(cell) }
-
   listed_is_in_view(start)
   listed_is_in_view(end)
 }
@@ -192,7 +190,6 @@ proof fn memories_are_right(start: Team, spotted: Team, end: Team, number: Int, 
 
   listed_is_in_view(start)
   listed_is_in_view(end)
-  prove every cell: Cell { end.is_visible(cell) == spotted.is_visible(cell) }
   prove every enemy: Sighting {
     spotted.report.lost.has(enemy)
       == is_only_in(start.listed(enemy.id.slot), end.listed(enemy.id.slot), enemy)
@@ -347,7 +344,6 @@ pub proof fn learns_by_sight(earlier: Team, team: Team, number: Int, units: Unit
     if units.get(id) is some(own) {
       rule_of_sight.open_ground_is_seen(scene_of(own, land), 0, 0)
       prove units.is_watcher(id.slot, number, land, own.cell)
-      prove units.watcher_count(number, land, own.cell) > 0
     }
   }
 
