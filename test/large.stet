@@ -1,10 +1,11 @@
 // Plays a very large game in the built package, with every size of window and a count past 65,535.
 
-import fog { Cell, Fog, Range, Tile, Unit }
+import fog { Cell, Fog, Range, Tile, Unit, UnitId }
 import random
 
 const side = 2048
 const team_count = 4
+const spy_team = team_count
 
 fn any_cell(edit rng: random.Rng) -> Cell { Cell { x: rng.below(side), y: rng.below(side) } }
 
@@ -36,8 +37,24 @@ fn tick(edit fog: Fog, edit picture: [Bool]) {
   })
 }
 
+// A spy of a team that has no other units finds a crowd, leaves it, and finds it again elsewhere.
+fn spy_on(crowd: [UnitId], camp: Cell, edit fog: Fog, edit picture: [Bool]) {
+  spy = fog.add_unit(Unit { team: spy_team, cell: camp, range: 0 })
+  tick(edit fog, edit picture)
+  lookout = Cell { x: 0, y: 0 }
+  fog.move_unit(spy, lookout)
+  tick(edit fog, edit picture)
+  if fog.remembered_enemies(spy_team).size < crowd.size { panic("the crowd wasn't all remembered") }
+
+  others = fog.remembered_enemies(spy_team).size - crowd.size
+  for id in crowd { fog.move_unit(id, lookout) }
+  tick(edit fog, edit picture)
+  if fog.remembered_enemies(spy_team).size != others { panic("the crowd is in two places") }
+  fog.remove_unit(spy)
+}
+
 fn main() {
-  var rng = random.new(7), fog = Fog.new(side, side, team_count)
+  var rng = random.new(7), fog = Fog.new(side, side, team_count + 1)
   var picture = List.filled(side * side, false)
   for _ in 0..side * side / 100 { fog.set_tile(any_cell(edit rng), Tile { wall: 1 }) }
   for _ in 0..10_000 { _ = fog.add_unit(any_unit(edit rng)) }
@@ -49,6 +66,7 @@ fn main() {
   visitors = List.filled_by(10_000, _ => fog.add_unit(any_unit(edit rng)))
   tick(edit fog, edit picture)
   if fog.watchers(0, camp) < crowd.size { panic("the crowd wasn't all counted") }
+  spy_on(crowd, camp, edit fog, edit picture)
 
   // Walls go up while the visitors wander, and come down again before they leave.
   sites = List.filled_by(1000, _ => any_cell(edit rng)).filter(cell => fog.tile(cell) == Tile {})
