@@ -15,6 +15,12 @@ None.
 7. My team knows each enemy in one place at most: in view, or remembered once where we last saw it.
 8. Nothing that my team doesn't see changes what it remembers.
 9. Nobody sees between two blockers that meet at a corner, or out of a closed ring of them.
+10. Nobody can tell a loaded game from the one that was saved, by any calls, then or later.
+11. Loading either refuses the bytes, or gives a game that keeps every rule. It never panics or hangs.
+12. Two fogs that have had the same calls save as the same bytes, on any number of cores, even if one
+    was saved and loaded on the way.
+13. No id is given out twice, whatever is saved and loaded in between.
+14. A save that any version wrote loads in every later one.
 
 ## Other rules
 - An enemy that joins my team and leaves it again between two ticks is still remembered, since no tick
@@ -27,4 +33,8 @@ None.
   to another enemy team while in view isn't spotted again.
 - A cell off the map is never visible or explored, and has no watchers.
 - The cells in a report, and every list of enemies, are in no promised order, but it's the same on
-  every run.
+  every run, and in a fog that was loaded.
+- A save that has been damaged is never said to be from a later version, even if the byte that changed
+  was its version.
+- Made-up bytes are refused if what they tell a team doesn't fit their units and tiles, as when it
+  remembers an enemy on a cell that it sees.
