@@ -301,6 +301,15 @@ test "an enemy that joins the team is forgotten at the next tick" {
   expect fog.remembered_enemies(0).is_empty()
 }
 
+test "the order of the remembered enemies doesn't depend on when they were lost" {
+  var fog = Fog.new(30, 1, 2)
+  scout = fog.add_unit(Unit { team: 0, cell: at(29), range: 0 })
+  ids = [0, 1, 2].map(x => fog.add_unit(Unit { team: 1, cell: at(x), range: 0 }))
+  for x in each([0, 1, 2], [2, 1, 0], [1, 2, 0]) { fog.move_and_tick(scout, x) }
+  fog.move_and_tick(scout, 29)
+  expect fog.remembered_enemies(0).map(enemy => enemy.id) == ids
+}
+
 const tree = Tile { wall: 1 }
 
 // Returns the map as a team knows it, with # for a visible tree, . for any other visible cell, -

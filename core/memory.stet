@@ -264,6 +264,8 @@ inline fn has_haunted_bit(blocks: [Known], index: Size) -> Bool {
   spot.is_in(blocks[spot.block].haunted)
 }
 
+// They're in the order of their ids. That of the map depends on the ghosts that have been forgotten
+// and not yet swept out, which a save doesn't have.
 pub fn Memory.all_enemies(self) -> List<Sighting> {
   claim every enemy: Sighting { result.count_of(enemy) == Int(@remembers(enemy)) }
 
@@ -278,6 +280,9 @@ pub fn Memory.all_enemies(self) -> List<Sighting> {
     }
   }
 
+  // Two passes by an Int are quicker than one by the whole id.
+  all.sort_by_int(enemy => enemy.id.slot)
+  all.sort_by_int(enemy => enemy.id.generation)
   all
 }
 

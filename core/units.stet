@@ -22,7 +22,7 @@ pub spec fn scene_of(unit: Unit, land: Land) -> Scene {
 }
 
 // No id is given out twice, so a removed unit's id never finds the one that took its slot.
-pub type UnitId { internal slot: Size, generation: Int }
+pub type UnitId { internal slot: Size, internal generation: Int }
 
 pub UnitId is Equal
 
