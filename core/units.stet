@@ -1,5 +1,7 @@
 // The units, and which of them need their views rebuilt.
 
+import bytes { Bytes }
+import json { Json }
 import ./bit_list { BitList }
 import ./cells { Cell, Grid }
 import ./rule_of_sight { Scene }
@@ -25,6 +27,9 @@ pub spec fn scene_of(unit: Unit, land: Land) -> Scene {
 pub type UnitId { internal slot: Size, internal generation: Int }
 
 pub UnitId is Equal
+
+// A game can write an id into its own save.
+pub UnitId is Bytes, Json { is_saved = true }
 
 pub inline fn slot_of(id: UnitId) -> Size { id.slot }
 
