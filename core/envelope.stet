@@ -1,0 +1,54 @@
+// What's around a save's contents, to show which version they have and that they're whole.
+//
+//     "StetFog\n" | the version: 4 bytes | the contents' size: 8 | the contents | a CRC-32: 4
+//
+// Numbers have their low byte first, and the CRC is of all that's before it. No version may change
+// this, or an earlier one couldn't tell its saves from damaged ones.
+
+must not panic
+
+import crc
+
+// Why a save wasn't loaded. `later_version` has the version of its format.
+pub type LoadProblem = not_a_save | damaged | later_version(Int)
+
+pub LoadProblem is Shown {
+  fn text(self) -> Text {
+    match self {
+      :not_a_save => "this isn't a save"
+      :damaged => "the save is damaged"
+      :later_version(_) => "the save is from a later version"
+    }
+  }
+}
+
+pub const current_version = 1
+
+const signature = "StetFog\n"
+const version_at = 8
+const size_at = 12
+const contents_at = 20
+const checksum_size = 4
+
+pub fn seal(contents: [u8], version: u32 = current_version) -> List<u8> {
+  var save = copy signature.bytes
+  save.put_le32(version)
+  save.put_le64(u64(contents.size))
+  save.extend(contents)
+  save.put_le32(crc.crc32(0, save))
+  save
+}
+
+// Returns a save's contents.
+pub fn open(save: [u8]) -> [u8] fails LoadProblem {
+  if not save.starts_with(signature) { fail :not_a_save }
+  end = save.size - checksum_size
+  if end < contents_at or save.load_le64(size_at) != u64(end - contents_at) { fail :damaged }
+  if save.load_le32(end) != crc.crc32(0, save[..end]) { fail :damaged }
+
+  // This comes last, so that nobody is told to upgrade for a version that was only damaged.
+  version = save.load_le32(version_at)
+  if version > current_version { fail :later_version(version) }
+  if version == 0 { fail :not_a_save }
+  save[contents_at..end]
+}
