@@ -5,16 +5,19 @@
 
 pub module
 
+import bytes
 import ./core/cells { Grid }
+import ./core/envelope
 import ./core/memory
 import ./core/near_sight { max_near_range }
 import ./core/shadows
 import ./core/sight { Sight }
+import ./core/snapshot { SavedSlot, Snapshot, World }
 import ./core/team as teams { Team }
-import ./core/terrain { Terrain }
-import ./core/units { Units, scene_of, slot_of }
+import ./core/terrain { Heights, Terrain }
+import ./core/units { Units, id_of, scene_of, slot_of }
 
-part proofs/fog
+part saving, proofs/fog
 
 pub type Cell = cells.Cell
 pub type CellSet = cells.CellSet
@@ -26,6 +29,7 @@ pub type UnitId = units.UnitId
 pub type Sighting = units.Sighting
 pub type Appearance = memory.Appearance
 pub type Report = teams.Report
+pub type LoadProblem = envelope.LoadProblem
 
 // Why a change was refused. A change that's refused has no effect.
 pub type Problem = off_map(Cell) | no_such_team(Int) | no_such_unit

@@ -31,6 +31,9 @@ pub inline fn PackedTile.unpacked(self) -> Tile {
   Tile { ground: @ground, wall: @wall, content: @content.load_le32(0) }
 }
 
+// The part of a tile that has an effect on sight.
+pub data Heights { ground: Height = 0, wall: Height = 0 }
+
 // All the tiles at one moment, for claims to speak of.
 pub spec data Land { grid: Grid, tiles: List<PackedTile> }
 
@@ -65,10 +68,13 @@ pub type Terrain {
   reshaped: Plane,
   reshaped_blocks: List<Int> = [],
 
-  // Whether each block is one of those, or is next to one.
+  // The heights that those cells had before, in rows. The other cells' mean nothing.
+  earlier_heights: List<Heights>,
+
+  // Whether each block is one of the reshaped ones, or is next to one.
   is_nearby: List<Bool>,
 
-  // The lowest and the highest of those cells' tops, before and after they changed.
+  // The lowest and the highest of the reshaped cells' tops, before and after they changed.
   lowest: u8 = 255,
   highest: u8 = 0,
 
@@ -102,6 +108,7 @@ pub fn Terrain.new(grid: Grid) -> Terrain {
     settled_tiles: proof_only(tiles),
     tiles,
     reshaped: Plane.new(grid),
+    earlier_heights: List.filled(grid.width * grid.height, Heights {}),
     is_nearby: List.filled(grid.block_count(), false),
   }
 }
@@ -132,6 +139,10 @@ pub fn Terrain.set(edit self, cell: Cell, tile: Tile) {
     mark_around(edit @is_nearby, @grid, spot.block, true)
   } else {
     proof block_has_a_bit(@reshaped, spot.block)
+  }
+
+  if not @reshaped.has(spot) {
+    @earlier_heights[at] = Heights { ground: before.ground, wall: before.wall }
   }
 
   @reshaped.add(spot)
@@ -304,6 +315,21 @@ pub fn Terrain.settle(edit self) {
 
   (@lowest, @highest) = (255, 0)
   @settled_tiles = proof_only(@tiles)
+}
+
+// These three have an item for each cell, in rows.
+pub fn Terrain.contents(self) -> List<u32> { @tiles.map(tile => tile.unpacked().content) }
+
+pub fn Terrain.heights(self) -> List<Heights> {
+  @tiles.map(tile => Heights { ground: tile.ground, wall: tile.wall })
+}
+
+pub fn Terrain.settled_heights(self) -> List<Heights> {
+  List.filled_by(@tiles.size, at => {
+    spot = @grid.spot(Cell { x: at % @grid.width, y: at / @grid.width })
+    PackedTile { ground, wall, .. } = @tiles[at]
+    if @reshaped.has(spot) { @earlier_heights[at] } else { Heights { ground, wall } }
+  })
 }
 
 inline fn Terrain.position(self, cell: Cell) -> Int {

@@ -6,6 +6,7 @@ import ./bit_list { BitList }
 import ./cells { Cell, Grid }
 import ./rule_of_sight { Scene }
 import ./shadows { Range }
+import ./snapshot { SavedSlot }
 import ./terrain { Height, Land }
 
 part proofs/units
@@ -31,6 +32,8 @@ pub UnitId is Equal
 // A game can write an id into its own save.
 pub UnitId is Bytes, Json { is_saved = true }
 
+pub fn id_of(slot: Size, generation: Int) -> UnitId { UnitId { slot, generation } }
+
 pub inline fn slot_of(id: UnitId) -> Size { id.slot }
 
 // A unit as its enemies see it.
@@ -55,7 +58,10 @@ type Slot {
 pub type Units {
   pub readonly grid: Grid,
   slots: List<Slot> = [],
-  vacant: List<Size> = [],
+  pub readonly vacant: List<Size> = [],
+
+  // The slots as they were at the last tick, for a save.
+  settled: List<Slot> = [],
 
   // The index of each unit's spot, in batches of 64 slots like the bits of a BitList. A vacant slot
   // has 0, which is in the margin, where nobody sees.
@@ -146,11 +152,16 @@ pub fn Units.add(edit self, unit: Unit, seat: Seat) -> UnitId {
   claim not (old self).has_given(result)
 
   slot = @vacant.pop() else @slots.size
-  @slots.grow_to(slot + 1, Slot {})
-  @stale.make_room(slot + 1)
-  @spots.grow_to(slot / 64 + 1, [0; 64])
+  @make_room(slot)
   @put(slot, unit, seat)
   UnitId { slot, generation: @slots[slot].generation }
+}
+
+inline fn Units.make_room(edit self, slot: Size) {
+  @slots.grow_to(slot + 1, Slot {})
+  @settled.grow_to(slot + 1, Slot {})
+  @stale.make_room(slot + 1)
+  @spots.grow_to(slot / 64 + 1, [0; 64])
 }
 
 fn Units.put(edit self, slot: Size, unit: Unit, seat: Seat) {
@@ -266,5 +277,44 @@ pub fn Units.settle(edit self) {
     @entry(slot) == (old self).entry(slot) and not @stale.has(slot)
   }
 
+  @stale.each(slot => { @settled[slot] = @slots[slot] })
   @stale.clear()
+}
+
+pub fn Units.saved_slots(self) -> List<SavedSlot> { @slots.map(slot => slot.saved()) }
+pub fn Units.settled_slots(self) -> List<SavedSlot> { @settled.map(slot => slot.saved()) }
+
+fn Slot.saved(self) -> SavedSlot {
+  Slot { generation, team, cell, tag, range, eye_height, .. } = self
+  unit = Unit { team, cell, range, eye_height, tag }
+  SavedSlot { generation, unit: if @is_occupied { unit } else { none } }
+}
+
+// The rest is for loading a save. Returns the id of the unit in a slot, if there is one.
+pub fn Units.id_at(self, slot: Size) -> UnitId? {
+  found = try @slots.get(slot)
+  if found.is_occupied { UnitId { slot, generation: found.generation } } else { none }
+}
+
+// Has `add` give out this id next, and no other empty slot until `reorder_vacant`. Returns false if
+// the id's slot has a unit, or has already got past it.
+pub fn Units.reopen(edit self, id: UnitId) -> Bool {
+  @make_room(id.slot)
+  if @slots[id.slot].is_occupied or id.generation < @slots[id.slot].generation { return false }
+  @slots[id.slot].generation = id.generation
+  @vacant = [id.slot]
+  @stale.add(id.slot)
+  true
+}
+
+// Returns false unless `order` has each empty slot once, and nothing else.
+pub fn Units.reorder_vacant(edit self, order: [Size]) -> Bool {
+  var empty = List<Size>()
+  for number, slot in @slots {
+    if not slot.is_occupied { empty.push(number) }
+  }
+
+  if order.sorted() != empty { return false }
+  @vacant = copy order
+  true
 }

@@ -1,0 +1,42 @@
+// The contents of a save. They only have what a team or the game could ever tell apart, so two fogs
+// that are in step have the same ones. The views and the counts are worked out again on loading.
+
+import bytes { Bytes }
+import ./cells { Side }
+import ./terrain { Height }
+import ./units { Unit }
+
+pub data Snapshot is Bytes {
+  width: Side,
+  height: Side,
+  team_count: Side,
+
+  // Each cell's `content`, in rows. It has no effect on sight, so only the one it has now is saved.
+  contents: List<u32>,
+
+  // They differ by the changes that are waiting for the next tick.
+  at_last_tick: World,
+  now: World,
+
+  // The slots that new units will take, from last to first.
+  vacant: List<Size>,
+}
+
+// All that decides what the teams see. The heights are in rows.
+pub data World { grounds: List<Height>, walls: List<Height>, slots: List<SavedSlot> }
+
+// An empty slot's generation is that of its next unit.
+pub data SavedSlot { generation: Int, unit: Unit? }
+
+// Whether each list is as long as it should be. That's checked before the Fog is made, so that a
+// few bytes can't ask for a huge one.
+pub fn Snapshot.has_right_sizes(self) -> Bool {
+  (cells, slots) = (@contents.size, @now.slots.size)
+  @width.checked_mul(@height) == cells
+    and @at_last_tick.has_sizes(cells, slots)
+    and @now.has_sizes(cells, slots)
+}
+
+fn World.has_sizes(self, cells: Size, slots: Size) -> Bool {
+  @grounds.size == cells and @walls.size == cells and @slots.size == slots
+}

@@ -1,0 +1,90 @@
+// Saves games and loads them again. It only uses what the package's users can.
+
+import bytes
+import fog { Cell, CellSet, Fog, LoadProblem, Sighting, Tile, Unit, UnitId }
+
+// Most of these tests use a map of one row, and name each cell by its x.
+fn at(x: Int) -> Cell { Cell { x, y: 0 } }
+
+fn xs(set: CellSet) -> List<Int> { set.list().map(cell => cell.x).sorted() }
+
+fn reloaded(fog: Fog) -> Fog { Fog.load(fog.save()) }
+
+fn reread(id: UnitId) -> UnitId {
+  bytes.try_decode<UnitId>(bytes.encode(id)) else panic("it's an id")
+}
+
+// Returns a game in which team 0's scout has seen team 1's unit at 0 and moved to 10, and their
+// ids.
+fn after_contact() -> (Fog, UnitId, UnitId) {
+  var fog = Fog.new(30, 1, 2)
+  fog.set_tile(at(0), Tile { content: 5 })
+  scout = fog.add_unit(Unit { team: 0, cell: at(2), range: 2 })
+  enemy = fog.add_unit(Unit { team: 1, cell: at(0), range: 0, tag: 7 })
+  fog.tick()
+  fog.move_unit(scout, at(10))
+  fog.tick()
+  (fog, scout, enemy)
+}
+
+test "a unit that was added before the first tick is seen at that tick, and no sooner" {
+  var saved = Fog.new(1, 1, 1)
+  _ = saved.add_unit(Unit { team: 0, cell: at(0), range: 0 })
+
+  var fog = reloaded(saved)
+  expect fog.appearance(0, at(0)) == :unexplored
+  report = fog.report(0)
+  expect report.newly_seen.is_empty() and report.newly_hidden.is_empty()
+  expect report.spotted.is_empty() and report.lost.is_empty()
+  fog.tick()
+  expect xs(fog.report(0).newly_seen) == [0] and fog.watchers(0, at(0)) == 1
+}
+
+test "the counts are those of the last tick, though a wall and its watcher have changed twice" {
+  var saved = Fog.new(6, 1, 1)
+  saved.set_tile(at(2), Tile { wall: 1 })
+  id = saved.add_unit(Unit { team: 0, cell: at(0), range: 4 })
+  saved.tick()
+  for x in [5, 4] { saved.move_unit(id, at(x)) }
+  for tile in [Tile {}, Tile { content: 1 }, Tile { ground: 1 }, Tile {}] {
+    saved.set_tile(at(2), tile)
+  }
+
+  fog = reloaded(saved)
+  expect List.filled_by(6, x => fog.watchers(0, at(x))) == [1, 1, 1, 0, 0, 0]
+  expect fog.tile(at(2)) == Tile {} and fog.unit(id)?.cell == at(4)
+}
+
+test "new units get the same ids as in the saved fog, and removed ones find nothing" {
+  var saved = Fog.new(1, 1, 1)
+  unit = Unit { team: 0, cell: at(0), range: 0 }
+  ids = List.filled_by(5, _ => saved.add_unit(unit))
+  for number in [3, 0, 4] {
+    saved.remove_unit(ids[number])
+    if each(true, false) { saved.tick() }
+  }
+
+  var fog = reloaded(saved)
+  for _ in 0..5 { expect fog.add_unit(unit) == saved.add_unit(unit) }
+  expect ids.map(id => fog.unit(reread(id)) is not none) == [false, true, true, false, false]
+}
+
+test "a save that's been cut short, added to or changed is refused, and so are other bytes" {
+  set_time_limit(120s)
+  save = after_contact().0.save()
+  expect Fog.load(save) succeeds
+  expect Fog.load([]) fails :not_a_save
+  expect Fog.load("hello") fails :not_a_save
+  expect Fog.load(save + [0]) fails :damaged
+
+  // The first eight bytes say that it's a save.
+  for place in 0..save.size {
+    problem: LoadProblem = if place < 8 { :not_a_save } else { :damaged }
+    expect Fog.load(save[..place]) fails problem
+    var changed = copy save
+    for step in 1..256 {
+      changed[place] = save[place] +% u8(step)
+      expect Fog.load(changed) fails problem
+    }
+  }
+}
