@@ -12,7 +12,7 @@ import ./core/memory
 import ./core/near_sight { max_near_range }
 import ./core/shadows
 import ./core/sight { Sight }
-import ./core/snapshot { SavedSlot, Snapshot, World }
+import ./core/snapshot { Impossible, SavedSlot, SavedTeam, Snapshot, World, check }
 import ./core/team as teams { Team }
 import ./core/terrain { Heights, Terrain }
 import ./core/units { Units, id_of, scene_of, slot_of }

@@ -354,6 +354,14 @@ pub inline fn Grid.corner_of(self, block: Size) -> Cell {
   @cell_at(Spot { block, row: 0, column: 0 })
 }
 
+// Returns those of a block's cells that are on the map.
+pub fn Grid.cells_in(self, block: Size) -> Block {
+  if block * block_height < margin { return empty_block }
+  corner = @corner_of(block)
+  columns = bits_between(0, @width - 1 - corner.x)
+  rows_of<block_height>(row => if corner.y + row < @height { columns } else { 0 })
+}
+
 // Where a square is, in any Plane of the map. It lies across two strips, and starts at the word
 // `left` in one and `right` in the other. `left_columns` has the bits that are in the first.
 pub data Frame { left: Size, right: Size, left_columns: u32 }

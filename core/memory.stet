@@ -6,9 +6,10 @@
 import masks
 import ./bit_list { each_bit }
 import ./cells {
-  Block, Cell, Grid, Spot, block_height, empty_block, has_index, index_of_its_cell, intersection,
-  is_clear, is_set, union, without,
+  Block, Cell, Grid, Plane, Spot, block_height, empty_block, has_index, index_of_its_cell,
+  intersection, is_clear, is_set, union, without,
 }
+import ./snapshot { KeptTile }
 import ./terrain { PackedTile, Terrain, Tile }
 import ./units { Sighting, UnitId }
 
@@ -353,4 +354,30 @@ spec fn keeps_other_tiles(
   every index: Size {
     (index / 512 == block and has_index(cells, index)) or after.get(index) == before.get(index)
   }
+}
+
+// The rest is for saving and loading.
+pub fn Memory.explored(self) -> Plane {
+  var plane = Plane.new(@grid)
+  for block, known in @blocks { plane.set_block(block, union(known.current, known.outdated)) }
+  plane
+}
+
+// They're in the order of their spots, since that of the map depends on its history.
+pub fn Memory.kept_tiles(self) -> List<KeptTile> {
+  var indexes = @tiles.keys()
+  indexes.sort()
+  indexes.map(index => {
+    Cell { x, y } = @grid.cell_at(Spot.at(index))
+    Tile { ground, wall, content } = @kept_tile(index)
+    KeptTile { x, y, ground, wall, content }
+  })
+}
+
+pub fn Memory.visible_in(self, block: Size) -> Block { @blocks[block].visible }
+
+// Has those of these cells that were unexplored show their real tiles.
+pub fn Memory.explore(edit self, block: Size, cells: Block) {
+  edit known = @blocks[block]
+  known.current = union(known.current, without(cells, known.outdated))
 }

@@ -2,14 +2,13 @@
 // that are in step have the same ones. The views and the counts are worked out again on loading.
 
 import bytes { Bytes }
-import ./cells { Side }
+import ./cells { Grid, Plane, Side, block_height }
 import ./terrain { Height }
 import ./units { Unit }
 
 pub data Snapshot is Bytes {
   width: Side,
   height: Side,
-  team_count: Side,
 
   // Each cell's `content`, in rows. It has no effect on sight, so only the one it has now is saved.
   contents: List<u32>,
@@ -20,6 +19,7 @@ pub data Snapshot is Bytes {
 
   // The slots that new units will take, from last to first.
   vacant: List<Size>,
+  teams: List<SavedTeam>,
 }
 
 // All that decides what the teams see. The heights are in rows.
@@ -28,6 +28,26 @@ pub data World { grounds: List<Height>, walls: List<Height>, slots: List<SavedSl
 // An empty slot's generation is that of its next unit.
 pub data SavedSlot { generation: Int, unit: Unit? }
 
+// What a team knew at the last tick. The layout of a Plane is part of the format.
+pub data SavedTeam {
+  explored: Plane,
+  newly_seen: Plane,
+  newly_hidden: Plane,
+
+  // The tiles that have been overwritten since the team last saw them.
+  kept_tiles: List<KeptTile>,
+}
+
+// There can be many, and a record that has no others inside it takes half as many bytes.
+pub data KeptTile { x: Int, y: Int, ground: Height, wall: Height, content: u32 }
+
+// No game could have been saved like this.
+pub data Impossible {}
+
+pub fn check(is_possible: Bool) fails Impossible {
+  if not is_possible { fail Impossible {} }
+}
+
 // Whether each list is as long as it should be. That's checked before the Fog is made, so that a
 // few bytes can't ask for a huge one.
 pub fn Snapshot.has_right_sizes(self) -> Bool {
@@ -35,8 +55,17 @@ pub fn Snapshot.has_right_sizes(self) -> Bool {
   @width.checked_mul(@height) == cells
     and @at_last_tick.has_sizes(cells, slots)
     and @now.has_sizes(cells, slots)
+    and not @teams.is_empty()
+    and @teams.all(team => team.has_sizes(Grid.new(@width, @height)))
 }
 
 fn World.has_sizes(self, cells: Size, slots: Size) -> Bool {
   @grounds.size == cells and @walls.size == cells and @slots.size == slots
+}
+
+fn SavedTeam.has_sizes(self, grid: Grid) -> Bool {
+  words = grid.block_count() * block_height
+  @explored.words.size == words
+    and @newly_seen.words.size == words
+    and @newly_hidden.words.size == words
 }

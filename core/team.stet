@@ -2,15 +2,18 @@
 
 import masks
 import ./bit_list { BitList, each_bit, is_top_of }
-import ./cells { Block, Cell, CellSet, Grid, Spot, has_index, is_clear, is_set, union, without }
+import ./cells {
+  Block, Cell, CellSet, Grid, Plane, Spot, has_index, is_clear, is_set, union, without,
+}
 import ./memory { Appearance, Memory }
 import ./rule_of_sight { Scene }
 import ./sight { Sight }
+import ./snapshot { Impossible, KeptTile, SavedTeam, check }
 import ./terrain { Land, Terrain, Tile }
 import ./units { Seat, Sighting, Unit, UnitId, Units, same_units_same_watchers, scene_of }
 import ./views as seats { Views, shows, times_shown }
 
-part proofs/enemies, proofs/steps, proofs/team
+part team_saving, proofs/enemies, proofs/steps, proofs/team
 
 // What changed for a team between the last two ticks.
 pub data Report {

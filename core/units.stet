@@ -6,7 +6,7 @@ import ./bit_list { BitList }
 import ./cells { Cell, Grid }
 import ./rule_of_sight { Scene }
 import ./shadows { Range }
-import ./snapshot { SavedSlot }
+import ./snapshot { Impossible, SavedSlot, check }
 import ./terrain { Height, Land }
 
 part proofs/units
@@ -296,25 +296,23 @@ pub fn Units.id_at(self, slot: Size) -> UnitId? {
   if found.is_occupied { UnitId { slot, generation: found.generation } } else { none }
 }
 
-// Has `add` give out this id next, and no other empty slot until `reorder_vacant`. Returns false if
+// Has `add` give out this id next, and no other empty slot until `reorder_vacant`. Fails if
 // the id's slot has a unit, or has already got past it.
-pub fn Units.reopen(edit self, id: UnitId) -> Bool {
+pub fn Units.reopen(edit self, id: UnitId) fails Impossible {
   @make_room(id.slot)
-  if @slots[id.slot].is_occupied or id.generation < @slots[id.slot].generation { return false }
+  check(not @slots[id.slot].is_occupied and id.generation >= @slots[id.slot].generation)
   @slots[id.slot].generation = id.generation
   @vacant = [id.slot]
   @stale.add(id.slot)
-  true
 }
 
-// Returns false unless `order` has each empty slot once, and nothing else.
-pub fn Units.reorder_vacant(edit self, order: [Size]) -> Bool {
+// Fails unless `order` has each empty slot once, and nothing else.
+pub fn Units.reorder_vacant(edit self, order: [Size]) fails Impossible {
   var empty = List<Size>()
   for number, slot in @slots {
     if not slot.is_occupied { empty.push(number) }
   }
 
-  if order.sorted() != empty { return false }
+  check(order.sorted() == empty)
   @vacant = copy order
-  true
 }

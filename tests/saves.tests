@@ -27,6 +27,25 @@ fn after_contact() -> (Fog, UnitId, UnitId) {
   (fog, scout, enemy)
 }
 
+test "changes that were waiting are seen at the next tick, and no sooner" {
+  var (saved, scout, _) = after_contact()
+  saved.move_unit(scout, at(13))
+  saved.set_tile(at(12), Tile { wall: 1 })
+  saved.set_tile(at(8), Tile { content: 9 })
+
+  var fog = reloaded(saved)
+  for x in 8..=12 { expect fog.watchers(0, at(x)) == 1 }
+  expect fog.appearance(0, at(13)) == :unexplored
+  expect fog.appearance(0, at(12)) == :visible(Tile {})
+  expect fog.appearance(0, at(8)) == :visible(Tile {})
+
+  fog.tick()
+  expect xs(fog.report(0).newly_seen) == [13, 14, 15]
+  expect xs(fog.report(0).newly_hidden) == [8, 9, 10, 11]
+  expect fog.appearance(0, at(12)) == :visible(Tile { wall: 1 })
+  expect fog.appearance(0, at(8)) == :remembered(Tile {})
+}
+
 test "a unit that was added before the first tick is seen at that tick, and no sooner" {
   var saved = Fog.new(1, 1, 1)
   _ = saved.add_unit(Unit { team: 0, cell: at(0), range: 0 })
