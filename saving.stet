@@ -22,7 +22,7 @@ fn Fog.snapshot(self) -> Snapshot {
     at_last_tick: world_of(before, @units.settled_slots()),
     now: world_of(now, @units.saved_slots()),
     vacant: copy @units.vacant,
-    teams: @teams.map(team => team.saved()),
+    teams: @teams.map(team => team.saved(@units.slot_count())),
   }
 }
 
@@ -45,7 +45,7 @@ fn restore(saved: Snapshot) -> Fog fails Impossible | Problem {
 fn with_knowledge(take fog: Fog, saved: [SavedTeam]) -> Fog fails Impossible {
   Fog { terrain: map, teams: ticked, units: army, sight: masks } = take fog
   var all = ticked
-  for number, edit team in all { team.restore(saved[number], map) }
+  for number, edit team in all { team.restore(saved[number], number, saved.size, army, map) }
   Fog { terrain: map, teams: all, units: army, sight: masks }
 }
 

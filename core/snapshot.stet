@@ -4,7 +4,7 @@
 import bytes { Bytes }
 import ./cells { Grid, Plane, Side, block_height }
 import ./terrain { Height }
-import ./units { Unit }
+import ./units { Sighting, Unit }
 
 pub data Snapshot is Bytes {
   width: Side,
@@ -36,6 +36,13 @@ pub data SavedTeam {
 
   // The tiles that have been overwritten since the team last saw them.
   kept_tiles: List<KeptTile>,
+
+  // For each slot, its enemy's place among those in view, counting from 1, or else 0. Any team may
+  // turn out to see any unit, so with a shorter list a few bytes could ask for a lot of memory.
+  places_in_view: List<u32>,
+  spotted: List<Sighting>,
+  lost: List<Sighting>,
+  remembered: List<Sighting>,
 }
 
 // There can be many, and a record that has no others inside it takes half as many bytes.
@@ -56,16 +63,17 @@ pub fn Snapshot.has_right_sizes(self) -> Bool {
     and @at_last_tick.has_sizes(cells, slots)
     and @now.has_sizes(cells, slots)
     and not @teams.is_empty()
-    and @teams.all(team => team.has_sizes(Grid.new(@width, @height)))
+    and @teams.all(team => team.has_sizes(Grid.new(@width, @height), slots))
 }
 
 fn World.has_sizes(self, cells: Size, slots: Size) -> Bool {
   @grounds.size == cells and @walls.size == cells and @slots.size == slots
 }
 
-fn SavedTeam.has_sizes(self, grid: Grid) -> Bool {
+fn SavedTeam.has_sizes(self, grid: Grid, slots: Size) -> Bool {
   words = grid.block_count() * block_height
   @explored.words.size == words
     and @newly_seen.words.size == words
     and @newly_hidden.words.size == words
+    and @places_in_view.size == slots
 }

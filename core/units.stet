@@ -296,6 +296,12 @@ pub fn Units.id_at(self, slot: Size) -> UnitId? {
   if found.is_occupied { UnitId { slot, generation: found.generation } } else { none }
 }
 
+// Whether an id is a unit's, or once could have been.
+pub fn Units.is_given(self, id: UnitId) -> Bool {
+  found = @slots.get(id.slot) else return false
+  @has(id) or 0 <= id.generation < found.generation
+}
+
 // Has `add` give out this id next, and no other empty slot until `reorder_vacant`. Fails if
 // the id's slot has a unit, or has already got past it.
 pub fn Units.reopen(edit self, id: UnitId) fails Impossible {

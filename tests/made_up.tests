@@ -4,7 +4,8 @@ import bytes
 import ../core/cells { Grid, Plane }
 import ../core/envelope
 import ../core/snapshot { KeptTile, SavedSlot, Snapshot }
-import ../fog { Cell, Fog, Tile, Unit }
+import ../core/units { id_of }
+import ../fog { Cell, Fog, Sighting, Unit }
 
 fn at(x: Int) -> Cell { Cell { x, y: 0 } }
 
@@ -46,6 +47,7 @@ test "a map or a list of the wrong size is refused, before any memory is taken f
   expect_refusal((edit saved) => saved.teams[1].explored.words.clear())
   expect_refusal((edit saved) => saved.teams[1].newly_seen.words.clear())
   expect_refusal((edit saved) => saved.teams[1].newly_hidden.words.push(0))
+  expect_refusal((edit saved) => saved.teams[0].places_in_view.truncate(4))
 }
 
 test "a unit that's off the map or has no team is refused" {
@@ -83,4 +85,56 @@ test "cells that don't fit what the team sees are refused" {
 test "a wall that's shown off the map, where it's unexplored or where it's seen through is refused" {
   kept = KeptTile { x: each(-1, 6, 11), y: 0, ground: 0, wall: 1, content: 0 }
   expect_refusal((edit saved) => saved.teams[0].kept_tiles.push(kept))
+}
+
+fn sighting(slot: Size, generation: Int, team: Int, x: Int) -> Sighting {
+  Sighting { id: id_of(slot, generation), team, cell: at(x), tag: 0 }
+}
+
+test "enemies in view that aren't those on the visible cells are refused" {
+  places: List<u32> = each(
+    [0, 0, 0, 0, 0, 0],
+    [0, 0, 1, 0, 0, 0],
+    [0, 0, 1, 1, 0, 0],
+    [0, 0, 1, 3, 0, 0],
+    [0, 1, 0, 2, 0, 0],
+    [0, 0, 1, 2, 0, 3],
+  )
+
+  expect_refusal((edit saved) => { saved.teams[0].places_in_view = places })
+}
+
+test "a memory that the team couldn't have is refused" {
+  // They're on cells that are visible, unexplored and off the map, in view, the team's own, of no
+  // other team, and with ids that haven't been given out.
+  enemy = each(
+    sighting(4, 0, 1, 10),
+    sighting(4, 0, 1, 6),
+    sighting(4, 0, 1, -1),
+    sighting(2, 0, 1, 3),
+    sighting(0, 0, 1, 3),
+    sighting(4, 0, 0, 3),
+    sighting(4, 0, 2, 3),
+    sighting(4, 1, 1, 3),
+    sighting(4, -1, 1, 3),
+    sighting(6, 0, 1, 3),
+  )
+
+  var settled = real_snapshot()
+  flip(edit settled.teams[0].newly_hidden, 3)
+  settled.teams[0].remembered.push(sighting(4, 0, 1, 3))
+  expect load(settled) succeeds
+  settled.teams[0].remembered[1] = enemy
+  expect load(settled) fails :damaged
+}
+
+test "a report that doesn't fit the enemies that the team knows is refused" {
+  expect_refusal((edit saved) => saved.teams[0].spotted.push(sighting(2, 0, 1, 9)))
+  expect_refusal((edit saved) => saved.teams[0].spotted.push(sighting(1, 0, 1, 0)))
+  expect_refusal((edit saved) => saved.teams[0].lost.push(sighting(1, 0, 1, 0)))
+  expect_refusal((edit saved) => saved.teams[0].lost.push(sighting(2, 0, 1, 3)))
+  expect_refusal((edit saved) => saved.teams[0].lost.push(sighting(4, 0, 1, 10)))
+  expect_refusal((edit saved) => saved.teams[0].lost.push(sighting(0, 0, 1, 30)))
+  expect_refusal((edit saved) => saved.teams[0].lost.clear())
+  expect_refusal((edit saved) => saved.teams[0].remembered.clear())
 }

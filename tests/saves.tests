@@ -8,6 +8,14 @@ fn at(x: Int) -> Cell { Cell { x, y: 0 } }
 
 fn xs(set: CellSet) -> List<Int> { set.list().map(cell => cell.x).sorted() }
 
+fn has_empty_report(fog: Fog) -> Bool {
+  report = fog.report(0)
+  report.newly_seen.is_empty()
+    and report.newly_hidden.is_empty()
+    and report.spotted.is_empty()
+    and report.lost.is_empty()
+}
+
 fn reloaded(fog: Fog) -> Fog { Fog.load(fog.save()) }
 
 fn reread(id: UnitId) -> UnitId {
@@ -25,6 +33,60 @@ fn after_contact() -> (Fog, UnitId, UnitId) {
   fog.move_unit(scout, at(10))
   fog.tick()
   (fog, scout, enemy)
+}
+
+test "the last report is loaded, and ends with the next tick" {
+  (saved, _, enemy) = after_contact()
+  var fog = reloaded(saved)
+  report = fog.report(0)
+  expect xs(report.newly_seen) == [8, 9, 10, 11, 12] and xs(report.newly_hidden) == [0, 1, 2, 3, 4]
+  expect report.spotted.is_empty()
+  expect report.lost == [Sighting { id: enemy, team: 1, cell: at(0), tag: 7 }]
+
+  fog.tick()
+  expect has_empty_report(fog)
+}
+
+test "a team remembers the tiles and the enemies that it last saw, and not the real ones" {
+  var (saved, scout, enemy) = after_contact()
+  saved.set_tile(at(0), Tile { content: 6 })
+  saved.move_unit(enemy, at(20))
+  saved.tick()
+
+  var fog = reloaded(saved)
+  for x in 0..30 {
+    expect fog.appearance(0, at(x)) == match x {
+      0 => :remembered(Tile { content: 5 })
+      1..=4 => :remembered(Tile {})
+      8..=12 => :visible(Tile {})
+      else => :unexplored
+    }
+  }
+
+  last_seen = Sighting { id: enemy, team: 1, cell: at(0), tag: 7 }
+  expect fog.tile(at(0)) == Tile { content: 6 }
+  expect fog.remembered_enemies(0) == [last_seen] and fog.unit(enemy)?.cell == at(20)
+
+  fog.move_unit(scout, at(18))
+  fog.tick()
+  expect fog.report(0).spotted == [Sighting { ..last_seen, cell: at(20) }]
+  expect fog.remembered_enemies(0).is_empty()
+}
+
+test "a removed unit's id finds nothing, is still remembered, and isn't given out again" {
+  var (saved, scout, enemy) = after_contact()
+  saved.remove_unit(enemy)
+  saved.tick()
+
+  var fog = reloaded(saved)
+  expect fog.unit(reread(scout)) == Unit { team: 0, cell: at(10), range: 2 }
+  expect fog.unit(reread(enemy)) is none
+  expect fog.remembered_enemies(0) == [Sighting { id: reread(enemy), team: 1, cell: at(0), tag: 7 }]
+
+  unit = Unit { team: 1, cell: at(25), range: 1 }
+  id = fog.add_unit(unit)
+  expect id == saved.add_unit(unit) and id != enemy
+  expect fog.save() == saved.save()
 }
 
 test "changes that were waiting are seen at the next tick, and no sooner" {
@@ -52,9 +114,7 @@ test "a unit that was added before the first tick is seen at that tick, and no s
 
   var fog = reloaded(saved)
   expect fog.appearance(0, at(0)) == :unexplored
-  report = fog.report(0)
-  expect report.newly_seen.is_empty() and report.newly_hidden.is_empty()
-  expect report.spotted.is_empty() and report.lost.is_empty()
+  expect has_empty_report(fog)
   fog.tick()
   expect xs(fog.report(0).newly_seen) == [0] and fog.watchers(0, at(0)) == 1
 }
