@@ -15,7 +15,7 @@ import ./core/sight { Sight }
 import ./core/snapshot { Impossible, SavedSlot, SavedTeam, Snapshot, World, check }
 import ./core/team as teams { Team }
 import ./core/terrain { Heights, Terrain }
-import ./core/units { Units, id_of, scene_of, slot_of }
+import ./core/units { Units, id_of, is_spent, scene_of, slot_of }
 
 part saving, proofs/fog
 

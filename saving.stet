@@ -60,6 +60,7 @@ fn Fog.catch_up(edit self, world: World, contents: [u32]) fails Impossible | Pro
 }
 
 fn Fog.catch_up_slot(edit self, id: UnitId, saved: Unit?) fails Impossible | Problem {
+  check(saved is none or not is_spent(id))
   if @units.has(id) and saved is some(unit) { return @update_unit(id, unit) }
   if @units.id_at(slot_of(id)) is some(earlier) { @remove_unit(earlier) }
   @units.reopen(id)

@@ -36,6 +36,9 @@ pub fn id_of(slot: Size, generation: Int) -> UnitId { UnitId { slot, generation 
 
 pub inline fn slot_of(id: UnitId) -> Size { id.slot }
 
+// Whether no unit may have this id, since there'd be none to follow it.
+pub fn is_spent(id: UnitId) -> Bool { id.generation == last_generation }
+
 // A unit as its enemies see it.
 pub data Sighting { id: UnitId, team: Int, cell: Cell, tag: u64 }
 
@@ -54,6 +57,9 @@ type Slot {
   eye_height: Height = 0,
   is_occupied: Bool = false,
 }
+
+// A slot that has got this far is left empty for good. Only a made-up save can bring one near it.
+const last_generation = Int.max_value()
 
 pub type Units {
   pub readonly grid: Grid,
@@ -267,7 +273,7 @@ pub fn Units.remove(edit self, id: UnitId) {
   @slots[id.slot].is_occupied = false
   @slots[id.slot].generation += 1
   @spots[id.slot / 64][id.slot % 64] = 0
-  @vacant.push(id.slot)
+  if @slots[id.slot].generation < last_generation { @vacant.push(id.slot) }
   @stale.add(id.slot)
 }
 
@@ -312,11 +318,11 @@ pub fn Units.reopen(edit self, id: UnitId) fails Impossible {
   @stale.add(id.slot)
 }
 
-// Fails unless `order` has each empty slot once, and nothing else.
+// Fails unless `order` has each empty slot that can be used again, once, and nothing else.
 pub fn Units.reorder_vacant(edit self, order: [Size]) fails Impossible {
   var empty = List<Size>()
   for number, slot in @slots {
-    if not slot.is_occupied { empty.push(number) }
+    if not slot.is_occupied and slot.generation < last_generation { empty.push(number) }
   }
 
   check(order.sorted() == empty)

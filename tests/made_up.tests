@@ -5,7 +5,7 @@ import ../core/cells { Grid, Plane }
 import ../core/envelope
 import ../core/snapshot { KeptTile, SavedSlot, Snapshot }
 import ../core/units { id_of }
-import ../fog { Cell, Fog, Sighting, Unit }
+import ../fog { Cell, Fog, Sighting, Unit, UnitId }
 
 fn at(x: Int) -> Cell { Cell { x, y: 0 } }
 
@@ -66,6 +66,28 @@ test "a save that would give out an id twice is refused" {
 
   order: List<Size> = each([4], [4, 4], [4, 5, 5], [0, 4, 5], [4, 5, 6])
   expect_refusal((edit saved) => { saved.vacant = order })
+}
+
+test "a slot that has run out of ids isn't used again, and its game can still be saved" {
+  var saved = real_snapshot()
+  saved.now.slots[5].generation = Int.max_value() - 2
+  var fog = load(saved), ids = Set<UnitId>()
+  for _ in 0..4 {
+    id = fog.add_unit(Unit { team: 0, cell: at(0), range: 0 })
+    ids.add(id)
+    fog.tick()
+    fog = Fog.load(fog.save())
+    fog.remove_unit(id)
+    fog = Fog.load(fog.save())
+    expect ids.all(gone => fog.unit(gone) is none)
+  }
+
+  expect ids.size == 4
+}
+
+test "a unit that couldn't be removed is refused, and so is a slot that would have one" {
+  expect_refusal((edit saved) => { saved.now.slots[1].generation = Int.max_value() })
+  expect_refusal((edit saved) => { saved.now.slots[5].generation = Int.max_value() })
 }
 
 fn flip(edit plane: Plane, x: Int) { plane.flip(Grid.new(32, 1).spot(at(x))) }
