@@ -321,6 +321,69 @@ test "so does a game with ranges up to the longest" {
   expect game.units.any((_, unit) => unit.range > 127)
 }
 
+test "so does a game that's saved and loaded before each tick and after it" (
+  board: Board,
+  seed: u32,
+) {
+  set_time_limit(120s)
+  var game = Game.on(board, seed)
+  for _ in 0..12 {
+    game.make_changes()
+    game.reload()
+    game.expect_same_answers()
+    game.tick()
+    game.reload()
+    game.expect_same_answers()
+  }
+}
+
+fn Game.reload(edit self) { @fog = Fog.load(@fog.save()) }
+
+// Expects the same ids, and the same lists in the same order.
+fn expect_in_step(a: Game, b: Game) {
+  expect a.units.keys() == b.units.keys()
+  for team in 0..a.teams.size {
+    (report, other) = (a.fog.report(team), b.fog.report(team))
+    expect report.newly_seen.list() == other.newly_seen.list()
+    expect report.newly_hidden.list() == other.newly_hidden.list()
+    expect report.spotted == other.spotted and report.lost == other.lost
+    expect a.fog.enemies_in_view(team) == b.fog.enemies_in_view(team)
+    expect a.fog.remembered_enemies(team) == b.fog.remembered_enemies(team)
+  }
+}
+
+// Plays two games alike, and reloads one at every `period`th tick, by turns before it and after it.
+fn play_in_step(edit steady: Game, ticks: Int, period: Int) {
+  var resumed = copy steady
+  for tick in 1..=ticks {
+    steady.make_changes()
+    resumed.make_changes()
+    if tick % (2 * period) == period { resumed.reload() }
+    expect_in_step(steady, resumed)
+
+    steady.fog.tick()
+    resumed.fog.tick()
+    if tick % (2 * period) == 0 { resumed.reload() }
+    expect_in_step(steady, resumed)
+    if tick % 5 == 0 { expect resumed.fog.save() == steady.fog.save() }
+  }
+}
+
+test "a busy game that's loaded at every tenth tick stays in step with one that isn't" {
+  set_time_limit(120s)
+  style = Style { team_count: 8, usual_range: 5, rare_range: 20, changes: 40, jumps: 0.5 }
+  var game = Game.new(each(u32(1), 2), 50, 30, style)
+  play_in_step(edit game, 500, 10)
+  expect game.units.size > 128
+  expect game.fog.remembered_enemies(0).size > 1 and game.fog.enemies_in_view(0).size > 1
+}
+
+test "so does a small one, however often it's loaded" (board: Board, seed: u32) {
+  set_time_limit(120s)
+  var game = Game.on(board, seed, Style { usual_range: 4, changes: 20, jumps: 0.7 })
+  play_in_step(edit game, 40, 1 + seed % 4)
+}
+
 // Changes the units that team 0 can't see, and keeps them on cells that it can't see.
 fn Game.change_in_secret(edit self) {
   hidden = @tiles.keys().filter(cell => not @fog.is_visible(0, cell))
