@@ -5,7 +5,7 @@ import ../core/cells { Grid, Plane }
 import ../core/envelope
 import ../core/snapshot { KeptTile, SavedSlot, Snapshot }
 import ../core/units { id_of }
-import ../fog { Cell, Fog, Sighting, Unit, UnitId }
+import ../fog { Cell, Fog, Sighting, Tile, Unit, UnitId }
 
 fn at(x: Int) -> Cell { Cell { x, y: 0 } }
 
@@ -13,7 +13,7 @@ fn load(saved: Snapshot) -> Fog { Fog.load(envelope.seal(bytes.encode(saved))) }
 
 // Team 0's scout, in slot 0, has gone from seeing 0 to 4 to seeing 8 to 12. It has lost the enemy
 // in slot 1, at 0, and spotted those in slots 2 and 3. Slots 4 and 5 are empty.
-fn real_snapshot() -> Snapshot {
+fn real_game() -> Fog {
   var fog = Fog.new(30, 1, 2)
   scout = fog.add_unit(Unit { team: 0, cell: at(2), range: 2 })
   ids = [0, 9, 11, 20, 20].map(x => fog.add_unit(Unit { team: 1, cell: at(x), range: 0 }))
@@ -21,8 +21,14 @@ fn real_snapshot() -> Snapshot {
   fog.move_unit(scout, at(10))
   for id in ids[3..] { fog.remove_unit(id) }
   fog.tick()
+  fog
+}
+
+fn snapshot_of(fog: Fog) -> Snapshot {
   bytes.try_decode<Snapshot>(envelope.open(fog.save())) else panic("it was just saved")
 }
+
+fn real_snapshot() -> Snapshot { snapshot_of(real_game()) }
 
 // Expects the real snapshot to load, and not once it has this change.
 fn expect_refusal(change: fn(edit Snapshot)) {
@@ -159,4 +165,119 @@ test "a report that doesn't fit the enemies that the team knows is refused" {
   expect_refusal((edit saved) => saved.teams[0].lost.push(sighting(0, 0, 1, 30)))
   expect_refusal((edit saved) => saved.teams[0].lost.clear())
   expect_refusal((edit saved) => saved.teams[0].remembered.clear())
+}
+
+fn units_of(fog: Fog) -> Map<UnitId, Unit> {
+  var units = Map<UnitId, Unit>()
+  for slot, saved in snapshot_of(fog).now.slots {
+    if saved.unit is some(unit) { units[id_of(slot, saved.generation)] = unit }
+  }
+
+  units
+}
+
+fn cells_of(fog: Fog) -> List<Cell> {
+  List.filled_by(fog.width() * fog.height(), n => Cell { x: n % fog.width(), y: n / fog.width() })
+}
+
+// Expects all that a team is told to fit together, and to be saved and loaded as it is.
+fn expect_sense(fog: Fog) {
+  expect Fog.load(fog.save()).save() == fog.save()
+  for team in 0..fog.team_count() {
+    (report, in_view) = (fog.report(team), fog.enemies_in_view(team))
+    remembered = fog.remembered_enemies(team)
+    known = remembered + in_view
+    expect Set.of(known.map(enemy => enemy.id)).size == known.size
+    expect known.all(enemy => enemy.team != team and fog.is_explored(team, enemy.cell))
+    expect in_view.all(enemy => fog.is_visible(team, enemy.cell))
+    expect remembered.all(enemy => not fog.is_visible(team, enemy.cell))
+    expect report.spotted.all(enemy => in_view.has(enemy))
+    expect report.lost.all(enemy => in_view.all(other => other.id != enemy.id))
+    expect report.newly_seen.list().all(cell => fog.is_visible(team, cell))
+    expect report.newly_hidden.list().all(cell => fog.appearance(team, cell) is :remembered(_))
+    for cell in cells_of(fog) {
+      expect fog.is_visible(team, cell) == (fog.watchers(team, cell) > 0)
+    }
+  }
+}
+
+// Expects a tick to leave the teams seeing what they would in a new Fog with the same world.
+fn expect_true_tick(edit fog: Fog) {
+  var fresh = Fog.new(fog.width(), fog.height(), fog.team_count())
+  for cell in cells_of(fog) {
+    fresh.set_tile(cell, fog.tile(cell) else panic("it's on the map"))
+  }
+
+  for _, unit in units_of(fog) { _ = fresh.add_unit(unit) }
+  fresh.tick()
+  fog.tick()
+  expect_sense(fog)
+  for team in 0..fog.team_count() {
+    expect fog.enemies_in_view(team).size == fresh.enemies_in_view(team).size
+    for cell in cells_of(fog) {
+      expect fog.watchers(team, cell) == fresh.watchers(team, cell)
+      if fog.is_visible(team, cell) {
+        expect fog.appearance(team, cell) == fresh.appearance(team, cell)
+      }
+    }
+  }
+}
+
+// Replaces every unit with one of another team, which mustn't get an id that anyone has had.
+fn expect_rules_kept(take fog: Fog) {
+  expect_sense(fog)
+  var given = Set.of(units_of(fog).keys())
+  for team in 0..fog.team_count() {
+    given.extend((fog.remembered_enemies(team) + fog.report(team).lost).map(enemy => enemy.id))
+  }
+
+  expect_true_tick(edit fog)
+  for id, unit in units_of(fog) {
+    heir = fog.add_unit(Unit { ..unit, team: (unit.team + 1) % fog.team_count() })
+    expect not given.has(heir)
+    given.add(heir)
+    fog.remove_unit(id)
+  }
+
+  expect_true_tick(edit fog)
+}
+
+// The contents of the real game's save, with changes of each kind waiting.
+fn busy_contents() -> List<u8> {
+  var fog = real_game()
+  fog.set_tile(at(1), Tile { content: 3 })
+  fog.set_tile(at(11), Tile { wall: 2 })
+  fog.move_unit(id_of(0, 0), at(9))
+  fog.remove_unit(id_of(2, 0))
+  _ = fog.add_unit(Unit { team: 0, cell: at(20), range: 1 })
+  copy envelope.open(fog.save())
+}
+
+test "contents with any one byte changed are refused, or give a game that keeps the rules" {
+  set_time_limit(120s)
+  contents = busy_contents()
+  step = each(u8(1), 2, 8, 23, 32, 255)
+  var loaded = 0
+  for place in 0..contents.size {
+    var changed = copy contents
+    changed[place] = contents[place] +% step
+    fog = Fog.load(envelope.seal(changed)) catch :damaged { continue }
+    expect_rules_kept(fog)
+    loaded += 1
+  }
+
+  // Any byte will do for a cell's content.
+  expect 30 < loaded < contents.size
+}
+
+test "so are contents with several changed" (changes: List<(u16, u8)>) {
+  set_time_limit(120s)
+  var contents = busy_contents()
+  for (place, byte) in changes {
+    var changed = copy contents
+    changed[place % contents.size] = byte
+    fog = Fog.load(envelope.seal(changed)) catch :damaged { continue }
+    expect_rules_kept(fog)
+    contents = changed
+  }
 }
