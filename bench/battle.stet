@@ -30,8 +30,8 @@ data Soldier { id: UnitId, unit: Unit, duty: Duty }
 // A group marches on another team's group, and picks a new one some time after they've met.
 data Group { at: Cell, target: Int }
 
-type Battle {
-  fog: Fog = Fog.new(side, side, team_count),
+pub type Battle {
+  pub fog: Fog = Fog.new(side, side, team_count),
   rng: random.Rng = random.new(1),
   soldiers: List<Soldier> = [],
   groups: List<Group> = [],
@@ -125,7 +125,7 @@ fn Battle.any_enemy_group(edit self, group: Int) -> Int {
   team * groups_per_team + @rng.below(groups_per_team)
 }
 
-fn Battle.new() -> Battle {
+pub fn Battle.new() -> Battle {
   var battle = Battle {}
   battle.make_land()
   for group in 0..team_count * groups_per_team {
@@ -143,7 +143,7 @@ fn step_toward(cell: Cell, goal: Cell) -> Cell {
 }
 
 // Decides which units step where. A group that has met its target sometimes goes home instead.
-fn Battle.plan(edit self) {
+pub fn Battle.plan(edit self) {
   for number in 0..@groups.size {
     Group { at, target } = @groups[number]
     (x, y) = bases[number / groups_per_team]
@@ -180,7 +180,7 @@ fn Battle.plan_step(edit self, number: Int) {
   @steps.push((id, cell))
 }
 
-fn Battle.make_changes(edit self) {
+pub fn Battle.make_changes(edit self) {
   for (id, cell) in @steps { @fog.move_unit(id, cell) }
   for _ in 0..3 {
     number = @rng.below(@soldiers.size)

@@ -1,4 +1,5 @@
 // Plays a very large game in the built package, with every size of window and a count past 65,535.
+// It's saved and loaded twice on the way.
 
 import fog { Cell, Fog, Range, Tile, Unit, UnitId }
 import random
@@ -37,6 +38,13 @@ fn tick(edit fog: Fog, edit picture: [Bool]) {
   })
 }
 
+fn reloaded(fog: Fog) -> Fog {
+  save = fog.save()
+  loaded = Fog.load(save)
+  if loaded.save() != save { panic("the loaded fog saves as other bytes") }
+  loaded
+}
+
 // A spy of a team that has no other units finds a crowd, leaves it, and finds it again elsewhere.
 fn spy_on(crowd: [UnitId], camp: Cell, edit fog: Fog, edit picture: [Bool]) {
   spy = fog.add_unit(Unit { team: spy_team, cell: camp, range: 0 })
@@ -44,6 +52,7 @@ fn spy_on(crowd: [UnitId], camp: Cell, edit fog: Fog, edit picture: [Bool]) {
   lookout = Cell { x: 0, y: 0 }
   fog.move_unit(spy, lookout)
   tick(edit fog, edit picture)
+  fog = reloaded(fog)
   if fog.remembered_enemies(spy_team).size < crowd.size { panic("the crowd wasn't all remembered") }
 
   others = fog.remembered_enemies(spy_team).size - crowd.size
@@ -73,6 +82,7 @@ fn main() {
   for tile in [Tile { wall: 1 }, Tile {}] {
     for cell in sites { fog.set_tile(cell, tile) }
     for id in visitors { fog.move_unit(id, any_cell(edit rng)) }
+    if tile.wall > 0 { fog = reloaded(fog) }
     tick(edit fog, edit picture)
   }
 

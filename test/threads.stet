@@ -1,6 +1,7 @@
 // Plays a game that's busy enough for its teams to tick side by side, which they never do in
 // `stet test`. Each team also plays in a Fog of its own, on one thread, where its enemies have a
-// range of 0. It has to be told the same there, and in the same order.
+// range of 0. It has to be told the same there, and in the same order. The whole game also has to
+// save as the same bytes after a tick on one thread.
 
 import random
 import ../fog { Cell, Fog, Height, Range, Tile, Unit, UnitId }
@@ -94,7 +95,10 @@ fn main() {
     }
 
     if not shared.is_worth_threads() { panic("the game is too quiet to test the threads") }
+    var twin = copy shared
+    twin.tick_teams(side_by_side: false)
     shared.tick()
+    if shared.save() != twin.save() { panic("the saves differ") }
     for team, edit fog in lone {
       fog.tick_teams(side_by_side: false)
       compare(shared, team, fog, soldiers)
