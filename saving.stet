@@ -45,7 +45,12 @@ fn restore(saved: Snapshot) -> Fog fails Impossible | Problem {
 fn with_knowledge(take fog: Fog, saved: [SavedTeam]) -> Fog fails Impossible {
   Fog { terrain: map, teams: ticked, units: army, sight: masks } = take fog
   var all = ticked
-  for number, edit team in all { team.restore(saved[number], number, saved.size, army, map) }
+  for number, edit team in all {
+    invariant are_in_step(all, army, map) and every other in all { other.knows_each_enemy_once() }
+
+    team.restore(saved[number], number, saved.size, army, map)
+  }
+
   Fog { terrain: map, teams: all, units: army, sight: masks }
 }
 

@@ -378,6 +378,13 @@ pub fn Memory.visible_in(self, block: Size) -> Block { @blocks[block].visible }
 
 // Has those of these cells that were unexplored show their real tiles.
 pub fn Memory.explore(edit self, block: Size, cells: Block) {
+  claim every index: Size {
+    @is_visible(index) == (old self).is_visible(index)
+      and (@is_current(index) or not (old self).is_current(index))
+  }
+
+  claim every id: UnitId { @last_known(id) == (old self).last_known(id) }
+
   edit known = @blocks[block]
   known.current = union(known.current, without(cells, known.outdated))
 }

@@ -13,7 +13,7 @@ import ./terrain { Land, Terrain, Tile }
 import ./units { Seat, Sighting, Unit, UnitId, Units, same_units_same_watchers, scene_of }
 import ./views as seats { Views, shows, times_shown }
 
-part team_saving, proofs/enemies, proofs/steps, proofs/team
+part team_saving, proofs/enemies, proofs/steps, proofs/team, proofs/team_saving
 
 // What changed for a team between the last two ticks.
 pub data Report {

@@ -37,20 +37,43 @@ pub fn Team.restore(
   units: Units,
   terrain: Terrain,
 ) fails Impossible {
+  proved require @is_in_step(number, units, terrain.settled())
+  claim if succeeds {
+    @is_in_step(number, units, terrain.settled()) and @knows_each_enemy_once()
+  }
+
   for enemy in saved.lost + saved.remembered {
     check(0 <= enemy.team < team_count and enemy.team != number and units.is_given(enemy.id))
   }
 
   @report = Report { spotted: saved.spotted, lost: saved.lost }
-  for block in 0..@grid.block_count() { @restore_block(block, saved) }
-  for kept in saved.kept_tiles { @restore_tile(kept, terrain) }
+  for block in 0..@grid.block_count() {
+    invariant @has_only_gained_knowledge(old self, number, units)
+
+    @restore_block(block, saved)
+  }
+
+  for kept in saved.kept_tiles {
+    invariant @has_only_gained_knowledge(old self, number, units)
+
+    @restore_tile(kept, terrain)
+  }
+
   @restore_order(saved.places_in_view)
-  for enemy in saved.remembered { @restore_enemy(enemy, number, units) }
+  for enemy in saved.remembered {
+    invariant @has_only_gained_knowledge(old self, number, units)
+
+    @restore_enemy(enemy, number, units)
+  }
+
+  proof knowledge_keeps_step(old self, self, number, units, terrain.settled())
   @check_spotted(saved)
   @check_lost(saved, number, units)
 }
 
 fn Team.restore_block(edit self, block: Size, saved: SavedTeam) fails Impossible {
+  claim @sees_the_same_as(old self) and @remembers_the_same_as(old self)
+
   (visible, explored) = (@memory.visible_in(block), saved.explored.block(block))
   (seen, hidden) = (saved.newly_seen.block(block), saved.newly_hidden.block(block))
   check(is_part_of(visible, explored) and is_part_of(explored, @grid.cells_in(block)))
@@ -65,6 +88,8 @@ fn Team.restore_block(edit self, block: Size, saved: SavedTeam) fails Impossible
 fn is_part_of(cells: Block, whole: Block) -> Bool { is_clear(without(cells, whole)) }
 
 fn Team.restore_tile(edit self, kept: KeptTile, terrain: Terrain) fails Impossible {
+  claim @sees_the_same_as(old self) and @remembers_the_same_as(old self)
+
   KeptTile { x, y, ground, wall, content } = kept
   cell = Cell { x, y }
   check(@has_explored(cell))
@@ -77,7 +102,12 @@ fn Team.restore_tile(edit self, kept: KeptTile, terrain: Terrain) fails Impossib
 
 // The enemies in view were found in the order of their slots, and not as they came and went.
 fn Team.restore_order(edit self, places: [u32]) fails Impossible {
+  proved require @is_indexed()
+  claim @is_indexed() and every slot: Size { @listed(slot) == (old self).listed(slot) }
+
   for slot, place in places {
+    invariant @is_indexed() and every other: Size { @listed(other) == (old self).listed(other) }
+
     if place == 0 { continue }
     check(@in_view_at(slot) is not none and place <= @in_view.size)
     @swap_in_view(@indexes_in_view[slot], place - 1)
@@ -87,17 +117,29 @@ fn Team.restore_order(edit self, places: [u32]) fails Impossible {
 }
 
 fn Team.swap_in_view(edit self, a: u32, b: u32) {
+  proved require @is_indexed()
+  claim @is_indexed() and every slot: Size { @listed(slot) == (old self).listed(slot) }
+
   @in_view.swap(a, b)
   @indexes_in_view[@in_view[a].id.slot] = a
   @indexes_in_view[@in_view[b].id.slot] = b
 }
 
 fn Team.in_view_at(self, slot: Size) -> Sighting? {
+  claim result == @listed(slot)
+
   found = try @in_view.get(try @indexes_in_view.get(slot))
   if found.id.slot == slot { found } else { none }
 }
 
 fn Team.restore_enemy(edit self, enemy: Sighting, number: Int, units: Units) fails Impossible {
+  claim @sees_the_same_as(old self)
+  claim every other: Sighting {
+    if @memory.remembers(other) {
+      (old self).memory.remembers(other) or @may_remember(other, number, units)
+    }
+  }
+
   check(@has_explored(enemy.cell) and @should_remember(enemy, number, units))
   @memory.keep_enemy(enemy)
 }

@@ -322,6 +322,8 @@ pub fn Units.reopen(edit self, id: UnitId) fails Impossible {
 pub fn Units.reorder_vacant(edit self, order: [Size]) fails Impossible {
   var empty = List<Size>()
   for number, slot in @slots {
+    invariant every other: Size { empty.count_of(other) <= Int(other < number) }
+
     if not slot.is_occupied and slot.generation < last_generation { empty.push(number) }
   }
 
