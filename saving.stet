@@ -5,10 +5,18 @@ part of fog
 
 // Returns all of the fog as bytes, with any changes that no tick has seen yet. Fogs that have had
 // the same calls return the same bytes.
-pub fn Fog.save(self) -> List<u8> { envelope.seal(bytes.encode(@snapshot())) }
+pub fn Fog.save(self) -> List<u8> {
+  claim envelope.is_whole(result) and envelope.version_of(result) == envelope.current_version
+
+  envelope.seal(bytes.encode(@snapshot()))
+}
 
 // Returns a fog that can't be told from the one that was saved, and in which its ids are good.
 pub fn Fog.load(save: [u8]) -> Fog fails LoadProblem {
+  // No save is whole once it's been cut short, added to or changed in one byte.
+  claim if succeeds { envelope.is_whole(save) }
+  claim (fails :later_version(_)) == (envelope.version_of(save) > envelope.current_version)
+
   saved = bytes.try_decode<Snapshot>(envelope.open(save)) else fail :damaged
   restore(saved) catch _ { fail :damaged }
 }
