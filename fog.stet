@@ -12,7 +12,7 @@ import ./core/memory
 import ./core/near_sight { max_near_range }
 import ./core/shadows
 import ./core/sight { Sight }
-import ./core/snapshot { Impossible, SavedSlot, SavedTeam, Snapshot, World, check }
+import ./core/snapshot { Impossible, SavedSlot, SavedTeam, Snapshot, World, check, unit_in }
 import ./core/team as teams { Team }
 import ./core/terrain { Heights, Terrain }
 import ./core/units { Units, id_of, is_spent, scene_of, slot_of }
@@ -137,7 +137,9 @@ pub fn Fog.add_unit(edit self, unit: Unit) -> UnitId fails Problem {
   claim succeeds == (old self).has_place_for(unit.team, unit.cell)
   claim if fails { identical(self, old self) }
   claim if succeeds { @has_only_changed(old self, result, unit) }
-  claim if succeeds { not (old @units).has_given(result) }
+  claim if succeeds {
+    result == (old @units).next_id() and not (old @units).has_given(result)
+  }
 
   @admit(unit)
   id = @units.add(unit, @teams[unit.team].enlist(@units.next_slot()))

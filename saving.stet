@@ -7,6 +7,9 @@ part of fog
 // the same calls return the same bytes.
 pub fn Fog.save(self) -> List<u8> {
   claim envelope.is_whole(result) and envelope.version_of(result) == envelope.current_version
+  claim any saved: Snapshot {
+    bytes.spells(envelope.contents_of(result), saved) and @has_world_of(saved)
+  }
 
   envelope.seal(bytes.encode(@snapshot()))
 }
@@ -16,12 +19,34 @@ pub fn Fog.load(save: [u8]) -> Fog fails LoadProblem {
   // No save is whole once it's been cut short, added to or changed in one byte.
   claim if succeeds { envelope.is_whole(save) }
   claim (fails :later_version(_)) == (envelope.version_of(save) > envelope.current_version)
+  claim every saved: Snapshot {
+    if succeeds and bytes.spells(envelope.contents_of(save), saved) { result.has_world_of(saved) }
+  }
 
   saved = bytes.try_decode<Snapshot>(envelope.open(save)) else fail :damaged
   restore(saved) catch _ { fail :damaged }
 }
 
+// A loaded fog has the same tiles and units, by the same ids. This is only here for its claim.
+internal fn Fog.reloaded(self) -> Fog fails LoadProblem {
+  claim if succeeds {
+    (result.width(), result.height(), result.team_count()) == (@width(), @height(), @team_count())
+      and (every cell: Cell { result.tile(cell) == @tile(cell) })
+      and every id: UnitId { result.unit(id) == @unit(id) }
+  }
+
+  Fog.load(@save())
+}
+
+spec fn Fog.has_world_of(self, saved: Snapshot) -> Bool {
+  (@width(), @height(), @team_count()) == (saved.width, saved.height, saved.teams.size)
+    and @has_tiles_until(saved.now, saved.contents, 0, @height())
+    and every id: UnitId { @unit(id) == unit_in(saved.now.slots, id) }
+}
+
 fn Fog.snapshot(self) -> Snapshot {
+  claim @has_world_of(result)
+
   (before, now) = (@terrain.settled_heights(), @terrain.heights())
   Snapshot {
     width: @width(),
@@ -39,6 +64,8 @@ fn world_of(heights: [Heights], take slots: List<SavedSlot>) -> World {
 }
 
 fn restore(saved: Snapshot) -> Fog fails Impossible | Problem {
+  claim if succeeds { result.has_world_of(saved) }
+
   check(saved.has_right_sizes())
   var fog = Fog.new(saved.width, saved.height, saved.teams.size)
   fog.catch_up(saved.at_last_tick, saved.contents)
@@ -51,6 +78,12 @@ fn restore(saved: Snapshot) -> Fog fails Impossible | Problem {
 
 // This isn't a method, since no method but a tick may change what a team is told.
 fn with_knowledge(take fog: Fog, saved: [SavedTeam]) -> Fog fails Impossible {
+  claim if succeeds {
+    identical(result.terrain, (old fog).terrain)
+      and identical(result.units, (old fog).units)
+      and result.teams.size == (old fog).teams.size
+  }
+
   Fog { terrain: map, teams: ticked, units: army, sight: masks } = take fog
   var all = ticked
   for number, edit team in all {
@@ -64,20 +97,69 @@ fn with_knowledge(take fog: Fog, saved: [SavedTeam]) -> Fog fails Impossible {
 
 // Makes the changes that lead to a saved world.
 fn Fog.catch_up(edit self, world: World, contents: [u32]) fails Impossible | Problem {
-  for at, content in contents {
-    cell = Cell { x: at % @width(), y: at / @width() }
-    @set_tile(cell, Tile { ground: world.grounds[at], wall: world.walls[at], content })
-  }
+  claim if succeeds { @has_tiles_until(world, contents, 0, @height()) }
+  claim if succeeds { @has_units_until(old self, world.slots, world.slots.size) }
 
-  for slot, saved in world.slots { @catch_up_slot(id_of(slot, saved.generation), saved.unit) }
+  @catch_up_tiles(world, contents)
+  spec laid = @terrain
+  for slot, saved in world.slots {
+    invariant identical(@terrain, laid) and @has_units_until(old self, world.slots, slot)
+
+    @catch_up_slot(id_of(slot, saved.generation), saved.unit)
+  }
+}
+
+fn Fog.catch_up_tiles(edit self, world: World, contents: [u32]) fails Impossible | Problem {
+  claim if succeeds { @has_tiles_until(world, contents, 0, @height()) }
+  claim identical(@units, old @units)
+
+  for y in 0..@height() {
+    invariant @has_tiles_until(world, contents, 0, y)
+
+    for x in 0..@width() {
+      invariant @has_tiles_until(world, contents, x, y)
+
+      at = y * @width() + x
+      ground = Height.of(world.grounds[at]) else fail Impossible {}
+      wall = Height.of(world.walls[at]) else fail Impossible {}
+      @set_tile(Cell { x, y }, Tile { ground, wall, content: contents[at] })
+    }
+  }
 }
 
 fn Fog.catch_up_slot(edit self, id: UnitId, saved: Unit?) fails Impossible | Problem {
+  claim identical(@terrain, old @terrain)
+  claim if succeeds {
+    every other: UnitId {
+      @unit(other)
+        == if other == id {
+          saved
+        } else if slot_of(other) == slot_of(id) {
+          none
+        } else {
+          (old self).unit(other)
+        }
+    }
+  }
+
   check(saved is none or not is_spent(id))
   if @units.has(id) and saved is some(unit) { return @update_unit(id, unit) }
   if @units.id_at(slot_of(id)) is some(earlier) { @remove_unit(earlier) }
-  @units.reopen(id)
+  @reopen(id)
   if saved is some(unit) { _ = @add_unit(unit) }
 }
 
-fn Fog.reorder_vacant(edit self, order: [Size]) fails Impossible { @units.reorder_vacant(order) }
+fn Fog.reopen(edit self, id: UnitId) fails Impossible {
+  claim @has_same_world(old self) and identical(@terrain, old @terrain)
+  claim if succeeds { @units.next_id() == id }
+
+  @units.reopen(id)
+  proof teams_follow(@teams, @teams, old @units, @units, @terrain, slot_of(id))
+}
+
+fn Fog.reorder_vacant(edit self, order: [Size]) fails Impossible {
+  claim @has_same_world(old self)
+
+  @units.reorder_vacant(order)
+  proof teams_follow(@teams, @teams, old @units, @units, @terrain, 0)
+}

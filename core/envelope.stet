@@ -39,7 +39,9 @@ pub spec fn is_whole(save: [u8]) -> Bool {
     and save.load_le32(end) == crc.crc32_of(0, save[..end])
 }
 
-pub spec fn version_of(save: [u8]) -> Int { if is_whole(save) { save.load_le32(version_at) } else { 0 } }
+pub spec fn version_of(save: [u8]) -> Int {
+  if is_whole(save) { save.load_le32(version_at) } else { 0 }
+}
 
 pub spec fn contents_of(save: [u8]) -> [u8] {
   if is_whole(save) { save[contents_at..save.size - checksum_size] } else { [] }

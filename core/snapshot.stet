@@ -3,8 +3,8 @@
 
 import bytes { Bytes }
 import ./cells { Grid, Plane, Side, block_height }
-import ./terrain { Height }
-import ./units { Sighting, Unit }
+import ./terrain { Height, Tile }
+import ./units { Sighting, Unit, UnitId }
 
 pub data Snapshot is Bytes {
   width: Side,
@@ -22,8 +22,23 @@ pub data Snapshot is Bytes {
   teams: List<SavedTeam>,
 }
 
-// All that decides what the teams see. The heights are in rows.
-pub data World { grounds: List<Height>, walls: List<Height>, slots: List<SavedSlot> }
+// All that decides what the teams see. The heights are in rows. They're plain bytes, since a list
+// of Heights isn't proved to read back.
+pub data World { grounds: List<u8>, walls: List<u8>, slots: List<SavedSlot> }
+
+// The tile at a position in the rows.
+pub spec fn World.tile(self, contents: [u32], at: Int) -> Tile? {
+  Tile {
+    ground: try Height.of(try @grounds.get(at)),
+    wall: try Height.of(try @walls.get(at)),
+    content: try contents.get(at),
+  }
+}
+
+pub spec fn unit_in(slots: [SavedSlot], id: UnitId) -> Unit? {
+  saved = try slots.get(id.slot)
+  if saved.generation == id.generation { saved.unit } else { none }
+}
 
 // An empty slot's generation is that of its next unit.
 pub data SavedSlot { generation: Int, unit: Unit? }

@@ -81,6 +81,7 @@ pub type Terrain {
   // The tiles as they were at the last `settle`.
   settled_tiles: ProofOnly<List<PackedTile>>,
 }
+  claim @tiles.size == @grid.width * @grid.height
   claim spells_tops(@tops, Land { grid: @grid, tiles: @tiles })
   claim notes_changes(
     Land { grid: @grid, tiles: @settled_tiles },
@@ -318,9 +319,24 @@ pub fn Terrain.settle(edit self) {
 }
 
 // These three have an item for each cell, in rows.
-pub fn Terrain.contents(self) -> List<u32> { @tiles.map(tile => tile.unpacked().content) }
+pub fn Terrain.contents(self) -> List<u32> {
+  claim every cell: Cell {
+    if @grid.has(cell) {
+      result.get(cell.y * @grid.width + cell.x) == @now().tile(cell).content
+    }
+  }
+
+  @tiles.map(tile => tile.unpacked().content)
+}
 
 pub fn Terrain.heights(self) -> List<Heights> {
+  claim every cell: Cell {
+    Tile { ground, wall, .. } = @now().tile(cell)
+    if @grid.has(cell) {
+      result.get(cell.y * @grid.width + cell.x) == Heights { ground, wall }
+    }
+  }
+
   @tiles.map(tile => Heights { ground: tile.ground, wall: tile.wall })
 }
 

@@ -6,7 +6,7 @@ import ./bit_list { BitList }
 import ./cells { Cell, Grid }
 import ./rule_of_sight { Scene }
 import ./shadows { Range }
-import ./snapshot { Impossible, SavedSlot, check }
+import ./snapshot { Impossible, SavedSlot, check, unit_in }
 import ./terrain { Height, Land }
 
 part proofs/units
@@ -151,8 +151,12 @@ pub fn Units.slot_count(self) -> Size { @slots.size }
 // Returns the slot that `add` will use.
 pub fn Units.next_slot(self) -> Size { @vacant.last() else @slots.size }
 
+pub spec fn Units.next_id(self) -> UnitId {
+  UnitId { slot: @next_slot(), generation: @slots.get(@next_slot())?.generation else 0 }
+}
+
 pub fn Units.add(edit self, unit: Unit, seat: Seat) -> UnitId {
-  claim result.slot == (old self).next_slot()
+  claim result == (old self).next_id()
   claim @entry(result.slot) == Entry { id: result, unit, seat }
   claim (old self).entry(result.slot) is none and @differs_at(old self, result.slot)
   claim not (old self).has_given(result)
@@ -287,7 +291,12 @@ pub fn Units.settle(edit self) {
   @stale.clear()
 }
 
-pub fn Units.saved_slots(self) -> List<SavedSlot> { @slots.map(slot => slot.saved()) }
+pub fn Units.saved_slots(self) -> List<SavedSlot> {
+  claim every id: UnitId { unit_in(result, id) == @get(id) }
+
+  @slots.map(slot => slot.saved())
+}
+
 pub fn Units.settled_slots(self) -> List<SavedSlot> { @settled.map(slot => slot.saved()) }
 
 fn Slot.saved(self) -> SavedSlot {
@@ -298,6 +307,8 @@ fn Slot.saved(self) -> SavedSlot {
 
 // The rest is for loading a save. Returns the id of the unit in a slot, if there is one.
 pub fn Units.id_at(self, slot: Size) -> UnitId? {
+  claim result == @entry(slot)?.id
+
   found = try @slots.get(slot)
   if found.is_occupied { UnitId { slot, generation: found.generation } } else { none }
 }
@@ -311,8 +322,13 @@ pub fn Units.is_given(self, id: UnitId) -> Bool {
 // Has `add` give out this id next, and no other empty slot until `reorder_vacant`. Fails if
 // the id's slot has a unit, or has already got past it.
 pub fn Units.reopen(edit self, id: UnitId) fails Impossible {
+  claim if fails { identical(self, old self) }
+  claim @has_same_entries(old self) and @differs_at(old self, id.slot)
+  claim if succeeds { @next_id() == id }
+
+  before = @slots.get(id.slot) else Slot {}
+  check(not before.is_occupied and id.generation >= before.generation)
   @make_room(id.slot)
-  check(not @slots[id.slot].is_occupied and id.generation >= @slots[id.slot].generation)
   @slots[id.slot].generation = id.generation
   @vacant = [id.slot]
   @stale.add(id.slot)
@@ -320,6 +336,9 @@ pub fn Units.reopen(edit self, id: UnitId) fails Impossible {
 
 // Fails unless `order` has each empty slot that can be used again, once, and nothing else.
 pub fn Units.reorder_vacant(edit self, order: [Size]) fails Impossible {
+  claim if fails { identical(self, old self) }
+  claim @has_same_entries(old self) and @differs_at(old self, 0)
+
   var empty = List<Size>()
   for number, slot in @slots {
     invariant every other: Size { empty.count_of(other) <= Int(other < number) }

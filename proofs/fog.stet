@@ -59,3 +59,19 @@ proof fn same_units_same_counts(a: Fog, b: Fog) {
     units.same_units_same_watchers(a.units, b.units, team, a.terrain.now(), cell)
   }
 }
+
+// Whether the cells before (x, y), in rows, have the tiles of a saved world.
+spec fn Fog.has_tiles_until(self, world: World, contents: [u32], x: Int, y: Int) -> Bool {
+  every cell: Cell {
+    if @has_cell(cell) and (cell.y < y or (cell.y == y and cell.x < x)) {
+      world.tile(contents, cell.y * @width() + cell.x) == @real_tile(cell)
+    }
+  }
+}
+
+// Whether the slots before `end` have their saved units, and the others haven't changed.
+spec fn Fog.has_units_until(self, earlier: Fog, slots: [SavedSlot], end: Int) -> Bool {
+  every id: UnitId {
+    @unit(id) == if slot_of(id) < end { unit_in(slots, id) } else { earlier.unit(id) }
+  }
+}

@@ -56,6 +56,11 @@ test "a map or a list of the wrong size is refused, before any memory is taken f
   expect_refusal((edit saved) => saved.teams[0].places_in_view.truncate(4))
 }
 
+test "a height above the limit is refused" {
+  expect_refusal((edit saved) => { saved.now.grounds[25] = 128 })
+  expect_refusal((edit saved) => { saved.at_last_tick.walls[25] = 255 })
+}
+
 test "a unit that's off the map or has no team is refused" {
   unit = each(Unit { team: 2, cell: at(0), range: 0 }, Unit { team: 0, cell: at(30), range: 0 })
   expect_refusal((edit saved) => { saved.now.slots[1].unit = unit })
