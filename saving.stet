@@ -86,11 +86,7 @@ fn with_knowledge(take fog: Fog, saved: [SavedTeam]) -> Fog fails Impossible {
 
   Fog { terrain: map, teams: ticked, units: army, sight: masks } = take fog
   var all = ticked
-  for number, edit team in all {
-    invariant are_in_step(all, army, map) and every other in all { other.knows_each_enemy_once() }
-
-    team.restore(saved[number], number, saved.size, army, map)
-  }
+  for number, edit team in all { team.restore(saved[number], number, saved.size, army, map) }
 
   Fog { terrain: map, teams: all, units: army, sight: masks }
 }
@@ -101,12 +97,7 @@ fn Fog.catch_up(edit self, world: World, contents: [u32]) fails Impossible | Pro
   claim if succeeds { @has_units_until(old self, world.slots, world.slots.size) }
 
   @catch_up_tiles(world, contents)
-  spec laid = @terrain
-  for slot, saved in world.slots {
-    invariant identical(@terrain, laid) and @has_units_until(old self, world.slots, slot)
-
-    @catch_up_slot(id_of(slot, saved.generation), saved.unit)
-  }
+  for slot, saved in world.slots { @catch_up_slot(id_of(slot, saved.generation), saved.unit) }
 }
 
 fn Fog.catch_up_tiles(edit self, world: World, contents: [u32]) fails Impossible | Problem {
@@ -114,8 +105,6 @@ fn Fog.catch_up_tiles(edit self, world: World, contents: [u32]) fails Impossible
   claim identical(@units, old @units)
 
   for y in 0..@height() {
-    invariant @has_tiles_until(world, contents, 0, y)
-
     for x in 0..@width() {
       invariant @has_tiles_until(world, contents, x, y)
 

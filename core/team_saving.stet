@@ -47,18 +47,8 @@ pub fn Team.restore(
   }
 
   @report = Report { spotted: saved.spotted, lost: saved.lost }
-  for block in 0..@grid.block_count() {
-    invariant @has_only_gained_knowledge(old self, number, units)
-
-    @restore_block(block, saved)
-  }
-
-  for kept in saved.kept_tiles {
-    invariant @has_only_gained_knowledge(old self, number, units)
-
-    @restore_tile(kept, terrain)
-  }
-
+  for block in 0..@grid.block_count() { @restore_block(block, saved) }
+  for kept in saved.kept_tiles { @restore_tile(kept, terrain) }
   @restore_order(saved.places_in_view)
   for enemy in saved.remembered {
     invariant @has_only_gained_knowledge(old self, number, units)
@@ -106,8 +96,6 @@ fn Team.restore_order(edit self, places: [u32]) fails Impossible {
   claim @is_indexed() and every slot: Size { @listed(slot) == (old self).listed(slot) }
 
   for slot, place in places {
-    invariant @is_indexed() and every other: Size { @listed(other) == (old self).listed(other) }
-
     if place == 0 { continue }
     check(@in_view_at(slot) is not none and place <= @in_view.size)
     @swap_in_view(@indexes_in_view[slot], place - 1)

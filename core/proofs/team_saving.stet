@@ -45,12 +45,10 @@ proof fn knowledge_keeps_step(before: Team, after: Team, number: Int, units: Uni
 
   claim after.is_in_step(number, units, land) and after.knows_each_enemy_once()
 
-  unfold before.is_in_step(number, units, land)
-  prove every cell: Cell { after.is_visible(cell) == before.is_visible(cell) }
   prove after.is_sound()
   prove are_seated(after.members, units, after.views)
   prove are_fresh_unless_stale(after.members, units, after.views, land)
-  prove after.is_listed_unless_stale(units)
   prove after.knows_its_own(units)
+
   listed_is_in_view(after)
 }
