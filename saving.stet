@@ -47,15 +47,17 @@ spec fn Fog.has_world_of(self, saved: Snapshot) -> Bool {
 fn Fog.snapshot(self) -> Snapshot {
   claim @has_world_of(result)
 
-  (before, now) = (@terrain.settled_heights(), @terrain.heights())
+  at_last_tick = world_of(@terrain.settled_heights(), @units.settled_slots())
+  padding = List.filled(at_last_tick.padding_size(@width(), @height()), u8(0))
   Snapshot {
     width: @width(),
     height: @height(),
     contents: @terrain.contents(),
-    at_last_tick: world_of(before, @units.settled_slots()),
-    now: world_of(now, @units.saved_slots()),
+    at_last_tick,
+    now: world_of(@terrain.heights(), @units.saved_slots()),
     vacant: copy @units.vacant,
     teams: @teams.map(team => team.saved(@units.slot_count())),
+    padding,
   }
 }
 

@@ -20,6 +20,11 @@ pub data Snapshot is Bytes {
   // The slots that new units will take, from last to first.
   vacant: List<Size>,
   teams: List<SavedTeam>,
+
+  // Zeros, in proportion to the views that loading has to build. A unit only takes 30 bytes, and
+  // its view can take milliseconds, so without these a small save could keep a load busy for
+  // minutes.
+  padding: List<u8>,
 }
 
 // All that decides what the teams see. The heights are in rows. They're plain bytes, since a list
@@ -77,8 +82,17 @@ pub fn Snapshot.has_right_sizes(self) -> Bool {
   @width.checked_mul(@height) == cells
     and @at_last_tick.has_sizes(cells, slots)
     and @now.has_sizes(cells, slots)
+    and @padding.size == @at_last_tick.padding_size(@width, @height)
     and not @teams.is_empty()
     and @teams.all(team => team.has_sizes(Grid.new(@width, @height), slots))
+}
+
+// A byte for every 64 cells of the square that each unit's range spans.
+pub fn World.padding_size(self, width: Int, height: Int) -> Int {
+  @slots.sum(slot => {
+    side = 2 * (slot.unit?.range else 0) + 1
+    min(side, width) * min(side, height) / 64
+  })
 }
 
 fn World.has_sizes(self, cells: Size, slots: Size) -> Bool {

@@ -56,6 +56,19 @@ test "a map or a list of the wrong size is refused, before any memory is taken f
   expect_refusal((edit saved) => saved.teams[0].places_in_view.truncate(4))
 }
 
+test "a save can't ask for long views without being long itself" {
+  var fog = Fog.new(64, 64, 1)
+  for _ in 0..10 { _ = fog.add_unit(Unit { team: 0, cell: at(0), range: 0 }) }
+  fog.tick()
+  var saved = snapshot_of(fog)
+  for edit slot in saved.at_last_tick.slots { slot.unit = Unit { team: 0, cell: at(0), range: 31 } }
+  saved.teams[0].explored.words =
+    List.filled_by(192, word => if 32 <= word < 160 { u32.max_value() } else { 0 })
+  expect load(saved) fails :damaged
+  saved.padding = List.filled(10 * 62, u8(0))
+  expect load(saved) succeeds
+}
+
 test "a height above the limit is refused" {
   expect_refusal((edit saved) => { saved.now.grounds[25] = 128 })
   expect_refusal((edit saved) => { saved.at_last_tick.walls[25] = 255 })
