@@ -1,19 +1,23 @@
 # Notes
 
 ## Open questions about the spec
-None.
+- Should a map bring up to date the cells that a team already remembers? The ticket "Give a team the
+  map" has every unseen cell show the tile that it has at that tick, but rules 3 and 8 forbid that for
+  a remembered cell that has changed since. The rules were kept, so a map only fills in the cells that
+  are unexplored. That goes for a second map too, as a cell from the first is like any other.
 
 ## Rules that must always hold
 1. A cell stays visible while any of my units can see it, and no longer.
 2. Nobody sees through a wall, over higher ground or beyond their range. Seeing past one blocker to a
    cell that's diagonally next to the unit doesn't count as that.
 3. A hidden cell shows what my team last saw there, however it has changed since. That holds for the
-   tile without exception, and for an enemy until my team sees that enemy again.
+   tile without exception, and for an enemy until my team sees that enemy again. A cell that we only
+   know from a map shows the tile that it had at the tick when the map first showed it.
 4. Adding a unit and then removing it restores every watcher count.
 5. Each tick tells me exactly which cells were newly seen and hidden, and which enemies came into view.
 6. What I've explored stays explored.
 7. My team knows each enemy in one place at most: in view, or remembered once where we last saw it.
-8. Nothing that my team doesn't see changes what it remembers.
+8. Nothing that my team doesn't see changes what it remembers. A map only adds unexplored cells to it.
 9. Nobody sees between two blockers that meet at a corner, or out of a closed ring of them.
 10. Nobody can tell a loaded game from the one that was saved, by any calls, then or later.
 11. Loading either refuses the bytes, or gives a game that keeps every rule. It never panics or hangs.
@@ -21,6 +25,8 @@ None.
     was saved and loaded on the way.
 13. No id is given out twice, whatever is saved and loaded in between.
 14. A save that any version wrote loads in every later one.
+15. Once my team has the map, no cell on it is unexplored for us.
+16. A map never makes a cell visible, or gives away an enemy.
 
 ## Other rules
 - An enemy that joins my team and leaves it again between two ticks is still remembered, since no tick
@@ -38,3 +44,5 @@ None.
   was its version.
 - Made-up bytes are refused if what they tell a team doesn't fit their units and tiles, as when it
   remembers an enemy on a cell that it sees.
+- A save has the earliest version of the format that can hold it. That's 2 while a map is waiting for
+  a tick, and 1 otherwise.
