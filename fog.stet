@@ -193,6 +193,13 @@ pub fn Fog.remove_unit(edit self, id: UnitId) fails Problem {
   proof teams_follow(old @teams, @teams, old @units, @units, @terrain, slot_of(id))
 }
 
+// Has the team explore the whole map at the next tick. Each cell that's still unexplored is then
+// remembered, with the tile that it has at that tick. The team sees no more than it would have.
+pub fn Fog.give_map(edit self, team: Int) fails Problem {
+  if not 0 <= team < @teams.size { fail :no_such_team(team) }
+  @teams[team].give_map()
+}
+
 // Whether an id now finds this unit, and no other unit or tile has changed.
 spec fn Fog.has_only_changed(self, earlier: Fog, id: UnitId, unit: Unit?) -> Bool {
   identical(@terrain, earlier.terrain) and every other: UnitId {
@@ -329,7 +336,7 @@ pub fn Fog.is_visible(self, team: Int, cell: Cell) -> Bool {
   @teams[team].sees(cell)
 }
 
-// Whether the cell is visible to the team, or ever has been.
+// Whether the cell is visible to the team, or ever has been, or is on a map that it has had.
 pub fn Fog.is_explored(self, team: Int, cell: Cell) -> Bool {
   require 0 <= team < @team_count()
   claim result == (@shown(team, cell) is not :unexplored)

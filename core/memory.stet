@@ -356,6 +356,19 @@ spec fn keeps_other_tiles(
   }
 }
 
+// Has those of these cells that were unexplored show their real tiles.
+pub fn Memory.explore(edit self, block: Size, cells: Block) {
+  claim every index: Size {
+    @is_visible(index) == (old self).is_visible(index)
+      and (@is_current(index) or not (old self).is_current(index))
+  }
+
+  claim every id: UnitId { @last_known(id) == (old self).last_known(id) }
+
+  edit known = @blocks[block]
+  known.current = union(known.current, without(cells, known.outdated))
+}
+
 // The rest is for saving and loading.
 pub fn Memory.explored(self) -> Plane {
   var plane = Plane.new(@grid)
@@ -375,16 +388,3 @@ pub fn Memory.kept_tiles(self) -> List<KeptTile> {
 }
 
 pub fn Memory.visible_in(self, block: Size) -> Block { @blocks[block].visible }
-
-// Has those of these cells that were unexplored show their real tiles.
-pub fn Memory.explore(edit self, block: Size, cells: Block) {
-  claim every index: Size {
-    @is_visible(index) == (old self).is_visible(index)
-      and (@is_current(index) or not (old self).is_current(index))
-  }
-
-  claim every id: UnitId { @last_known(id) == (old self).last_known(id) }
-
-  edit known = @blocks[block]
-  known.current = union(known.current, without(cells, known.outdated))
-}

@@ -42,6 +42,9 @@ pub type Team {
   pub readonly in_view: List<Sighting> = [],
   slots_in_view: BitList = BitList {},
   indexes_in_view: List<u32> = [],
+
+  // Whether the team has been given the map since the last tick.
+  pub readonly awaits_map: Bool = false,
 }
   claim @memory.grid == @grid and @views.counts.grid == @grid
   claim every index: Size {
@@ -213,6 +216,8 @@ pub fn Team.discharge(edit self, slot: Size, seat: Seat) {
   @views.leave_seat(seat)
 }
 
+pub fn Team.give_map(edit self) { @awaits_map = true }
+
 // Lets the team see all the changes since the last tick. It only reads what the teams share.
 // Only its claims use the team's number.
 pub fn Team.tick(edit self, _number: Int, units: Units, terrain: Terrain, sight: Sight) {
@@ -233,6 +238,13 @@ pub fn Team.tick(edit self, _number: Int, units: Units, terrain: Terrain, sight:
   @remember_enemies(units)
   proof cells_are_right(old self, rebuilt, settled, self, terrain.now())
   proof memories_are_right(old self, spotted, self, _number, units)
+  if @awaits_map { @read_map() }
+}
+
+// Explores the rest of the map. A cell that the team remembers keeps the tile that it has there.
+fn Team.read_map(edit self) {
+  for block in 0..@grid.block_count() { @memory.explore(block, @grid.cells_in(block)) }
+  @awaits_map = false
 }
 
 simd fn Team.rebuild_views(edit self, units: Units, terrain: Terrain, sight: Sight) {
