@@ -12,7 +12,9 @@ import ./core/memory
 import ./core/near_sight { max_near_range }
 import ./core/shadows
 import ./core/sight { Sight }
-import ./core/snapshot { Impossible, SavedSlot, SavedTeam, Snapshot, World, check, unit_in }
+import ./core/snapshot {
+  Impossible, SavedSlot, SavedTeam, Snapshot, SnapshotWithMaps, World, check, unit_in,
+}
 import ./core/team as teams { Team }
 import ./core/terrain { Heights, Terrain }
 import ./core/units { Units, id_of, is_spent, scene_of, slot_of }

@@ -6,25 +6,41 @@ part of fog
 // Returns all of the fog as bytes, with any changes that no tick has seen yet. Fogs that have had
 // the same calls return the same bytes.
 pub fn Fog.save(self) -> List<u8> {
-  claim envelope.is_whole(result) and envelope.version_of(result) == envelope.current_version
-  claim any saved: Snapshot {
-    bytes.spells(envelope.contents_of(result), saved) and @has_world_of(saved)
-  }
+  claim envelope.is_whole(result)
+  claim envelope.version_of(result) == if @teams.any(team => team.awaits_map) { 2 } else { 1 }
+  claim any saved: Snapshot { holds(result, saved) and @has_world_of(saved) }
 
-  envelope.seal(bytes.encode(@snapshot()))
+  awaits_map = @teams.map(team => team.awaits_map)
+  if not awaits_map.has(true) { return envelope.seal(bytes.encode(@snapshot()), 1) }
+  envelope.seal(bytes.encode(SnapshotWithMaps { snapshot: @snapshot(), awaits_map }), 2)
 }
 
 // Returns a fog that can't be told from the one that was saved, and in which its ids are good.
 pub fn Fog.load(save: [u8]) -> Fog fails LoadProblem {
   // No save is whole once it's been cut short, added to or changed in one byte.
   claim if succeeds { envelope.is_whole(save) }
-  claim (fails :later_version(_)) == (envelope.version_of(save) > envelope.current_version)
+  claim (fails :later_version(_)) == (envelope.version_of(save) > envelope.latest_version)
   claim every saved: Snapshot {
-    if succeeds and bytes.spells(envelope.contents_of(save), saved) { result.has_world_of(saved) }
+    if succeeds and holds(save, saved) { result.has_world_of(saved) }
   }
 
-  saved = bytes.try_decode<Snapshot>(envelope.open(save)) else fail :damaged
-  restore(saved) catch _ { fail :damaged }
+  (contents, version) = envelope.open(save)
+  saved = decode(contents, version) else fail :damaged
+  restore(saved.snapshot, saved.awaits_map) catch _ { fail :damaged }
+}
+
+fn decode(contents: [u8], version: Int) -> SnapshotWithMaps? {
+  if version == 2 { return bytes.try_decode<SnapshotWithMaps>(contents) }
+  saved = try bytes.try_decode<Snapshot>(contents)
+  awaits_map = List.filled(saved.teams.size, false)
+  SnapshotWithMaps { snapshot: saved, awaits_map }
+}
+
+// Whether a save has this snapshot, in the way of its version.
+spec fn holds(save: [u8], saved: Snapshot) -> Bool {
+  contents = envelope.contents_of(save)
+  if envelope.version_of(save) == 1 { return bytes.spells(contents, saved) }
+  any whole: SnapshotWithMaps { bytes.spells(contents, whole) and whole.snapshot == saved }
 }
 
 // A loaded fog has the same tiles and units, by the same ids. This is only here for its claim.
@@ -65,16 +81,20 @@ fn world_of(heights: [Heights], take slots: List<SavedSlot>) -> World {
   World { grounds: heights.map(cell => cell.ground), walls: heights.map(cell => cell.wall), slots }
 }
 
-fn restore(saved: Snapshot) -> Fog fails Impossible | Problem {
+fn restore(saved: Snapshot, awaits_map: [Bool]) -> Fog fails Impossible | Problem {
   claim if succeeds { result.has_world_of(saved) }
 
-  check(saved.has_right_sizes())
+  check(saved.has_right_sizes() and awaits_map.size == saved.teams.size)
   var fog = Fog.new(saved.width, saved.height, saved.teams.size)
   fog.catch_up(saved.at_last_tick, saved.contents)
   fog.tick()
   fog = with_knowledge(fog, saved.teams)
   fog.catch_up(saved.now, saved.contents)
   fog.reorder_vacant(saved.vacant)
+  for team, is_waiting in awaits_map {
+    if is_waiting { fog.give_map(team) }
+  }
+
   fog
 }
 

@@ -22,7 +22,7 @@ pub LoadProblem is Shown {
   }
 }
 
-pub const current_version = 1
+pub const latest_version = 2
 
 const signature = "StetFog\n"
 const version_at = 8
@@ -47,7 +47,7 @@ pub spec fn contents_of(save: [u8]) -> [u8] {
   if is_whole(save) { save[contents_at..save.size - checksum_size] } else { [] }
 }
 
-pub fn seal(contents: [u8], version: u32 = current_version) -> List<u8> {
+pub fn seal(contents: [u8], version: u32) -> List<u8> {
   claim is_whole(result) and version_of(result) == version and contents_of(result) == contents
 
   var save = copy signature.bytes
@@ -58,11 +58,14 @@ pub fn seal(contents: [u8], version: u32 = current_version) -> List<u8> {
   save
 }
 
-// Returns a save's contents.
-pub fn open(save: [u8]) -> [u8] fails LoadProblem {
-  claim succeeds == (is_whole(save) and 1 <= version_of(save) <= current_version)
-  claim if succeeds { result == contents_of(save) }
-  claim (fails :later_version(_)) == (version_of(save) > current_version)
+// Returns a save's contents, and their version.
+pub fn open(save: [u8]) -> ([u8], Int) fails LoadProblem {
+  claim succeeds == (is_whole(save) and 1 <= version_of(save) <= latest_version)
+  claim if succeeds {
+    result.0 == contents_of(save) and result.1 == version_of(save)
+  }
+
+  claim (fails :later_version(_)) == (version_of(save) > latest_version)
 
   if not save.starts_with(signature) { fail :not_a_save }
   end = save.size - checksum_size
@@ -71,9 +74,9 @@ pub fn open(save: [u8]) -> [u8] fails LoadProblem {
 
   // This comes last, so that nobody is told to upgrade for a version that was only damaged.
   version = save.load_le32(version_at)
-  if version > current_version { fail :later_version(version) }
+  if version > latest_version { fail :later_version(version) }
   if version == 0 { fail :not_a_save }
-  save[contents_at..end]
+  (save[contents_at..end], version)
 }
 
 pub proof fn a_cut_shows(save: [u8], size: Int) {

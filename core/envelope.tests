@@ -1,5 +1,7 @@
 test "the contents come out as they went in" (contents: List<u8>) {
-  expect open(seal(contents)) == contents
+  version = each(u32(1), 2)
+  save = seal(contents, version)
+  expect open(save).0 == contents and open(save).1 == version
 }
 
 test "other bytes aren't a save" {
@@ -8,12 +10,12 @@ test "other bytes aren't a save" {
 }
 
 test "a later version has a problem of its own" {
-  version = each(u32(2), 256, u32.max_value())
+  version = each(u32(3), 256, u32.max_value())
   expect open(seal("anything", version)) fails LoadProblem.later_version(version)
 }
 
 test "a save that's been cut, added to or changed is damaged, whatever its version" {
-  save = seal("contents", each(u32(1), 2))
+  save = seal("contents", each(u32(1), 2, 3))
   expect open(save + [0]) fails :damaged
   for at in signature.size..save.size {
     expect open(save[..at]) fails :damaged

@@ -6,6 +6,8 @@ import ./cells { Grid, Plane, Side, block_height }
 import ./terrain { Height, Tile }
 import ./units { Sighting, Unit, UnitId }
 
+// The contents in version 1. A fog with no map waiting is still saved like this, so that its bytes
+// can be compared with those from a build that has no maps, and loaded by one.
 pub data Snapshot is Bytes {
   width: Side,
   height: Side,
@@ -26,6 +28,9 @@ pub data Snapshot is Bytes {
   // minutes.
   padding: List<u8>,
 }
+
+// The contents in version 2, which add whether each team has a map waiting for the next tick.
+pub data SnapshotWithMaps is Bytes { snapshot: Snapshot, awaits_map: List<Bool> }
 
 // All that decides what the teams see. The heights are in rows. They're plain bytes, since a list
 // of Heights isn't proved to read back.

@@ -3,13 +3,13 @@
 import bytes
 import ../core/cells { Grid, Plane }
 import ../core/envelope
-import ../core/snapshot { KeptTile, SavedSlot, Snapshot }
+import ../core/snapshot { KeptTile, SavedSlot, Snapshot, SnapshotWithMaps }
 import ../core/units { id_of }
 import ../fog { Cell, Fog, Sighting, Tile, Unit, UnitId }
 
 fn at(x: Int) -> Cell { Cell { x, y: 0 } }
 
-fn load(saved: Snapshot) -> Fog { Fog.load(envelope.seal(bytes.encode(saved))) }
+fn load(saved: Snapshot) -> Fog { Fog.load(envelope.seal(bytes.encode(saved), 1)) }
 
 // Team 0's scout, in slot 0, has gone from seeing 0 to 4 to seeing 8 to 12. It has lost the enemy
 // in slot 1, at 0, and spotted those in slots 2 and 3. Slots 4 and 5 are empty.
@@ -25,7 +25,15 @@ fn real_game() -> Fog {
 }
 
 fn snapshot_of(fog: Fog) -> Snapshot {
-  bytes.try_decode<Snapshot>(envelope.open(fog.save())) else panic("it was just saved")
+  save = fog.save()
+  (contents, version) = envelope.open(save)
+  saved = if version == 1 {
+    bytes.try_decode<Snapshot>(contents)
+  } else {
+    bytes.try_decode<SnapshotWithMaps>(contents)?.snapshot
+  }
+
+  saved else panic("it was just saved")
 }
 
 fn real_snapshot() -> Snapshot { snapshot_of(real_game()) }
@@ -39,7 +47,18 @@ fn expect_refusal(change: fn(edit Snapshot)) {
 }
 
 test "contents that aren't a snapshot are refused" (contents: List<u8>) {
-  expect Fog.load(envelope.seal(contents)) fails :damaged
+  expect Fog.load(envelope.seal(contents, each(u32(1), 2))) fails :damaged
+}
+
+test "so are those of another version, and maps for more teams or fewer than there are" {
+  with_maps = SnapshotWithMaps { snapshot: real_snapshot(), awaits_map: [false, true] }
+  expect Fog.load(envelope.seal(bytes.encode(with_maps), 2)) succeeds
+  expect Fog.load(envelope.seal(bytes.encode(with_maps), 1)) fails :damaged
+  expect Fog.load(envelope.seal(bytes.encode(with_maps.snapshot), 2)) fails :damaged
+
+  awaits_map: List<Bool> = each([], [true], [true, false, false], [false, false, true])
+  changed = SnapshotWithMaps { ..with_maps, awaits_map }
+  expect Fog.load(envelope.seal(bytes.encode(changed), 2)) fails :damaged
 }
 
 test "a map or a list of the wrong size is refused, before any memory is taken for it" {
@@ -260,26 +279,28 @@ fn expect_rules_kept(take fog: Fog) {
   expect_true_tick(edit fog)
 }
 
-// The contents of the real game's save, with changes of each kind waiting.
-fn busy_contents() -> List<u8> {
+// The contents of the real game's save, with changes of each kind that the version has waiting.
+fn busy_contents(version: u32) -> List<u8> {
   var fog = real_game()
   fog.set_tile(at(1), Tile { content: 3 })
   fog.set_tile(at(11), Tile { wall: 2 })
   fog.move_unit(id_of(0, 0), at(9))
   fog.remove_unit(id_of(2, 0))
   _ = fog.add_unit(Unit { team: 0, cell: at(20), range: 1 })
-  copy envelope.open(fog.save())
+  if version == 2 { fog.give_map(0) }
+  copy envelope.open(fog.save()).0
 }
 
 test "contents with any one byte changed are refused, or give a game that keeps the rules" {
   set_time_limit(120s)
-  contents = busy_contents()
+  version = each(u32(1), 2)
+  contents = busy_contents(version)
   step = each(u8(1), 2, 8, 23, 32, 255)
   var loaded = 0
   for place in 0..contents.size {
     var changed = copy contents
     changed[place] = contents[place] +% step
-    fog = Fog.load(envelope.seal(changed)) catch :damaged { continue }
+    fog = Fog.load(envelope.seal(changed, version)) catch :damaged { continue }
     expect_rules_kept(fog)
     loaded += 1
   }
@@ -290,11 +311,12 @@ test "contents with any one byte changed are refused, or give a game that keeps 
 
 test "so are contents with several changed" (changes: List<(u16, u8)>) {
   set_time_limit(120s)
-  var contents = busy_contents()
+  version = each(u32(1), 2)
+  var contents = busy_contents(version)
   for (place, byte) in changes {
     var changed = copy contents
     changed[place % contents.size] = byte
-    fog = Fog.load(envelope.seal(changed)) catch :damaged { continue }
+    fog = Fog.load(envelope.seal(changed, version)) catch :damaged { continue }
     expect_rules_kept(fog)
     contents = changed
   }

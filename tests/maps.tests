@@ -145,3 +145,32 @@ test "a second map doesn't show what has changed since the first" {
   fog.tick()
   expect fog.appearance(0, at(20)) == :remembered(fort)
 }
+
+test "a map that's waiting is saved, and comes at the next tick, and no sooner" {
+  var saved = opening().0
+  saved.give_map(1)
+  var fog = Fog.load(saved.save())
+  expect explored_xs(fog, 1).is_empty() and fog.save() == saved.save()
+
+  fog.tick()
+  saved.tick()
+  expect_map(fog, 1, [25])
+  expect explored_xs(fog, 0) == [0, 1, 2, 3, 4] and fog.save() == saved.save()
+}
+
+test "a map that has come is saved with the tiles that it had" {
+  var saved = opening().0
+  saved.give_map(0)
+  saved.tick()
+  saved.set_tile(at(20), Tile { content: 6 })
+  expect_map(Fog.load(saved.save()), 0, [0, 1, 2, 3, 4])
+}
+
+test "a map that's given twice, or is refused, adds nothing to a save" {
+  var fog = opening().0
+  fog.give_map(0)
+  once = fog.save()
+  fog.give_map(0)
+  expect fog.give_map(2) fails Problem.no_such_team(2)
+  expect fog.save() == once
+}

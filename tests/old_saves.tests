@@ -1,5 +1,5 @@
-// Loads the saves in version_1/, which another run wrote. Every later version has to load them too,
-// so never write them again.
+// Loads the saves in version_1/ and version_2/, which another run wrote. Every later version has to
+// load them too, so never write them again.
 
 import bytes
 import fog { Cell, Fog, Tile, Unit, UnitId }
@@ -7,6 +7,7 @@ import fog { Cell, Fog, Tile, Unit, UnitId }
 const limits_save: [u8] = embed "version_1/limits.save"
 const limits_id: [u8] = embed "version_1/limits.id"
 const skirmish_save: [u8] = embed "version_1/skirmish.save"
+const waiting_map_save: [u8] = embed "version_2/waiting_map.save"
 
 fn at(x: Int) -> Cell { Cell { x, y: 0 } }
 
@@ -67,3 +68,14 @@ test "a save of version 1 is the game that it was written from, and goes on as t
 
 // Players compare their saves, so the bytes may only change along with the version.
 test "that game still saves as the same bytes" { expect skirmish().save() == skirmish_save }
+
+test "a save of version 2 is that game with a map waiting, which still saves as the same bytes" {
+  var loaded = Fog.load(waiting_map_save), played = skirmish()
+  played.give_map(1)
+  expect played.save() == waiting_map_save and loaded.save() == waiting_map_save
+
+  far = Cell { x: 39, y: 0 }
+  expect not loaded.is_explored(1, far)
+  loaded.tick()
+  expect loaded.is_explored(1, far) and not loaded.is_explored(2, far)
+}
