@@ -1,5 +1,5 @@
 // Plays a very large game in the built package, with every size of window and a count past 65,535.
-// It's saved and loaded twice on the way.
+// It's saved and loaded twice on the way, once with a map waiting.
 
 import fog { Cell, Fog, Range, Tile, Unit, UnitId }
 import random
@@ -62,6 +62,21 @@ fn spy_on(crowd: [UnitId], camp: Cell, edit fog: Fog, edit picture: [Bool]) {
   fog.remove_unit(spy)
 }
 
+// The spy's team was first given the map while the sites had walls, and has no units.
+fn check_map(fog: Fog, sites: [Cell]) {
+  for at in 0..side * side {
+    if fog.appearance(spy_team, Cell { x: at % side, y: at / side }) is not :remembered(_) {
+      panic("a cell on the map isn't remembered")
+    }
+  }
+
+  for cell in sites {
+    if fog.appearance(spy_team, cell) != :remembered(Tile { wall: 1 }) {
+      panic("the map doesn't have the walls of its tick")
+    }
+  }
+}
+
 fn main() {
   var rng = random.new(7), fog = Fog.new(side, side, team_count + 1)
   var picture = List.filled(side * side, false)
@@ -82,6 +97,7 @@ fn main() {
   for tile in [Tile { wall: 1 }, Tile {}] {
     for cell in sites { fog.set_tile(cell, tile) }
     for id in visitors { fog.move_unit(id, any_cell(edit rng)) }
+    fog.give_map(spy_team)
     if tile.wall > 0 { fog = reloaded(fog) }
     tick(edit fog, edit picture)
   }
@@ -90,4 +106,5 @@ fn main() {
   tick(edit fog, edit picture)
   if counts_of(fog, 0) != before { panic("the counts weren't restored") }
   if picture != before.map(count => count > 0) { panic("the reports don't add up to what's seen") }
+  check_map(fog, sites)
 }

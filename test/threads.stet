@@ -94,6 +94,11 @@ fn main() {
       }
     }
 
+    if round % 40 == 1 {
+      shared.give_map(round / 40)
+      for edit fog in lone { fog.give_map(round / 40) }
+    }
+
     if not shared.is_worth_threads() { panic("the game is too quiet to test the threads") }
     var twin = copy shared
     twin.tick_teams(side_by_side: false)

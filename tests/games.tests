@@ -21,6 +21,9 @@ data Style {
   // A tick has fewer changes than this, and this share of the moves go anywhere on the map.
   changes: Int = 12,
   jumps: F64 = 0.2,
+
+  // The share of changes that come with a map for some team.
+  maps: F64 = 0.0,
 }
 
 // What the model knows of one team, as of the last tick.
@@ -43,6 +46,9 @@ type Game {
   tiles: Map<Cell, Tile>,
   units: Map<UnitId, Unit> = Map(),
   teams: List<Knowledge>,
+
+  // The teams that have been given the map since the last tick.
+  given_map: Set<Int> = Set(),
 }
 
 fn Game.new(seed: u32, width: Int, height: Int, style: Style) -> Game {
@@ -135,8 +141,15 @@ fn Game.change_unit(edit self) {
   }
 }
 
+fn Game.give_map(edit self) {
+  team = @rng.below(@teams.size)
+  @fog.give_map(team)
+  @given_map.add(team)
+}
+
 fn Game.make_changes(edit self) {
   for _ in 0..@rng.below(@style.changes) {
+    if @style.maps > 0.0 and @rng.chance(@style.maps) { @give_map() }
     match @rng.below(6) {
       0 => _ = @add_unit()
       1 | 2 => @change_tile()
@@ -202,6 +215,11 @@ fn Game.tick(edit self) {
     expect_same_units(report.spotted, not_among(in_view, known.in_view))
     expect_same_units(report.lost, not_among(known.in_view, in_view))
     for cell, _ in watchers { known.last_seen[cell] = @tiles[cell] }
+    if @given_map.swap_remove(team) {
+      for cell, tile in @tiles {
+        if not known.last_seen.has(cell) { known.last_seen[cell] = tile }
+      }
+    }
 
     out_of_view = not_among(known.remembered + known.in_view, in_view)
     known.remembered = out_of_view.filter(enemy => {
@@ -337,6 +355,21 @@ test "so does a game that's saved and loaded before each tick and after it" (
   }
 }
 
+test "so does a game whose teams are given the map, and that's loaded now and then" (
+  board: Board,
+  seed: u32,
+) {
+  set_time_limit(120s)
+  var game = Game.on(board, seed, Style { usual_range: 4, rare_range: 9, jumps: 0.7, maps: 0.1 })
+  for _ in 0..12 {
+    game.make_changes()
+    if game.rng.chance(0.3) { game.reload() }
+    game.expect_same_answers()
+    game.tick()
+    game.expect_same_answers()
+  }
+}
+
 fn Game.reload(edit self) { @fog = Fog.load(@fog.save()) }
 
 // Expects the same ids, and the same lists in the same order.
@@ -382,6 +415,37 @@ test "so does a small one, however often it's loaded" (board: Board, seed: u32) 
   set_time_limit(120s)
   var game = Game.on(board, seed, Style { usual_range: 4, changes: 20, jumps: 0.7 })
   play_in_step(edit game, 40, 1 + seed % 4)
+}
+
+test "so does one whose teams are given the map" (board: Board, seed: u32) {
+  set_time_limit(120s)
+  var game = Game.on(board, seed, Style { usual_range: 4, jumps: 0.7, maps: 0.1 })
+  play_in_step(edit game, 20, 1 + seed % 4)
+}
+
+test "maps change nothing that any team sees, is told or knows of its enemies" (seed: u32) {
+  set_time_limit(120s)
+  var plain = Game.on(:small, seed, Style { usual_range: 3, rare_range: 4, jumps: 0.9 })
+  for _ in 0..12 { _ = plain.add_unit() }
+  var mapped = copy plain
+  for turn in 0..20 {
+    plain.make_changes()
+    mapped.make_changes()
+    mapped.fog.give_map(turn % 2)
+    plain.fog.tick()
+    mapped.fog.tick()
+    expect_in_step(plain, mapped)
+    expect mapped.all_counts() == plain.all_counts()
+    for cell, _ in plain.tiles {
+      expect mapped.fog.is_explored(0, cell)
+      expect mapped.fog.appearance(2, cell) == plain.fog.appearance(2, cell)
+      if plain.fog.is_explored(0, cell) {
+        expect mapped.fog.appearance(0, cell) == plain.fog.appearance(0, cell)
+      } else {
+        expect not mapped.fog.is_visible(0, cell)
+      }
+    }
+  }
 }
 
 // Changes the units that team 0 can't see, and keeps them on cells that it can't see.
