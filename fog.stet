@@ -63,6 +63,9 @@ pub type Fog { terrain: Terrain, teams: List<Team>, units: Units, sight: Sight =
   // What's explored stays explored.
   claim every method { @has_explored_all_of(old self) }
 
+  // A team only gets a map by being given one, and it waits for the next tick.
+  claim every method except [give_map, tick, tick_teams] { @awaits_same_maps(old self) }
+
   // An id that has been given out is never free again.
   claim every method {
     every id: UnitId { @units.has_given(id) or not (old @units).has_given(id) }
@@ -198,8 +201,19 @@ pub fn Fog.remove_unit(edit self, id: UnitId) fails Problem {
 // Has the team explore the whole map at the next tick. Each cell that's still unexplored is then
 // remembered, with the tile that it has at that tick. The team sees no more than it would have.
 pub fn Fog.give_map(edit self, team: Int) fails Problem {
+  claim succeeds == (0 <= team < (old self).team_count())
+  claim if fails or (old self).awaits_map(team) { identical(self, old self) }
+  claim if succeeds {
+    every other: Int {
+      @awaits_map(other) == (other == team or (old self).awaits_map(other))
+    }
+  }
+
+  claim identical(@terrain, old @terrain) and identical(@units, old @units)
+
   if not 0 <= team < @teams.size { fail :no_such_team(team) }
   @teams[team].give_map()
+  proof teams.waiting_keeps_step((old @teams)[team], @teams[team], team, @units, @terrain.settled())
 }
 
 // Whether an id now finds this unit, and no other unit or tile has changed.
@@ -240,12 +254,19 @@ pub fn Fog.tick(edit self) {
     every cell: Cell { @teams[team].is_visible(cell) == @has_watcher(team, cell) }
   }
 
-  // A hidden cell keeps the tile that the team last saw there, and an enemy that's out of view is
-  // remembered at its last known position.
+  // A hidden cell keeps the tile that the team last saw there, and a map fills in the unexplored
+  // ones. An enemy that's out of view is remembered at its last known position.
   claim every number, team in @teams {
     earlier = (old @teams)[number]
     team.has_refreshed_tiles(earlier, @terrain.now())
       and team.has_kept_last_positions(earlier, number, @units)
+  }
+
+  // Once a team has the map, no cell on it is unexplored.
+  claim every team in 0..@team_count() {
+    not @awaits_map(team) and every cell: Cell {
+      if (old self).awaits_map(team) and @has_cell(cell) { @shown(team, cell) is not :unexplored }
+    }
   }
 
   // Nothing that a team doesn't see changes the enemies that it remembers.
@@ -399,6 +420,54 @@ internal fn Fog.around_a_visit(take self, unit: Unit) -> (Fog, Fog) fails Proble
   after.tick()
   proof same_units_same_counts(before, after)
   (before, after)
+}
+
+// A map never makes a cell visible or gives away an enemy, and other teams get nothing from it.
+// This is only here for its claim.
+internal fn Fog.without_and_with_map(take self, team: Int) -> (Fog, Fog) fails Problem {
+  claim succeeds == (0 <= team < @team_count())
+  claim if succeeds {
+    every number in 0..@team_count() {
+      result.1.teams[number].has_same_sight(result.0.teams[number])
+    }
+  }
+
+  claim if succeeds {
+    every number in 0..@team_count() {
+      every cell: Cell {
+        without = result.0.shown(number, cell)
+        result.1.shown(number, cell) == without or (number == team and without is :unexplored)
+      }
+    }
+  }
+
+  var plain = self, mapped = copy plain
+  mapped.give_map(team)
+  spec given = mapped.teams
+  plain.tick()
+  mapped.tick()
+  proof same_units_same_counts(plain, mapped)
+  prove every number in 0..plain.team_count() {
+    mapped.teams[number].has_same_sight(plain.teams[number])
+  } by {
+    teams.map_is_not_sight(
+      (old @teams)[number],
+      given[number],
+      plain.teams[number],
+      mapped.teams[number],
+      number,
+      plain.units,
+      mapped.units,
+    )
+  }
+
+  (plain, mapped)
+}
+
+spec fn Fog.awaits_map(self, team: Int) -> Bool { @teams.get(team)?.awaits_map else false }
+
+spec fn Fog.awaits_same_maps(self, other: Fog) -> Bool {
+  every team: Int { @awaits_map(team) == other.awaits_map(team) }
 }
 
 spec fn Fog.real_tile(self, cell: Cell) -> Tile { @terrain.now().tile(cell) }

@@ -356,6 +356,10 @@ pub inline fn Grid.corner_of(self, block: Size) -> Cell {
 
 // Returns those of a block's cells that are on the map.
 pub fn Grid.cells_in(self, block: Size) -> Block {
+  claim every index: Size {
+    if index / 512 == block { has_index(result, index) == @is_on_map(index) }
+  }
+
   if block * block_height < margin { return empty_block }
   corner = @corner_of(block)
   columns = bits_between(0, @width - 1 - corner.x)

@@ -359,14 +359,30 @@ spec fn keeps_other_tiles(
 // Has those of these cells that were unexplored show their real tiles.
 pub fn Memory.explore(edit self, block: Size, cells: Block) {
   claim every index: Size {
-    @is_visible(index) == (old self).is_visible(index)
-      and (@is_current(index) or not (old self).is_current(index))
+    @has_explored_if(old self, index, index / 512 == block and has_index(cells, index))
   }
 
   claim every id: UnitId { @last_known(id) == (old self).last_known(id) }
 
   edit known = @blocks[block]
   known.current = union(known.current, without(cells, known.outdated))
+}
+
+// Whether a spot is as it was, except that it shows its real tile if it was unexplored and is
+// given.
+spec fn Memory.has_explored_if(self, earlier: Memory, index: Size, is_given: Bool) -> Bool {
+  @is_visible(index) == earlier.is_visible(index)
+    and @kept(index) == earlier.kept(index)
+    and @is_current(index) == (earlier.is_current(index) or (is_given and @kept(index) is none))
+}
+
+// Whether the map's cells in the blocks before `end` have been explored, and that's all.
+pub spec fn Memory.has_mapped_until(self, earlier: Memory, end: Int) -> Bool {
+  @grid == earlier.grid
+    and (every id: UnitId { @last_known(id) == earlier.last_known(id) })
+    and every index: Size {
+      @has_explored_if(earlier, index, index / 512 < end and @grid.is_on_map(index))
+    }
 }
 
 // The rest is for saving and loading.

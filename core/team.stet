@@ -13,7 +13,7 @@ import ./terrain { Land, Terrain, Tile }
 import ./units { Seat, Sighting, Unit, UnitId, Units, same_units_same_watchers, scene_of }
 import ./views as seats { Views, shows, times_shown }
 
-part team_saving, proofs/enemies, proofs/steps, proofs/team, proofs/team_saving
+part team_saving, proofs/enemies, proofs/map, proofs/steps, proofs/team, proofs/team_saving
 
 // What changed for a team between the last two ticks.
 pub data Report {
@@ -60,15 +60,24 @@ pub spec fn Team.shown(self, land: Land, cell: Cell) -> Appearance {
   if @grid.has(cell) { @memory.shown(@grid.index_of(cell), land.tile(cell)) } else { :unexplored }
 }
 
-// Whether a visible cell shows its real tile, and a hidden one shows what it did before.
+// Whether a visible cell shows its real tile, and a hidden one shows what it did before. The
+// exception is an unexplored one, which a map that was waiting has filled in.
 pub spec fn Team.has_refreshed_tiles(self, earlier: Team, land: Land) -> Bool {
   every cell: Cell {
     @shown(land, cell)
       == if @is_visible(cell) {
         :visible(land.tile(cell))
       } else {
-        once_hidden(earlier.shown(land, cell))
+        once_hidden(earlier.shown_with_map(land, cell))
       }
+  }
+}
+
+spec fn Team.shown_with_map(self, land: Land, cell: Cell) -> Appearance {
+  if @awaits_map and @grid.has(cell) and @shown(land, cell) is :unexplored {
+    :remembered(land.tile(cell))
+  } else {
+    @shown(land, cell)
   }
 }
 
@@ -145,6 +154,22 @@ pub spec fn Team.is_told_the_same(self, land: Land, other: Team, other_land: Lan
     }
 }
 
+// Whether two teams have the same watchers, visible cells, reports and enemies, in any order.
+pub spec fn Team.has_same_sight(self, other: Team) -> Bool {
+  (every cell: Cell {
+    @is_visible(cell) == other.is_visible(cell)
+      and @views.counts.watchers(cell) == other.views.counts.watchers(cell)
+      and @report.newly_seen.times(cell) == other.report.newly_seen.times(cell)
+      and @report.newly_hidden.times(cell) == other.report.newly_hidden.times(cell)
+  })
+    and every enemy: Sighting {
+      @in_view.count_of(enemy) == other.in_view.count_of(enemy)
+        and @memory.remembers(enemy) == other.memory.remembers(enemy)
+        and @report.spotted.count_of(enemy) == other.report.spotted.count_of(enemy)
+        and @report.lost.count_of(enemy) == other.report.lost.count_of(enemy)
+    }
+}
+
 spec fn has_unit(enemies: [Sighting], id: UnitId) -> Bool {
   any enemy in enemies { enemy.id == id }
 }
@@ -216,7 +241,11 @@ pub fn Team.discharge(edit self, slot: Size, seat: Seat) {
   @views.leave_seat(seat)
 }
 
-pub fn Team.give_map(edit self) { @awaits_map = true }
+pub fn Team.give_map(edit self) {
+  claim identical(self, Team { ..old self, awaits_map: true })
+
+  @awaits_map = true
+}
 
 // Lets the team see all the changes since the last tick. It only reads what the teams share.
 // Only its claims use the team's number.
@@ -224,9 +253,12 @@ pub fn Team.tick(edit self, _number: Int, units: Units, terrain: Terrain, sight:
   proved require @is_in_step(_number, units, terrain.settled())
   claim @has_ticked(old self, _number, units, terrain.now())
 
+  if @awaits_map { @read_map() }
+  spec start = self
+  proof map_keeps_step(old self, start, _number, units, terrain.settled())
   @members.make_room(units.slot_count())
   @slots_in_view.make_room(units.slot_count())
-  proof same_members(old self, self, _number, units, terrain.settled())
+  proof same_members(start, self, _number, units, terrain.settled())
   @rebuild_views(units, terrain, sight)
   proof counts_are_exact(@members, units, _number, @views, terrain)
   spec rebuilt = self
@@ -234,16 +266,24 @@ pub fn Team.tick(edit self, _number: Int, units: Units, terrain: Terrain, sight:
   spec settled = self
   @spot_enemies(units)
   spec spotted = self
-  proof enemies_are_right(old self, settled, spotted, _number, units)
+  proof enemies_are_right(start, settled, spotted, _number, units)
   @remember_enemies(units)
-  proof cells_are_right(old self, rebuilt, settled, self, terrain.now())
-  proof memories_are_right(old self, spotted, self, _number, units)
-  if @awaits_map { @read_map() }
+  proof cells_are_right(start, rebuilt, settled, self, terrain.now())
+  proof memories_are_right(start, spotted, self, _number, units)
+  proof map_is_part_of_tick(old self, start, self, _number, units, terrain.now())
 }
 
 // Explores the rest of the map. A cell that the team remembers keeps the tile that it has there.
 fn Team.read_map(edit self) {
-  for block in 0..@grid.block_count() { @memory.explore(block, @grid.cells_in(block)) }
+  proved require @awaits_map
+  claim @has_read_map(old self)
+
+  for block in 0..@grid.block_count() {
+    invariant @memory.has_mapped_until(old @memory, block)
+
+    @memory.explore(block, @grid.cells_in(block))
+  }
+
   @awaits_map = false
 }
 

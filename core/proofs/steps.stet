@@ -44,6 +44,7 @@ spec fn Team.is_up_to_date(self, number: Int, units: Units, land: Land) -> Bool 
 
 pub spec fn Team.has_ticked(self, earlier: Team, number: Int, units: Units, land: Land) -> Bool {
   @is_up_to_date(number, units, land)
+    and not @awaits_map
     and (every cell: Cell {
       @views.counts.watchers(cell) == units.watcher_count(number, land, cell)
     })
@@ -61,7 +62,8 @@ spec fn Team.sees_what_is_watched(self) -> Bool {
 }
 
 pub spec fn Team.is_blank(self) -> Bool {
-  @members.words.is_empty()
+  not @awaits_map
+    and @members.words.is_empty()
     and @recruits.words.is_empty()
     and @slots_in_view.words.is_empty()
     and @in_view.is_empty()
@@ -129,7 +131,7 @@ proof fn cells_are_right(start: Team, rebuilt: Team, settled: Team, end: Team, l
   require identical(rebuilt.memory, start.memory), settled.is_settled_until(rebuilt, 1 << 56)
   require end.memory.has_same_cells(settled.memory), identical(end.views, settled.views)
   require identical(end.report.newly_seen, settled.report.newly_seen)
-  require identical(end.report.newly_hidden, settled.report.newly_hidden)
+  require identical(end.report.newly_hidden, settled.report.newly_hidden), not start.awaits_map
 
   claim end.has_touched_all_changes() and end.sees_what_is_watched()
   claim end.has_reported_cells(start)
