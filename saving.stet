@@ -8,11 +8,13 @@ part of fog
 pub fn Fog.save(self) -> List<u8> {
   claim envelope.is_whole(result)
   claim envelope.version_of(result) == if @teams.any(team => team.awaits_map) { 2 } else { 1 }
-  claim any saved: Snapshot { holds(result, saved) and @has_world_of(saved) }
+  claim any saved: SnapshotWithMaps { holds(result, saved) and @has_game_of(saved) }
 
   awaits_map = @teams.map(team => team.awaits_map)
-  if not awaits_map.has(true) { return envelope.seal(bytes.encode(@snapshot()), 1) }
-  envelope.seal(bytes.encode(SnapshotWithMaps { snapshot: @snapshot(), awaits_map }), 2)
+  saved = SnapshotWithMaps { snapshot: @snapshot(), awaits_map }
+  prove @has_game_of(saved)
+  if not saved.awaits_map.has(true) { return envelope.seal(bytes.encode(saved.snapshot), 1) }
+  envelope.seal(bytes.encode(saved), 2)
 }
 
 // Returns a fog that can't be told from the one that was saved, and in which its ids are good.
@@ -20,8 +22,8 @@ pub fn Fog.load(save: [u8]) -> Fog fails LoadProblem {
   // No save is whole once it's been cut short, added to or changed in one byte.
   claim if succeeds { envelope.is_whole(save) }
   claim (fails :later_version(_)) == (envelope.version_of(save) > envelope.latest_version)
-  claim every saved: Snapshot {
-    if succeeds and holds(save, saved) { result.has_world_of(saved) }
+  claim every saved: SnapshotWithMaps {
+    if succeeds and holds(save, saved) { result.has_game_of(saved) }
   }
 
   (contents, version) = envelope.open(save)
@@ -36,14 +38,15 @@ fn decode(contents: [u8], version: Int) -> SnapshotWithMaps? {
   SnapshotWithMaps { snapshot: saved, awaits_map }
 }
 
-// Whether a save has this snapshot, in the way of its version.
-spec fn holds(save: [u8], saved: Snapshot) -> Bool {
+// Whether a save has these contents, in the way of its version.
+spec fn holds(save: [u8], saved: SnapshotWithMaps) -> Bool {
   contents = envelope.contents_of(save)
-  if envelope.version_of(save) == 1 { return bytes.spells(contents, saved) }
-  any whole: SnapshotWithMaps { bytes.spells(contents, whole) and whole.snapshot == saved }
+  if envelope.version_of(save) == 2 { return bytes.spells(contents, saved) }
+  bytes.spells(contents, saved.snapshot) and not saved.awaits_map.has(true)
 }
 
-// A loaded fog has the same tiles and units, by the same ids. This is only here for its claim.
+// A loaded fog has the same tiles and units, by the same ids, and the same maps waiting. This is
+// only here for its claim.
 internal fn Fog.reloaded(self) -> Fog fails LoadProblem {
   claim if succeeds {
     (result.width(), result.height(), result.team_count()) == (@width(), @height(), @team_count())
@@ -51,7 +54,13 @@ internal fn Fog.reloaded(self) -> Fog fails LoadProblem {
       and every id: UnitId { result.unit(id) == @unit(id) }
   }
 
+  claim if succeeds { result.awaits_same_maps(self) }
+
   Fog.load(@save())
+}
+
+spec fn Fog.has_game_of(self, saved: SnapshotWithMaps) -> Bool {
+  @has_world_of(saved.snapshot) and @has_maps_until(saved.awaits_map, saved.awaits_map.size)
 }
 
 spec fn Fog.has_world_of(self, saved: Snapshot) -> Bool {
@@ -82,7 +91,9 @@ fn world_of(heights: [Heights], take slots: List<SavedSlot>) -> World {
 }
 
 fn restore(saved: Snapshot, awaits_map: [Bool]) -> Fog fails Impossible | Problem {
-  claim if succeeds { result.has_world_of(saved) }
+  claim if succeeds {
+    result.has_world_of(saved) and result.has_maps_until(awaits_map, awaits_map.size)
+  }
 
   check(saved.has_right_sizes() and awaits_map.size == saved.teams.size)
   var fog = Fog.new(saved.width, saved.height, saved.teams.size)
@@ -92,6 +103,8 @@ fn restore(saved: Snapshot, awaits_map: [Bool]) -> Fog fails Impossible | Proble
   fog.catch_up(saved.now, saved.contents)
   fog.reorder_vacant(saved.vacant)
   for team, is_waiting in awaits_map {
+    invariant fog.has_world_of(saved) and fog.has_maps_until(awaits_map, team)
+
     if is_waiting { fog.give_map(team) }
   }
 
@@ -104,6 +117,7 @@ fn with_knowledge(take fog: Fog, saved: [SavedTeam]) -> Fog fails Impossible {
     identical(result.terrain, (old fog).terrain)
       and identical(result.units, (old fog).units)
       and result.teams.size == (old fog).teams.size
+      and result.awaits_same_maps(old fog)
   }
 
   Fog { terrain: map, teams: ticked, units: army, sight: masks } = take fog

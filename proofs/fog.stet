@@ -75,3 +75,10 @@ spec fn Fog.has_units_until(self, earlier: Fog, slots: [SavedSlot], end: Int) ->
     @unit(id) == if slot_of(id) < end { unit_in(slots, id) } else { earlier.unit(id) }
   }
 }
+
+// Whether the teams before `end` have their saved maps waiting, and no others have any.
+spec fn Fog.has_maps_until(self, saved: [Bool], end: Int) -> Bool {
+  every team: Int {
+    @awaits_map(team) == (team < end and saved.get(team) == true)
+  }
+}
