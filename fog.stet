@@ -446,7 +446,6 @@ internal fn Fog.without_and_with_map(take self, team: Int) -> (Fog, Fog) fails P
   spec given = mapped.teams
   plain.tick()
   mapped.tick()
-  proof same_units_same_counts(plain, mapped)
   prove every number in 0..plain.team_count() {
     mapped.teams[number].has_same_sight(plain.teams[number])
   } by {

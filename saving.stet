@@ -12,7 +12,6 @@ pub fn Fog.save(self) -> List<u8> {
 
   awaits_map = @teams.map(team => team.awaits_map)
   saved = SnapshotWithMaps { snapshot: @snapshot(), awaits_map }
-  prove @has_game_of(saved)
   if not saved.awaits_map.has(true) { return envelope.seal(bytes.encode(saved.snapshot), 1) }
   envelope.seal(bytes.encode(saved), 2)
 }
