@@ -1,4 +1,5 @@
 import random
+import ./tests/plain_sight
 
 // These tests use a map of one row, and name each cell by its x.
 fn at(x: Int) -> Cell { Cell { x, y: 0 } }
@@ -474,4 +475,48 @@ test "a unit that stands still sees what a newcomer would, whichever height chan
     expect fog.report(0).newly_hidden.list() == fog.report(1).newly_hidden.list()
     fog.remove_unit(newcomer)
   }
+}
+
+type SmallSide = Int where 1 <= it <= 48
+
+// Returns all the memory that a fog holds, and whether its next tick would wake the other cores.
+fn Fog.costs(self) -> (Int, Bool) {
+  (bytes.memory_size(self) else panic("a fog can be measured"), @is_worth_threads())
+}
+
+// Returns the costs after each way in which a unit can get a range, and after each tick.
+fn costs_of_range(land: Fog, cell: Cell, range: Range) -> List<(Int, Bool)> {
+  unit = Unit { team: 0, cell, range }
+  var added = copy land, updated = copy land
+  _ = added.add_unit(unit)
+  updated.update_unit(updated.add_unit(Unit { ..unit, range: 0 }), unit)
+
+  var fogs = [added, updated], costs = List<(Int, Bool)>()
+  for edit fog in fogs {
+    costs.push(fog.costs())
+    fog.tick()
+    costs.push(fog.costs())
+    costs.push(Fog.load(fog.save()).costs())
+  }
+
+  costs
+}
+
+test "a unit whose range is past the map costs what one that just spans it does" (
+  width: SmallSide,
+  height: SmallSide,
+  range: Range,
+  seed: u32,
+) {
+  set_time_limit(120s)
+  var spanning = Range(0)
+  while not plain_sight.is_in_range(at(0), spanning, Cell { x: width - 1, y: height - 1 }) {
+    spanning += 1
+  }
+
+  var rng = random.new(seed), land = Fog.new(width, height, 1)
+  cells = List.filled_by(9, _ => Cell { x: rng.below(width), y: rng.below(height) })
+  for cell in cells[1..] { land.set_tile(cell, tree) }
+  expect costs_of_range(land, cells[0], max(range, spanning))
+    == costs_of_range(land, cells[0], spanning)
 }
