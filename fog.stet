@@ -137,7 +137,7 @@ pub fn Fog.set_tile(edit self, cell: Cell, tile: Tile) fails Problem {
 }
 
 // The first unit with a range from 16 to 31, or up to 63, 127 or 255, computes the masks for all
-// such ranges.
+// such ranges. A range that reaches past the whole map uses those of the shortest that spans it.
 pub fn Fog.add_unit(edit self, unit: Unit) -> UnitId fails Problem {
   claim succeeds == (old self).has_place_for(unit.team, unit.cell)
   claim if fails { identical(self, old self) }
@@ -235,7 +235,8 @@ spec fn Fog.has_place_for(self, team: Int, cell: Cell) -> Bool {
 fn Fog.admit(edit self, unit: Unit) fails Problem {
   if not 0 <= unit.team < @teams.size { fail :no_such_team(unit.team) }
   if not @terrain.grid.has(unit.cell) { fail :off_map(unit.cell) }
-  if unit.range > max_near_range { @sight.prepare(unit.range) }
+  range = shadows.useful_range(@terrain.grid, unit.range)
+  if range > max_near_range { @sight.prepare(range) }
 }
 
 // Lets the teams see all the changes since the last tick, and writes their reports. It only

@@ -5,7 +5,7 @@ import json { Json }
 import ./bit_list { BitList }
 import ./cells { Cell, Grid }
 import ./rule_of_sight { Scene }
-import ./shadows { Range }
+import ./shadows { Range, useful_range }
 import ./snapshot { Impossible, SavedSlot, check, unit_in }
 import ./terrain { Height, Land }
 
@@ -182,7 +182,7 @@ fn Units.put(edit self, slot: Size, unit: Unit, seat: Seat) {
 
   Unit { team, cell, tag, range, eye_height } = unit
   generation = @slots[slot].generation
-  @area += area_of(range) - area_of(@slots[slot].range)
+  @area += area_of(@grid, range) - area_of(@grid, @slots[slot].range)
   @slots[slot] = Slot {
     generation,
     team,
@@ -199,7 +199,10 @@ fn Units.put(edit self, slot: Size, unit: Unit, seat: Seat) {
 }
 
 // Roughly the cells that a view covers. Even the smallest takes some work, but a new slot has none.
-fn area_of(range: Range) -> Int { 4 * range * (range + 16) }
+fn area_of(grid: Grid, range: Range) -> Int {
+  reach = useful_range(grid, range)
+  4 * reach * (reach + 16)
+}
 
 // Estimates how many cells the views of the stale units and of some others cover, as a measure of
 // the next tick's work.

@@ -6,6 +6,7 @@ import ./cells { Cell, Grid, Square, covers, empty_square, is_set, rows_of, squa
 import ./counts { Counts }
 import ./near_sight { NearRange, corner_around, look_near, max_near_range }
 import ./rule_of_sight { Scene }
+import ./shadows { useful_range }
 import ./sight { Part, Sight, Viewpoint, are_on, times_covered }
 import ./terrain { Terrain }
 import ./units { Seat, Unit, scene_of }
@@ -147,10 +148,13 @@ pub inline fn Views.rebuild(edit self, seat: Size, unit: Unit, terrain: Terrain,
   claim @scenes == (old @scenes).with_item_at(seat, some(scene_of(unit, terrain.now())))
   claim @is_recounted_from(old self)
 
-  Unit { cell, range, eye_height, .. } = unit
+  Unit { cell, eye_height, .. } = unit
   eye = terrain.tile(cell).ground + eye_height
+  range = useful_range(terrain.grid, unit.range)
+  spec scene = scene_of(unit, terrain.now())
+  proof rule_of_sight.spanning_range_sees_all(scene, range)
   if range > max_near_range {
-    return @rebuild_far(seat, Viewpoint { cell, eye, range }, terrain, sight)
+    return @rebuild_far(seat, Viewpoint { cell, eye, range }, terrain, sight, proof_only(scene))
   }
 
   before = @square_to_replace(seat, cell)
@@ -159,7 +163,7 @@ pub inline fn Views.rebuild(edit self, seat: Size, unit: Unit, terrain: Terrain,
   @counts.recount(corner_around(cell), before, after)
   @by_seat[seat] = :near(Anchor { cell, range })
   keep_square(edit @squares, seat, after)
-  @scenes = proof_only(@scenes.with_item_at(seat, some(scene_of(unit, terrain.now()))))
+  @scenes = proof_only(@scenes.with_item_at(seat, some(scene)))
   proof one_scene_changes(earlier.scenes, seat, @scenes[seat])
 }
 
@@ -261,10 +265,12 @@ simd fn Views.rebuild_far(
   viewpoint: Viewpoint,
   terrain: Terrain,
   sight: Sight,
+  scene: ProofOnly<Scene>,
 ) {
   proved require terrain.grid == @counts.grid and terrain.grid.has(viewpoint.cell)
   proved require @is_taken(seat)
-  claim @scenes == (old @scenes).with_item_at(seat, some(viewpoint.on(terrain.now())))
+  proved require every cell: Cell { viewpoint.on(terrain.now()).shows(cell) == scene.shows(cell) }
+  claim @scenes == (old @scenes).with_item_at(seat, some(scene))
   claim @is_recounted_from(old self)
 
   @withdraw(seat)
@@ -282,6 +288,6 @@ simd fn Views.rebuild_far(
   }
 
   @by_seat[seat] = :far(parts)
-  proof one_scene_changes(@scenes, seat, some(viewpoint.on(terrain.now())))
-  @scenes = proof_only(@scenes.with_item_at(seat, some(viewpoint.on(terrain.now()))))
+  proof one_scene_changes(@scenes, seat, some(scene))
+  @scenes = proof_only(@scenes.with_item_at(seat, some(scene)))
 }

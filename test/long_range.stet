@@ -18,7 +18,8 @@ fn game_with(range: Range) -> Fog {
 
 // The quickest load is the one that the rest of the machine disturbed least.
 fn quickest_load(range: Range) -> Duration {
-  save = tasks.isolated(limits, () => game_with(range).save())
+  tasks.isolated(limits, () => { _ = game_with(range) })
+  save = game_with(range).save()
   var quickest = forever
   for _ in 0..loads {
     start = Clock.monotonic()

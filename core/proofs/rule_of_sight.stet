@@ -89,6 +89,36 @@ proof fn same_blockers_same_cell(a: Scene, b: Scene, dx: Int, dy: Int) {
   claim a.is_seen(dx, dy) == b.is_seen(dx, dy)
 }
 
+// A range can be cut down without changing the view, so long as it still spans the map.
+pub proof fn spanning_range_sees_all(scene: Scene, range: Range) {
+  require scene.land.grid.has(scene.cell), range <= scene.range
+  require range == scene.range
+    or is_in_range(scene.land.grid.width - 1, scene.land.grid.height - 1, range)
+
+  claim every cell: Cell { Scene { ..scene, range }.shows(cell) == scene.shows(cell) } by {
+    (short, dx, dy) = (Scene { ..scene, range }, cell.x - scene.cell.x, cell.y - scene.cell.y)
+    spanning_range_has_cell(scene, short, dx, dy)
+    spanning_range_has_cell(scene, short, inward(dx), dy)
+    spanning_range_has_cell(scene, short, dx, inward(dy))
+  }
+}
+
+proof fn spanning_range_has_cell(scene: Scene, short: Scene, dx: Int, dy: Int) {
+  require scene.land.grid.has(scene.cell), short == Scene { ..scene, range: short.range }
+  require short.range <= scene.range
+  require short.range == scene.range
+    or is_in_range(scene.land.grid.width - 1, scene.land.grid.height - 1, short.range)
+
+  claim short.reaches(dx, dy) == scene.reaches(dx, dy)
+  claim if scene.reaches(dx, dy) { short.is_shaded(dx, dy) == scene.is_shaded(dx, dy) }
+
+  if short.range < scene.range {
+    shadows.nearer_is_in_range(scene.land.grid.width - 1, scene.land.grid.height - 1, short.range)
+  }
+
+  prove short.reaches(dx, dy) == scene.reaches(dx, dy)
+}
+
 // The row in which the line to (dx, dy) crosses the column x.
 spec fn crossing(x: Int, dx: Int, dy: Int) -> Int {
   require 0 < x < dx, dy >= 0

@@ -8,9 +8,10 @@ spec fn is_kept(grid: Grid, scene: Scene?, view: View, squares: [u32], seat: Int
       and scene is some(near)
       and near.land.grid == grid
       and near.cell == last.cell
-      and near.range == last.range
       and every cell: Cell {
+        distance = max((cell.x - last.cell.x).abs(), (cell.y - last.cell.y).abs())
         square_has(squares, seat, last.cell, cell) == near.shows(cell)
+          and (distance <= last.range or not near.shows(cell))
       }
     :far(parts) => are_on(grid, parts)
       and every cell: Cell { times_covered(parts, cell) == Int(shows(scene, cell)) }
