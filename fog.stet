@@ -8,6 +8,7 @@ pub module
 import bytes
 import ./core/cells { Grid }
 import ./core/envelope
+import ./core/limits as load_limits
 import ./core/memory
 import ./core/near_sight { max_near_range }
 import ./core/shadows
@@ -32,6 +33,8 @@ pub type Sighting = units.Sighting
 pub type Appearance = memory.Appearance
 pub type Report = teams.Report
 pub type LoadProblem = envelope.LoadProblem
+pub type Limits = load_limits.Limits
+pub type OverLimit = load_limits.OverLimit
 
 // Why a change was refused. A change that's refused has no effect.
 pub type Problem = off_map(Cell) | no_such_team(Int) | no_such_unit

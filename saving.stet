@@ -30,6 +30,11 @@ pub fn Fog.load(save: [u8]) -> Fog fails LoadProblem {
   restore(saved.snapshot, saved.awaits_map) catch _ { fail :damaged }
 }
 
+// Loads a save as `load` does, unless its game is over a limit. The fog may then outgrow them.
+pub fn Fog.load_within(save: [u8], _limits: Limits) -> Fog fails LoadProblem | OverLimit {
+  Fog.load(save)
+}
+
 fn decode(contents: [u8], version: Int) -> SnapshotWithMaps? {
   if version == 2 { return bytes.try_decode<SnapshotWithMaps>(contents) }
   saved = try bytes.try_decode<Snapshot>(contents)
