@@ -31,7 +31,33 @@ pub fn Fog.load(save: [u8]) -> Fog fails LoadProblem {
 }
 
 // Loads a save as `load` does, unless its game is over a limit. The fog may then outgrow them.
-pub fn Fog.load_within(save: [u8], _limits: Limits) -> Fog fails LoadProblem | OverLimit {
+pub fn Fog.load_within(save: [u8], limits: Limits) -> Fog fails LoadProblem | OverLimit {
+  // A save is refused as over the limits exactly when it is, and otherwise they change nothing.
+  claim if fails OverLimit(_) { 1 <= envelope.version_of(save) <= envelope.latest_version }
+  claim every saved: SnapshotWithMaps {
+    if 1 <= envelope.version_of(save) <= envelope.latest_version and holds(save, saved) {
+      (fails OverLimit(_)) == not saved.snapshot.is_within(limits)
+    }
+  }
+
+  claim if succeeds {
+    Fog.load(save) succeeds and identical(result, Fog.load(save))
+  }
+
+  claim if fails :not_a_save { Fog.load(save) fails :not_a_save }
+  claim if fails :damaged { Fog.load(save) fails :damaged }
+  claim (fails :later_version(_)) == (envelope.version_of(save) > envelope.latest_version)
+
+  // The costly work is never done for a game that's too large, and no caller is given one.
+  claim before restore(saved, _) { saved.is_within(limits) }
+  claim if succeeds {
+    result.width() * result.height() <= limits.cells
+      and result.team_count() <= limits.teams
+      and every id: UnitId {
+        if result.unit(id) is some(unit) { unit.range <= limits.range }
+      }
+  }
+
   Fog.load(save)
 }
 

@@ -3,6 +3,7 @@
 
 import bytes { Bytes }
 import ./cells { Grid, Plane, Side, block_height }
+import ./limits { Limits }
 import ./terrain { Height, Tile }
 import ./units { Sighting, Unit, UnitId }
 
@@ -78,6 +79,17 @@ pub data Impossible {}
 
 pub fn check(is_possible: Bool) fails Impossible {
   if not is_possible { fail Impossible {} }
+}
+
+pub spec fn Snapshot.is_within(self, limits: Limits) -> Bool {
+  @width * @height <= limits.cells
+    and @teams.size <= limits.teams
+    and every world in [@at_last_tick, @now] {
+      world.slots.count(slot => slot.unit is not none) <= limits.units
+        and every slot in world.slots {
+          if slot.unit is some(unit) { unit.range <= limits.range }
+        }
+    }
 }
 
 // Whether each list is as long as it should be. That's checked before the Fog is made, so that a

@@ -1,7 +1,9 @@
 // Plays random games on a Fog and on a plain model, which works everything out afresh at each tick
 // from the words of SPEC.md. It only uses what the package's users can.
 
-import fog { Appearance, Cell, CellSet, Fog, Height, Range, Sighting, Tile, Unit, UnitId }
+import fog {
+  Appearance, Cell, CellSet, Fog, Height, Limits, OverLimit, Range, Sighting, Tile, Unit, UnitId,
+}
 import random
 import ./plain_sight
 
@@ -371,6 +373,46 @@ test "so does a game whose teams are given the map, and that's loaded now and th
 }
 
 fn Game.reload(edit self) { @fog = Fog.load(@fog.save()) }
+
+// Tries limits that are at the game's size, or one away. `ticked` has the units of the last tick.
+fn Game.expect_limits_kept(edit self, ticked: [Unit]) {
+  (save, now) = (@fog.save(), @units.values())
+  (cells, teams, units) = (@tiles.size, @teams.size, max(ticked.size, now.size))
+  range = (ticked + now).map(unit => unit.range).max() else 0
+  for _ in 0..4 {
+    spare = List.filled_by(4, _ => if @rng.chance(0.2) { -1 } else { @rng.below(2) })
+    limits = Limits {
+      cells: cells + spare[0],
+      teams: teams + spare[1],
+      units: units + spare[2],
+      range: max(range + spare[3], 0),
+    }
+
+    if cells > limits.cells
+        or teams > limits.teams
+        or units > limits.units
+        or range > limits.range {
+      expect Fog.load_within(save, limits) fails OverLimit(_)
+    } else {
+      expect Fog.load_within(save, limits).save() == save
+    }
+  }
+}
+
+test "a game's save loads exactly when it's within the limits, at any moment" (
+  board: Board,
+  seed: u32,
+) {
+  set_time_limit(120s)
+  var game = Game.on(board, seed, Style { team_count: 1 + seed % 3, rare_range: 20, maps: 0.1 })
+  for _ in 0..8 {
+    ticked = game.units.values()
+    game.expect_limits_kept(ticked)
+    game.make_changes()
+    game.expect_limits_kept(ticked)
+    game.fog.tick()
+  }
+}
 
 // Expects the same ids, and the same lists in the same order.
 fn expect_in_step(a: Game, b: Game) {

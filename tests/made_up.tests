@@ -5,7 +5,7 @@ import ../core/cells { Grid, Plane }
 import ../core/envelope
 import ../core/snapshot { KeptTile, SavedSlot, Snapshot, SnapshotWithMaps }
 import ../core/units { id_of }
-import ../fog { Cell, Fog, Sighting, Tile, Unit, UnitId }
+import ../fog { Cell, Fog, Limits, Sighting, Tile, Unit, UnitId }
 
 fn at(x: Int) -> Cell { Cell { x, y: 0 } }
 
@@ -73,6 +73,13 @@ test "a map or a list of the wrong size is refused, before any memory is taken f
   expect_refusal((edit saved) => saved.teams[1].newly_seen.words.clear())
   expect_refusal((edit saved) => saved.teams[1].newly_hidden.words.push(0))
   expect_refusal((edit saved) => saved.teams[0].places_in_view.truncate(4))
+}
+
+test "a map with more cells than an Int can count is over any limit" {
+  var saved = real_snapshot()
+  (saved.width, saved.height) = each((1 << 32, 1 << 32), (1 << 56, 1 << 56))
+  limits = Limits { cells: Int.max_value(), teams: 2, units: 6, range: 2 }
+  expect Fog.load_within(envelope.seal(bytes.encode(saved), 1), limits) fails :too_many_cells
 }
 
 test "a save can't ask for long views without being long itself" {
