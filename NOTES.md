@@ -27,6 +27,7 @@
 14. A save that any version wrote loads in every later one.
 15. Once my team has the map, no cell on it is unexplored for us.
 16. A map never makes a cell visible, or gives away an enemy.
+17. With limits, a real save loads exactly when it's within them all, and gives the same fog as without.
 
 ## Other rules
 - An enemy that joins my team and leaves it again between two ticks is still remembered, since no tick
@@ -46,3 +47,6 @@
   remembers an enemy on a cell that it sees.
 - A save has the earliest version of the format that can hold it. That's 2 while a map is waiting for
   a tick, and 1 otherwise.
+- A save that's over several limits is refused for the first of cells, teams, units and range. A
+  made-up one that's both impossible and over a limit may get either problem.
+- A range counts in full against the limit, even if it reaches past the map.

@@ -25,8 +25,7 @@ pub fn Fog.load(save: [u8]) -> Fog fails LoadProblem {
     if succeeds and holds(save, saved) { result.has_game_of(saved) }
   }
 
-  (contents, version) = envelope.open(save)
-  saved = decode(contents, version) else fail :damaged
+  saved = unpack(save)
   restore(saved.snapshot, saved.awaits_map) catch _ { fail :damaged }
 }
 
@@ -58,7 +57,14 @@ pub fn Fog.load_within(save: [u8], limits: Limits) -> Fog fails LoadProblem | Ov
       }
   }
 
-  Fog.load(save)
+  saved = unpack(save)
+  saved.snapshot.check_limits(limits)
+  restore(saved.snapshot, saved.awaits_map) catch _ { fail LoadProblem.damaged }
+}
+
+fn unpack(save: [u8]) -> SnapshotWithMaps fails LoadProblem {
+  (contents, version) = envelope.open(save)
+  decode(contents, version) else fail :damaged
 }
 
 fn decode(contents: [u8], version: Int) -> SnapshotWithMaps? {

@@ -3,7 +3,7 @@
 
 import bytes { Bytes }
 import ./cells { Grid, Plane, Side, block_height }
-import ./limits { Limits }
+import ./limits { Limits, OverLimit }
 import ./terrain { Height, Tile }
 import ./units { Sighting, Unit, UnitId }
 
@@ -26,7 +26,7 @@ pub data Snapshot is Bytes {
 
   // Zeros, in proportion to the views that loading has to build. A unit only takes 30 bytes, and
   // its view can take milliseconds, so without these a small save could keep a load busy for
-  // minutes.
+  // minutes. They don't cover the units that are waiting for the next tick.
   padding: List<u8>,
 }
 
@@ -90,6 +90,25 @@ pub spec fn Snapshot.is_within(self, limits: Limits) -> Bool {
           if slot.unit is some(unit) { unit.range <= limits.range }
         }
     }
+}
+
+// Nothing else has been checked yet, so the number of cells may not fit in an Int.
+pub fn Snapshot.check_limits(self, limits: Limits) fails OverLimit {
+  claim succeeds == @is_within(limits)
+
+  cells = @width.checked_mul(@height) else fail :too_many_cells
+  if cells > limits.cells { fail :too_many_cells }
+  if @teams.size > limits.teams { fail :too_many_teams }
+  if max(@at_last_tick.unit_count(), @now.unit_count()) > limits.units { fail :too_many_units }
+  if @at_last_tick.has_range_over(limits.range) or @now.has_range_over(limits.range) {
+    fail :range_too_long
+  }
+}
+
+fn World.unit_count(self) -> Int { @slots.count(slot => slot.unit is not none) }
+
+fn World.has_range_over(self, limit: Int) -> Bool {
+  @slots.any(slot => slot.unit is some(unit) and unit.range > limit)
 }
 
 // Whether each list is as long as it should be. That's checked before the Fog is made, so that a

@@ -1,30 +1,42 @@
 // Plays the long battle twice, and saves and loads one of the two all along. It checks that they
-// stay in step, and the size of each save, and logs how long the saves and loads took. An argument
-// gives the number of ticks.
+// stay in step, the size of each save, and that limits don't slow a load. It logs how long the
+// saves and loads took. An argument gives the number of ticks.
 
 import ../bench/battle { Battle }
-import ../fog { Fog }
+import ../fog { Fog, Limits }
 
 const period = 25
 const size_limit = 2_000_000
+const limits = Limits { cells: 65_536, teams: 8, units: 2000, range: 31 }
 
-data Record { size: Int = 0, saves: List<Duration> = [], loads: List<Duration> = [] }
+data Record {
+  size: Int = 0,
+  saves: List<Duration> = [],
+  loads: List<Duration> = [],
+  limited_loads: List<Duration> = [],
+}
 
 fn Record.reload(edit self, edit fog: Fog, steady: Fog) {
   start = Clock.monotonic()
   save = fog.save()
   saved = Clock.monotonic()
   fog = Fog.load(save)
-  @loads.push(Clock.monotonic() - saved)
+  loaded = Clock.monotonic()
+  limited = Fog.load_within(save, limits)
+  @limited_loads.push(Clock.monotonic() - loaded)
+  @loads.push(loaded - saved)
   @saves.push(saved - start)
   @size = max(@size, save.size)
   if save.size >= size_limit { panic("a save is too large") }
   if save != steady.save() { panic("the battles are out of step") }
+  if limited.save() != save { panic("the limits gave another fog") }
 }
 
+fn median(times: [Duration]) -> Duration { times.sorted()[times.size / 2] }
+
 fn summary(times: [Duration]) -> Text {
-  sorted = times.sorted()
-  "{sorted[sorted.size / 2].micros()} us as a rule, and {sorted[sorted.size - 1].micros()} at most"
+  longest = times.sorted()[times.size - 1]
+  "{median(times).micros()} us as a rule, and {longest.micros()} at most"
 }
 
 fn main() {
@@ -45,4 +57,6 @@ fn main() {
   Console.print("The largest save had {record.size} bytes")
   Console.print("Saving took {summary(record.saves)}")
   Console.print("Loading took {summary(record.loads)}")
+  Console.print("Loading within limits took {summary(record.limited_loads)}")
+  if median(record.limited_loads) > median(record.loads) * 2 { panic("the limits slow a load") }
 }
