@@ -1,10 +1,7 @@
 # Notes
 
 ## Open questions about the spec
-- Should a map bring up to date the cells that a team already remembers? The ticket "Give a team the
-  map" has every unseen cell show the tile that it has at that tick, but rules 3 and 8 forbid that for
-  a remembered cell that has changed since. The rules were kept, so a map only fills in the cells that
-  are unexplored. That goes for a second map too, as a cell from the first is like any other.
+None.
 
 ## Rules that must always hold
 1. A cell stays visible while any of my units can see it, and no longer.

@@ -366,6 +366,44 @@ test "an open cell at a unit's corner shows the tree behind it, if that's in ran
   expect fog.picture(0) == expected.map(line => copy line)
 }
 
+test "a room's corners aren't seen from its floor, and nor is a tower on one" {
+  var fog = Fog.new(9, 9, 2)
+  for n in 1..=7 {
+    for (x, y) in [(n, 1), (n, 7), (1, n), (7, n)] { fog.set_tile(Cell { x, y }, Tile { wall: 2 }) }
+  }
+
+  scout = fog.add_unit(Unit { team: 0, cell: Cell { x: 4, y: 4 }, range: 15 })
+  tower = fog.add_unit(Unit { team: 1, cell: Cell { x: 1, y: 1 }, range: 15, eye_height: 2 })
+  fog.tick()
+  expect fog.picture(0) == [
+    "?????????",
+    "??.....??",
+    "?.......?",
+    "?.......?",
+    "?.......?",
+    "?.......?",
+    "?.......?",
+    "??.....??",
+    "?????????",
+  ]
+
+  expect fog.report(0).spotted.is_empty()
+  expect fog.report(1).spotted.map(enemy => enemy.id) == [scout]
+
+  fog.move_and_tick(scout, 0)
+  expect fog.report(0).spotted.map(enemy => enemy.id) == [tower]
+}
+
+test "an aircraft behind a low wall sees a scout that can't see it" {
+  var fog = Fog.new(7, 1, 2)
+  fog.set_tile(at(3), Tile { wall: 1 })
+  scout = fog.add_unit(Unit { team: 0, cell: at(2), range: 15 })
+  _ = fog.add_unit(Unit { team: 1, cell: at(4), range: 15, eye_height: 100 })
+  fog.tick()
+  expect fog.enemies_in_view(0).is_empty()
+  expect fog.enemies_in_view(1).map(enemy => enemy.id) == [scout]
+}
+
 test "a refusal says what was wrong" {
   expect "{Problem.off_map(at(-1))}" == "the cell (-1, 0) is off the map"
   expect "{Problem.no_such_team(2)}" == "there's no team 2"
