@@ -49,6 +49,7 @@ pub fn Fog.load_within(save: [u8], limits: Limits) -> Fog fails LoadProblem | Ov
 
   // The costly work is never done for a game that's too large, and no caller is given one.
   claim before restore(saved, _) { saved.is_within(limits) }
+  claim if fails OverLimit(_) { Fog.new never called }
   claim if succeeds {
     result.width() * result.height() <= limits.cells
       and result.team_count() <= limits.teams
