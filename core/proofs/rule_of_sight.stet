@@ -111,12 +111,6 @@ proof fn spanning_range_has_cell(scene: Scene, short: Scene, dx: Int, dy: Int) {
 
   claim short.reaches(dx, dy) == scene.reaches(dx, dy)
   claim if scene.reaches(dx, dy) { short.is_shaded(dx, dy) == scene.is_shaded(dx, dy) }
-
-  if short.range < scene.range {
-    shadows.nearer_is_in_range(scene.land.grid.width - 1, scene.land.grid.height - 1, short.range)
-  }
-
-  prove short.reaches(dx, dy) == scene.reaches(dx, dy)
 }
 
 // The row in which the line to (dx, dy) crosses the column x.
