@@ -1,10 +1,6 @@
 import random
+import ./tests/helpers { at, first_contact, move_and_tick, xs }
 import ./tests/plain_sight
-
-// These tests use a map of one row, and name each cell by its x.
-fn at(x: Int) -> Cell { Cell { x, y: 0 } }
-
-fn xs(set: CellSet) -> List<Int> { set.list().map(cell => cell.x).sorted() }
 
 fn Fog.row_of_watchers(self, team: Int) -> List<Int> {
   List.filled_by(@width(), x => @watchers(team, at(x)))
@@ -222,39 +218,24 @@ test "an enemy that's seen to walk away isn't remembered" {
   expect fog.remembered_enemies(0).is_empty()
 }
 
-// Returns a game in which team 0's scout at 2 has just seen team 1's unit at 0, and their two ids.
-fn first_contact() -> (Fog, UnitId, UnitId) {
-  var fog = Fog.new(30, 1, 3)
-  fog.set_tile(at(0), Tile { content: 5 })
-  scout = fog.add_unit(Unit { team: 0, cell: at(2), range: 2 })
-  id = fog.add_unit(Unit { team: 1, cell: at(0), range: 0, tag: 7 })
-  fog.tick()
-  (fog, scout, id)
-}
-
-fn Fog.move_and_tick(edit self, id: UnitId, x: Int) {
-  @move_unit(id, at(x))
-  @tick()
-}
-
 test "an enemy that follows at the edge of sight is only remembered once it's lost" {
   var (fog, scout, id) = first_contact()
   for x in 1..=10 {
     fog.move_unit(scout, at(x + 2))
-    fog.move_and_tick(id, x)
+    move_and_tick(edit fog, id, x)
     expect fog.enemies_in_view(0) == [Sighting { id, team: 1, cell: at(x), tag: 7 }]
     expect fog.report(0).spotted.is_empty() and fog.report(0).lost.is_empty()
     expect fog.remembered_enemies(0).is_empty()
   }
 
-  fog.move_and_tick(scout, 13)
+  move_and_tick(edit fog, scout, 13)
   last_seen = Sighting { id, team: 1, cell: at(10), tag: 7 }
   expect fog.report(0).lost == [last_seen] and fog.remembered_enemies(0) == [last_seen]
 }
 
 test "an enemy that's seen elsewhere is forgotten where it was, but the tile there isn't" {
   var (fog, scout, id) = first_contact()
-  fog.move_and_tick(scout, 10)
+  move_and_tick(edit fog, scout, 10)
   expect fog.remembered_enemies(0) == [Sighting { id, team: 1, cell: at(0), tag: 7 }]
 
   fog.set_tile(at(0), Tile { content: 6 })
@@ -264,15 +245,15 @@ test "an enemy that's seen elsewhere is forgotten where it was, but the tile the
   expect fog.report(0).spotted == [last_seen] and fog.remembered_enemies(0).is_empty()
   expect fog.appearance(0, at(0)) == :remembered(Tile { content: 5 })
 
-  fog.move_and_tick(scout, 5)
+  move_and_tick(edit fog, scout, 5)
   expect fog.remembered_enemies(0) == [last_seen]
 }
 
 test "a memory that has ended doesn't come back when the enemy is lost again" {
   var (fog, scout, id) = first_contact()
-  fog.move_and_tick(scout, 10)
-  fog.move_and_tick(id, 12)
-  fog.move_and_tick(id, 20)
+  move_and_tick(edit fog, scout, 10)
+  move_and_tick(edit fog, id, 12)
+  move_and_tick(edit fog, id, 20)
   expect fog.report(0).lost == [Sighting { id, team: 1, cell: at(12), tag: 7 }]
   expect fog.remembered_enemies(0).is_empty()
 }
@@ -280,22 +261,22 @@ test "a memory that has ended doesn't come back when the enemy is lost again" {
 test "a memory outlasts a hidden move, another team's sighting and a removal" {
   var (fog, scout, id) = first_contact()
   last_seen = Sighting { id, team: 1, cell: at(0), tag: 7 }
-  fog.move_and_tick(scout, 10)
+  move_and_tick(edit fog, scout, 10)
   _ = fog.add_unit(Unit { team: 2, cell: at(21), range: 2 })
-  fog.move_and_tick(id, 20)
+  move_and_tick(edit fog, id, 20)
   expect fog.report(2).spotted == [Sighting { ..last_seen, cell: at(20) }]
   expect fog.remembered_enemies(0) == [last_seen]
 
   fog.remove_unit(id)
   fog.tick()
   expect fog.remembered_enemies(0) == [last_seen]
-  fog.move_and_tick(scout, 2)
+  move_and_tick(edit fog, scout, 2)
   expect fog.remembered_enemies(0).is_empty()
 }
 
 test "an enemy that joins the team is forgotten at the next tick" {
   var (fog, scout, id) = first_contact()
-  fog.move_and_tick(scout, 10)
+  move_and_tick(edit fog, scout, 10)
   fog.update_unit(id, Unit { team: 0, cell: at(20), range: 0, tag: 7 })
   expect fog.remembered_enemies(0) == [Sighting { id, team: 1, cell: at(0), tag: 7 }]
   fog.tick()
@@ -306,8 +287,8 @@ test "the order of the remembered enemies doesn't depend on when they were lost"
   var fog = Fog.new(30, 1, 2)
   scout = fog.add_unit(Unit { team: 0, cell: at(29), range: 0 })
   ids = [0, 1, 2].map(x => fog.add_unit(Unit { team: 1, cell: at(x), range: 0 }))
-  for x in each([0, 1, 2], [2, 1, 0], [1, 2, 0]) { fog.move_and_tick(scout, x) }
-  fog.move_and_tick(scout, 29)
+  for x in each([0, 1, 2], [2, 1, 0], [1, 2, 0]) { move_and_tick(edit fog, scout, x) }
+  move_and_tick(edit fog, scout, 29)
   expect fog.remembered_enemies(0).map(enemy => enemy.id) == ids
 }
 
@@ -390,7 +371,7 @@ test "a room's corners aren't seen from its floor, and nor is a tower on one" {
   expect fog.report(0).spotted.is_empty()
   expect fog.report(1).spotted.map(enemy => enemy.id) == [scout]
 
-  fog.move_and_tick(scout, 0)
+  move_and_tick(edit fog, scout, 0)
   expect fog.report(0).spotted.map(enemy => enemy.id) == [tower]
 }
 

@@ -6,8 +6,7 @@ import ../core/envelope
 import ../core/snapshot { KeptTile, SavedSlot, Snapshot, SnapshotWithMaps }
 import ../core/units { id_of }
 import ../fog { Cell, Fog, Limits, Sighting, Tile, Unit, UnitId }
-
-fn at(x: Int) -> Cell { Cell { x, y: 0 } }
+import ./helpers { at }
 
 fn load(saved: Snapshot) -> Fog { Fog.load(envelope.seal(bytes.encode(saved), 1)) }
 

@@ -1,22 +1,10 @@
 // Gives teams the map. It only uses what the package's users can.
 
-import fog { Appearance, Cell, CellSet, Fog, Problem, Sighting, Tile, Unit, UnitId }
-
-// Most of these tests use a map of one row, and name each cell by its x.
-fn at(x: Int) -> Cell { Cell { x, y: 0 } }
-
-fn xs(set: CellSet) -> List<Int> { set.list().map(cell => cell.x).sorted() }
+import fog { Appearance, Cell, Fog, Problem, Sighting, Tile, Unit, UnitId }
+import ./helpers { at, has_empty_report, xs }
 
 fn explored_xs(fog: Fog, team: Int) -> List<Int> {
   List.filled_by(fog.width(), x => x).filter(x => fog.is_explored(team, at(x)))
-}
-
-fn has_empty_report(fog: Fog) -> Bool {
-  report = fog.report(0)
-  report.newly_seen.is_empty()
-    and report.newly_hidden.is_empty()
-    and report.spotted.is_empty()
-    and report.lost.is_empty()
 }
 
 const fort = Tile { wall: 2, content: 5 }
@@ -79,7 +67,7 @@ test "a map has the tiles of its tick, and isn't in the report" {
   expect fog.appearance(0, at(10)) == :unexplored
 
   fog.tick()
-  expect fog.appearance(0, at(10)) == :remembered(Tile { content: 7 }) and has_empty_report(fog)
+  expect fog.appearance(0, at(10)) == :remembered(Tile { content: 7 }) and has_empty_report(fog, 0)
 }
 
 test "two teams can be given the map, and twice is the same as once" {
@@ -105,7 +93,7 @@ test "a team with no units gets all of the map, and nothing past its edges" {
   var fog = Fog.new(width, height, 1)
   fog.give_map(0)
   fog.tick()
-  expect has_empty_report(fog)
+  expect has_empty_report(fog, 0)
   for y in -1..=height {
     for x in -1..=width {
       is_on_map = 0 <= x < width and 0 <= y < height

@@ -3,13 +3,12 @@
 
 import bytes
 import fog { Cell, Fog, Tile, Unit, UnitId }
+import ./helpers { at }
 
 const limits_save: [u8] = embed "version_1/limits.save"
 const limits_id: [u8] = embed "version_1/limits.id"
 const skirmish_save: [u8] = embed "version_1/skirmish.save"
 const waiting_map_save: [u8] = embed "version_2/waiting_map.save"
-
-fn at(x: Int) -> Cell { Cell { x, y: 0 } }
 
 test "a run that has made no other fog loads the largest tile and unit, and the unit's id" {
   set_time_limit(120s)

@@ -1,20 +1,8 @@
 // Saves games and loads them again. It only uses what the package's users can.
 
 import bytes
-import fog { Cell, CellSet, Fog, LoadProblem, Sighting, Tile, Unit, UnitId }
-
-// Most of these tests use a map of one row, and name each cell by its x.
-fn at(x: Int) -> Cell { Cell { x, y: 0 } }
-
-fn xs(set: CellSet) -> List<Int> { set.list().map(cell => cell.x).sorted() }
-
-fn has_empty_report(fog: Fog) -> Bool {
-  report = fog.report(0)
-  report.newly_seen.is_empty()
-    and report.newly_hidden.is_empty()
-    and report.spotted.is_empty()
-    and report.lost.is_empty()
-}
+import fog { Cell, Fog, LoadProblem, Sighting, Tile, Unit, UnitId }
+import ./helpers { at, first_contact, has_empty_report, move_and_tick, xs }
 
 fn reloaded(fog: Fog) -> Fog { Fog.load(fog.save()) }
 
@@ -22,16 +10,10 @@ fn reread(id: UnitId) -> UnitId {
   bytes.try_decode<UnitId>(bytes.encode(id)) else panic("it's an id")
 }
 
-// Returns a game in which team 0's scout has seen team 1's unit at 0 and moved to 10, and their
-// ids.
+// Returns the first contact between two teams, once the scout has moved on to 10.
 fn after_contact() -> (Fog, UnitId, UnitId) {
-  var fog = Fog.new(30, 1, 2)
-  fog.set_tile(at(0), Tile { content: 5 })
-  scout = fog.add_unit(Unit { team: 0, cell: at(2), range: 2 })
-  enemy = fog.add_unit(Unit { team: 1, cell: at(0), range: 0, tag: 7 })
-  fog.tick()
-  fog.move_unit(scout, at(10))
-  fog.tick()
+  var (fog, scout, enemy) = first_contact(team_count: 2)
+  move_and_tick(edit fog, scout, 10)
   (fog, scout, enemy)
 }
 
@@ -44,7 +26,7 @@ test "the last report is loaded, and ends with the next tick" {
   expect report.lost == [Sighting { id: enemy, team: 1, cell: at(0), tag: 7 }]
 
   fog.tick()
-  expect has_empty_report(fog)
+  expect has_empty_report(fog, 0)
 }
 
 test "a team remembers the tiles and the enemies that it last saw, and not the real ones" {
@@ -114,7 +96,7 @@ test "a unit that was added before the first tick is seen at that tick, and no s
 
   var fog = reloaded(saved)
   expect fog.appearance(0, at(0)) == :unexplored
-  expect has_empty_report(fog)
+  expect has_empty_report(fog, 0)
   fog.tick()
   expect xs(fog.report(0).newly_seen) == [0] and fog.watchers(0, at(0)) == 1
 }
