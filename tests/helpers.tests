@@ -7,6 +7,10 @@ pub fn at(x: Int) -> Cell { Cell { x, y: 0 } }
 
 pub fn xs(set: CellSet) -> List<Int> { set.list().map(cell => cell.x).sorted() }
 
+pub fn row_of_watchers(fog: Fog, team: Int) -> List<Int> {
+  List.filled_by(fog.width(), x => fog.watchers(team, at(x)))
+}
+
 pub fn has_empty_report(fog: Fog, team: Int) -> Bool {
   report = fog.report(team)
   report.newly_seen.is_empty()
