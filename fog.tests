@@ -132,7 +132,7 @@ test "an enemy that takes another's slot and cell is a new enemy" {
   expect fog.report(0).spotted.map(unit => unit.id) == [second]
 }
 
-test "a refusal says what was wrong" {
+test "a refused change's problem says what was wrong" {
   expect "{Problem.off_map(at(-1))}" == "the cell (-1, 0) is off the map"
   expect "{Problem.no_such_team(2)}" == "there's no team 2"
   expect "{Problem.no_such_unit}" == "the unit has been removed"

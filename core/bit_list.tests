@@ -1,4 +1,7 @@
-test "it has the numbers that were added, and not removed" (added: List<u8>, removed: List<u8>) {
+test "a bit list has the numbers that were added, and not removed" (
+  added: List<u8>,
+  removed: List<u8>,
+) {
   var bits = BitList {}, listed = List<Int>()
   bits.make_room(256)
   for number in added { bits.add(number) }

@@ -1,10 +1,10 @@
-test "the contents come out as they went in" (contents: List<u8>) {
+test "a save's contents come out as they went in" (contents: List<u8>) {
   version = each(u32(1), 2)
   save = seal(contents, version)
   expect open(save).0 == contents and open(save).1 == version
 }
 
-test "other bytes aren't a save" {
+test "bytes without the signature, or with a version of 0, aren't a save" {
   expect open(each("", "hello", "StetFog", "a text that's as long as a save")) fails :not_a_save
   expect open(seal("contents", 0)) fails :not_a_save
 }
@@ -25,7 +25,7 @@ test "a save that's been cut, added to or changed is damaged, whatever its versi
   }
 }
 
-test "a refusal says what was wrong" {
+test "a refused save's problem says what was wrong" {
   expect "{LoadProblem.not_a_save}" == "this isn't a save"
   expect "{LoadProblem.damaged}" == "the save is damaged"
   expect "{LoadProblem.later_version(2)}" == "the save is from a later version"

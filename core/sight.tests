@@ -115,8 +115,11 @@ test "a room is seen whole but for its corners, and its door lets out a beam" {
     """
 }
 
+// The ranges whose quadrants are a single square, which are the near ones and as many again.
+type SquareRange = Int where 0 <= it <= 31
+
 // This is the harm that the rule of sight is there to prevent, and it doesn't use that rule.
-test "nothing outside a ring of walls is seen from within" (seed: u32, radius: NearRange) {
+test "nothing outside a ring of walls is seen from within" (seed: u32, radius: SquareRange) {
   var rng = random.new(seed)
   var terrain = random_terrain(edit rng, Grid.new(90, 80))
   ring = each(Ring.all)
@@ -188,18 +191,17 @@ fn expect_plain_views(seed: u32, grid: Grid, ranges: [Range]) {
 
 type Width = Int where 1 <= it <= 140
 type Depth = Int where 1 <= it <= 70
-type NearRange = Int where 0 <= it <= 31
 
 test "a view is what walking each line gives" (
   seed: u32,
   width: Width,
   height: Depth,
-  range: NearRange,
+  range: SquareRange,
 ) {
   expect_plain_views(seed, Grid.new(width, height), [range, range, range / 2, 15, 16, 31])
 }
 
-test "so is a view that's several words wide" {
+test "a view that's several words wide is what walking each line gives" {
   set_time_limit(120s)
   (grid, ranges) = each(
     (Grid.new(150, 130), [Range(32), 47, 63, 63]),

@@ -280,7 +280,7 @@ test "a game agrees with the model after each tick, and between ticks" (board: B
 }
 
 // A few heights serve for everything, so that a top is often level with an eye, or one above it.
-test "so does a game on tall terrain" (seed: u32) {
+test "a game on tall terrain agrees with the model" (seed: u32) {
   set_time_limit(120s)
   var rng = random.new(seed)
   (low, high) = (Height(rng.below(127)), Height(rng.between(64, 126)))
@@ -293,7 +293,7 @@ test "so does a game on tall terrain" (seed: u32) {
   expect game.tiles.any((_, tile) => tile.top() >= 128)
 }
 
-test "so does a game of one team or many, whose units fill several batches of slots" {
+test "a game of one team or many, with several batches of slots, agrees with the model" {
   set_time_limit(120s)
   style = Style { team_count: each(1, 2, 9), usual_range: 3, rare_range: 6, changes: each(4, 150) }
   var game = Game.new(each(u32(1), 2), 40, 20, style)
@@ -309,7 +309,7 @@ test "so does a game of one team or many, whose units fill several batches of sl
   }
 }
 
-test "so does a long game, in which enemies are remembered and forgotten again and again" {
+test "a long game that remembers and forgets enemies again and again agrees with the model" {
   set_time_limit(120s)
   style = Style { team_count: 2, usual_range: 3, rare_range: 5, changes: 30, jumps: 0.9 }
   var game = Game.new(each(u32(1), 2, 3), 34, 8, style)
@@ -326,7 +326,7 @@ test "so does a long game, in which enemies are remembered and forgotten again a
   expect forgotten > 300
 }
 
-test "so does a game with ranges up to the longest" {
+test "a game with ranges up to the longest agrees with the model" {
   set_time_limit(120s)
   (width, height) = each((300, 4), (4, 300))
   var game = Game.new(1, width, height, Style {
@@ -341,7 +341,7 @@ test "so does a game with ranges up to the longest" {
   expect game.units.any((_, unit) => unit.range > 127)
 }
 
-test "so does a game that's saved and loaded before each tick and after it" (
+test "a game that's saved and loaded before each tick and after it agrees with the model" (
   board: Board,
   seed: u32,
 ) {
@@ -357,7 +357,7 @@ test "so does a game that's saved and loaded before each tick and after it" (
   }
 }
 
-test "so does a game whose teams are given the map, and that's loaded now and then" (
+test "a game whose teams are given the map, and that's loaded now and then, agrees with the model" (
   board: Board,
   seed: u32,
 ) {
@@ -453,13 +453,19 @@ test "a busy game that's loaded at every tenth tick stays in step with one that 
   expect game.fog.remembered_enemies(0).size > 1 and game.fog.enemies_in_view(0).size > 1
 }
 
-test "so does a small one, however often it's loaded" (board: Board, seed: u32) {
+test "a small game stays in step with one that isn't loaded, however often it is" (
+  board: Board,
+  seed: u32,
+) {
   set_time_limit(120s)
   var game = Game.on(board, seed, Style { usual_range: 4, changes: 20, jumps: 0.7 })
   play_in_step(edit game, 40, 1 + seed % 4)
 }
 
-test "so does one whose teams are given the map" (board: Board, seed: u32) {
+test "a loaded game whose teams are given the map stays in step with one that isn't loaded" (
+  board: Board,
+  seed: u32,
+) {
   set_time_limit(120s)
   var game = Game.on(board, seed, Style { usual_range: 4, jumps: 0.7, maps: 0.1 })
   play_in_step(edit game, 20, 1 + seed % 4)

@@ -91,7 +91,7 @@ test "bytes that aren't a whole save of a known version get the same problem wit
   }
 }
 
-test "a refusal names the limit" {
+test "a save's refusal names the limit that it's over" {
   expect OverLimit.all.map(problem => "{problem}")
     == ["cells", "teams", "units", "range"].map(name => "the save is over the limit on {name}")
 }

@@ -20,7 +20,7 @@ test "a unit sees all of a small map, and keeps the range that it was given" {
   expect fog.unit(id)?.range == 255 and Fog.load(fog.save()).unit(id)?.range == 255
 }
 
-test "it takes a range of 89 to see the far corner of that map" {
+test "it takes a range of 89 to see the far corner of a map of 64 x 64" {
   set_time_limit(120s)
   range = each(Range(88), 89)
   expect watched_from_corner(64, 64, range).0.is_visible(0, Cell { x: 63, y: 63 }) == (range == 89)

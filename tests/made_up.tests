@@ -49,7 +49,7 @@ test "contents that aren't a snapshot are refused" (contents: List<u8>) {
   expect Fog.load(envelope.seal(contents, each(u32(1), 2))) fails :damaged
 }
 
-test "so are those of another version, and maps for more teams or fewer than there are" {
+test "contents of another version are refused, as are maps waiting for too many teams or too few" {
   with_maps = SnapshotWithMaps { snapshot: real_snapshot(), awaits_map: [false, true] }
   expect Fog.load(envelope.seal(bytes.encode(with_maps), 2)) succeeds
   expect Fog.load(envelope.seal(bytes.encode(with_maps), 1)) fails :damaged
@@ -315,7 +315,9 @@ test "contents with any one byte changed are refused, or give a game that keeps 
   expect 30 < loaded < contents.size
 }
 
-test "so are contents with several changed" (changes: List<(u16, u8)>) {
+test "contents with several bytes changed are refused, or give a game that keeps the rules" (
+  changes: List<(u16, u8)>,
+) {
   set_time_limit(120s)
   version = each(u32(1), 2)
   var contents = busy_contents(version)

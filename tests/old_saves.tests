@@ -66,9 +66,9 @@ test "a save of version 1 is the game that it was written from, and goes on as t
 }
 
 // Players compare their saves, so the bytes may only change along with the version.
-test "that game still saves as the same bytes" { expect skirmish().save() == skirmish_save }
+test "the skirmish still saves as the same bytes" { expect skirmish().save() == skirmish_save }
 
-test "a save of version 2 is that game with a map waiting, which still saves as the same bytes" {
+test "a save of version 2 is the skirmish with a map waiting, which still saves as the same bytes" {
   var loaded = Fog.load(waiting_map_save), played = skirmish()
   played.give_map(1)
   expect played.save() == waiting_map_save and loaded.save() == waiting_map_save

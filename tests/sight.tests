@@ -6,14 +6,14 @@ import ./helpers { at, move_and_tick, row_of_watchers, xs }
 
 const tree = Tile { wall: 1 }
 
-// Returns the map as a team knows it, with # for a visible tree, . for any other visible cell, -
+// Returns the map as a team knows it, with # for a visible wall, . for any other visible cell, -
 // for one that's remembered and ? for one that's unexplored.
 fn picture(fog: Fog, team: Int) -> List<Text> {
   List.filled_by(fog.height(), y => {
     var line = ""
     for x in 0..fog.width() {
       line.add(match fog.appearance(team, Cell { x, y }) {
-        :visible(tile) => if tile == tree { "#" } else { "." }
+        :visible(tile) => if tile.wall > 0 { "#" } else { "." }
         :remembered(_) => "-"
         :unexplored => "?"
       })
@@ -94,13 +94,13 @@ test "a room's corners aren't seen from its floor, and nor is a tower on one" {
   fog.tick()
   expect picture(fog, 0) == [
     "?????????",
-    "??.....??",
-    "?.......?",
-    "?.......?",
-    "?.......?",
-    "?.......?",
-    "?.......?",
-    "??.....??",
+    "??#####??",
+    "?#.....#?",
+    "?#.....#?",
+    "?#.....#?",
+    "?#.....#?",
+    "?#.....#?",
+    "??#####??",
     "?????????",
   ]
 
