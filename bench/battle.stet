@@ -1,6 +1,6 @@
-// Plays the long battle of TICKET.md, as a game would. It prints a digest of all that the teams
-// were told, which doesn't depend on the order of a report, and logs the time spent in the package.
-// An argument gives the number of ticks.
+// Plays a long battle as a game would, with 8 teams of 200 units on 256 x 256 cells. It prints a
+// digest of all that the teams were told, which doesn't depend on the order of a report, and logs
+// the time spent in the package. An argument gives the number of ticks.
 
 import fog { Appearance, Cell, Fog, Height, Range, Sighting, Tile, Unit, UnitId }
 import random

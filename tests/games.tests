@@ -1,5 +1,5 @@
 // Plays random games on a Fog and on a plain model, which works everything out afresh at each tick
-// from the words of SPEC.md. It only uses what the package's users can.
+// from the rules in README.md and NOTES.md. It only uses what the package's users can.
 
 import fog {
   Appearance, Cell, CellSet, Fog, Height, Limits, OverLimit, Range, Sighting, Tile, Unit, UnitId,
