@@ -9,12 +9,12 @@ const nothing = Limits { cells: 0, teams: 0, units: 0, range: 0 }
 
 fn unit_with(range: Range) -> Unit { Unit { team: range % 2, cell: Cell { x: 4, y: 3 }, range } }
 
-// Returns a game with a map waiting, and the ids of its units, whose ranges are 2, 3 and 5.
-fn small_game() -> (Fog, List<UnitId>) {
+// Returns a game that has had a tick, and the ids of its units, whose ranges are 2, 3 and 5.
+fn small_game(has_map_waiting: Bool = true) -> (Fog, List<UnitId>) {
   var fog = Fog.new(10, 6, 2)
   ids = [Range(2), 3, 5].map(range => fog.add_unit(unit_with(range)))
   fog.tick()
-  fog.give_map(0)
+  if has_map_waiting { fog.give_map(0) }
   (fog, ids)
 }
 
@@ -89,6 +89,27 @@ test "bytes that aren't a whole save of a known version get the same problem wit
       }
     }
   }
+}
+
+test "a save that's over several limits is refused for the first of cells, teams, units and range" {
+  save = small_game(has_map_waiting: each(false, true)).0.save()
+  var limits = Limits { cells: 59, teams: 1, units: 2, range: 4 }
+  expect Fog.load_within(save, limits) fails :too_many_cells
+  limits.cells = 60
+  expect Fog.load_within(save, limits) fails :too_many_teams
+  limits.teams = 2
+  expect Fog.load_within(save, limits) fails :too_many_units
+  limits.units = 3
+  expect Fog.load_within(save, limits) fails :range_too_long
+}
+
+test "removed units count against the limits until the next tick, and then none need be allowed" {
+  var (fog, ids) = small_game(has_map_waiting: each(false, true))
+  for id in ids { fog.remove_unit(id) }
+  no_units = Limits { ..exact, units: 0, range: 0 }
+  expect Fog.load_within(fog.save(), no_units) fails :too_many_units
+  fog.tick()
+  expect Fog.load_within(fog.save(), no_units) succeeds
 }
 
 test "a save's refusal names the limit that it's over" {

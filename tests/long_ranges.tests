@@ -3,7 +3,7 @@
 import bytes
 import random
 import ../fog { Cell, Fog, Range, Tile, Unit, UnitId }
-import ./helpers { at }
+import ./helpers { at, xs }
 import ./plain_sight
 
 fn watched_from_corner(width: Int, height: Int, range: Range) -> (Fog, UnitId) {
@@ -74,4 +74,19 @@ test "a unit whose range is past the map costs what one that just spans it does"
   for cell in cells[1..] { land.set_tile(cell, Tile { wall: 1 }) }
   expect costs_of_range(land, cells[0], max(range, spanning))
     == costs_of_range(land, cells[0], spanning)
+}
+
+test "a unit whose range is past the map sees a wall go up and come down, across a load" {
+  var saved = watched_from_corner(16, 1, 255).0
+  expect saved.report(0).newly_seen.count() == 16
+  saved.set_tile(at(14), Tile { wall: 1 })
+
+  var fog = Fog.load(saved.save())
+  fog.tick()
+  expect xs(fog.report(0).newly_hidden) == [15] and fog.report(0).newly_seen.is_empty()
+  expect fog.appearance(0, at(14)) == :visible(Tile { wall: 1 })
+
+  fog.set_tile(at(14), Tile {})
+  fog.tick()
+  expect xs(fog.report(0).newly_seen) == [15] and fog.report(0).newly_hidden.is_empty()
 }

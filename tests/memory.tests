@@ -1,7 +1,7 @@
 // What a team remembers of tiles and enemies. It only uses what the package's users can.
 
 import fog { Fog, Sighting, Tile, Unit }
-import ./helpers { at, first_contact, move_and_tick }
+import ./helpers { at, first_contact, has_empty_report, move_and_tick, xs }
 
 const farm = Tile { content: 1 }
 const ruin = Tile { content: 2 }
@@ -151,4 +151,40 @@ test "a cell only keeps the enemies that it had when it was last hidden, however
     expect fog.remembered_enemies(0).map(enemy => enemy.tag).sorted()
       == latest.values().flatten().sorted()
   }
+}
+
+test "an enemy that changes teams in view isn't spotted again, and is remembered as it became" {
+  var (fog, scout, id) = first_contact()
+  fog.update_unit(id, Unit { team: 2, cell: at(0), range: 0, tag: 8 })
+  fog.tick()
+  last_seen = Sighting { id, team: 2, cell: at(0), tag: 8 }
+  expect fog.report(0).spotted.is_empty() and fog.report(0).lost.is_empty()
+  expect fog.enemies_in_view(0) == [last_seen]
+
+  move_and_tick(edit fog, scout, 10)
+  expect fog.report(0).lost == [last_seen] and fog.remembered_enemies(0) == [last_seen]
+}
+
+test "an enemy that joins the team and leaves between ticks is still remembered, across a load" {
+  var (saved, scout, id) = first_contact()
+  move_and_tick(edit saved, scout, 10)
+  recruit = Unit { team: 0, cell: at(20), range: 2, tag: 7 }
+  saved.update_unit(id, recruit)
+
+  var fog = Fog.load(saved.save())
+  fog.update_unit(id, Unit { ..recruit, team: 1 })
+  fog.tick()
+  expect fog.remembered_enemies(0) == [Sighting { id, team: 1, cell: at(0), tag: 7 }]
+  expect has_empty_report(fog, 0) and fog.appearance(0, at(20)) == :unexplored
+}
+
+test "an enemy that joins the team as its cell is hidden is lost, and isn't remembered" {
+  var (fog, scout, id) = first_contact()
+  fog.update_unit(id, Unit { team: 0, cell: at(20), range: 0, tag: 7 })
+  move_and_tick(edit fog, scout, 10)
+  report = fog.report(0)
+  expect report.lost == [Sighting { id, team: 1, cell: at(0), tag: 7 }]
+  expect fog.remembered_enemies(0).is_empty()
+  expect xs(report.newly_seen) == [8, 9, 10, 11, 12, 20]
+  expect xs(report.newly_hidden) == [0, 1, 2, 3, 4]
 }

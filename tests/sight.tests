@@ -1,6 +1,6 @@
 // What units see past walls and over heights. It only uses what the package's users can.
 
-import fog { Cell, Fog, Height, Range, Sighting, Tile, Unit }
+import fog { Appearance, Cell, Fog, Height, Range, Sighting, Tile, Unit }
 import random
 import ./helpers { at, move_and_tick, row_of_watchers, xs }
 
@@ -147,4 +147,33 @@ test "a unit that stands still sees what a newcomer would, whichever height chan
     expect fog.report(0).newly_hidden.list() == fog.report(1).newly_hidden.list()
     fog.remove_unit(newcomer)
   }
+}
+
+test "a slanting wall is mostly hidden from beside it" {
+  var fog = Fog.new(12, 12, 1)
+  for n in 0..12 { fog.set_tile(Cell { x: n, y: n }, Tile { wall: 2 }) }
+  _ = fog.add_unit(Unit { team: 0, cell: Cell { x: 1, y: 0 }, range: 15 })
+  fog.tick()
+  expect fog.report(0).newly_seen.count() == 60
+  for n in 0..12 {
+    shown: Appearance = if n <= 2 { :visible(Tile { wall: 2 }) } else { :unexplored }
+    expect fog.appearance(0, Cell { x: n, y: n }) == shown
+  }
+
+  expect fog.appearance(0, Cell { x: 0, y: 1 }) == :unexplored
+}
+
+test "a unit on high ground sees down, and is only seen from below at the edge" {
+  var fog = Fog.new(9, 1, 2)
+  for x in 4..=6 { fog.set_tile(at(x), Tile { ground: 2 }) }
+  below = fog.add_unit(Unit { team: 0, cell: at(0), range: 8 })
+  above = fog.add_unit(Unit { team: 1, cell: at(5), range: 8 })
+  fog.tick()
+  expect row_of_watchers(fog, 0) == [1, 1, 1, 1, 1, 0, 0, 0, 0]
+  expect fog.enemies_in_view(0).is_empty()
+  expect row_of_watchers(fog, 1) == [1, 1, 1, 1, 1, 1, 1, 1, 1]
+  expect fog.report(1).spotted == [Sighting { id: below, team: 0, cell: at(0), tag: 0 }]
+
+  move_and_tick(edit fog, above, 4)
+  expect fog.report(0).spotted == [Sighting { id: above, team: 1, cell: at(4), tag: 0 }]
 }
