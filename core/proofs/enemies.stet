@@ -1,5 +1,10 @@
 part of team
 
+// The enemy in view that has a slot, if there is one.
+pub spec fn Team.listed(self, slot: Int) -> Sighting? {
+  listed_in(@in_view, @indexes_in_view, slot)
+}
+
 spec fn listed_in(in_view: [Sighting], indexes: [u32], slot: Int) -> Sighting? {
   opaque
 
