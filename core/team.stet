@@ -1,7 +1,7 @@
 // What one team sees, has explored and remembers.
 //
 // This file has a team's state and its calls. In team/ are each step of `Team.tick`, saving, and
-// the words of the rules.
+// the words of the rules. The proofs start from team/proofs/in_step.stet.
 
 import masks
 import ./bit_list { BitList, each_bit, is_top_of }
@@ -17,7 +17,9 @@ import ./units { Seat, Sighting, Unit, UnitId, Units, same_units_same_watchers, 
 import ./views as seats { Views, shows, times_shown }
 
 part team/rules, team/viewing, team/revealing, team/spotting, team/remembering, team/saving
-part proofs/enemies, proofs/map, proofs/steps, proofs/team, proofs/team_saving
+part team/proofs/in_step, team/proofs/changes, team/proofs/tick, team/proofs/knowledge
+part team/proofs/viewing, team/proofs/revealing, team/proofs/spotting, team/proofs/remembering
+part team/proofs/given_map
 
 // What changed for a team between the last two ticks.
 pub data Report {

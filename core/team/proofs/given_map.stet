@@ -1,4 +1,4 @@
-// Why a tick can begin by reading a map, and then go on as any other.
+// Why a tick can begin by reading a map that was given, and then go on as any other.
 
 part of team
 

@@ -1,3 +1,5 @@
+// Why a team stays in step when it learns more than it sees, from a given map or from a save.
+
 part of team
 
 // Whether the team has the same members and views as before, and sees the same cells and enemies.

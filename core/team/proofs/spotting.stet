@@ -1,3 +1,5 @@
+// How the enemies in view are listed by slot, and what the report gains as that list changes.
+
 part of team
 
 // The enemy in view that has a slot, if there is one.
@@ -20,6 +22,20 @@ spec fn are_indexed(in_view: [Sighting], indexes: [u32]) -> Bool {
   every at, enemy in in_view {
     enemy.id.slot < indexes.size and indexes[enemy.id.slot] == at
   }
+}
+
+proof fn listed_is_in_view(team: Team) {
+  require team.is_indexed()
+
+  claim every enemy: Sighting {
+    team.in_view.has(enemy) == (team.listed(enemy.id.slot) == enemy)
+  }
+
+  claim every id: UnitId {
+    has_unit(team.in_view, id) == (team.listed(id.slot) is some(enemy) and enemy.id == id)
+  }
+
+  claim every enemy: Sighting { team.in_view.count_of(enemy) == Int(team.in_view.has(enemy)) }
 }
 
 // What should be listed for a slot.
@@ -93,65 +109,4 @@ proof fn reports_add_up(a: Team, b: Team, c: Team, spotted: [Sighting], lost: [S
   }
 
   claim c.has_reported_enemies(a, spotted, lost)
-}
-
-spec fn Team.remembers_none_in_view(self) -> Bool {
-  every enemy: Sighting {
-    if @memory.remembers(enemy) {
-      not (@listed(enemy.id.slot) is some(seen) and seen.id == enemy.id)
-    }
-  }
-}
-
-// Whether each recruit is a member, and no other member is still known as an enemy.
-spec fn Team.knows_its_own(self, units: Units) -> Bool {
-  (every slot: Size {
-    if @recruits.has(slot) {
-      @members.has(slot)
-    } else {
-      not @members.has(slot) or @listed(slot) is none
-    }
-  })
-    and every enemy: Sighting {
-      if @memory.remembers(enemy) and is_one_of(@members, units, enemy.id) {
-        @recruits.has(enemy.id.slot)
-      }
-    }
-}
-
-// Whether an id is that of the unit in one of these slots.
-spec fn is_one_of(slots: BitList, units: Units, id: UnitId) -> Bool {
-  slots.has(id.slot) and units.entry(id.slot) is some(entry) and entry.id == id
-}
-
-// Whether no unit was lost in two places, or was already remembered when it was lost.
-spec fn Team.has_lost_each_once(self) -> Bool {
-  every enemy in @report.lost {
-    every other: Sighting {
-      if other.id == enemy.id {
-        not @memory.remembers(other) and (other == enemy or not @report.lost.has(other))
-      }
-    }
-  }
-}
-
-// Whether an enemy would be remembered, if the team had lost some and spotted some others.
-spec fn Team.would_remember(self, lost: [Sighting], spotted: [Sighting], enemy: Sighting) -> Bool {
-  (@memory.remembers(enemy) or (lost.has(enemy) and not @is_visible(enemy.cell)))
-    and not has_unit(spotted, enemy.id)
-}
-
-spec fn Team.has_applied(self, earlier: Team, lost: [Sighting], spotted: [Sighting]) -> Bool {
-  @memory.has_same_cells(earlier.memory) and every enemy: Sighting {
-    @memory.remembers(enemy) == earlier.would_remember(lost, spotted, enemy)
-  }
-}
-
-// Whether the whole report has been applied, and the recruits before the slot `end` forgotten.
-spec fn Team.has_remembered_enemies(self, earlier: Team, units: Units, end: Int) -> Bool {
-  @memory.has_same_cells(earlier.memory) and every enemy: Sighting {
-    @memory.remembers(enemy)
-      == (earlier.would_remember(earlier.report.lost, earlier.report.spotted, enemy)
-        and not (enemy.id.slot < end and is_one_of(earlier.recruits, units, enemy.id)))
-  }
 }
