@@ -82,7 +82,7 @@ pub fn Team.has_explored(self, cell: Cell) -> Bool {
 }
 
 // Keeps a tile that's about to be overwritten. That goes for a visible one too, since the next tick
-// may hide it. If it doesn't, `settle` forgets the tile again.
+// may hide it. If it doesn't, that tick forgets the tile again.
 pub fn Team.keep_tile(edit self, cell: Cell, tile: Tile) {
   claim @has_kept_tile(old self, cell, tile)
 
@@ -131,13 +131,13 @@ pub fn Team.tick(edit self, _number: Int, units: Units, terrain: Terrain, sight:
   @rebuild_views(units, terrain, sight)
   proof counts_are_exact(@members, units, _number, @views, terrain)
   spec rebuilt = self
-  @settle()
-  spec settled = self
+  @update_visible_cells()
+  spec updated = self
   @spot_enemies(units)
   spec spotted = self
-  proof enemies_are_right(start, settled, spotted, _number, units)
+  proof enemies_are_right(start, updated, spotted, _number, units)
   @remember_enemies(units)
-  proof cells_are_right(start, rebuilt, settled, self, terrain.now())
+  proof cells_are_right(start, rebuilt, updated, self, terrain.now())
   proof memories_are_right(start, spotted, self, _number, units)
   proof map_is_part_of_tick(old self, start, self, _number, units, terrain.now())
 }

@@ -18,33 +18,33 @@ fn Team.read_map(edit self) {
 
 // Brings what's visible into line with the counts, once all of a tick's views are in them. So a
 // cell that one unit hands over to another is never reported.
-simd fn Team.settle(edit self) {
+simd fn Team.update_visible_cells(edit self) {
   proved require @has_touched_all_changes() and @remembers_only_hidden()
-  claim @is_settled_until(old self, 1 << 56)
+  claim @has_updated_until(old self, 1 << 56)
   claim have_same_counts(@views, old @views)
 
   @report.newly_seen.clear()
   @report.newly_hidden.clear()
   for line in 0..@views.counts.line_count() {
-    invariant @is_settled_until(old self, 512 * line) and @has_touches_from(old self, 512 * line)
+    invariant @has_updated_until(old self, 512 * line) and @has_touches_from(old self, 512 * line)
 
     if not @views.counts.is_line_touched(line) { continue }
     for batch in 8 * line..8 * line + 8 {
-      invariant @is_settled_until(old self, 64 * batch) and @has_touches_from(old self, 64 * batch)
+      invariant @has_updated_until(old self, 64 * batch) and @has_touches_from(old self, 64 * batch)
 
       each_bit(@views.take_touched(batch), bit => {
-        invariant @is_settled_until(old self, 64 * batch + bit)
+        invariant @has_updated_until(old self, 64 * batch + bit)
 
         spec before = self
-        @settle_block(64 * batch + bit)
+        @update_block(64 * batch + bit)
         proof one_more_block(old self, before, self, 64 * batch + bit)
       })
     }
   }
 }
 
-inline fn Team.settle_block(edit self, block: Size) {
-  claim @has_settled_block(old self, block)
+inline fn Team.update_block(edit self, block: Size) {
+  claim @has_updated_block(old self, block)
 
   now = @views.counts.watched(block)
   before = @memory.see(block, now)

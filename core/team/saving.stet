@@ -62,7 +62,7 @@ pub fn Team.restore(
 }
 
 fn Team.restore_block(edit self, block: Size, saved: SavedTeam) fails Impossible {
-  claim @sees_the_same_as(old self) and @remembers_the_same_as(old self)
+  claim @differs_only_in_history(old self) and @remembers_same_enemies(old self)
 
   (visible, explored) = (@memory.visible_in(block), saved.explored.block(block))
   (seen, hidden) = (saved.newly_seen.block(block), saved.newly_hidden.block(block))
@@ -78,7 +78,7 @@ fn Team.restore_block(edit self, block: Size, saved: SavedTeam) fails Impossible
 fn is_part_of(cells: Block, whole: Block) -> Bool { is_clear(without(cells, whole)) }
 
 fn Team.restore_tile(edit self, kept: KeptTile, terrain: Terrain) fails Impossible {
-  claim @sees_the_same_as(old self) and @remembers_the_same_as(old self)
+  claim @differs_only_in_history(old self) and @remembers_same_enemies(old self)
 
   KeptTile { x, y, ground, wall, content } = kept
   cell = Cell { x, y }
@@ -121,7 +121,7 @@ fn Team.in_view_at(self, slot: Size) -> Sighting? {
 }
 
 fn Team.restore_enemy(edit self, enemy: Sighting, number: Int, units: Units) fails Impossible {
-  claim @sees_the_same_as(old self)
+  claim @differs_only_in_history(old self)
   claim every other: Sighting {
     if @memory.remembers(other) {
       (old self).memory.remembers(other) or @may_remember(other, number, units)

@@ -54,7 +54,7 @@ inline fn due_slots(members: u64, batch: Size, units: Units, terrain: Terrain) -
   var due = members & units.stale.words[batch]
   if terrain.reshaped_block_count() == 0 {
     prove every k in 0..64 {
-      if units.entry(64 * batch + k) is some(entry) { sees_the_same(entry.unit, terrain) }
+      if units.entry(64 * batch + k) is some(entry) { has_unchanged_view(entry.unit, terrain) }
     } by {
       if units.entry(64 * batch + k) is some(found) { same_heights_same_view(found.unit, terrain) }
     }

@@ -3,7 +3,7 @@
 part of team
 
 // Whether nothing differs but the members and their seats.
-pub spec fn Team.knows_the_same(self, other: Team) -> Bool {
+pub spec fn Team.differs_only_in_members(self, other: Team) -> Bool {
   @has_same_lists(other)
     and identical(@memory, other.memory)
     and identical(@report, other.report)
@@ -12,7 +12,7 @@ pub spec fn Team.knows_the_same(self, other: Team) -> Bool {
 
 pub spec fn Team.has_enlisted(self, earlier: Team, slot: Size, seat: Seat) -> Bool {
   (now, was) = (@views, earlier.views)
-  @knows_the_same(earlier)
+  @differs_only_in_members(earlier)
     and not was.is_taken(seat)
     and was.scenes.is_prefix_of(now.scenes)
     and (every other: Size {
@@ -27,7 +27,7 @@ pub spec fn Team.has_enlisted(self, earlier: Team, slot: Size, seat: Seat) -> Bo
 
 pub spec fn Team.has_discharged(self, earlier: Team, slot: Size, seat: Seat) -> Bool {
   (now, was) = (@views, earlier.views)
-  @knows_the_same(earlier)
+  @differs_only_in_members(earlier)
     and now.scenes == was.scenes
     and (every other: Size {
       @members.has(other) == (earlier.members.has(other) and other != slot)
@@ -76,9 +76,9 @@ pub proof fn one_unit_changes(
   require before.is_in_step(number, was, land), now.differs_at(was, slot)
   require after.has_followed(before, number, was, now, slot)
 
-  claim after.is_in_step(number, now, land) and after.knows_the_same(before)
+  claim after.is_in_step(number, now, land) and after.differs_only_in_members(before)
 
-  prove after.knows_the_same(before)
+  prove after.differs_only_in_members(before)
   prove are_members(after.members, now, number)
   prove have_own_seats(after.members, now)
   prove are_seated(after.members, now, after.views)

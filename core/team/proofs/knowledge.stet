@@ -3,7 +3,8 @@
 part of team
 
 // Whether the team has the same members and views as before, and sees the same cells and enemies.
-spec fn Team.sees_the_same_as(self, earlier: Team) -> Bool {
+// What it has explored, remembers and last reported may differ.
+spec fn Team.differs_only_in_history(self, earlier: Team) -> Bool {
   (now, was) = (@views, earlier.views)
   @grid == earlier.grid
     and @members == earlier.members
@@ -23,7 +24,7 @@ spec fn Team.sees_the_same_as(self, earlier: Team) -> Bool {
     and (@has_touched_all_changes() or not earlier.has_touched_all_changes())
 }
 
-spec fn Team.remembers_the_same_as(self, earlier: Team) -> Bool {
+spec fn Team.remembers_same_enemies(self, earlier: Team) -> Bool {
   every enemy: Sighting { @memory.remembers(enemy) == earlier.memory.remembers(enemy) }
 }
 
@@ -34,7 +35,7 @@ spec fn Team.may_remember(self, enemy: Sighting, number: Int, units: Units) -> B
 }
 
 spec fn Team.has_only_gained_knowledge(self, earlier: Team, number: Int, units: Units) -> Bool {
-  @sees_the_same_as(earlier) and every enemy: Sighting {
+  @differs_only_in_history(earlier) and every enemy: Sighting {
     if @memory.remembers(enemy) {
       earlier.memory.remembers(enemy) or earlier.may_remember(enemy, number, units)
     }

@@ -3,7 +3,7 @@
 part of team
 
 // Whether a spot is visible just if it has a watcher, and then shows its real tile.
-pub spec fn Team.is_settled_at(self, index: Size) -> Bool {
+pub spec fn Team.matches_count_at(self, index: Size) -> Bool {
   if @views.counts.count(index) > 0 {
     @memory.is_visible(index) and @memory.is_current(index)
   } else {
@@ -13,12 +13,12 @@ pub spec fn Team.is_settled_at(self, index: Size) -> Bool {
 
 spec fn Team.has_touched_all_changes(self) -> Bool {
   every index: Size {
-    @is_settled_at(index) or @views.counts.is_touched(index / 512)
+    @matches_count_at(index) or @views.counts.is_touched(index / 512)
   }
 }
 
-// Whether the blocks before `end` have been settled and reported, and no others have changed.
-spec fn Team.is_settled_until(self, earlier: Team, end: Int) -> Bool {
+// Whether the blocks before `end` have been updated and reported, and no others have changed.
+spec fn Team.has_updated_until(self, earlier: Team, end: Int) -> Bool {
   @grid == earlier.grid
     and @has_reported_cells(earlier)
     and (every enemy: Sighting {
@@ -26,7 +26,7 @@ spec fn Team.is_settled_until(self, earlier: Team, end: Int) -> Bool {
     })
     and every index: Size {
       if index / 512 < end {
-        @is_settled_at(index) and @memory.is_refreshed_at(earlier.memory, index)
+        @matches_count_at(index) and @memory.is_refreshed_at(earlier.memory, index)
       } else {
         @memory.agrees_at(earlier.memory, index)
       }
@@ -40,7 +40,7 @@ spec fn Team.has_touches_from(self, earlier: Team, start: Int) -> Bool {
   }
 }
 
-spec fn Team.has_settled_block(self, earlier: Team, block: Size) -> Bool {
+spec fn Team.has_updated_block(self, earlier: Team, block: Size) -> Bool {
   @grid == earlier.grid
     and identical(@views, earlier.views)
     and (every cell: Cell {
@@ -57,7 +57,7 @@ spec fn Team.has_settled_block(self, earlier: Team, block: Size) -> Bool {
     })
     and every index: Size {
       if index / 512 == block {
-        @is_settled_at(index) and @memory.is_refreshed_at(earlier.memory, index)
+        @matches_count_at(index) and @memory.is_refreshed_at(earlier.memory, index)
       } else {
         @memory.agrees_at(earlier.memory, index)
       }
@@ -65,8 +65,8 @@ spec fn Team.has_settled_block(self, earlier: Team, block: Size) -> Bool {
 }
 
 proof fn one_more_block(start: Team, before: Team, after: Team, block: Size) {
-  require before.is_settled_until(start, block), after.has_settled_block(before, block)
+  require before.has_updated_until(start, block), after.has_updated_block(before, block)
   require start.remembers_only_hidden()
 
-  claim after.is_settled_until(start, block + 1)
+  claim after.has_updated_until(start, block + 1)
 }

@@ -44,26 +44,26 @@ proof fn same_members(before: Team, after: Team, number: Int, units: Units, land
   claim before.is_sound() and before.is_listed_unless_stale(units) and before.knows_its_own(units)
 }
 
-proof fn cells_are_right(start: Team, rebuilt: Team, settled: Team, end: Team, land: Land) {
-  require identical(rebuilt.memory, start.memory), settled.is_settled_until(rebuilt, 1 << 56)
-  require end.memory.has_same_cells(settled.memory), identical(end.views, settled.views)
-  require identical(end.report.newly_seen, settled.report.newly_seen)
-  require identical(end.report.newly_hidden, settled.report.newly_hidden), not start.awaits_map
+proof fn cells_are_right(start: Team, rebuilt: Team, updated: Team, end: Team, land: Land) {
+  require identical(rebuilt.memory, start.memory), updated.has_updated_until(rebuilt, 1 << 56)
+  require end.memory.has_same_cells(updated.memory), identical(end.views, updated.views)
+  require identical(end.report.newly_seen, updated.report.newly_seen)
+  require identical(end.report.newly_hidden, updated.report.newly_hidden), not start.awaits_map
 
   claim end.has_touched_all_changes() and end.sees_what_is_watched()
   claim end.has_reported_cells(start)
   claim end.has_refreshed_tiles(start, land)
 }
 
-proof fn enemies_are_right(start: Team, settled: Team, end: Team, number: Int, units: Units) {
-  require start.is_indexed(), start.remembers_none_in_view(), settled.has_same_lists(start)
+proof fn enemies_are_right(start: Team, updated: Team, end: Team, number: Int, units: Units) {
+  require start.is_indexed(), start.remembers_none_in_view(), updated.has_same_lists(start)
   require every enemy: Sighting {
-    if settled.memory.remembers(enemy) { start.memory.remembers(enemy) }
+    if updated.memory.remembers(enemy) { start.memory.remembers(enemy) }
   }
 
-  require identical(end.memory, settled.memory), end.members == settled.members
+  require identical(end.memory, updated.memory), end.members == updated.members
   require are_members(end.members, units, number)
-  require end.has_spotted_until(settled, units, 1 << 56), end.has_reported_enemies(settled, [], [])
+  require end.has_spotted_until(updated, units, 1 << 56), end.has_reported_enemies(updated, [], [])
 
   claim every slot: Size { end.listed(slot) == end.enemy_at(units, slot) }
   claim end.lists_enemies(number, units)

@@ -75,7 +75,8 @@ spec fn are_rebuilt_until(
   }
 }
 
-spec fn sees_the_same(unit: Unit, terrain: Terrain) -> Bool {
+// Whether a unit sees the same cells on the land as it is now as on that of the last tick.
+spec fn has_unchanged_view(unit: Unit, terrain: Terrain) -> Bool {
   every scene: Scene? {
     is_view_of(scene, unit, terrain.now()) == is_view_of(scene, unit, terrain.settled())
   }
@@ -83,13 +84,17 @@ spec fn sees_the_same(unit: Unit, terrain: Terrain) -> Bool {
 
 spec fn is_undisturbed(units: Units, terrain: Terrain, slot: Int) -> Bool {
   not units.stale.has(slot)
-    and if units.entry(slot) is some(entry) { sees_the_same(entry.unit, terrain) } else { true }
+    and if units.entry(slot) is some(entry) {
+      has_unchanged_view(entry.unit, terrain)
+    } else {
+      true
+    }
 }
 
 proof fn same_heights_same_view(unit: Unit, terrain: Terrain) {
   require terrain.looks_the_same(unit.cell, unit.range, unit.eye_height)
 
-  claim sees_the_same(unit, terrain)
+  claim has_unchanged_view(unit, terrain)
 
   rule_of_sight.same_blockers_same_view(
     scene_of(unit, terrain.now()),
