@@ -48,11 +48,11 @@ inline fn Team.spot_batch(edit self, units: Units, batch: Size) {
   }
 
   spec start = self
-  @follow_all(units, batch, moved)
+  @relist(units, batch, moved, :moved)
   spec followed = self
-  @lose_all(batch, gone)
+  @relist(units, batch, gone, :gone)
   spec thinned = self
-  @spot_all(units, batch, come)
+  @relist(units, batch, come, :come)
   proof reports_add_up(start, followed, thinned, start.report.spotted, start.report.lost)
   proof reports_add_up(start, thinned, self, start.report.spotted, start.report.lost)
 }
@@ -69,98 +69,34 @@ inline fn Team.enemies_among(self, units: Units, batch: Size) -> u64 {
   @memory.visible_among(units.spots[batch]) & ~@members.words[batch]
 }
 
-inline fn Team.follow_all(edit self, units: Units, batch: Size, slots: u64) {
-  proved require @is_indexed() and batch < 1 << 50
+// What has become of a slot's enemy since the last tick.
+type Change = moved | gone | come
+
+// Brings some of a batch's slots up to date, which have all had the same change. Each caller names
+// the change, so once this is inlined its loop has no branch for that.
+inline fn Team.relist(edit self, units: Units, batch: Size, slots: u64, change: Change) {
+  proved require @is_indexed() and batch < units.spots.size
   proved require every slot: Size {
     if is_among(slot, batch, slots) {
-      @listed(slot) is not none and @enemy_at(units, slot) is not none
+      (@listed(slot) is none) == (change is :come)
+        and (@enemy_at(units, slot) is none) == (change is :gone)
     }
   }
 
-  claim @has_reported_since(old self)
-  claim every slot: Size {
-    @listed(slot)
-      == if is_among(slot, batch, slots) {
-        (old self).enemy_at(units, slot)
-      } else {
-        (old self).listed(slot)
-      }
-  }
+  claim @has_reported_since(old self) and @has_relisted_until(old self, units, batch, slots, 64)
 
   each_bit(slots, bit => {
     invariant @has_reported_since(old self)
-    invariant every slot: Size {
-      @listed(slot)
-        == if is_among(slot, batch, slots) and slot % 64 < bit {
-          (old self).enemy_at(units, slot)
-        } else {
-          (old self).listed(slot)
-        }
+    invariant @has_relisted_until(old self, units, batch, slots, bit)
+
+    slot = 64 * batch + bit
+    spec before = self
+    match change {
+      :moved => @follow(units.sighting(slot))
+      :gone => @lose(slot)
+      :come => @spot(units.sighting(slot))
     }
 
-    spec before = self
-    @follow(units.sighting(64 * batch + bit))
-    proof reports_add_up(old self, before, self, old @report.spotted, old @report.lost)
-  })
-}
-
-inline fn Team.lose_all(edit self, batch: Size, slots: u64) {
-  proved require @is_indexed() and batch < 1 << 50
-  proved require every slot: Size {
-    if is_among(slot, batch, slots) { @listed(slot) is not none }
-  }
-
-  claim @has_reported_since(old self)
-  claim every slot: Size {
-    @listed(slot) == if is_among(slot, batch, slots) { none } else { (old self).listed(slot) }
-  }
-
-  each_bit(slots, bit => {
-    invariant @has_reported_since(old self)
-    invariant every slot: Size {
-      @listed(slot)
-        == if is_among(slot, batch, slots) and slot % 64 < bit {
-          none
-        } else {
-          (old self).listed(slot)
-        }
-    }
-
-    spec before = self
-    @lose(64 * batch + bit)
-    proof reports_add_up(old self, before, self, old @report.spotted, old @report.lost)
-  })
-}
-
-inline fn Team.spot_all(edit self, units: Units, batch: Size, slots: u64) {
-  proved require @is_indexed() and batch < 1 << 50
-  proved require every slot: Size {
-    if is_among(slot, batch, slots) { @listed(slot) is none and @enemy_at(units, slot) is not none }
-  }
-
-  claim @has_reported_since(old self)
-  claim every slot: Size {
-    @listed(slot)
-      == if is_among(slot, batch, slots) {
-        (old self).enemy_at(units, slot)
-      } else {
-        (old self).listed(slot)
-      }
-  }
-
-  each_bit(slots, bit => {
-    invariant @has_reported_since(old self)
-    invariant every slot: Size {
-      @listed(slot)
-        == if is_among(slot, batch, slots) and slot % 64 < bit {
-          (old self).enemy_at(units, slot)
-        } else {
-          (old self).listed(slot)
-        }
-    }
-
-    spec before = self
-    @spot(units.sighting(64 * batch + bit))
     proof reports_add_up(old self, before, self, old @report.spotted, old @report.lost)
   })
 }

@@ -78,6 +78,26 @@ spec fn Team.has_spotted_until(self, earlier: Team, units: Units, end: Int) -> B
   }
 }
 
+// Whether those of some slots of a batch that are before the bit `end` are listed as they should
+// be, and all others are as they were.
+spec fn Team.has_relisted_until(
+  self,
+  earlier: Team,
+  units: Units,
+  batch: Size,
+  slots: u64,
+  end: Int,
+) -> Bool {
+  every slot: Size {
+    @listed(slot)
+      == if is_among(slot, batch, slots) and slot % 64 < end {
+        earlier.enemy_at(units, slot)
+      } else {
+        earlier.listed(slot)
+      }
+  }
+}
+
 // Whether one listing of a slot is this enemy, and the other isn't the same unit.
 spec fn is_only_in(one: Sighting?, other: Sighting?, enemy: Sighting) -> Bool {
   one == enemy and not (other is some(same) and same.id == enemy.id)
