@@ -7,15 +7,16 @@ pub module
 
 import bytes
 import ./core/cells { Grid }
-import ./core/envelope
-import ./core/limits as load_limits
 import ./core/memory
 import ./core/near_sight { max_near_range }
-import ./core/shadows
-import ./core/sight { Sight }
-import ./core/snapshot {
+import ./core/save/envelope
+import ./core/save/limits as load_limits { check_limits, is_within }
+import ./core/save/sizes { has_right_sizes, padding_size }
+import ./core/save/snapshot {
   Impossible, SavedSlot, SavedTeam, Snapshot, SnapshotWithMaps, World, check, unit_in,
 }
+import ./core/shadows
+import ./core/sight { Sight }
 import ./core/team as teams { Team }
 import ./core/terrain { Heights, Terrain }
 import ./core/units { Units, id_of, is_spent, scene_of, slot_of }

@@ -35,7 +35,7 @@ pub fn Fog.load_within(save: [u8], limits: Limits) -> Fog fails LoadProblem | Ov
   claim if fails OverLimit(_) { 1 <= envelope.version_of(save) <= envelope.latest_version }
   claim every saved: SnapshotWithMaps {
     if 1 <= envelope.version_of(save) <= envelope.latest_version and holds(save, saved) {
-      (fails OverLimit(_)) == not saved.snapshot.is_within(limits)
+      (fails OverLimit(_)) == not is_within(saved.snapshot, limits)
     }
   }
 
@@ -48,7 +48,7 @@ pub fn Fog.load_within(save: [u8], limits: Limits) -> Fog fails LoadProblem | Ov
   claim (fails :later_version(_)) == (envelope.version_of(save) > envelope.latest_version)
 
   // The costly work is never done for a game that's too large, and no caller is given one.
-  claim before restore(saved, _) { saved.is_within(limits) }
+  claim before restore(saved, _) { is_within(saved, limits) }
   claim if fails OverLimit(_) { Fog.new never called }
   claim if succeeds {
     result.width() * result.height() <= limits.cells
@@ -59,7 +59,7 @@ pub fn Fog.load_within(save: [u8], limits: Limits) -> Fog fails LoadProblem | Ov
   }
 
   saved = unpack(save)
-  saved.snapshot.check_limits(limits)
+  check_limits(saved.snapshot, limits)
   restore(saved.snapshot, saved.awaits_map) catch _ { fail LoadProblem.damaged }
 }
 
@@ -110,7 +110,7 @@ fn Fog.snapshot(self) -> Snapshot {
   claim @has_world_of(result)
 
   at_last_tick = world_of(@terrain.settled_heights(), @units.settled_slots())
-  padding = List.filled(at_last_tick.padding_size(@width(), @height()), u8(0))
+  padding = List.filled(padding_size(at_last_tick, @width(), @height()), u8(0))
   Snapshot {
     width: @width(),
     height: @height(),
@@ -132,7 +132,7 @@ fn restore(saved: Snapshot, awaits_map: [Bool]) -> Fog fails Impossible | Proble
     result.has_world_of(saved) and result.has_maps_until(awaits_map, awaits_map.size)
   }
 
-  check(saved.has_right_sizes() and awaits_map.size == saved.teams.size)
+  check(has_right_sizes(saved) and awaits_map.size == saved.teams.size)
   var fog = Fog.new(saved.width, saved.height, saved.teams.size)
   fog.catch_up(saved.at_last_tick, saved.contents)
   fog.tick()

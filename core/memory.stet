@@ -9,7 +9,7 @@ import ./cells {
   Block, Cell, Grid, Plane, Spot, block_height, empty_block, has_index, index_of_its_cell,
   intersection, is_clear, is_set, union, without,
 }
-import ./snapshot { KeptTile }
+import ./save/snapshot { KeptTile }
 import ./terrain { PackedTile, Terrain, Tile }
 import ./units { Sighting, UnitId }
 

@@ -10,8 +10,8 @@ import ./cells {
 }
 import ./memory { Appearance, Memory }
 import ./rule_of_sight { Scene }
+import ./save/snapshot { Impossible, KeptTile, SavedTeam, check }
 import ./sight { Sight }
-import ./snapshot { Impossible, KeptTile, SavedTeam, check }
 import ./terrain { Land, Terrain, Tile }
 import ./units { Seat, Sighting, Unit, UnitId, Units, same_units_same_watchers, scene_of }
 import ./views as seats { Views, shows, times_shown }

@@ -5,8 +5,8 @@ import json { Json }
 import ./bit_list { BitList }
 import ./cells { Cell, Grid }
 import ./rule_of_sight { Scene }
+import ./save/snapshot { Impossible, SavedSlot, check, unit_in }
 import ./shadows { Range, useful_range }
-import ./snapshot { Impossible, SavedSlot, check, unit_in }
 import ./terrain { Height, Land }
 
 part proofs/units

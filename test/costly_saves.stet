@@ -3,8 +3,8 @@
 
 import bytes
 import tasks
-import ../core/envelope
-import ../core/snapshot { Snapshot }
+import ../core/save/envelope
+import ../core/save/snapshot { Snapshot }
 import ../fog { Cell, Fog, Limits, OverLimit, Tile, Unit }
 
 const my_limits = Limits { cells: 65_536, teams: 8, units: 2000, range: 31 }

@@ -1,6 +1,6 @@
 // Loads saves within a game's limits.
 
-import ../core/envelope
+import ../core/save/envelope
 import ../fog { Cell, Fog, Limits, LoadProblem, OverLimit, Range, Unit, UnitId }
 
 // The small game is exactly at each of these.

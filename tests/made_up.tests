@@ -2,8 +2,8 @@
 
 import bytes
 import ../core/cells { Grid, Plane }
-import ../core/envelope
-import ../core/snapshot { KeptTile, SavedSlot, Snapshot, SnapshotWithMaps }
+import ../core/save/envelope
+import ../core/save/snapshot { KeptTile, SavedSlot, Snapshot, SnapshotWithMaps }
 import ../core/units { id_of }
 import ../fog { Cell, Fog, Limits, Sighting, Tile, Unit, UnitId }
 import ./helpers { at }

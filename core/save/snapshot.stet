@@ -2,10 +2,9 @@
 // that are in step have the same ones. The views and the counts are worked out again on loading.
 
 import bytes { Bytes }
-import ./cells { Grid, Plane, Side, block_height }
-import ./limits { Limits, OverLimit }
-import ./terrain { Height, Tile }
-import ./units { Sighting, Unit, UnitId }
+import ../cells { Plane, Side }
+import ../terrain { Height, Tile }
+import ../units { Sighting, Unit, UnitId }
 
 // The contents in version 1. A fog with no map waiting is still saved like this, so that its bytes
 // can be compared with those from a build that has no maps, and loaded by one.
@@ -79,66 +78,4 @@ pub data Impossible {}
 
 pub fn check(is_possible: Bool) fails Impossible {
   if not is_possible { fail Impossible {} }
-}
-
-pub spec fn Snapshot.is_within(self, limits: Limits) -> Bool {
-  @width * @height <= limits.cells
-    and @teams.size <= limits.teams
-    and every world in [@at_last_tick, @now] {
-      world.slots.count(slot => slot.unit is not none) <= limits.units
-        and every slot in world.slots {
-          if slot.unit is some(unit) { unit.range <= limits.range }
-        }
-    }
-}
-
-// Nothing else has been checked yet, so the number of cells may not fit in an Int.
-pub fn Snapshot.check_limits(self, limits: Limits) fails OverLimit {
-  claim succeeds == @is_within(limits)
-
-  cells = @width.checked_mul(@height) else fail :too_many_cells
-  if cells > limits.cells { fail :too_many_cells }
-  if @teams.size > limits.teams { fail :too_many_teams }
-  if max(@at_last_tick.unit_count(), @now.unit_count()) > limits.units { fail :too_many_units }
-  if @at_last_tick.has_range_over(limits.range) or @now.has_range_over(limits.range) {
-    fail :range_too_long
-  }
-}
-
-fn World.unit_count(self) -> Int { @slots.count(slot => slot.unit is not none) }
-
-fn World.has_range_over(self, limit: Int) -> Bool {
-  @slots.any(slot => slot.unit is some(unit) and unit.range > limit)
-}
-
-// Whether each list is as long as it should be. That's checked before the Fog is made, so that a
-// few bytes can't ask for a huge one.
-pub fn Snapshot.has_right_sizes(self) -> Bool {
-  (cells, slots) = (@contents.size, @now.slots.size)
-  @width.checked_mul(@height) == cells
-    and @at_last_tick.has_sizes(cells, slots)
-    and @now.has_sizes(cells, slots)
-    and @padding.size == @at_last_tick.padding_size(@width, @height)
-    and not @teams.is_empty()
-    and @teams.all(team => team.has_sizes(Grid.new(@width, @height), slots))
-}
-
-// A byte for every 64 cells of the square that each unit's range spans.
-pub fn World.padding_size(self, width: Int, height: Int) -> Int {
-  @slots.sum(slot => {
-    side = 2 * (slot.unit?.range else 0) + 1
-    min(side, width) * min(side, height) / 64
-  })
-}
-
-fn World.has_sizes(self, cells: Size, slots: Size) -> Bool {
-  @grounds.size == cells and @walls.size == cells and @slots.size == slots
-}
-
-fn SavedTeam.has_sizes(self, grid: Grid, slots: Size) -> Bool {
-  words = grid.block_count() * block_height
-  @explored.words.size == words
-    and @newly_seen.words.size == words
-    and @newly_hidden.words.size == words
-    and @places_in_view.size == slots
 }
