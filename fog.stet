@@ -5,16 +5,14 @@
 
 pub module
 
-import bytes
 import ./core/cells { Grid }
 import ./core/memory
 import ./core/near_sight { max_near_range }
 import ./core/save/envelope
 import ./core/save/limits as load_limits { check_limits, is_within }
 import ./core/save/sizes { has_right_sizes, padding_size }
-import ./core/save/snapshot {
-  Impossible, SavedSlot, SavedTeam, Snapshot, SnapshotWithMaps, World, check, unit_in,
-}
+import ./core/save/snapshot { Impossible, SavedSlot, SavedTeam, Snapshot, World, check, unit_in }
+import ./core/save/versions { holds, pack, unpack }
 import ./core/shadows
 import ./core/sight { Sight }
 import ./core/team as teams { Team }

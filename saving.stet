@@ -8,12 +8,9 @@ part of fog
 pub fn Fog.save(self) -> List<u8> {
   claim envelope.is_whole(result)
   claim envelope.version_of(result) == if @teams.any(team => team.awaits_map) { 2 } else { 1 }
-  claim any saved: SnapshotWithMaps { holds(result, saved) and @has_game_of(saved) }
+  claim any saved: Snapshot { holds(result, saved) and @has_game_of(saved) }
 
-  awaits_map = @teams.map(team => team.awaits_map)
-  saved = SnapshotWithMaps { snapshot: @snapshot(), awaits_map }
-  if not saved.awaits_map.has(true) { return envelope.seal(bytes.encode(saved.snapshot), 1) }
-  envelope.seal(bytes.encode(saved), 2)
+  pack(@snapshot())
 }
 
 // Returns a fog that can't be told from the one that was saved, and in which its ids are good.
@@ -21,21 +18,21 @@ pub fn Fog.load(save: [u8]) -> Fog fails LoadProblem {
   // No save is whole once it's been cut short, added to or changed in one byte.
   claim if succeeds { envelope.is_whole(save) }
   claim (fails :later_version(_)) == (envelope.version_of(save) > envelope.latest_version)
-  claim every saved: SnapshotWithMaps {
+  claim every saved: Snapshot {
     if succeeds and holds(save, saved) { result.has_game_of(saved) }
   }
 
   saved = unpack(save)
-  restore(saved.snapshot, saved.awaits_map) catch _ { fail :damaged }
+  restore(saved) catch _ { fail :damaged }
 }
 
 // Loads a save as `load` does, unless its game is over a limit. The fog may then outgrow them.
 pub fn Fog.load_within(save: [u8], limits: Limits) -> Fog fails LoadProblem | OverLimit {
   // A save is refused as over the limits exactly when it is, and otherwise they change nothing.
   claim if fails OverLimit(_) { 1 <= envelope.version_of(save) <= envelope.latest_version }
-  claim every saved: SnapshotWithMaps {
+  claim every saved: Snapshot {
     if 1 <= envelope.version_of(save) <= envelope.latest_version and holds(save, saved) {
-      (fails OverLimit(_)) == not is_within(saved.snapshot, limits)
+      (fails OverLimit(_)) == not is_within(saved, limits)
     }
   }
 
@@ -48,7 +45,7 @@ pub fn Fog.load_within(save: [u8], limits: Limits) -> Fog fails LoadProblem | Ov
   claim (fails :later_version(_)) == (envelope.version_of(save) > envelope.latest_version)
 
   // The costly work is never done for a game that's too large, and no caller is given one.
-  claim before restore(saved, _) { is_within(saved, limits) }
+  claim before restore(saved) { is_within(saved, limits) }
   claim if fails OverLimit(_) { Fog.new never called }
   claim if succeeds {
     result.width() * result.height() <= limits.cells
@@ -59,27 +56,8 @@ pub fn Fog.load_within(save: [u8], limits: Limits) -> Fog fails LoadProblem | Ov
   }
 
   saved = unpack(save)
-  check_limits(saved.snapshot, limits)
-  restore(saved.snapshot, saved.awaits_map) catch _ { fail LoadProblem.damaged }
-}
-
-fn unpack(save: [u8]) -> SnapshotWithMaps fails LoadProblem {
-  (contents, version) = envelope.open(save)
-  decode(contents, version) else fail :damaged
-}
-
-fn decode(contents: [u8], version: Int) -> SnapshotWithMaps? {
-  if version == 2 { return bytes.try_decode<SnapshotWithMaps>(contents) }
-  saved = try bytes.try_decode<Snapshot>(contents)
-  awaits_map = List.filled(saved.teams.size, false)
-  SnapshotWithMaps { snapshot: saved, awaits_map }
-}
-
-// Whether a save has these contents, in the way of its version.
-spec fn holds(save: [u8], saved: SnapshotWithMaps) -> Bool {
-  contents = envelope.contents_of(save)
-  if envelope.version_of(save) == 2 { return bytes.spells(contents, saved) }
-  bytes.spells(contents, saved.snapshot) and not saved.awaits_map.has(true)
+  check_limits(saved, limits)
+  restore(saved) catch _ { fail LoadProblem.damaged }
 }
 
 // A loaded fog has the same tiles and units, by the same ids, and the same maps waiting. This is
@@ -96,8 +74,8 @@ internal fn Fog.reloaded(self) -> Fog fails LoadProblem {
   Fog.load(@save())
 }
 
-spec fn Fog.has_game_of(self, saved: SnapshotWithMaps) -> Bool {
-  @has_world_of(saved.snapshot) and @has_maps_until(saved.awaits_map, saved.awaits_map.size)
+spec fn Fog.has_game_of(self, saved: Snapshot) -> Bool {
+  @has_world_of(saved) and @has_maps_until(saved.awaits_map, saved.awaits_map.size)
 }
 
 spec fn Fog.has_world_of(self, saved: Snapshot) -> Bool {
@@ -107,7 +85,7 @@ spec fn Fog.has_world_of(self, saved: Snapshot) -> Bool {
 }
 
 fn Fog.snapshot(self) -> Snapshot {
-  claim @has_world_of(result)
+  claim @has_game_of(result)
 
   at_last_tick = world_of(@terrain.settled_heights(), @units.settled_slots())
   padding = List.filled(padding_size(at_last_tick, @width(), @height()), u8(0))
@@ -119,6 +97,7 @@ fn Fog.snapshot(self) -> Snapshot {
     now: world_of(@terrain.heights(), @units.saved_slots()),
     vacant: copy @units.vacant,
     teams: @teams.map(team => team.saved(@units.slot_count())),
+    awaits_map: @teams.map(team => team.awaits_map),
     padding,
   }
 }
@@ -127,20 +106,18 @@ fn world_of(heights: [Heights], take slots: List<SavedSlot>) -> World {
   World { grounds: heights.map(cell => cell.ground), walls: heights.map(cell => cell.wall), slots }
 }
 
-fn restore(saved: Snapshot, awaits_map: [Bool]) -> Fog fails Impossible | Problem {
-  claim if succeeds {
-    result.has_world_of(saved) and result.has_maps_until(awaits_map, awaits_map.size)
-  }
+fn restore(saved: Snapshot) -> Fog fails Impossible | Problem {
+  claim if succeeds { result.has_game_of(saved) }
 
-  check(has_right_sizes(saved) and awaits_map.size == saved.teams.size)
+  check(has_right_sizes(saved))
   var fog = Fog.new(saved.width, saved.height, saved.teams.size)
   fog.catch_up(saved.at_last_tick, saved.contents)
   fog.tick()
   fog = with_knowledge(fog, saved.teams)
   fog.catch_up(saved.now, saved.contents)
   fog.reorder_vacant(saved.vacant)
-  for team, is_waiting in awaits_map {
-    invariant fog.has_world_of(saved) and fog.has_maps_until(awaits_map, team)
+  for team, is_waiting in saved.awaits_map {
+    invariant fog.has_world_of(saved) and fog.has_maps_until(saved.awaits_map, team)
 
     if is_waiting { fog.give_map(team) }
   }

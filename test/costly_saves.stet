@@ -1,10 +1,8 @@
 // Gives a game small saves that would keep it busy for seconds or minutes, or take nearly a GB. Its
 // limits have to refuse each of them before that work is done.
 
-import bytes
 import tasks
-import ../core/save/envelope
-import ../core/save/snapshot { Snapshot }
+import ../core/save/versions { pack, unpack }
 import ../fog { Cell, Fog, Limits, OverLimit, Tile, Unit }
 
 const my_limits = Limits { cells: 65_536, teams: 8, units: 2000, range: 31 }
@@ -42,9 +40,9 @@ fn many_maps() -> List<u8> {
 
 // Loading has to keep each of the old walls for each team that remembers it.
 fn with_every_wall_changing(save: [u8]) -> List<u8> {
-  var saved = bytes.try_decode<Snapshot>(envelope.open(save).0) else panic("it was just saved")
+  var saved = unpack(save)
   for edit wall in saved.now.walls { wall = 1 }
-  envelope.seal(bytes.encode(saved), 1)
+  pack(saved)
 }
 
 // Loading has to build each view, and few of the walls are buried behind others.

@@ -3,12 +3,13 @@
 import bytes
 import ../core/cells { Grid, Plane }
 import ../core/save/envelope
-import ../core/save/snapshot { KeptTile, SavedSlot, Snapshot, SnapshotWithMaps }
+import ../core/save/snapshot { KeptTile, SavedSlot, Snapshot }
+import ../core/save/versions { PlainLayout, WaitingMapLayout, pack, unpack }
 import ../core/units { id_of }
 import ../fog { Cell, Fog, Limits, Sighting, Tile, Unit, UnitId }
 import ./helpers { at }
 
-fn load(saved: Snapshot) -> Fog { Fog.load(envelope.seal(bytes.encode(saved), 1)) }
+fn load(saved: Snapshot) -> Fog { Fog.load(pack(saved)) }
 
 // Team 0's scout, in slot 0, has gone from seeing 0 to 4 to seeing 8 to 12. It has lost the enemy
 // in slot 1, at 0, and spotted those in slots 2 and 3. Slots 4 and 5 are empty.
@@ -23,17 +24,7 @@ fn real_game() -> Fog {
   fog
 }
 
-fn snapshot_of(fog: Fog) -> Snapshot {
-  save = fog.save()
-  (contents, version) = envelope.open(save)
-  saved = if version == 1 {
-    bytes.try_decode<Snapshot>(contents)
-  } else {
-    bytes.try_decode<SnapshotWithMaps>(contents)?.snapshot
-  }
-
-  saved else panic("it was just saved")
-}
+fn snapshot_of(fog: Fog) -> Snapshot { unpack(fog.save()) }
 
 fn real_snapshot() -> Snapshot { snapshot_of(real_game()) }
 
@@ -50,13 +41,15 @@ test "contents that aren't a snapshot are refused" (contents: List<u8>) {
 }
 
 test "contents of another version are refused, as are maps waiting for too many teams or too few" {
-  with_maps = SnapshotWithMaps { snapshot: real_snapshot(), awaits_map: [false, true] }
+  save = real_game().save()
+  plain = bytes.try_decode<PlainLayout>(envelope.open(save).0) else panic("it was just saved")
+  with_maps = WaitingMapLayout { snapshot: plain, awaits_map: [false, true] }
   expect Fog.load(envelope.seal(bytes.encode(with_maps), 2)) succeeds
   expect Fog.load(envelope.seal(bytes.encode(with_maps), 1)) fails :damaged
-  expect Fog.load(envelope.seal(bytes.encode(with_maps.snapshot), 2)) fails :damaged
+  expect Fog.load(envelope.seal(bytes.encode(plain), 2)) fails :damaged
 
   awaits_map: List<Bool> = each([], [true], [true, false, false], [false, false, true])
-  changed = SnapshotWithMaps { ..with_maps, awaits_map }
+  changed = WaitingMapLayout { ..with_maps, awaits_map }
   expect Fog.load(envelope.seal(bytes.encode(changed), 2)) fails :damaged
 }
 
@@ -78,7 +71,7 @@ test "a map with more cells than an Int can count is over any limit" {
   var saved = real_snapshot()
   (saved.width, saved.height) = each((1 << 32, 1 << 32), (1 << 56, 1 << 56))
   limits = Limits { cells: Int.max_value(), teams: 2, units: 6, range: 2 }
-  expect Fog.load_within(envelope.seal(bytes.encode(saved), 1), limits) fails :too_many_cells
+  expect Fog.load_within(pack(saved), limits) fails :too_many_cells
 }
 
 test "a save can't ask for long views without being long itself" {

@@ -11,6 +11,7 @@ pub fn has_right_sizes(saved: Snapshot) -> Bool {
     and world_has_sizes(saved.now, cells, slots)
     and saved.padding.size == padding_size(saved.at_last_tick, saved.width, saved.height)
     and not saved.teams.is_empty()
+    and saved.awaits_map.size == saved.teams.size
     and saved.teams.all(team => team_has_sizes(team, Grid.new(saved.width, saved.height), slots))
 }
 

@@ -1,14 +1,13 @@
 // The contents of a save. They only have what a team or the game could ever tell apart, so two fogs
 // that are in step have the same ones. The views and the counts are worked out again on loading.
 
-import bytes { Bytes }
 import ../cells { Plane, Side }
 import ../terrain { Height, Tile }
 import ../units { Sighting, Unit, UnitId }
 
-// The contents in version 1. A fog with no map waiting is still saved like this, so that its bytes
-// can be compared with those from a build that has no maps, and loaded by one.
-pub data Snapshot is Bytes {
+// It's the same for a save of any version, which versions.stet lays out in bytes. The types inside
+// it are written as they are, so they're part of the format.
+pub data Snapshot {
   width: Side,
   height: Side,
 
@@ -23,14 +22,14 @@ pub data Snapshot is Bytes {
   vacant: List<Size>,
   teams: List<SavedTeam>,
 
+  // Whether each team has been given the map since the last tick.
+  awaits_map: List<Bool>,
+
   // Zeros, in proportion to the views that loading has to build. A unit only takes 30 bytes, and
   // its view can take milliseconds, so without these a small save could keep a load busy for
   // minutes. They don't cover the units that are waiting for the next tick.
   padding: List<u8>,
 }
-
-// The contents in version 2, which add whether each team has a map waiting for the next tick.
-pub data SnapshotWithMaps is Bytes { snapshot: Snapshot, awaits_map: List<Bool> }
 
 // All that decides what the teams see. The heights are in rows. They're plain bytes, since a list
 // of Heights isn't proved to read back.
