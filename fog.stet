@@ -2,6 +2,9 @@
 //
 // Change the units and the tiles as the game runs, and then call `tick`. Whatever a team is told is
 // as of the last tick, so a change that's undone before the next one is never seen.
+//
+// "The map" is the land that the game is played on. A "given map" is what a team learns of that
+// from `give_map`.
 
 pub module
 
@@ -65,7 +68,7 @@ pub type Fog { terrain: Terrain, teams: List<Team>, units: Units, sight: Sight =
   // What's explored stays explored.
   claim every method { @has_explored_all_of(old self) }
 
-  // A team only gets a map by being given one, and it waits for the next tick.
+  // Only `give_map` gives a team the map, and a given map waits for the next tick.
   claim every method except [give_map, tick, tick_teams] { @awaits_same_maps(old self) }
 
   // An id that has been given out is never free again.
@@ -257,15 +260,15 @@ pub fn Fog.tick(edit self) {
     every cell: Cell { @teams[team].is_visible(cell) == @has_watcher(team, cell) }
   }
 
-  // A hidden cell keeps the tile that the team last saw there, and a map fills in the unexplored
-  // ones. An enemy that's out of view is remembered at its last known position.
+  // A hidden cell keeps the tile that the team last saw there, and a given map fills in the
+  // unexplored ones. An enemy that's out of view is remembered at its last known position.
   claim every number, team in @teams {
     earlier = (old @teams)[number]
     team.has_refreshed_tiles(earlier, @terrain.now())
       and team.has_kept_last_positions(earlier, number, @units)
   }
 
-  // Once a team has the map, no cell on it is unexplored.
+  // Once a team has been given the map, no cell on it is unexplored.
   claim every team in 0..@team_count() {
     not @awaits_map(team) and every cell: Cell {
       if (old self).awaits_map(team) and @has_cell(cell) { @shown(team, cell) is not :unexplored }
@@ -362,7 +365,7 @@ pub fn Fog.is_visible(self, team: Int, cell: Cell) -> Bool {
   @teams[team].sees(cell)
 }
 
-// Whether the cell is visible to the team, or ever has been, or is on a map that it has had.
+// Whether the cell is visible to the team, or ever has been, or the team has been given the map.
 pub fn Fog.is_explored(self, team: Int, cell: Cell) -> Bool {
   require 0 <= team < @team_count()
   claim result == (@shown(team, cell) is not :unexplored)
@@ -425,9 +428,9 @@ internal fn Fog.around_a_visit(take self, unit: Unit) -> (Fog, Fog) fails Proble
   (before, after)
 }
 
-// A map never makes a cell visible or gives away an enemy, and other teams get nothing from it.
-// This is only here for its claim.
-internal fn Fog.without_and_with_map(take self, team: Int) -> (Fog, Fog) fails Problem {
+// A given map never makes a cell visible or gives away an enemy, and other teams get nothing from
+// it. This is only here for its claim.
+internal fn Fog.without_and_with_given_map(take self, team: Int) -> (Fog, Fog) fails Problem {
   claim succeeds == (0 <= team < @team_count())
   claim if succeeds {
     every number in 0..@team_count() {
@@ -452,7 +455,7 @@ internal fn Fog.without_and_with_map(take self, team: Int) -> (Fog, Fog) fails P
   prove every number in 0..plain.team_count() {
     mapped.teams[number].has_same_sight(plain.teams[number])
   } by {
-    teams.map_is_not_sight(
+    teams.given_map_is_not_sight(
       (old @teams)[number],
       given[number],
       plain.teams[number],

@@ -60,8 +60,8 @@ pub fn Fog.load_within(save: [u8], limits: Limits) -> Fog fails LoadProblem | Ov
   restore(saved) catch _ { fail LoadProblem.damaged }
 }
 
-// A loaded fog has the same tiles and units, by the same ids, and the same maps waiting. This is
-// only here for its claim.
+// A loaded fog has the same tiles and units, by the same ids, and the same given maps waiting.
+// This is only here for its claim.
 internal fn Fog.reloaded(self) -> Fog fails LoadProblem {
   claim if succeeds {
     (result.width(), result.height(), result.team_count()) == (@width(), @height(), @team_count())
@@ -75,7 +75,7 @@ internal fn Fog.reloaded(self) -> Fog fails LoadProblem {
 }
 
 spec fn Fog.has_game_of(self, saved: Snapshot) -> Bool {
-  @has_world_of(saved) and @has_maps_until(saved.awaits_map, saved.awaits_map.size)
+  @has_world_of(saved) and @awaits_maps_until(saved.awaits_map, saved.awaits_map.size)
 }
 
 spec fn Fog.has_world_of(self, saved: Snapshot) -> Bool {
@@ -117,7 +117,7 @@ fn restore(saved: Snapshot) -> Fog fails Impossible | Problem {
   fog.catch_up(saved.now, saved.contents)
   fog.reorder_vacant(saved.vacant)
   for team, is_waiting in saved.awaits_map {
-    invariant fog.has_world_of(saved) and fog.has_maps_until(saved.awaits_map, team)
+    invariant fog.has_world_of(saved) and fog.awaits_maps_until(saved.awaits_map, team)
 
     if is_waiting { fog.give_map(team) }
   }
@@ -134,11 +134,13 @@ fn with_knowledge(take fog: Fog, saved: [SavedTeam]) -> Fog fails Impossible {
       and result.awaits_same_maps(old fog)
   }
 
-  Fog { terrain: map, teams: ticked, units: army, sight: masks } = take fog
+  Fog { terrain, teams: ticked, units: army, sight: masks } = take fog
   var all = ticked
-  for number, edit team in all { team.restore(saved[number], number, saved.size, army, map) }
+  for number, edit team in all {
+    team.restore(saved[number], number, saved.size, army, terrain)
+  }
 
-  Fog { terrain: map, teams: all, units: army, sight: masks }
+  Fog { terrain, teams: all, units: army, sight: masks }
 }
 
 // Makes the changes that lead to a saved world.

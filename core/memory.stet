@@ -40,7 +40,7 @@ pub type Memory {
   tiles: Map<Size, PackedTile> = Map(),
 
   // The forgotten ghosts, and the numbers of cells that are no longer haunted, are swept out when
-  // the two maps together reach `sweep_size`.
+  // the two tables together reach `sweep_size`.
   ghosts: Map<UnitId, Ghost> = Map(),
   hauntings: Map<Size, Int> = Map(),
   next_haunting: Int = 0,
@@ -265,8 +265,8 @@ inline fn has_haunted_bit(blocks: [Known], index: Size) -> Bool {
   spot.is_in(blocks[spot.block].haunted)
 }
 
-// They're in the order of their ids. That of the map depends on the ghosts that have been forgotten
-// and not yet swept out, which a save doesn't have.
+// They're in the order of their ids. That of `ghosts` depends on the ghosts that have been
+// forgotten and not yet swept out, which a save doesn't have.
 pub fn Memory.all_enemies(self) -> List<Sighting> {
   claim every enemy: Sighting { result.count_of(enemy) == Int(@remembers(enemy)) }
 
@@ -377,7 +377,7 @@ spec fn Memory.has_explored_if(self, earlier: Memory, index: Size, is_given: Boo
 }
 
 // Whether the map's cells in the blocks before `end` have been explored, and that's all.
-pub spec fn Memory.has_mapped_until(self, earlier: Memory, end: Int) -> Bool {
+pub spec fn Memory.has_explored_until(self, earlier: Memory, end: Int) -> Bool {
   @grid == earlier.grid
     and (every id: UnitId { @last_known(id) == earlier.last_known(id) })
     and every index: Size {
@@ -392,7 +392,7 @@ pub fn Memory.explored(self) -> Plane {
   plane
 }
 
-// They're in the order of their spots, since that of the map depends on its history.
+// They're in the order of their spots, since that of `tiles` depends on its history.
 pub fn Memory.kept_tiles(self) -> List<KeptTile> {
   var indexes = @tiles.keys()
   indexes.sort()

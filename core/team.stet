@@ -122,9 +122,9 @@ pub fn Team.tick(edit self, _number: Int, units: Units, terrain: Terrain, sight:
   proved require @is_in_step(_number, units, terrain.settled())
   claim @has_ticked(old self, _number, units, terrain.now())
 
-  if @awaits_map { @read_map() }
+  if @awaits_map { @read_given_map() }
   spec start = self
-  proof map_keeps_step(old self, start, _number, units, terrain.settled())
+  proof given_map_keeps_step(old self, start, _number, units, terrain.settled())
   @members.make_room(units.slot_count())
   @slots_in_view.make_room(units.slot_count())
   proof same_members(start, self, _number, units, terrain.settled())
@@ -139,5 +139,5 @@ pub fn Team.tick(edit self, _number: Int, units: Units, terrain: Terrain, sight:
   @remember_enemies(units)
   proof cells_are_right(start, rebuilt, updated, self, terrain.now())
   proof memories_are_right(start, spotted, self, _number, units)
-  proof map_is_part_of_tick(old self, start, self, _number, units, terrain.now())
+  proof given_map_is_part_of_tick(old self, start, self, _number, units, terrain.now())
 }

@@ -1,19 +1,19 @@
 part of fog
 
-spec fn are_in_step(all: [Team], army: Units, map: Terrain) -> Bool {
-  every number, team in all { team.is_in_step(number, army, map.settled()) }
+spec fn are_in_step(all: [Team], army: Units, terrain: Terrain) -> Bool {
+  every number, team in all { team.is_in_step(number, army, terrain.settled()) }
 }
 
 spec fn have_ticked_until(
   after: [Team],
   before: [Team],
   army: Units,
-  map: Terrain,
+  terrain: Terrain,
   end: Int,
 ) -> Bool {
   after.size == before.size and every number, team in after {
     if number < end {
-      team.has_ticked(before[number], number, army, map.now())
+      team.has_ticked(before[number], number, army, terrain.now())
     } else {
       identical(team, before[number])
     }
@@ -25,17 +25,17 @@ proof fn teams_follow(
   after: [Team],
   was: Units,
   now: Units,
-  map: Terrain,
+  terrain: Terrain,
   slot: Size,
 ) {
-  require are_in_step(before, was, map), now.differs_at(was, slot), after.size == before.size
+  require are_in_step(before, was, terrain), now.differs_at(was, slot), after.size == before.size
   require every number, team in after { team.has_followed(before[number], number, was, now, slot) }
 
   claim every number, team in after {
-    team.is_in_step(number, now, map.settled())
-      and team.is_told_the_same(map.now(), before[number], map.now())
+    team.is_in_step(number, now, terrain.settled())
+      and team.is_told_the_same(terrain.now(), before[number], terrain.now())
   } by {
-    teams.one_unit_changes(before[number], team, number, was, now, map.settled(), slot)
+    teams.one_unit_changes(before[number], team, number, was, now, terrain.settled(), slot)
   }
 }
 
@@ -76,8 +76,8 @@ spec fn Fog.has_units_until(self, earlier: Fog, slots: [SavedSlot], end: Int) ->
   }
 }
 
-// Whether the teams before `end` have their saved maps waiting, and no others have any.
-spec fn Fog.has_maps_until(self, saved: [Bool], end: Int) -> Bool {
+// Whether the teams before `end` await a given map just if they did when saved, and no others do.
+spec fn Fog.awaits_maps_until(self, saved: [Bool], end: Int) -> Bool {
   every team: Int {
     @awaits_map(team) == (team < end and saved.get(team) == true)
   }

@@ -3,12 +3,12 @@
 part of team
 
 // Explores the rest of the map. A cell that the team remembers keeps the tile that it has there.
-fn Team.read_map(edit self) {
+fn Team.read_given_map(edit self) {
   proved require @awaits_map
-  claim @has_read_map(old self)
+  claim @has_read_given_map(old self)
 
   for block in 0..@grid.block_count() {
-    invariant @memory.has_mapped_until(old @memory, block)
+    invariant @memory.has_explored_until(old @memory, block)
 
     @memory.explore(block, @grid.cells_in(block))
   }

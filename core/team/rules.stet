@@ -12,19 +12,19 @@ pub spec fn Team.shown(self, land: Land, cell: Cell) -> Appearance {
 }
 
 // Whether a visible cell shows its real tile, and a hidden one shows what it did before. The
-// exception is an unexplored one, which a map that was waiting has filled in.
+// exception is an unexplored one, which a given map that was waiting has filled in.
 pub spec fn Team.has_refreshed_tiles(self, earlier: Team, land: Land) -> Bool {
   every cell: Cell {
     @shown(land, cell)
       == if @is_visible(cell) {
         :visible(land.tile(cell))
       } else {
-        once_hidden(earlier.shown_with_map(land, cell))
+        once_hidden(earlier.shown_with_given_map(land, cell))
       }
   }
 }
 
-spec fn Team.shown_with_map(self, land: Land, cell: Cell) -> Appearance {
+spec fn Team.shown_with_given_map(self, land: Land, cell: Cell) -> Appearance {
   if @awaits_map and @grid.has(cell) and @shown(land, cell) is :unexplored {
     :remembered(land.tile(cell))
   } else {

@@ -2,25 +2,25 @@
 
 part of team
 
-// Whether any map that was waiting has been read, and nothing else has changed.
-spec fn Team.has_read_map(self, earlier: Team) -> Bool {
+// Whether any given map that was waiting has been read, and nothing else has changed.
+spec fn Team.has_read_given_map(self, earlier: Team) -> Bool {
   not @awaits_map
     and @has_same_lists(earlier)
     and @members == earlier.members
     and @recruits == earlier.recruits
     and identical(@views, earlier.views)
-    and @memory.has_mapped_until(earlier.memory, if earlier.awaits_map { 1 << 56 } else { 0 })
+    and @memory.has_explored_until(earlier.memory, if earlier.awaits_map { 1 << 56 } else { 0 })
 }
 
-proof fn map_keeps_step(before: Team, after: Team, number: Int, units: Units, land: Land) {
-  require before.is_in_step(number, units, land), after.has_read_map(before)
+proof fn given_map_keeps_step(before: Team, after: Team, number: Int, units: Units, land: Land) {
+  require before.is_in_step(number, units, land), after.has_read_given_map(before)
 
   claim after.is_in_step(number, units, land)
 
   knowledge_keeps_step(before, after, number, units, land)
 }
 
-proof fn map_is_part_of_tick(
+proof fn given_map_is_part_of_tick(
   before: Team,
   mapped: Team,
   end: Team,
@@ -28,13 +28,13 @@ proof fn map_is_part_of_tick(
   units: Units,
   land: Land,
 ) {
-  require mapped.has_read_map(before), end.has_ticked(mapped, number, units, land)
+  require mapped.has_read_given_map(before), end.has_ticked(mapped, number, units, land)
 
   claim end.has_ticked(before, number, units, land)
 
   prove every cell: Cell { mapped.is_visible(cell) == before.is_visible(cell) }
   prove every cell: Cell {
-    mapped.shown(land, cell) == before.shown_with_map(land, cell)
+    mapped.shown(land, cell) == before.shown_with_given_map(land, cell)
   }
 }
 
@@ -45,8 +45,8 @@ pub proof fn waiting_keeps_step(before: Team, after: Team, number: Int, units: U
   claim after.is_in_step(number, units, land)
 }
 
-// A tick's report and enemies follow from the visible cells and the units, with a map or without.
-pub proof fn map_is_not_sight(
+// A tick's report and enemies follow from the visible cells and the units, with a given map or not.
+pub proof fn given_map_is_not_sight(
   before: Team,
   given: Team,
   plain: Team,
