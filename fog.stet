@@ -10,13 +10,12 @@ pub module
 
 import ./core/cells { Grid }
 import ./core/memory
-import ./core/near_sight { max_near_range }
+import ./core/ranges { reach_of }
 import ./core/save/envelope
 import ./core/save/limits as load_limits { check_limits, is_within }
 import ./core/save/sizes { has_right_sizes, padding_size }
 import ./core/save/snapshot { Impossible, SavedSlot, SavedTeam, Snapshot, World, check, unit_in }
 import ./core/save/versions { holds, pack, unpack }
-import ./core/shadows
 import ./core/sight { Sight }
 import ./core/team as teams { Team }
 import ./core/terrain { Heights, Terrain }
@@ -26,7 +25,7 @@ part saving, proofs/fog
 
 pub type Cell = cells.Cell
 pub type CellSet = cells.CellSet
-pub type Range = shadows.Range
+pub type Range = ranges.Range
 pub type Height = terrain.Height
 pub type Tile = terrain.Tile
 pub type Unit = units.Unit
@@ -240,8 +239,7 @@ spec fn Fog.has_place_for(self, team: Int, cell: Cell) -> Bool {
 fn Fog.admit(edit self, unit: Unit) fails Problem {
   if not 0 <= unit.team < @teams.size { fail :no_such_team(unit.team) }
   if not @terrain.grid.has(unit.cell) { fail :off_map(unit.cell) }
-  range = shadows.useful_range(@terrain.grid, unit.range)
-  if range > max_near_range { @sight.prepare(range) }
+  if reach_of(@terrain.grid, unit.range) is :far(range) { @sight.prepare(range) }
 }
 
 // Lets the teams see all the changes since the last tick, and writes their reports. It only

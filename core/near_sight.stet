@@ -9,15 +9,12 @@ import ./cells {
   Block, Cell, Square, bits_between, block_height, covers, empty_block, empty_square, intersection,
   is_set, rows_of, square_side, union, without, wrapped,
 }
+import ./ranges { NearRange, max_near_range }
 import ./rule_of_sight { Scene, inward, touches, turned }
 import ./shadows { half_width, is_in_range, shadow_span }
 import ./terrain { Terrain }
 
 part proofs/near_sight
-
-pub const max_near_range = 15
-
-pub type NearRange = Int where 0 <= it <= max_near_range
 
 // The unit's row and column in its square.
 const middle = 16

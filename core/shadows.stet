@@ -4,45 +4,10 @@
 // The masks cover one quadrant, which has the unit in its top left corner. The other three are its
 // mirror images. A quadrant is cut into squares, which are numbered along each row of them in turn.
 
-import ./cells { Grid, Square, bits_between, empty_square, is_set, square_side }
+import ./cells { Square, bits_between, empty_square, is_set, square_side }
+import ./ranges { Range, squares_for }
 
 part proofs/shadows
-
-// The masks' memory grows with the cube of the range, and is tens of MB at this one.
-pub const max_range = 255
-
-pub type Range = Int where 0 <= it <= max_range
-
-// A quadrant has a power of two of squares along each side, so that similar ranges share their
-// masks.
-pub fn squares_for(range: Range) -> Int {
-  claim result is 1 | 2 | 4 | 8 and range < result * square_side
-
-  1 << (range / square_side).bit_width()
-}
-
-// Cuts a range down, if one with smaller masks already spans the map and so sees the same cells.
-// It's cut no further than the longest range that those masks serve, since a view takes just as
-// long to build with any shorter one, and the estimate of a tick's work goes by the range.
-pub inline fn useful_range(grid: Grid, range: Range) -> Range {
-  claim result <= range
-  claim result == range or is_in_range(grid.width - 1, grid.height - 1, result)
-
-  for longest in [Range(15), 31, 63, 127] {
-    if range <= longest { break }
-    if spans(grid, longest) { return longest }
-  }
-
-  range
-}
-
-// Whether a range reaches from one corner of the map to the opposite one.
-fn spans(grid: Grid, range: Range) -> Bool {
-  claim result == is_in_range(grid.width - 1, grid.height - 1, range)
-
-  (across, down) = (grid.width - 1, grid.height - 1)
-  max(across, down) <= range and across * across + down * down <= range * range + range
-}
 
 // The masks for a quadrant of `side` by `side` squares, which serve every range that fits in it.
 pub type Shadows {

@@ -58,15 +58,6 @@ test "a disc is round" {
   ]
 }
 
-test squares_for {
-  0   => 1
-  31  => 1
-  32  => 2
-  63  => 2
-  64  => 4
-  255 => 8
-}
-
 // Whether the line to (x, y) touches the square of (dx, dy): the square is between the line's ends,
 // and its corners aren't all on one side.
 fn touches(dx: Int, dy: Int, x: Int, y: Int) -> Bool {
@@ -96,22 +87,4 @@ fn expect_exact_masks(range: Range, step: Int) {
 test "a mask has exactly the cells whose line of sight touches its blocker" {
   (range, step) = each((31, 1), (63, 47))
   expect_exact_masks(range, step)
-}
-
-test "a range is cut down just where smaller masks span the map" {
-  (width, height, longest) = each(
-    (1, 1, 15),
-    (16, 4, 15),
-    (16, 5, 31),
-    (1, 32, 31),
-    (1, 33, 63),
-    (45, 46, 63),
-    (46, 46, 127),
-    (91, 91, 127),
-    (92, 91, 255),
-    (1 << 40, 1, 255),
-  )
-
-  grid = Grid.new(width, height)
-  for range in 0..=max_range { expect useful_range(grid, range) == min(range, longest) }
 }

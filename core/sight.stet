@@ -1,12 +1,14 @@
-// Builds one unit's view, by combining the shadow masks of the blockers around it.
+// Builds the view of a unit with a far range, by combining the shadow masks of the blockers around
+// it. A near range, which is the usual kind, goes to near_sight.stet instead. ranges.stet decides.
 
 import masks
 import ./cells {
   Cell, Grid, Square, covers, empty_square, intersection, is_clear, is_set, rows_of, square_side,
   union, without, wrapped,
 }
+import ./ranges { Range, squares_for }
 import ./rule_of_sight { Scene, touches, turned }
-import ./shadows { Range, Shadows, is_in_range, is_in_shadow, quadrant_has, squares_for }
+import ./shadows { Shadows, is_in_range, is_in_shadow, quadrant_has }
 import ./terrain { Land, Terrain }
 
 part proofs/sight
@@ -45,7 +47,8 @@ fn Sight.shadows_for(self, range: Range) -> read Shadows? {
   @tables.first_where(shadows => shadows.side == side)?.value
 }
 
-// Adds the cells that can be seen from a viewpoint to `view`.
+// Adds the cells that can be seen from a viewpoint to `view`. It panics unless `prepare` has been
+// called for that range, or for one that has the same masks.
 pub fn Sight.look(self, terrain: Terrain, viewpoint: Viewpoint, edit view: List<Part>) {
   proved require terrain.grid.has(viewpoint.cell) and are_on(terrain.grid, view)
   claim are_on(terrain.grid, view)

@@ -1,7 +1,8 @@
 import random
 import ../tests/plain_sight
 import ./cells { Grid, unwrapped }
-import ./near_sight { corner_around, look_near, max_near_range }
+import ./near_sight { corner_around, look_near }
+import ./ranges { max_near_range }
 import ./terrain { Height, Tile }
 
 // A short range can be looked at in either way, and they have to agree.

@@ -4,7 +4,7 @@ import ./cells {
   Cell, Grid, Plane, Spot, Square, block_height, empty_block, empty_square, intersection, is_clear,
   bits_between, covers, is_set, rows_of, square_side, unwrapped,
 }
-import ./shadows { Range }
+import ./ranges { Range }
 
 part proofs/terrain
 

@@ -4,9 +4,9 @@
 import ./bit_list { BitList, each_bit }
 import ./cells { Cell, Grid, Square, covers, empty_square, is_set, rows_of, square_side }
 import ./counts { Counts }
-import ./near_sight { NearRange, corner_around, look_near, max_near_range }
+import ./near_sight { corner_around, look_near }
+import ./ranges { NearRange, max_near_range, reach_of }
 import ./rule_of_sight { Scene }
-import ./shadows { useful_range }
 import ./sight { Part, Sight, Viewpoint, are_on, times_covered }
 import ./terrain { Terrain }
 import ./units { Seat, Unit, scene_of }
@@ -150,13 +150,17 @@ pub inline fn Views.rebuild(edit self, seat: Size, unit: Unit, terrain: Terrain,
 
   Unit { cell, eye_height, .. } = unit
   eye = terrain.tile(cell).ground + eye_height
-  range = useful_range(terrain.grid, unit.range)
   spec scene = scene_of(unit, terrain.now())
-  proof rule_of_sight.spanning_range_sees_all(scene, range)
-  if range > max_near_range {
-    return @rebuild_far(seat, Viewpoint { cell, eye, range }, terrain, sight, proof_only(scene))
+  range = match reach_of(terrain.grid, unit.range) {
+    :near(near) => near
+    :far(far) => {
+      proof rule_of_sight.spanning_range_sees_all(scene, far)
+      viewpoint = Viewpoint { cell, eye, range: far }
+      return @rebuild_far(seat, viewpoint, terrain, sight, proof_only(scene))
+    }
   }
 
+  proof rule_of_sight.spanning_range_sees_all(scene, range)
   before = @square_to_replace(seat, cell)
   after = look_near(terrain, cell, eye, range)
   spec earlier = self
