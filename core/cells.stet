@@ -9,6 +9,7 @@ part proofs/cells
 
 pub const strip_width = 32
 pub const block_height = 16
+pub const cells_per_block = strip_width * block_height
 
 // x counts columns from the left of the map, and y counts rows from its top. Both start at 0.
 pub data Cell { x: Int, y: Int }
@@ -279,6 +280,7 @@ pub spec fn Grid.cell_of(self, index: Size) -> Cell {
 
 // Whether a bit stands for a cell, and isn't in a margin or past the map's edge.
 pub spec fn Grid.is_on_map(self, index: Size) -> Bool {
+  // This follows from `max_words`, and leaves room to add to an index and still have a Size.
   claim if result { index < 1 << 55 }
 
   index >= margin * 32 and @has(@cell_of(index))
@@ -293,7 +295,7 @@ pub type Column = Int where 0 <= it < strip_width
 pub inline fn Spot.word(self) -> Int { @block * block_height + @row }
 pub inline fn Spot.bit(self) -> u32 { u32(1) << @column }
 
-pub spec fn Spot.number(self) -> Int { @block * 512 + @row * 32 + @column }
+pub spec fn Spot.number(self) -> Int { @block * cells_per_block + @row * 32 + @column }
 
 // Whether some cells of a block have the spot with this index, which is in that block.
 pub spec fn has_index(cells: Block, index: Size) -> Bool {
@@ -344,7 +346,7 @@ pub inline fn Grid.spot(self, cell: Cell) -> Spot {
 
 // The spot mustn't be in a margin.
 pub inline fn Grid.cell_at(self, spot: Spot) -> Cell {
-  claim if margin * 32 <= spot.number() <= 1 << 56 { result == @cell_of(spot.number()) }
+  claim if margin * 32 <= spot.number() <= Size.largest() { result == @cell_of(spot.number()) }
 
   word = spot.word() - margin
   Cell { x: word / @strip_size * strip_width + spot.column, y: word % @strip_size }
@@ -357,7 +359,7 @@ pub inline fn Grid.corner_of(self, block: Size) -> Cell {
 // Returns those of a block's cells that are on the map.
 pub fn Grid.cells_in(self, block: Size) -> Block {
   claim every index: Size {
-    if index / 512 == block { has_index(result, index) == @is_on_map(index) }
+    if index / cells_per_block == block { has_index(result, index) == @is_on_map(index) }
   }
 
   if block * block_height < margin { return empty_block }

@@ -5,11 +5,16 @@
 
 import masks
 import ./cells {
-  Block, Cell, Frame, Grid, Plane, Spot, Square, block_height, covers, empty_block, has_index,
-  is_clear, is_set, rows_of, square_side, union,
+  Block, Cell, Frame, Grid, Plane, Spot, Square, block_height, cells_per_block, covers, empty_block,
+  has_index, is_clear, is_set, rows_of, square_side, union,
 }
 
 part proofs/counts
+
+// A batch is the 64 blocks whose bits in `touched` make a u64, and a line is the batches whose bits
+// fill a cache line.
+pub const batches_per_line = 8
+pub const blocks_per_line = 64 * batches_per_line
 
 pub type Counts {
   pub readonly grid: Grid,
@@ -57,7 +62,10 @@ spec fn has_flag(bytes: [u8], number: Int) -> Bool {
 pub fn Counts.new(grid: Grid) -> Counts {
   claim every index: Size { result.count(index) == 0 }
 
-  Counts { grid, touched: List.filled((grid.block_count() + 8).round_up(512) / 8, u8(0)) }
+  Counts {
+    grid,
+    touched: List.filled((grid.block_count() + 8).round_up(blocks_per_line) / 8, u8(0)),
+  }
 }
 
 pub fn Counts.at(self, spot: Spot) -> Int {
@@ -82,13 +90,13 @@ pub fn Counts.at(self, spot: Spot) -> Int {
 // Returns the cells of a block whose counts aren't 0.
 pub inline fn Counts.watched(self, block: Size) -> Block {
   claim every index: Size {
-    if index / 512 == block { has_index(result, index) == (@count(index) > 0) }
+    if index / cells_per_block == block { has_index(result, index) == (@count(index) > 0) }
   }
 
   var watched = empty_block
   for place, plane in @planes {
     invariant every index: Size {
-      if index / 512 == block {
+      if index / cells_per_block == block {
         has_index(watched, index) == (low_digits(@planes, place, index) > 0)
       }
     }
@@ -169,8 +177,8 @@ pub inline fn Counts.replace(edit self, frame: Frame, before: Square, after: Squ
 // then.
 pub spec fn Counts.has_noted_changes_since(self, earlier: Counts) -> Bool {
   every index: Size {
-    @is_touched(index / 512)
-      or (@count(index) == earlier.count(index) and not earlier.is_touched(index / 512))
+    @is_touched(index / cells_per_block)
+      or (@count(index) == earlier.count(index) and not earlier.is_touched(index / cells_per_block))
   }
 }
 
@@ -184,10 +192,9 @@ pub inline fn Counts.touch(edit self, first: Size, blocks: u8) {
   @touched.store_le16(first / 8, @touched.load_le16(first / 8) | (u16(blocks) << (first % 8)))
 }
 
-// A batch is 64 blocks, and a line is eight batches.
 pub inline fn Counts.line_count(self) -> Size {
   claim every block: Size {
-    if @is_touched(block) { block / 512 < result }
+    if @is_touched(block) { block / blocks_per_line < result }
   }
 
   @touched.size.ceil_div(64)
@@ -195,7 +202,7 @@ pub inline fn Counts.line_count(self) -> Size {
 
 pub inline fn Counts.is_line_touched(self, line: Size) -> Bool {
   claim result or every block: Size {
-    if block / 512 == line { not @is_touched(block) }
+    if block / blocks_per_line == line { not @is_touched(block) }
   }
 
   bytes = @touched[64 * line..64 * line + 64]

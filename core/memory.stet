@@ -6,8 +6,8 @@
 import masks
 import ./bit_list { each_bit }
 import ./cells {
-  Block, Cell, Grid, Plane, Spot, block_height, empty_block, has_index, index_of_its_cell,
-  intersection, is_clear, is_set, union, without,
+  Block, Cell, Grid, Plane, Spot, block_height, cells_per_block, empty_block, has_index,
+  index_of_its_cell, intersection, is_clear, is_set, union, without,
 }
 import ./save/snapshot { KeptTile }
 import ./terrain { PackedTile, Terrain, Tile }
@@ -60,7 +60,9 @@ pub type Memory {
   }
   claim every _, haunting in @hauntings { haunting < @next_haunting }
 
-spec fn known_at(blocks: [Known], index: Size) -> Known { blocks.get(index / 512) else Known {} }
+spec fn known_at(blocks: [Known], index: Size) -> Known {
+  blocks.get(index / cells_per_block) else Known {}
+}
 
 pub spec fn Memory.is_visible(self, index: Size) -> Bool {
   opaque
@@ -290,9 +292,9 @@ pub fn Memory.all_enemies(self) -> List<Sighting> {
 // Records which cells of a block the team now sees, and forgets what it remembered of them. Returns
 // those that it saw before.
 pub inline fn Memory.see(edit self, block: Size, now: Block) -> Block {
-  claim 512 * block < 1 << 56
+  claim cells_per_block * block < Size.largest()
   claim every index: Size {
-    if index / 512 == block {
+    if index / cells_per_block == block {
       has_index(result, index) == (old self).is_visible(index)
         and @is_visible(index) == has_index(now, index)
         and @is_refreshed_at(old self, index)
@@ -304,7 +306,8 @@ pub inline fn Memory.see(edit self, block: Size, now: Block) -> Block {
   claim every enemy: Sighting {
     index = @grid.index_of(enemy.cell)
     @remembers(enemy)
-      == ((old self).remembers(enemy) and not (index / 512 == block and @is_visible(index)))
+      == ((old self).remembers(enemy)
+        and not (index / cells_per_block == block and @is_visible(index)))
   }
 
   edit known = @blocks[block]
@@ -320,12 +323,13 @@ pub inline fn Memory.see(edit self, block: Size, now: Block) -> Block {
   prove every index: Size {
     has_index(known_at(@blocks, index).outdated, index)
       == (has_index(known_at(old @blocks, index).outdated, index)
-        and not (index / 512 == block and has_index(now, index)))
+        and not (index / cells_per_block == block and has_index(now, index)))
   }
 
   prove every index: Size {
     is_haunted(@blocks, index)
-      == (is_haunted(old @blocks, index) and not (index / 512 == block and has_index(now, index)))
+      == (is_haunted(old @blocks, index)
+        and not (index / cells_per_block == block and has_index(now, index)))
   }
 
   prove every _, ghost in @ghosts { @grid.index_of(@grid.cell_of(ghost.index)) == ghost.index } by {
@@ -352,14 +356,15 @@ spec fn keeps_other_tiles(
   cells: Block,
 ) -> Bool {
   every index: Size {
-    (index / 512 == block and has_index(cells, index)) or after.get(index) == before.get(index)
+    (index / cells_per_block == block and has_index(cells, index))
+      or after.get(index) == before.get(index)
   }
 }
 
 // Has those of these cells that were unexplored show their real tiles.
 pub fn Memory.explore(edit self, block: Size, cells: Block) {
   claim every index: Size {
-    @has_explored_if(old self, index, index / 512 == block and has_index(cells, index))
+    @has_explored_if(old self, index, index / cells_per_block == block and has_index(cells, index))
   }
 
   claim every id: UnitId { @last_known(id) == (old self).last_known(id) }
@@ -381,7 +386,7 @@ pub spec fn Memory.has_explored_until(self, earlier: Memory, end: Int) -> Bool {
   @grid == earlier.grid
     and (every id: UnitId { @last_known(id) == earlier.last_known(id) })
     and every index: Size {
-      @has_explored_if(earlier, index, index / 512 < end and @grid.is_on_map(index))
+      @has_explored_if(earlier, index, index / cells_per_block < end and @grid.is_on_map(index))
     }
 }
 

@@ -6,8 +6,10 @@
 import masks
 import ./bit_list { BitList, each_bit, is_top_of }
 import ./cells {
-  Block, Cell, CellSet, Grid, Plane, Spot, has_index, is_clear, is_set, union, without,
+  Block, Cell, CellSet, Grid, Plane, Spot, cells_per_block, has_index, is_clear, is_set, union,
+  without,
 }
+import ./counts { batches_per_line, blocks_per_line }
 import ./memory { Appearance, Memory }
 import ./rule_of_sight { Scene }
 import ./save/snapshot { Impossible, KeptTile, SavedTeam, check }

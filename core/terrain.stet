@@ -1,8 +1,8 @@
 // What's in each cell, and which cells block sight.
 
 import ./cells {
-  Cell, Grid, Plane, Spot, Square, block_height, empty_block, empty_square, intersection, is_clear,
-  bits_between, covers, is_set, rows_of, square_side, unwrapped,
+  Cell, Grid, Plane, Spot, Square, bits_between, block_height, cells_per_block, covers, empty_block,
+  empty_square, intersection, is_clear, is_set, rows_of, square_side, unwrapped,
 }
 import ./ranges { Range }
 
@@ -92,7 +92,8 @@ pub type Terrain {
   )
   claim every index: Size {
     if @reshaped.has_index(index) {
-      @reshaped_blocks.has(index / 512) and marks_around(@is_nearby, @grid, index / 512)
+      @reshaped_blocks.has(index / cells_per_block)
+        and marks_around(@is_nearby, @grid, index / cells_per_block)
     }
   }
 
@@ -153,7 +154,7 @@ pub fn Terrain.set(edit self, cell: Cell, tile: Tile) {
 
 inline fn change_top(edit tops: List<Plane>, grid: Grid, spot: Spot, before: u8, after: u8) {
   proved require tops.size <= 8
-    and 0 <= spot.number() <= 1 << 56
+    and 0 <= spot.number() <= Size.largest()
     and spells(tops, spot.number(), before)
   claim tops.size <= 8 and spells(tops, spot.number(), after)
   claim every index: Size {
@@ -307,7 +308,7 @@ pub fn Terrain.settle(edit self) {
 
   while @reshaped_blocks.pop() is some(block) {
     invariant every index: Size {
-      if @reshaped.has_index(index) { @reshaped_blocks.has(index / 512) }
+      if @reshaped.has_index(index) { @reshaped_blocks.has(index / cells_per_block) }
     }
 
     @reshaped.set_block(block, empty_block)

@@ -46,19 +46,20 @@ spec fn are_patches_of(patches: [Patch], corner: Cell, block: Block, rows: Int) 
 
 // Where some cells of a block are on the map, they lie as their bits do from the block's corner.
 pub proof fn block_has_own_cells(grid: Grid, block: Size, corner: Cell, bits: Block) {
-  require 512 * block < 1 << 56, if block >= 2 { corner == grid.cell_of(512 * block) }
+  require cells_per_block * block < Size.largest(),
+    if block >= 2 { corner == grid.cell_of(cells_per_block * block) }
   require every index: Size {
-    if index / 512 == block and has_index(bits, index) { grid.is_on_map(index) }
+    if index / cells_per_block == block and has_index(bits, index) { grid.is_on_map(index) }
   }
 
   claim every cell: Cell {
     is_set(bits, cell.x - corner.x, cell.y - corner.y)
       == (grid.has(cell)
-        and grid.index_of(cell) / 512 == block
+        and grid.index_of(cell) / cells_per_block == block
         and has_index(bits, grid.index_of(cell)))
   } by {
     if is_set(bits, cell.x - corner.x, cell.y - corner.y) {
-      index = 512 * block + 32 * (cell.y - corner.y) + cell.x - corner.x
+      index = cells_per_block * block + 32 * (cell.y - corner.y) + cell.x - corner.x
       prove has_index(bits, index)
     }
   }

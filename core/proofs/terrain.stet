@@ -50,7 +50,7 @@ spec fn marks_around(marks: [Bool], grid: Grid, block: Int) -> Bool {
 proof fn blocks_are_close(grid: Grid, a: Cell, b: Cell) {
   require grid.has(a), grid.has(b), is_within(a, block_height, b)
 
-  claim is_around(grid, grid.index_of(a) / 512, grid.index_of(b) / 512)
+  claim is_around(grid, grid.index_of(a) / cells_per_block, grid.index_of(b) / cells_per_block)
 }
 
 proof fn one_tile_changes(before: Land, after: Land, cell: Cell, tile: PackedTile) {
@@ -67,7 +67,7 @@ proof fn block_has_a_bit(plane: Plane, block: Size) {
   require 16 * block + 16 <= plane.words.size
   require any row in 0..16 { plane.words[16 * block + row] != 0 }
 
-  claim any index: Size { index / 512 == block and plane.has_index(index) }
+  claim any index: Size { index / cells_per_block == block and plane.has_index(index) }
 }
 
 // Whether a top is higher than the eye, going by their lowest digits alone.

@@ -9,7 +9,7 @@ fn Team.remember_enemies(edit self, units: Units) {
     if @recruits.has(slot) { units.entry(slot) is not none }
   }
 
-  claim @has_remembered_enemies(old self, units, 1 << 56)
+  claim @has_remembered_enemies(old self, units, past_the_end)
   claim every slot: Size { not @recruits.has(slot) }
 
   // An enemy is remembered if its cell was hidden, and not if the team saw the cell empty.

@@ -20,16 +20,17 @@ fn Team.read_given_map(edit self) {
 // cell that one unit hands over to another is never reported.
 simd fn Team.update_visible_cells(edit self) {
   proved require @has_touched_all_changes() and @remembers_only_hidden()
-  claim @has_updated_until(old self, 1 << 56)
+  claim @has_updated_until(old self, past_the_end)
   claim have_same_counts(@views, old @views)
 
   @report.newly_seen.clear()
   @report.newly_hidden.clear()
   for line in 0..@views.counts.line_count() {
-    invariant @has_updated_until(old self, 512 * line) and @has_touches_from(old self, 512 * line)
+    invariant @has_updated_until(old self, blocks_per_line * line)
+      and @has_touches_from(old self, blocks_per_line * line)
 
     if not @views.counts.is_line_touched(line) { continue }
-    for batch in 8 * line..8 * line + 8 {
+    for batch in batches_per_line * line..batches_per_line * (line + 1) {
       invariant @has_updated_until(old self, 64 * batch) and @has_touches_from(old self, 64 * batch)
 
       each_bit(@views.take_touched(batch), bit => {
@@ -52,7 +53,7 @@ inline fn Team.update_block(edit self, block: Size) {
 
   prove every cell: Cell {
     index = @grid.index_of(cell)
-    is_here = @grid.has(cell) and index / 512 == block
+    is_here = @grid.has(cell) and index / cells_per_block == block
     (is_here and has_index(seen, index)) == (@is_visible(cell) and not (old self).is_visible(cell))
       and (is_here and has_index(hidden, index))
         == ((old self).is_visible(cell) and not @is_visible(cell))

@@ -5,7 +5,7 @@ part of team
 // Brings the enemies in view up to date, 64 slots at a time, once the visible cells are.
 simd fn Team.spot_enemies(edit self, units: Units) {
   proved require units.grid == @grid and @is_ready_to_spot(units)
-  claim @has_spotted_until(old self, units, 1 << 56) and @has_bits_of_listed()
+  claim @has_spotted_until(old self, units, past_the_end) and @has_bits_of_listed()
   claim @has_reported_enemies(old self, [], [])
 
   @report.spotted.clear()

@@ -8,7 +8,7 @@ simd fn Team.rebuild_views(edit self, units: Units, terrain: Terrain, sight: Sig
   proved require are_fresh_unless_stale(@members, units, @views, terrain.settled())
   claim @views.is_recounted_from(old @views) and are_seated(@members, units, @views)
   claim every seat: Size { not @views.was_left(seat) }
-  claim are_rebuilt_until(@members, units, @views.scenes, terrain, 1 << 56)
+  claim are_rebuilt_until(@members, units, @views.scenes, terrain, past_the_end)
 
   @views.withdraw_leavers()
   for batch, members in @members.words {

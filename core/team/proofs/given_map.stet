@@ -9,7 +9,10 @@ spec fn Team.has_read_given_map(self, earlier: Team) -> Bool {
     and @members == earlier.members
     and @recruits == earlier.recruits
     and identical(@views, earlier.views)
-    and @memory.has_explored_until(earlier.memory, if earlier.awaits_map { 1 << 56 } else { 0 })
+    and @memory.has_explored_until(
+      earlier.memory,
+      if earlier.awaits_map { past_the_end } else { 0 },
+    )
 }
 
 proof fn given_map_keeps_step(before: Team, after: Team, number: Int, units: Units, land: Land) {

@@ -3,6 +3,9 @@
 
 part of team
 
+// No slot or block has a number this high. So as the `end` of some work, it stands for all of it.
+const past_the_end = 1 << 56
+
 // `land` is as it was at the last tick, and so is each unit whose slot isn't stale.
 pub spec fn Team.is_in_step(self, number: Int, units: Units, land: Land) -> Bool {
   opaque

@@ -13,7 +13,7 @@ pub spec fn Team.matches_count_at(self, index: Size) -> Bool {
 
 spec fn Team.has_touched_all_changes(self) -> Bool {
   every index: Size {
-    @matches_count_at(index) or @views.counts.is_touched(index / 512)
+    @matches_count_at(index) or @views.counts.is_touched(index / cells_per_block)
   }
 }
 
@@ -25,7 +25,7 @@ spec fn Team.has_updated_until(self, earlier: Team, end: Int) -> Bool {
       @memory.remembers(enemy) == (earlier.memory.remembers(enemy) and not @is_visible(enemy.cell))
     })
     and every index: Size {
-      if index / 512 < end {
+      if index / cells_per_block < end {
         @matches_count_at(index) and @memory.is_refreshed_at(earlier.memory, index)
       } else {
         @memory.agrees_at(earlier.memory, index)
@@ -53,10 +53,10 @@ spec fn Team.has_updated_block(self, earlier: Team, block: Size) -> Bool {
       index = @grid.index_of(enemy.cell)
       @memory.remembers(enemy)
         == (earlier.memory.remembers(enemy)
-          and not (index / 512 == block and @memory.is_visible(index)))
+          and not (index / cells_per_block == block and @memory.is_visible(index)))
     })
     and every index: Size {
-      if index / 512 == block {
+      if index / cells_per_block == block {
         @matches_count_at(index) and @memory.is_refreshed_at(earlier.memory, index)
       } else {
         @memory.agrees_at(earlier.memory, index)

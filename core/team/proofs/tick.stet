@@ -45,7 +45,7 @@ proof fn same_members(before: Team, after: Team, number: Int, units: Units, land
 }
 
 proof fn cells_are_right(start: Team, rebuilt: Team, updated: Team, end: Team, land: Land) {
-  require identical(rebuilt.memory, start.memory), updated.has_updated_until(rebuilt, 1 << 56)
+  require identical(rebuilt.memory, start.memory), updated.has_updated_until(rebuilt, past_the_end)
   require end.memory.has_same_cells(updated.memory), identical(end.views, updated.views)
   require identical(end.report.newly_seen, updated.report.newly_seen)
   require identical(end.report.newly_hidden, updated.report.newly_hidden), not start.awaits_map
@@ -63,7 +63,8 @@ proof fn enemies_are_right(start: Team, updated: Team, end: Team, number: Int, u
 
   require identical(end.memory, updated.memory), end.members == updated.members
   require are_members(end.members, units, number)
-  require end.has_spotted_until(updated, units, 1 << 56), end.has_reported_enemies(updated, [], [])
+  require end.has_spotted_until(updated, units, past_the_end),
+    end.has_reported_enemies(updated, [], [])
 
   claim every slot: Size { end.listed(slot) == end.enemy_at(units, slot) }
   claim end.lists_enemies(number, units)
@@ -85,7 +86,7 @@ proof fn memories_are_right(start: Team, spotted: Team, end: Team, number: Int, 
       == (start.memory.remembers(enemy) and not spotted.is_visible(enemy.cell))
   }
 
-  require end.has_remembered_enemies(spotted, units, 1 << 56), end.has_same_lists(spotted)
+  require end.has_remembered_enemies(spotted, units, past_the_end), end.has_same_lists(spotted)
   require end.members == spotted.members, every slot: Size { not end.recruits.has(slot) }
 
   claim every cell: Cell { end.is_visible(cell) == spotted.is_visible(cell) }

@@ -176,7 +176,7 @@ proof fn counts_are_exact(
   terrain: Terrain,
 ) {
   require are_members(members, units, team), are_seated(members, units, views)
-  require are_rebuilt_until(members, units, views.scenes, terrain, 1 << 56)
+  require are_rebuilt_until(members, units, views.scenes, terrain, past_the_end)
   require every seat: Size { not views.was_left(seat) }
 
   claim every cell: Cell {
