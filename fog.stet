@@ -9,13 +9,14 @@
 pub module
 
 import ./core/cells { Grid }
+import ./core/limits as load_limits { check_limits, is_within }
 import ./core/memory
 import ./core/ranges { reach_of }
 import ./core/save/envelope
-import ./core/save/limits as load_limits { check_limits, is_within }
 import ./core/save/sizes { has_right_sizes, padding_size }
 import ./core/save/snapshot { Impossible, SavedSlot, SavedTeam, Snapshot, World, check, unit_in }
 import ./core/save/versions { holds, pack, unpack }
+import ./core/shadows
 import ./core/sight { Sight }
 import ./core/team as teams { Team }
 import ./core/terrain { Heights, Terrain }
@@ -23,9 +24,11 @@ import ./core/units { Units, id_of, is_spent, scene_of, slot_of }
 
 part saving, proofs/fog
 
+// A game may save these types in its own records. If one moves to another file, that game can't be
+// released until it has run `stet accept` again.
 pub type Cell = cells.Cell
 pub type CellSet = cells.CellSet
-pub type Range = ranges.Range
+pub type Range = shadows.Range
 pub type Height = terrain.Height
 pub type Tile = terrain.Tile
 pub type Unit = units.Unit

@@ -2,12 +2,7 @@
 // one those that sight.stet computes for a size of quadrant.
 
 import ./cells { Grid, square_side }
-import ./shadows { is_in_range }
-
-// The masks' memory grows with the cube of the range, and is tens of MB at this one.
-pub const max_range = 255
-
-pub type Range = Int where 0 <= it <= max_range
+import ./shadows { Range, is_in_range }
 
 // The longest range whose view fits in one square, with the unit in the middle.
 pub const max_near_range = 15

@@ -1,3 +1,5 @@
+import ./shadows { max_range }
+
 test squares_for {
   0   => 1
   31  => 1

@@ -2,8 +2,7 @@
 // which has no code that runs.
 
 import ./cells { Cell }
-import ./ranges { Range }
-import ./shadows { is_in_range, is_in_the_way }
+import ./shadows { Range, is_in_range, is_in_the_way }
 import ./terrain { Land }
 
 part proofs/rule_of_sight

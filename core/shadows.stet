@@ -5,9 +5,14 @@
 // mirror images. A quadrant is cut into squares, which are numbered along each row of them in turn.
 
 import ./cells { Square, bits_between, empty_square, is_set, square_side }
-import ./ranges { Range, squares_for }
+import ./ranges { squares_for }
 
 part proofs/shadows
+
+// The masks' memory grows with the cube of the range, and is tens of MB at this one.
+pub const max_range = 255
+
+pub type Range = Int where 0 <= it <= max_range
 
 // The masks for a quadrant of `side` by `side` squares, which serve every range that fits in it.
 pub type Shadows {

@@ -6,9 +6,9 @@ import ./cells {
   Cell, Grid, Square, covers, empty_square, intersection, is_clear, is_set, rows_of, square_side,
   union, without, wrapped,
 }
-import ./ranges { Range, squares_for }
+import ./ranges { squares_for }
 import ./rule_of_sight { Scene, touches, turned }
-import ./shadows { Shadows, is_in_range, is_in_shadow, quadrant_has }
+import ./shadows { Range, Shadows, is_in_range, is_in_shadow, quadrant_has }
 import ./terrain { Land, Terrain }
 
 part proofs/sight

@@ -4,7 +4,7 @@ import ./cells {
   Cell, Grid, Plane, Spot, Square, bits_between, block_height, cells_per_block, covers, empty_block,
   empty_square, intersection, is_clear, is_set, rows_of, square_side, unwrapped,
 }
-import ./ranges { Range }
+import ./shadows { Range }
 
 part proofs/terrain
 

@@ -4,9 +4,10 @@ import bytes { Bytes }
 import json { Json }
 import ./bit_list { BitList }
 import ./cells { Cell, Grid }
-import ./ranges { Range, useful_range }
+import ./ranges { useful_range }
 import ./rule_of_sight { Scene }
 import ./save/snapshot { Impossible, SavedSlot, check, unit_in }
+import ./shadows { Range }
 import ./terrain { Height, Land }
 
 part proofs/units

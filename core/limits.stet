@@ -1,6 +1,6 @@
 // The largest game that a load should accept, and the check of a save against that.
 
-import ./snapshot { Snapshot, World }
+import ./save/snapshot { Snapshot, World }
 
 // The most cells on the map, the most teams, the most units and the longest range. The last two
 // hold for the units as they stood at the last tick, and separately for the units as they are now.
