@@ -36,8 +36,6 @@
   was its version.
 - Made-up bytes are refused if what they tell a team doesn't fit their units and tiles, as when it
   remembers an enemy on a cell that it sees.
-- A save has the earliest version of the format that can hold it. That's 2 while a map is waiting for
-  a tick, and 1 otherwise.
 - A save that's over several limits is refused for the first of cells, teams, units and range. A
   made-up one that's both impossible and over a limit may get either problem.
 - A range counts in full against the limit, even if it reaches past the map.
