@@ -152,10 +152,6 @@ pub inline fn Counts.replace(edit self, frame: Frame, before: Square, after: Squ
   // Stopping at the last carry would cost more in mispredicted branches than it saves.
   for place in 0..@planes.size {
     invariant every index: Size {
-      if carry_at(frame, left, right, index) { frame.has(before, index) != frame.has(after, index) }
-    }
-
-    invariant every index: Size {
       @count(index)
           + carry_worth(carry_at(frame, left, right, index), frame.has(before, index), place)
         == (old self).count(index) - Int(frame.has(before, index)) + Int(frame.has(after, index))

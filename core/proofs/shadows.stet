@@ -62,7 +62,6 @@ proof fn shadow_never_returns(
   claim shadow_span(dx, dy, row, limit).first <= limit
 
   prove x <= limit
-  prove y * (2 * dx - 1) <= x * (2 * dy + 1)
 }
 
 // Whether the first `count` blockers have their shadows, and there are no other pieces.

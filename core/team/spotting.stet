@@ -13,7 +13,6 @@ simd fn Team.spot_enemies(edit self, units: Units) {
   has_same_cells = @report.newly_seen.is_empty() and @report.newly_hidden.is_empty()
   for batch in 0..units.spots.size {
     invariant @has_spotted_until(old self, units, 64 * batch) and @has_bits_of_listed()
-    invariant @has_reported_enemies(old self, [], [])
 
     if has_same_cells and units.stale.words[batch] == 0 { continue }
     spec before = self
@@ -49,11 +48,9 @@ inline fn Team.spot_batch(edit self, units: Units, batch: Size) {
 
   spec start = self
   @relist(units, batch, moved, :moved)
-  spec followed = self
   @relist(units, batch, gone, :gone)
   spec thinned = self
   @relist(units, batch, come, :come)
-  proof reports_add_up(start, followed, thinned, start.report.spotted, start.report.lost)
   proof reports_add_up(start, thinned, self, start.report.spotted, start.report.lost)
 }
 

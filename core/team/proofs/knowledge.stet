@@ -49,8 +49,6 @@ proof fn knowledge_keeps_step(before: Team, after: Team, number: Int, units: Uni
   claim after.is_in_step(number, units, land) and after.knows_each_enemy_once()
 
   prove after.is_sound()
-  prove are_seated(after.members, units, after.views)
-  prove are_fresh_unless_stale(after.members, units, after.views, land)
   prove after.knows_its_own(units)
 
   listed_is_in_view(after)
