@@ -31,9 +31,8 @@
 - `lost` doesn't say whether an enemy was hidden, was removed or joined the team. An enemy that changes
   to another enemy team while in view isn't spotted again.
 - A cell off the map is never visible or explored, and has no watchers.
-- The cells in a report, and every list of enemies, are in no promised order, though rule 9 covers it.
-- A save that has been damaged is never said to be from a later version, even if the byte that changed
-  was its version.
+- The cells in a report, and every list of enemies, are in no promised order, but it's the same on
+  every run, and in a fog that was loaded.
 - Made-up bytes are refused if what they tell a team doesn't fit their units and tiles, as when it
   remembers an enemy on a cell that it sees.
 - A save that's over several limits is refused for the first of cells, teams, units and range. A
